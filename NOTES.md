@@ -1,0 +1,20 @@
+# Notes
+
+## Open questions about the spec
+- **What should a dropped or a spurious tooth do?** The spec assumes that every tooth is listed. One
+  odd interval looks just like a sudden change of speed, so the processor trusts its count of teeth
+  until the gap has failed to show up twice running. Then it holds the angle until it finds the gap.
+  Up to then, the angle is off by the teeth that were miscounted.
+- **May a busy channel of high priority starve a lower one?** The spec says only "by priority", so
+  it may. The end of the run lists the channels that were still waiting.
+- **Is there a camshaft sensor?** The spec has one wheel, so angles repeat every 360 degrees and not
+  every 720. A spark fires on every revolution, as in a wasted-spark ignition.
+
+## Rules that must always hold
+1. The estimated angle never runs backward.
+2. The estimated angle never reaches a tooth that hasn't arrived.
+3. An armed match fires exactly once, on the first tick at which its angle or time has been reached,
+   even when sudden acceleration jumps over its angle.
+4. No channel is served while one of higher priority is waiting.
+5. Equals take turns: no channel is served twice while another of its priority is kept waiting.
+6. Jumping over idle ticks changes nothing that's printed.
