@@ -1,0 +1,16 @@
+// The processor's units of time and angle.
+
+// A tick is a microsecond, and the clock starts at 0.
+pub const ticks_per_minute = 60_000_000
+
+// This is over 31 years. It leaves room in an Int for a tick times an angle of one revolution.
+pub const max_tick = 1_000_000_000_000_000
+
+pub type Tick = Int where 0 <= it <= max_tick
+
+// Angles are in tenths of a degree, from the first tooth after the gap. One that isn't a Bearing
+// goes on growing from one revolution to the next, so a later angle is always a larger number.
+pub const full_turn = 3600
+
+// An angle within one revolution.
+pub type Bearing = Int where 0 <= it < full_turn

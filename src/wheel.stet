@@ -1,0 +1,33 @@
+// The shape of a toothed wheel. A "36-1" wheel has 36 evenly spaced slots, with a tooth in all but
+// the last one. Tooth 0 is the first after the gap.
+import ./units { Tick, full_turn }
+
+// With more slots, two teeth would share an angle.
+pub type Slots = Int where 1 <= it <= full_turn
+
+// It takes two teeth to have an ordinary interval that the gap can be compared with.
+pub data Wheel { slots: Slots, missing: Slots } where slots - missing >= 2
+
+// Reads a name such as "60-2".
+pub fn parse(name: Str) -> Wheel? {
+  (first, second) = name.cut('-')
+  slots = try Slots.of(try first.parse_digits(10))
+  missing = try Slots.of(try (try second).parse_digits(10))
+  if slots - missing >= 2 { Wheel { slots, missing } } else { none }
+}
+
+pub fn Wheel.teeth(self) -> Int { @slots - @missing }
+
+// Returns the angle of a tooth, rounded down. The one after the last is tooth 0, a revolution on.
+pub fn Wheel.angle_of(self, tooth: Int) -> Int {
+  require 0 <= tooth <= @teeth()
+
+  if tooth == @teeth() { full_turn } else { tooth * full_turn / @slots }
+}
+
+// Whether the middle one of three intervals between teeth looks like the gap, by being nearer to
+// the gap's length than to an ordinary interval's. It's compared with both of its neighbors, so
+// that an engine that suddenly slows down or speeds up doesn't pass for one.
+pub fn Wheel.is_gap(self, before: Tick, middle: Tick, after: Tick) -> Bool {
+  2 * middle > (@missing + 2) * max(before, after)
+}
