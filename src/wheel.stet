@@ -25,6 +25,15 @@ pub fn Wheel.angle_of(self, tooth: Int) -> Int {
   if tooth == @teeth() { full_turn } else { tooth * full_turn / @slots }
 }
 
+// Returns the angle from a tooth to the next one.
+pub fn Wheel.span_after(self, tooth: Int) -> Int {
+  require 0 <= tooth < @teeth()
+
+  claim 1 <= result <= full_turn
+
+  @angle_of(tooth + 1) - @angle_of(tooth)
+}
+
 // Whether the middle one of three intervals between teeth looks like the gap, by being nearer to
 // the gap's length than to an ordinary interval's. It's compared with both of its neighbors, so
 // that an engine that suddenly slows down or speeds up doesn't pass for one.

@@ -1,0 +1,86 @@
+// This wheel has teeth at 0, 60, 120, 180 and 240 degrees.
+const six_less_one = Wheel { slots: 6, missing: 1 }
+
+// Adds a tooth after each interval, and returns what they showed about the gap.
+fn Crank.turn(edit self, intervals: [Int]) -> List<Finding> {
+  var findings = List<Finding>()
+  for interval in intervals {
+    if @add_tooth(@ramp.start_tick + interval) is some(finding) { findings.push(finding) }
+  }
+
+  findings
+}
+
+// Returns a crank that has just found the gap, at tick 500 and 60 degrees.
+fn locked_crank() -> Crank {
+  var crank = Crank(six_less_one)
+  expect crank.turn([100, 100, 200, 100]) == [:found]
+  crank
+}
+
+test "the angle stands still until the gap is found" {
+  var crank = Crank(six_less_one)
+  expect crank.turn([100, 100, 100, 200]) == []
+  expect crank.ramp.angle_at(9999) == 600 and crank.rpm() == 0
+  expect crank.turn([100]) == [:found]
+  expect crank.ramp.angle_at(600) == 600 and crank.rpm() == 100_000
+}
+
+test "the time before the first tooth isn't an interval" {
+  var crank = Crank(six_less_one)
+  expect crank.turn([100, 200, 100]) == []
+}
+
+test "an engine that suddenly slows down isn't taken for the gap" {
+  var crank = Crank(six_less_one)
+  expect crank.turn([100, 100, 100, 300, 300, 300]) == []
+}
+
+test "the estimate climbs at the last speed, and waits just short of the next tooth" {
+  ramp = locked_crank().ramp
+  expect [500, 501, 550, 599, 600].map(tick => ramp.angle_at(tick)) == [600, 606, 900, 1194, 1199]
+  expect ramp.angle_at(max_tick) == 1199
+}
+
+test "the estimate and the speed allow for the width of the gap" {
+  var crank = locked_crank()
+  _ = crank.turn([100, 100, 100])
+  expect crank.ramp.angle_at(950) == 3300 and crank.ramp.angle_at(2000) == 3599
+  _ = crank.turn([200])
+  expect crank.ramp.angle_at(1050) == 3900 and crank.rpm() == 100_000
+}
+
+test "an early tooth makes the angle jump forward" {
+  var crank = locked_crank()
+  expect crank.ramp.angle_at(510) == 660
+  _ = crank.turn([10])
+  expect crank.ramp.angle_at(510) == 1200 and crank.ramp.angle_at(515) == 1500
+}
+
+test "a gap that acceleration hides doesn't upset the count" {
+  var crank = locked_crank()
+  expect crank.turn([100, 100, 100, 100, 50]) == [:missed]
+  expect crank.turn([50, 50, 50, 100, 50]) == [:found]
+  expect crank.ramp.start_angle == 2 * 3600 + 600
+}
+
+test "after a spurious tooth, the angle waits for the wheel to catch up" {
+  var crank = locked_crank()
+  expect crank.turn([50, 50, 100, 100, 200]) == [:missed]
+  expect crank.turn([100, 100, 100, 100, 200]) == [:lost]
+  expect crank.ramp.angle_at(max_tick) == 2 * 3600 + 600
+  expect crank.turn([100]) == [:found]
+  expect crank.ramp.start_angle == 2 * 3600 + 600
+}
+
+test "a wheel of two teeth is followed" {
+  var crank = Crank(Wheel { slots: 3, missing: 1 })
+  expect crank.turn([100, 100, 200, 100, 200, 100]) == [:found]
+  expect crank.ramp.start_angle == 3600 + 1200
+}
+
+test "the longest intervals don't overflow" {
+  var crank = Crank(Wheel { slots: 3600, missing: 3598 })
+  expect crank.turn([0, 1, 3599, 1]) == [:found]
+  expect crank.turn([max_tick - 3601]) == [] and crank.rpm() == 0
+}

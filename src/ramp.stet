@@ -1,0 +1,23 @@
+// The estimate of the angle from one tooth until the next. It climbs at the speed that was last
+// measured, and then levels off until the next tooth starts a new ramp.
+import ./units { Bearing, Tick, full_turn }
+
+// The wheel turned through `angle` in `ticks`.
+pub data Speed { angle: Int, ticks: Tick } where 1 <= angle <= full_turn, ticks >= 1
+
+pub data Ramp { start_tick: Tick, start_angle: Int, height: Bearing, speed: Speed }
+
+pub fn Ramp.angle_at(self, tick: Tick) -> Int {
+  require tick >= @start_tick
+
+  claim @start_angle <= result <= @start_angle + @height
+  claim if tick == @start_tick { result == @start_angle }
+
+  @start_angle + min((tick - @start_tick) * @speed.angle / @speed.ticks, @height)
+}
+
+pub proof fn never_falls(ramp: Ramp, earlier: Tick, later: Tick) {
+  require ramp.start_tick <= earlier <= later
+
+  claim ramp.angle_at(earlier) <= ramp.angle_at(later)
+}
