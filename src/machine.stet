@@ -1,0 +1,108 @@
+// The whole coprocessor. On each tick, in this order:
+//
+//   1. a tooth arrives, if one is due
+//   2. every match whose target has been reached fires, and its channel starts to wait
+//   3. the execution unit, unless it's busy, runs an instruction of the channel that it's serving,
+//      or of the one that the arbiter chooses
+//
+// Teeth are handed over one at a time, so nothing here can depend on one that hasn't arrived.
+import ./arbiter
+import ./channel { Channel, Instant }
+import ./crank { Crank }
+import ./event { Event, Kind }
+import ./program { Routine }
+import ./units { Tick }
+import ./wheel { Wheel }
+
+// After this many instructions a channel has to wait its turn again, so a loop can't keep the unit.
+const instructions_per_service = 64
+
+data Service { channel: Size, instructions_left: Size }
+
+pub type Machine {
+  crank: Crank,
+  channels: List<Channel>,
+  now: Size = 0,  // This is the first tick that hasn't been run.
+  service: Service? = none,
+  unit_free_at: Size = 0,
+}
+
+pub fn Machine.new(wheel: Wheel, routines: [Routine]) -> Machine {
+  crank = Crank(wheel)
+  Machine { crank, channels: routines.map(routine => Channel(routine, crank.ramp.start_angle)) }
+}
+
+// Runs up to the tooth's arrival, which has to be later than the last one's.
+pub fn Machine.add_tooth<E>(edit self, tick: Tick, emit: fn(Event) fails E) fails E {
+  require tick >= @now
+
+  @run_before(tick, emit)
+  if @crank.add_tooth(tick) is some(finding) { emit(@event(tick, :gap(finding))) }
+}
+
+// Runs to the end of `last_tick`, with no more teeth.
+pub fn Machine.finish<E>(edit self, last_tick: Tick, emit: fn(Event) fails E) fails E {
+  require last_tick >= @now
+
+  @run_before(last_tick + 1, emit)
+  for index, channel in @channels {
+    if channel.state is :waiting(since) {
+      emit(@event(last_tick, :still_waiting(index, last_tick - since)))
+    }
+  }
+
+  emit(@event(last_tick, :end))
+}
+
+fn Machine.run_before<E>(edit self, end: Size, emit: fn(Event) fails E) fails E {
+  while @now < end {
+    tick = @now
+    @fire_matches(tick, emit)
+    if tick >= @unit_free_at { @run_unit(tick, emit) }
+    @now = tick + 1
+  }
+}
+
+fn Machine.fire_matches<E>(edit self, tick: Tick, emit: fn(Event) fails E) fails E {
+  now = Instant { tick, angle: @crank.ramp.angle_at(tick) }
+  for index in 0..@channels.size {
+    was_high = @channels[index].is_high
+    cause = @channels[index].compare(now)
+    if @channels[index].is_high != was_high { emit(@event(tick, :pin(index, not was_high, cause))) }
+  }
+}
+
+fn Machine.run_unit<E>(edit self, tick: Tick, emit: fn(Event) fails E) fails E {
+  if @service is some(Service { channel, instructions_left: 0 }) {
+    @channels[channel].suspend(tick)
+    @service = none
+  }
+
+  service = @service else (@begin_service(tick, emit) else return)
+  edit channel = @channels[service.channel]
+  was_high = channel.is_high
+  @unit_free_at = tick + channel.execute(() => @crank.rpm())
+  @service = if channel.state == :running {
+    Service { ..service, instructions_left: service.instructions_left - 1 }
+  } else {
+    none
+  }
+
+  if channel.is_high != was_high {
+    emit(@event(tick, :pin(service.channel, not was_high, none)))
+  }
+}
+
+// Returns none if no channel is waiting.
+fn Machine.begin_service<E>(edit self, tick: Tick, emit: fn(Event) fails E) -> Service? fails E {
+  chosen = try arbiter.choose(@channels)
+  :waiting(since) = @channels[chosen].state else panic("the arbiter chooses a waiting channel")
+  emit(@event(tick, :served(chosen, tick - since)))
+  @channels[chosen].begin_service(tick)
+  Service { channel: chosen, instructions_left: instructions_per_service }
+}
+
+fn Machine.event(self, tick: Tick, kind: Kind) -> Event {
+  angle = if @crank.sync == :searching { none } else { @crank.ramp.angle_at(tick) }
+  Event { tick, angle, kind }
+}

@@ -1,0 +1,82 @@
+import ./program { Instruction }
+
+// This wheel has teeth at 0, 60, 120, 180 and 240 degrees.
+const six_less_one = Wheel { slots: 6, missing: 1 }
+
+// These teeth show the gap, so the angle is known to be 60 degrees at tick 500.
+const cranking: List<Tick> = [100, 200, 400, 500]
+
+fn run(wheel: Wheel, routines: [Routine], teeth: [Tick], last_tick: Tick) -> List<Event> {
+  var machine = Machine(wheel, routines), events = List<Event>()
+  for tick in teeth { machine.add_tooth(tick, event => events.push(event)) }
+  machine.finish(last_tick, event => events.push(event))
+  events
+}
+
+// Runs one channel, and returns the tick of each change of its pin, and its new level.
+fn pin_changes(code: List<Instruction>, teeth: [Tick], last_tick: Tick) -> List<(Int, Bool)> {
+  events = run(six_less_one, [Routine { priority: 0, code }], teeth, last_tick)
+  events.filter_map(event => {
+    if event.kind is :pin(_, is_high, _) { (Int(event.tick), is_high) } else { none }
+  })
+}
+
+// Runs with no teeth, and returns the tick, channel and delay of each service.
+fn services(routines: [Routine], last_tick: Tick) -> List<(Int, Int, Int)> {
+  run(six_less_one, routines, [], last_tick).filter_map(event => {
+    if event.kind is :served(channel, delay) { (Int(event.tick), channel, delay) } else { none }
+  })
+}
+
+test "a pin switches at an angle between teeth, and again after a time" {
+  code: List<Instruction> = [:at_angle(:high, 900), :after_ticks(:low, 20)]
+  expect run(six_less_one, [Routine { priority: 0, code }], cranking, 580) == [
+    Event { tick: 0, angle: none, kind: :served(0, 0) },
+    Event { tick: 500, angle: 600, kind: :gap(:found) },
+    Event { tick: 550, angle: 900, kind: :pin(0, true, :angle(900)) },
+    Event { tick: 550, angle: 900, kind: :served(0, 0) },
+    Event { tick: 570, angle: 1020, kind: :pin(0, false, :tick(570)) },
+    Event { tick: 570, angle: 1020, kind: :served(0, 0) },
+    Event { tick: 580, angle: 1080, kind: :end },
+  ]
+}
+
+test "acceleration that jumps over both edges of a pulse loses neither" {
+  code: List<Instruction> = [:at_angle(:high, 900), :at_angle(:low, 1000), :jump(0)]
+  expect pin_changes(code, cranking + [510], 900) == [(510, true), (511, false)]
+}
+
+test "a match at a tooth's angle waits for that tooth" {
+  expect pin_changes([:at_angle(:high, 1200)], cranking, 2000) == []
+  expect pin_changes([:at_angle(:high, 1200)], cranking + [1500], 2000) == [(1500, true)]
+}
+
+test "no angle is matched before the gap is found, but times are" {
+  teeth: List<Tick> = [100, 200, 300, 400, 500, 600, 700, 800]
+  expect pin_changes([:at_angle(:high, each(0, 600, 601))], teeth, 900) == []
+  expect pin_changes([:after_ticks(:high, 250)], teeth, 900) == [(250, true)]
+}
+
+test "a pin that keeps its level isn't reported" {
+  code: List<Instruction> = [:pin(:low), :pin(:high), :after_ticks(:high, 9), :pin(:keep)]
+  expect pin_changes(code, [], 20) == [(1, true)]
+}
+
+test "priority decides who's next, but doesn't interrupt a service" {
+  routines = [
+    Routine { priority: 1, code: [:after_ticks(:keep, 10), :busy(50)] },
+    Routine { priority: 2, code: [:after_ticks(:keep, 20)] },
+    Routine { priority: 3, code: [:after_ticks(:keep, 30)] },
+  ]
+
+  expect services(routines, 99)
+    == [(0, 2, 0), (1, 1, 1), (2, 0, 2), (10, 0, 0), (61, 2, 31), (62, 1, 42)]
+}
+
+test "equals that never sleep take turns, and a channel that they starve is reported" {
+  spinner = Routine { priority: 5, code: [:jump(0)] }
+  routines = [spinner, spinner, Routine { priority: 1, code: [] }]
+  expect services(routines, 200) == [(0, 0, 0), (64, 1, 64), (128, 0, 64), (192, 1, 64)]
+  expect run(six_less_one, routines, [], 200).last_items(3).map(event => event.kind)
+    == [:still_waiting(0, 8), :still_waiting(2, 200), :end]
+}
