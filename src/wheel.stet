@@ -8,8 +8,18 @@ pub type Slots = Int where 1 <= it <= full_turn
 // It takes two teeth to have an ordinary interval that the gap can be compared with.
 pub data Wheel { slots: Slots, missing: Slots } where slots - missing >= 2
 
+pub Wheel is Shown {
+  fn text(self) -> Text { "{@slots}-{@missing}" }
+}
+
+pub Wheel is FromText {
+  misfit = "must be like 36-1, with up to 3600 slots, a gap, and at least two teeth"
+
+  fn read(text: Str) -> Wheel? { parse(text) }
+}
+
 // Reads a name such as "60-2".
-pub fn parse(name: Str) -> Wheel? {
+fn parse(name: Str) -> Wheel? {
   (first, second) = name.cut('-')
   slots = try Slots.of(try first.parse_digits(10))
   missing = try Slots.of(try (try second).parse_digits(10))
