@@ -1,3 +1,6 @@
+import random
+import ./drives
+import ./model
 import ./program { Instruction }
 
 // This wheel has teeth at 0, 60, 120, 180 and 240 degrees.
@@ -79,4 +82,13 @@ test "equals that never sleep take turns, and a channel that they starve is repo
   expect services(routines, 200) == [(0, 0, 0), (64, 1, 64), (128, 0, 64), (192, 1, 64)]
   expect run(six_less_one, routines, [], 200).last_items(3).map(event => event.kind)
     == [:still_waiting(0, 8), :still_waiting(2, 200), :end]
+}
+
+test "the machine agrees with a model that visits every tick" (seed: u64) {
+  var rng = random.new(seed)
+  wheel = drives.random_wheel(edit rng)
+  teeth = drives.random_teeth(edit rng, wheel, noise: 40)
+  routines = drives.random_routines(edit rng)
+  last_tick = (teeth.last() else 0) + rng.below(2) * rng.below(200)
+  expect run(wheel, routines, teeth, last_tick) == model.run(wheel, routines, teeth, last_tick)
 }

@@ -1,0 +1,60 @@
+// Random wheels, drives and programs, which are far rougher than a real engine's.
+import random { Rng }
+import ./program { Action, Instruction, Routine }
+import ./units { Tick }
+import ./wheel { Wheel }
+
+pub fn random_wheel(edit rng: Rng) -> Wheel {
+  missing = 1 + rng.below(3)
+  Wheel { slots: missing + 2 + rng.below(10), missing }
+}
+
+// Returns the teeth of about five revolutions. The speed now and then jumps to anything from 1 to
+// 40 ticks a slot, and one slot in `noise` has a tooth that it shouldn't, or lacks one.
+pub fn random_teeth(edit rng: Rng, wheel: Wheel, noise: Int) -> List<Tick> {
+  var teeth = List<Tick>(), tick = rng.below(3), pace = 1 + rng.below(40)
+  for slot in rng.below(wheel.slots)..6 * wheel.slots {
+    has_tooth = slot % wheel.slots < wheel.slots - wheel.missing
+    if has_tooth != (rng.below(noise) == 0) { teeth.push(tick) }
+    if rng.below(8) == 0 { pace = 1 + rng.below(40) }
+    tick += pace
+  }
+
+  teeth
+}
+
+// Returns up to five routines that loop, with few enough priorities that some are equal.
+pub fn random_routines(edit rng: Rng) -> List<Routine> {
+  var routines = List<Routine>()
+  for _ in 0..=rng.below(5) {
+    size = 1 + rng.below(6)
+    code = List.filled_by(size, _ => random_instruction(edit rng, size))
+    routines.push(Routine { priority: u8(rng.below(3)), code: code + [Instruction.jump(0)] })
+  }
+
+  routines
+}
+
+fn random_instruction(edit rng: Rng, size: Int) -> Instruction {
+  action = Action.all[rng.below(4)]
+  number = i16(rng.below(300) - 100)
+  match rng.below(32) {
+    0 => :halt
+    1 | 2 => :busy(u16(1 + rng.below(40)))
+    3 | 4 => :pin(action)
+    5 | 6 => :at_angle_in_a(action)
+    7..=10 => :after_ticks(action, u16(rng.below(100)))
+    11 => :after_ticks_in_a(action)
+    12 => :load(number)
+    13 | 14 => :load_rpm
+    15 => :add(number)
+    16 => :multiply(number)
+    17 => :divide(u16(1 + rng.below(100)))
+    18 => :jump(u8(rng.below(size)))
+    19 => :jump_if_below(u8(rng.below(size)), number)
+
+    // These angles often fall on a tooth, or just short of one.
+    20..=24 => :at_angle(action, (300 * rng.below(12) - rng.below(2)).floor_mod(3600))
+    else => :at_angle(action, rng.below(3600))
+  }
+}
