@@ -92,3 +92,58 @@ test "the machine agrees with a model that visits every tick" (seed: u64) {
   last_tick = (teeth.last() else 0) + rng.below(2) * rng.below(200)
   expect run(wheel, routines, teeth, last_tick) == model.run(wheel, routines, teeth, last_tick)
 }
+
+// The tests below read only the trace, and look for harm without knowing how the machine works.
+
+test "the angle in a trace never runs backward, even with noisy teeth" (seed: u64) {
+  var rng = random.new(seed)
+  wheel = drives.random_wheel(edit rng)
+  teeth = drives.random_teeth(edit rng, wheel, noise: 15)
+  every_other_tick = Routine { priority: 0, code: [:pin(:toggle), :jump(0)] }
+  events = run(wheel, [every_other_tick], teeth, (teeth.last() else 0) + 100)
+  expect events.filter_map(event => event.angle).is_sorted()
+}
+
+test "each revolution has one spark, between the teeth around its angle" (seed: u64) {
+  var rng = random.new(seed)
+  bearing = 601 + rng.below(2999)
+
+  // The speed changes by up to a hundredfold, at any tooth but the three that show the gap.
+  var teeth = copy cranking, angles: List<Int> = [1800, 2400, 0, 600], tick = 500, pace = 100
+  for slot in 2..=60 {
+    if slot % 6 >= 2 and slot % 6 <= 4 { pace = 3 + rng.below(300) }
+    tick += pace
+    if slot % 6 == 5 { continue }
+    teeth.push(tick)
+    angles.push(slot * 600)
+  }
+
+  sparks = pin_changes([:at_angle(:toggle, bearing), :jump(0)], teeth, tick)
+  expect sparks.size == 10
+  for revolution, (spark_tick, _) in sparks {
+    behind = angles.find_last_where(angle => angle <= revolution * 3600 + bearing) else panic("60°")
+    expect teeth[behind] <= spark_tick <= teeth[behind + 1]
+  }
+}
+
+test "while a channel waits, no lesser one is served, and no equal twice" (seed: u64) {
+  var rng = random.new(seed)
+  wheel = drives.random_wheel(edit rng)
+  teeth = drives.random_teeth(edit rng, wheel, noise: 40)
+  routines = drives.random_routines(edit rng)
+  var served = List<(Int, Int)>()
+  for event in run(wheel, routines, teeth, teeth.last() else 0) {
+    (:served(waiter, delay) | :still_waiting(waiter, delay)) = event.kind else continue
+    var equals = Set<Int>()
+    for (tick, other) in reverse served {
+      if tick < event.tick - delay { break }
+      expect routines[other].priority >= routines[waiter].priority
+      if routines[other].priority == routines[waiter].priority {
+        expect not equals.has(other)
+        equals.add(other)
+      }
+    }
+
+    if event.kind is :served(_, _) { served.push((event.tick, waiter)) }
+  }
+}
