@@ -5,7 +5,10 @@
 //   3. the execution unit, unless it's busy, runs an instruction of the channel that it's serving,
 //      or of the one that the arbiter chooses
 //
+// It jumps over the ticks on which none of these has anything to do.
+//
 // Teeth are handed over one at a time, so nothing here can depend on one that hasn't arrived.
+import ./agenda { Agenda }
 import ./arbiter
 import ./channel { Channel, Instant }
 import ./crank { Crank }
@@ -22,6 +25,7 @@ data Service { channel: Size, instructions_left: Size }
 pub type Machine {
   crank: Crank,
   channels: List<Channel>,
+  agenda: Agenda,
   now: Size = 0,  // This is the first tick that hasn't been run.
   service: Service? = none,
   unit_free_at: Size = 0,
@@ -29,7 +33,9 @@ pub type Machine {
 
 pub fn Machine.new(wheel: Wheel, routines: [Routine]) -> Machine {
   crank = Crank(wheel)
-  Machine { crank, channels: routines.map(routine => Channel(routine, crank.ramp.start_angle)) }
+  channels = routines.map(routine => Channel(routine, crank.ramp.start_angle))
+  agenda = Agenda.of(channels)
+  Machine { crank, channels, agenda }
 }
 
 // Runs up to the tooth's arrival, which has to be later than the last one's.
@@ -55,16 +61,21 @@ pub fn Machine.finish<E>(edit self, last_tick: Tick, emit: fn(Event) fails E) fa
 }
 
 fn Machine.run_before<E>(edit self, end: Size, emit: fn(Event) fails E) fails E {
-  while @now < end {
-    tick = @now
+  loop {
+    tick = max(@now, @agenda.first_due(@crank.ramp, @unit_free_at))
+    if tick >= end { break }
     @fire_matches(tick, emit)
     if tick >= @unit_free_at { @run_unit(tick, emit) }
+    @agenda = Agenda.of(@channels)
     @now = tick + 1
   }
+
+  @now = end
 }
 
 fn Machine.fire_matches<E>(edit self, tick: Tick, emit: fn(Event) fails E) fails E {
   now = Instant { tick, angle: @crank.ramp.angle_at(tick) }
+  if not @agenda.has_match_due(now) { return }
   for index in 0..@channels.size {
     was_high = @channels[index].is_high
     cause = @channels[index].compare(now)

@@ -84,6 +84,13 @@ test "equals that never sleep take turns, and a channel that they starve is repo
     == [:still_waiting(0, 8), :still_waiting(2, 200), :end]
 }
 
+test "thirty years of idle ticks take no time" {
+  last = 1_000_000_000_000_000
+  code: List<Instruction> = [:at_angle(:high, 1200), :at_angle(:low, 1500)]
+  expect pin_changes(code, cranking + [last / 2], last)
+    == [(last / 2, true), (last / 2 + (last / 2 - 500) / 2, false)]
+}
+
 test "the machine agrees with a model that visits every tick" (seed: u64) {
   var rng = random.new(seed)
   wheel = drives.random_wheel(edit rng)

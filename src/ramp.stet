@@ -21,3 +21,10 @@ pub proof fn never_falls(ramp: Ramp, earlier: Tick, later: Tick) {
 
   claim ramp.angle_at(earlier) <= ramp.angle_at(later)
 }
+
+// Returns the first tick at which the estimate reaches `angle`, or none if that takes a new tooth.
+pub fn Ramp.first_tick_at(self, angle: Int) -> Int? {
+  if angle > @start_angle + @height { return none }
+  if angle <= @start_angle { return @start_tick }
+  @start_tick + ((angle - @start_angle) * @speed.ticks).ceil_div(@speed.angle)
+}
