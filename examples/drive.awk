@@ -1,0 +1,11 @@
+# Prints the arrival ticks of a 36-1 wheel's teeth, for an engine that revs from 800 to 4,000 rpm
+# and back every two seconds.
+#
+#     awk -v seconds=10 -f examples/drive.awk
+BEGIN {
+  for (slot = 30; tick <= seconds * 1000000; slot++) {
+    if (slot % 36 != 35) printf "%.0f\n", tick
+    rpm = 2400 - 1600 * cos(3.14159265 * tick / 1000000)
+    tick += 60000000 / 36 / rpm
+  }
+}
