@@ -10,6 +10,14 @@ pub data Match { target: Target, action: Action }
 // A channel sleeps while its comparator is armed, so no instruction can overwrite a match.
 pub type State = waiting(since: Tick) | running | armed(Match) | halted
 
+pub spec fn is_due(state: State, tick: Int, angle: Int) -> Bool {
+  match state {
+    :armed(Match { target: :angle(target), .. }) => angle >= target
+    :armed(Match { target: :tick(target), .. }) => tick >= target
+    else => false
+  }
+}
+
 pub type Channel {
   pub readonly priority: u8,
   pub readonly state: State = :waiting(0),
@@ -41,11 +49,7 @@ pub fn Channel.new(routine: Routine, start_angle: Int) -> Channel {
 // Fires the armed match if its target has been reached, and then returns that target.
 pub fn Channel.compare(edit self, now: Instant) -> Target? {
   // A match fires at its target or any distance past it, and never before.
-  claim (result is not none) == match old @state {
-    :armed(Match { target: :angle(angle), .. }) => now.angle >= angle
-    :armed(Match { target: :tick(tick), .. }) => now.tick >= tick
-    else => false
-  }
+  claim (result is not none) == is_due(old @state, now.tick, now.angle)
 
   // Once it has fired it's no longer armed, so it can't fire again.
   claim if result is none { identical(self, old self) } else { @state == :waiting(now.tick) }

@@ -24,6 +24,12 @@ pub proof fn never_falls(ramp: Ramp, earlier: Tick, later: Tick) {
 
 // Returns the first tick at which the estimate reaches `angle`, or none if that takes a new tooth.
 pub fn Ramp.first_tick_at(self, angle: Int) -> Int? {
+  claim every tick: Tick {
+    if tick >= @start_tick {
+      (@angle_at(tick) >= angle) == (result is some(first) and tick >= first)
+    }
+  }
+
   if angle > @start_angle + @height { return none }
   if angle <= @start_angle { return @start_tick }
   @start_tick + ((angle - @start_angle) * @speed.ticks).ceil_div(@speed.angle)

@@ -32,6 +32,12 @@ pub fn Wheel.teeth(self) -> Int { @slots - @missing }
 pub fn Wheel.angle_of(self, tooth: Int) -> Int {
   require 0 <= tooth <= @teeth()
 
+  claim if tooth < @slots - @missing {
+    0 <= tooth * 3600 - result * @slots < @slots
+  } else {
+    result == 3600
+  }
+
   if tooth == @teeth() { full_turn } else { tooth * full_turn / @slots }
 }
 
