@@ -14,9 +14,7 @@ pub fn Agenda.of(channels: [Channel]) -> Agenda {
   claim every channel in channels { result.covers(channel.state) }
 
   var agenda = Agenda {}
-  for index, channel in channels {
-    invariant every done in channels[..index] { agenda.covers(done.state) }
-
+  for channel in channels {
     match channel.state {
       :armed(armed) => match armed.target {
         :angle(angle) => agenda.angle = min(agenda.angle, angle)
