@@ -18,3 +18,17 @@
 4. No channel is served while one of higher priority is waiting.
 5. Equals take turns: no channel is served twice while another of its priority is kept waiting.
 6. Jumping over idle ticks changes nothing that's printed.
+
+## Other rules
+- A pin action that leaves the level as it was prints no line, but the service after it does.
+- Every pin keeps its level through a stall or a lost gap, unless a match on time changes it.
+- Of equals that have never been served, the lowest-numbered channel goes first.
+- A match by angle is timed at the tick when it fired, and a match by time takes the angle of that
+  tick. That's what the next match of the other kind is measured from.
+- Revolution 0 is the one in which the gap is first found. Revolutions that pass while the angle is
+  held aren't counted.
+- A wheel has at most 3,600 slots and at least two teeth. A tooth's angle is rounded down to a tenth
+  of a degree.
+- A program is checked whole before it runs. Teeth are read as they're needed, so a bad line ends a
+  trace partway, with no `end` line, and lines after the first tooth past `--until` aren't read.
+- With no teeth and no `--until`, only tick 0 runs.
