@@ -3,6 +3,8 @@ test "hex may be grouped, commented and in either case" {
     == Listing { bytes: [0xc0, 1, 0, 0, 0x0a, 0xff], line_numbers: [1, 1, 1, 1, 3, 3] }
 }
 
+test "a byte-order mark is ignored" { expect parse_hex("\u{feff}C0").bytes == [0xc0] }
+
 test "anything but whole bytes of hex is refused" {
   expect parse_hex("00\n{each("0", "0 0", "0x10", "zz", "-1")}") fails BadLine {
     number: 2,
