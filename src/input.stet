@@ -5,9 +5,6 @@ must not panic
 import codec
 import ./units { Tick }
 
-// Some editors begin a text file with this.
-const byte_order_mark = "\u{feff}"
-
 pub table Problem | message: Str {
   not_hex         | "expected bytes, each as two hex digits"
   not_a_tick      | "expected a tick: a whole number from 0 to 1,000,000,000,000,000"
@@ -21,7 +18,7 @@ pub data Listing { bytes: List<u8>, line_numbers: List<Int> }
 
 pub fn parse_hex(text: [u8]) -> Listing fails BadLine {
   var listing = Listing { bytes: [], line_numbers: [] }
-  for index, line in (text.strip_prefix(byte_order_mark) else text).split('\n').list() {
+  for index, line in without_byte_order_mark(text).split('\n').list() {
     for word in without_comment(line).words() {
       bytes = codec.from_hex(word) else fail BadLine { number: index + 1, problem: :not_hex }
       listing.bytes.extend(bytes)
@@ -49,3 +46,6 @@ pub fn parse_tooth(line: [u8], previous: Tick?) -> Tick? fails Problem {
 }
 
 fn without_comment(line: [u8]) -> [u8] { line[..line.find_or_end('#')] }
+
+// Some editors begin a text file with one.
+pub fn without_byte_order_mark(text: [u8]) -> [u8] { text.strip_prefix("\u{feff}") else text }

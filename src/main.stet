@@ -6,8 +6,9 @@ import ./event { Event }
 import ./input { BadLine }
 import ./machine { Machine }
 import ./program { Routine }
+import ./teeth { Parser }
 import ./trace
-import ./units { Tick }
+import ./units { Tick, max_tick }
 import ./wheel { Wheel }
 
 // Runs a program for the engine angle coprocessor, and prints each pin change and service delay.
@@ -26,9 +27,6 @@ Options is cli.Cli {
 
 // A mistake in one of the two files.
 data BadInput { file: Text, place: Text, message: Text }
-
-// Stops the reading of teeth, which may go on forever in a pipe.
-type PastTheEnd {}
 
 fn load(file: cli.File, is_raw: Bool) -> List<Routine> {
   contents = io.read(file.path())
@@ -50,23 +48,30 @@ fn bad_line(file: Str, line: BadLine) -> BadInput {
   BadInput { file, place: "line {line.number}", message: line.problem.message }
 }
 
-// Calls `visit` with each tooth up to `until`, and returns the last of them.
-fn each_tooth<E>(take teeth: io.Reader, until: Tick?, visit: fn(Tick) fails E) -> Tick? {
-  name = copy teeth.name
-  var last: Tick? = none, number = 0
-  teeth.each_line(line => {
-    number += 1
-    tooth = input.parse_tooth(line, last) catch problem {
-      fail bad_line(name, BadLine { number, problem })
+// Calls `visit` with the teeth up to `until` as they're read, and returns the last of them.
+fn read_teeth<E>(take reader: io.Reader, until: Tick, visit: fn([Tick]) fails E) -> Tick? {
+  var parser = Parser(until), ticks = List<Tick>(), is_open = true
+  while is_open and not parser.is_past_the_end {
+    unfinished = reader.buffered().size
+    is_open = reader.fill(unfinished + 1) > unfinished
+    text = reader.buffered()
+    whole = if is_open {
+      unfinished + 1 + (text[unfinished..].find_last('\n') else continue)
+    } else {
+      text.size
     }
 
-    tick = tooth else return
-    if until is some(end) and tick > end { fail PastTheEnd {} }
-    visit(tick)
-    last = tick
-  }) catch PastTheEnd(_) {}
+    ticks.clear()
+    parser.parse(text[..whole], edit ticks) catch line {
+      visit(ticks)
+      fail bad_line(reader.name, line)
+    }
 
-  last
+    visit(ticks)
+    reader.skip(whole)
+  }
+
+  parser.last_tooth
 }
 
 fn print_event(event: Event, edit line: List<u8>, print: fn([u8]) fails io.Error) {
@@ -78,10 +83,12 @@ fn print_event(event: Event, edit line: List<u8>, print: fn([u8]) fails io.Error
 fn run(options: Options) {
   var machine = Machine(options.wheel, load(options.program, options.raw)), line = List<u8>()
   io.with_stdout(print => {
-    teeth = io.reader_or_stdin(options.teeth?.path())
+    reader = io.reader_or_stdin(options.teeth?.path())
     print(trace.heading)
-    last_tooth = each_tooth(teeth, options.until, tick => {
-      machine.add_tooth(tick, event => print_event(event, edit line, print))
+    last_tooth = read_teeth(reader, options.until else max_tick, ticks => {
+      for tick in ticks {
+        machine.add_tooth(tick, event => print_event(event, edit line, print))
+      }
     })
 
     machine.finish(

@@ -8,7 +8,7 @@ const pulse = """
   """
 
 // On a 6-1 wheel, these show the gap, and then reach 120 degrees.
-const teeth = "# cranking\n100\n200\n400\n500\n\n600\n"
+const arrivals = "# cranking\n100\n200\n400\n500\n\n600\n"
 
 const until_the_pulse = """
           tick      rev  angle  event
@@ -27,7 +27,7 @@ const whole_trace = until_the_pulse + """
   """
 
 fn with_tool(scene: fn()) {
-  scenarios.run(main, autostart: false, files: [("pulse", pulse), ("teeth", teeth)], scene)
+  scenarios.run(main, autostart: false, files: [("pulse", pulse), ("teeth", arrivals)], scene)
 }
 
 test "the trace is the same for teeth from a file or a pipe, and for hex or raw bytes"
@@ -35,7 +35,7 @@ test "the trace is the same for teeth from a file or a pipe, and for hex or raw 
   with_tool(() => {
     expected = CommandResult { stdout: whole_trace }
     expect run_command("pulse teeth --wheel 6-1") == expected
-    expect run_command("pulse --wheel 6-1", input: teeth) == expected
+    expect run_command("pulse --wheel 6-1", input: arrivals) == expected
     write_file("raw", [0xc0, 1, 0, 0, 0x10, 1, 0x03, 0x84, 0x12, 0, 0, 0x14])
     expect run_command("raw teeth --raw --wheel 6-1") == expected
   })
