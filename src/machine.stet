@@ -12,7 +12,7 @@ import ./agenda { Agenda }
 import ./arbiter
 import ./channel { Channel, Instant }
 import ./crank { Crank }
-import ./event { Event, Kind }
+import ./entry { Entry, Kind, no_angle }
 import ./program { Routine }
 import ./units { Tick }
 import ./wheel { Wheel }
@@ -39,28 +39,34 @@ pub fn Machine.new(wheel: Wheel, routines: [Routine]) -> Machine {
 }
 
 // Runs up to the tooth's arrival, which has to be later than the last one's.
-pub fn Machine.add_tooth<E>(edit self, tick: Tick, emit: fn(Event) fails E) fails E {
+pub fn Machine.add_tooth<E>(edit self, tick: Tick, emit: fn(Entry) fails E) fails E {
   require tick >= @now
 
   @run_before(tick, emit)
-  if @crank.add_tooth(tick) is some(finding) { emit(@event(tick, :gap(finding))) }
+  kind: Kind = match @crank.add_tooth(tick) else return {
+    :found => :gap_found
+    :missed => :gap_missed
+    :lost => :gap_lost
+  }
+
+  emit(@entry(tick, kind, 0))
 }
 
 // Runs to the end of `last_tick`, with no more teeth.
-pub fn Machine.finish<E>(edit self, last_tick: Tick, emit: fn(Event) fails E) fails E {
+pub fn Machine.finish<E>(edit self, last_tick: Tick, emit: fn(Entry) fails E) fails E {
   require last_tick >= @now
 
   @run_before(last_tick + 1, emit)
   for index, channel in @channels {
     if channel.state is :waiting(since) {
-      emit(@event(last_tick, :still_waiting(index, last_tick - since)))
+      emit(Entry { ..@entry(last_tick, :still_waiting, index), number: last_tick - since })
     }
   }
 
-  emit(@event(last_tick, :end))
+  emit(@entry(last_tick, :end, 0))
 }
 
-fn Machine.run_before<E>(edit self, end: Size, emit: fn(Event) fails E) fails E {
+fn Machine.run_before<E>(edit self, end: Size, emit: fn(Entry) fails E) fails E {
   loop {
     tick = max(@now, @agenda.first_due(@crank.ramp, @unit_free_at))
     if tick >= end { break }
@@ -73,17 +79,23 @@ fn Machine.run_before<E>(edit self, end: Size, emit: fn(Event) fails E) fails E 
   @now = end
 }
 
-fn Machine.fire_matches<E>(edit self, tick: Tick, emit: fn(Event) fails E) fails E {
+fn Machine.fire_matches<E>(edit self, tick: Tick, emit: fn(Entry) fails E) fails E {
   now = Instant { tick, angle: @crank.ramp.angle_at(tick) }
   if not @agenda.has_match_due(now) { return }
   for index in 0..@channels.size {
     was_high = @channels[index].is_high
-    cause = @channels[index].compare(now)
-    if @channels[index].is_high != was_high { emit(@event(tick, :pin(index, not was_high, cause))) }
+    (kind, number) = match @channels[index].compare(now) else continue {
+      :angle(angle) => (Kind.pin_at_angle, angle)
+      :tick(target) => (Kind.pin_at_tick, target)
+    }
+
+    if @channels[index].is_high != was_high {
+      emit(Entry { ..@entry(tick, kind, index), number, is_high: not was_high })
+    }
   }
 }
 
-fn Machine.run_unit<E>(edit self, tick: Tick, emit: fn(Event) fails E) fails E {
+fn Machine.run_unit<E>(edit self, tick: Tick, emit: fn(Entry) fails E) fails E {
   if @service is some(Service { channel, instructions_left: 0 }) {
     @channels[channel].suspend(tick)
     @service = none
@@ -100,20 +112,20 @@ fn Machine.run_unit<E>(edit self, tick: Tick, emit: fn(Event) fails E) fails E {
   }
 
   if channel.is_high != was_high {
-    emit(@event(tick, :pin(service.channel, not was_high, none)))
+    emit(Entry { ..@entry(tick, :pin_by_instruction, service.channel), is_high: not was_high })
   }
 }
 
 // Returns none if no channel is waiting.
-fn Machine.begin_service<E>(edit self, tick: Tick, emit: fn(Event) fails E) -> Service? fails E {
+fn Machine.begin_service<E>(edit self, tick: Tick, emit: fn(Entry) fails E) -> Service? fails E {
   chosen = try arbiter.choose(@channels)
   :waiting(since) = @channels[chosen].state else panic("the arbiter chooses a waiting channel")
-  emit(@event(tick, :served(chosen, tick - since)))
+  emit(Entry { ..@entry(tick, :served, chosen), number: tick - since })
   @channels[chosen].begin_service(tick)
   Service { channel: chosen, instructions_left: instructions_per_service }
 }
 
-fn Machine.event(self, tick: Tick, kind: Kind) -> Event {
-  angle = if @crank.sync == :searching { none } else { @crank.ramp.angle_at(tick) }
-  Event { tick, angle, kind }
+fn Machine.entry(self, tick: Tick, kind: Kind, channel: Size) -> Entry {
+  angle = if @crank.sync == :searching { no_angle } else { @crank.ramp.angle_at(tick) }
+  Entry { tick, angle, kind, channel: u8(channel) }
 }

@@ -1,5 +1,6 @@
 import random
 import ./drives
+import ./events { Event }
 import ./model
 import ./program { Instruction }
 
@@ -10,16 +11,16 @@ const six_less_one = Wheel { slots: 6, missing: 1 }
 const cranking: List<Tick> = [100, 200, 400, 500]
 
 fn run(wheel: Wheel, routines: [Routine], teeth: [Tick], last_tick: Tick) -> List<Event> {
-  var machine = Machine(wheel, routines), events = List<Event>()
-  for tick in teeth { machine.add_tooth(tick, event => events.push(event)) }
-  machine.finish(last_tick, event => events.push(event))
-  events
+  var machine = Machine(wheel, routines), entries = List<Entry>()
+  for tick in teeth { machine.add_tooth(tick, entry => entries.push(entry)) }
+  machine.finish(last_tick, entry => entries.push(entry))
+  events.of(entries)
 }
 
 // Runs one channel, and returns the tick of each change of its pin, and its new level.
 fn pin_changes(code: List<Instruction>, teeth: [Tick], last_tick: Tick) -> List<(Int, Bool)> {
-  events = run(six_less_one, [Routine { priority: 0, code }], teeth, last_tick)
-  events.filter_map(event => {
+  seen = run(six_less_one, [Routine { priority: 0, code }], teeth, last_tick)
+  seen.filter_map(event => {
     if event.kind is :pin(_, is_high, _) { (Int(event.tick), is_high) } else { none }
   })
 }
@@ -107,8 +108,8 @@ test "the angle in a trace never runs backward, even with noisy teeth" (seed: u6
   wheel = drives.random_wheel(edit rng)
   teeth = drives.random_teeth(edit rng, wheel, noise: 15)
   every_other_tick = Routine { priority: 0, code: [:pin(:toggle), :jump(0)] }
-  events = run(wheel, [every_other_tick], teeth, (teeth.last() else 0) + 100)
-  expect events.filter_map(event => event.angle).is_sorted()
+  seen = run(wheel, [every_other_tick], teeth, (teeth.last() else 0) + 100)
+  expect seen.filter_map(event => event.angle).is_sorted()
 }
 
 test "each revolution has one spark, between the teeth around its angle" (seed: u64) {

@@ -2,7 +2,7 @@
 import cli
 import io
 import system
-import ./event { Event }
+import ./entry { Entry }
 import ./input { BadLine }
 import ./machine { Machine }
 import ./program { Routine }
@@ -74,27 +74,34 @@ fn read_teeth<E>(take reader: io.Reader, until: Tick, visit: fn([Tick]) fails E)
   parser.last_tooth
 }
 
-fn print_event(event: Event, edit line: List<u8>, print: fn([u8]) fails io.Error) {
-  line.clear()
-  trace.write(edit line, event)
-  print(line)
+const entries_at_once = 1024
+
+// Entries that are waiting to be printed, and room for their text.
+type Output { entries: List<Entry> = [], text: List<u8> = [] }
+
+fn Output.add(edit self, entry: Entry, print: fn([u8]) fails io.Error) {
+  @entries.push(entry)
+  if @entries.size == entries_at_once { @flush(print) }
+}
+
+fn Output.flush(edit self, print: fn([u8]) fails io.Error) {
+  size = trace.write(@entries, edit @text)
+  @entries.clear()
+  print(@text[..size])
 }
 
 fn run(options: Options) {
-  var machine = Machine(options.wheel, load(options.program, options.raw)), line = List<u8>()
+  var machine = Machine(options.wheel, load(options.program, options.raw)), output = Output {}
   io.with_stdout(print => {
     reader = io.reader_or_stdin(options.teeth?.path())
     print(trace.heading)
     last_tooth = read_teeth(reader, options.until else max_tick, ticks => {
-      for tick in ticks {
-        machine.add_tooth(tick, event => print_event(event, edit line, print))
-      }
+      for tick in ticks { machine.add_tooth(tick, entry => output.add(entry, print)) }
+      output.flush(print)
     })
 
-    machine.finish(
-      options.until else last_tooth else 0,
-      event => print_event(event, edit line, print),
-    )
+    machine.finish(options.until else last_tooth else 0, entry => output.add(entry, print))
+    output.flush(print)
   })
 }
 

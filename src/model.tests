@@ -1,7 +1,7 @@
 // A slow, plain coprocessor, written from README.md. It visits every tick, and shares only types
 // with the real one.
 import ./channel { Target }
-import ./event { Event, Kind }
+import ./events { Event, Kind }
 import ./program { Action, Routine }
 import ./units { Tick }
 import ./wheel { Wheel }

@@ -1,0 +1,27 @@
+// What the machine reports as it runs. A long drive has millions of entries, so each is small and
+// flat, and a pin's change shares one with the service that nearly always follows at once.
+import ./units { Tick }
+
+// Stands for the angle while the processor is searching for the gap.
+pub const no_angle = -1
+
+pub data Entry {
+  tick: Tick,
+  angle: Int,
+  kind: Kind,
+  channel: u8 = 0,
+  number: Int = 0,              // This is a match's target, or a channel's delay.
+  is_high: Bool = false,        // This is the pin's new level.
+  is_served_now: Bool = false,  // The channel whose match fired is served, with no delay.
+}
+
+pub type Kind =
+  | pin_at_angle
+  | pin_at_tick
+  | pin_by_instruction
+  | served
+  | still_waiting
+  | gap_found
+  | gap_missed
+  | gap_lost
+  | end

@@ -1,0 +1,74 @@
+// A trace in plain terms, with one event for each line.
+import ./channel { Target }
+import ./crank { Finding }
+import ./entry { Entry, no_angle }
+import ./units { Tick }
+
+// There's no angle while the processor is searching for the gap.
+pub data Event { tick: Tick, angle: Int?, kind: Kind }
+
+pub type Kind =
+  | pin(channel: Int, is_high: Bool, cause: Target?)  // There's no cause if an instruction set it.
+  | served(channel: Int, delay: Int)
+  | gap(Finding)
+  | still_waiting(channel: Int, delay: Int)
+  | end
+
+pub fn of(entries: [Entry]) -> List<Event> {
+  var events = List<Event>()
+  for entry in entries {
+    angle = if entry.angle == no_angle { none } else { entry.angle }
+    events.push(Event { tick: entry.tick, angle, kind: kind_of(entry) })
+    if entry.kind is :pin_at_angle | :pin_at_tick and entry.is_served_now {
+      events.push(Event { tick: entry.tick, angle, kind: :served(entry.channel, 0) })
+    }
+  }
+
+  events
+}
+
+fn kind_of(entry: Entry) -> Kind {
+  match entry.kind {
+    :pin_at_angle => :pin(entry.channel, entry.is_high, :angle(entry.number))
+    :pin_at_tick => :pin(entry.channel, entry.is_high, :tick(entry.number))
+    :pin_by_instruction => :pin(entry.channel, entry.is_high, none)
+    :served => :served(entry.channel, entry.number)
+    :still_waiting => :still_waiting(entry.channel, entry.number)
+    :gap_found => :gap(:found)
+    :gap_missed => :gap(:missed)
+    :gap_lost => :gap(:lost)
+    :end => :end
+  }
+}
+
+// Returns the event's line of the trace, the slow way.
+pub fn line(event: Event) -> Text {
+  (revolution, bearing) = match event.angle {
+    some(angle) => ("{angle / 3600}", degrees(angle))
+    none => ("-", "-")
+  }
+
+  tick = "{event.tick}".pad_start(12)
+  "{tick} {revolution.pad_start(8)}{bearing.pad_start(7)}  {describe(event.kind)}\n"
+}
+
+fn degrees(angle: Int) -> Text { "{angle % 3600 / 10}.{angle % 10}" }
+
+fn describe(kind: Kind) -> Text {
+  match kind {
+    :pin(channel, is_high, cause) => {
+      change = "ch{channel} pin {if is_high { "high" } else { "low" }}"
+      match cause {
+        some(:angle(angle)) => "{change}, armed for {degrees(angle)}"
+        some(:tick(tick)) => "{change}, armed for tick {tick}"
+        none => change
+      }
+    }
+    :served(channel, delay) => "ch{channel} served, delay {delay}"
+    :still_waiting(channel, delay) => "ch{channel} still waiting, delay {delay}"
+    :gap(:found) => "gap found"
+    :gap(:missed) => "gap missed, still counting teeth"
+    :gap(:lost) => "gap lost, angle held"
+    :end => "end"
+  }
+}
