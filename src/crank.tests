@@ -21,9 +21,9 @@ fn locked_crank() -> Crank {
 test "the angle stands still until the gap is found" {
   var crank = Crank(six_less_one)
   expect crank.turn([100, 100, 100, 200]) == []
-  expect crank.ramp.angle_at(9999) == 600 and crank.rpm() == 0
+  expect crank.ramp.angle_at(9999) == 600 and crank.ramp.rpm == 0
   expect crank.turn([100]) == [:found]
-  expect crank.ramp.angle_at(600) == 600 and crank.rpm() == 100_000
+  expect crank.ramp.angle_at(600) == 600 and crank.ramp.rpm == 100_000
 }
 
 test "the time before the first tooth isn't an interval" {
@@ -47,7 +47,7 @@ test "the estimate and the speed allow for the width of the gap" {
   _ = crank.turn([100, 100, 100])
   expect crank.ramp.angle_at(950) == 3300 and crank.ramp.angle_at(2000) == 3599
   _ = crank.turn([200])
-  expect crank.ramp.angle_at(1050) == 3900 and crank.rpm() == 100_000
+  expect crank.ramp.angle_at(1050) == 3900 and crank.ramp.rpm == 100_000
 }
 
 test "an early tooth makes the angle jump forward" {
@@ -82,5 +82,5 @@ test "a wheel of two teeth is followed" {
 test "the longest intervals don't overflow" {
   var crank = Crank(Wheel { slots: 3600, missing: 3598 })
   expect crank.turn([0, 1, 3599, 1]) == [:found]
-  expect crank.turn([max_tick - 3601]) == [] and crank.rpm() == 0
+  expect crank.turn([max_tick - 3601]) == [] and crank.ramp.rpm == 0
 }

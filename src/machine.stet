@@ -104,7 +104,7 @@ fn Machine.run_unit<E>(edit self, tick: Tick, emit: fn(Entry) fails E) fails E {
   service = @service else (@begin_service(tick, emit) else return)
   edit channel = @channels[service.channel]
   was_high = channel.is_high
-  @unit_free_at = tick + channel.execute(() => @crank.rpm())
+  @unit_free_at = tick + channel.execute(() => @crank.ramp.rpm)
   @service = if channel.state == :running {
     Service { ..service, instructions_left: service.instructions_left - 1 }
   } else {

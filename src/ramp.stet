@@ -1,11 +1,22 @@
 // The estimate of the angle from one tooth until the next. It climbs at the speed that was last
 // measured, and then levels off until the next tooth starts a new ramp.
-import ./units { Bearing, Tick, full_turn }
+import ./units { Tick, full_turn }
 
-// The wheel turned through `angle` in `ticks`.
-pub data Speed { angle: Int, ticks: Tick } where 1 <= angle <= full_turn, ticks >= 1
+pub type Interval = Tick where it >= 1
 
-pub data Ramp { start_tick: Tick, start_angle: Int, height: Bearing, speed: Speed }
+// The angle from one tooth to the next.
+pub type Span = u16 where 1 <= it <= full_turn
+
+// The wheel last turned through `span` in `interval`. There's a ramp for every tooth of a drive, so
+// the fields are narrow.
+pub data Ramp {
+  start_tick: Tick,
+  start_angle: Int,
+  interval: Interval,
+  span: Span,
+  height: u16 where it < full_turn,
+  rpm: i32,  // This is rounded down, and is 0 until the gap is found.
+}
 
 pub fn Ramp.angle_at(self, tick: Tick) -> Int {
   require tick >= @start_tick
@@ -13,7 +24,7 @@ pub fn Ramp.angle_at(self, tick: Tick) -> Int {
   claim @start_angle <= result <= @start_angle + @height
   claim if tick == @start_tick { result == @start_angle }
 
-  @start_angle + min((tick - @start_tick) * @speed.angle / @speed.ticks, @height)
+  @start_angle + min((tick - @start_tick) * Int(@span) / @interval, Int(@height))
 }
 
 pub proof fn never_falls(ramp: Ramp, earlier: Tick, later: Tick) {
@@ -32,5 +43,5 @@ pub fn Ramp.first_tick_at(self, angle: Int) -> Int? {
 
   if angle > @start_angle + @height { return none }
   if angle <= @start_angle { return @start_tick }
-  @start_tick + ((angle - @start_angle) * @speed.ticks).ceil_div(@speed.angle)
+  @start_tick + ((angle - @start_angle) * @interval + @span - 1) / Int(@span)
 }
