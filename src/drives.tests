@@ -58,3 +58,22 @@ fn random_instruction(edit rng: Rng, size: Int) -> Instruction {
     else => :at_angle(action, rng.below(3600))
   }
 }
+
+// Returns a loop of arithmetic that never sleeps, with numbers that are large enough to wrap.
+pub fn random_arithmetic(edit rng: Rng) -> List<Instruction> {
+  size = 1 + rng.below(12)
+  code = List.filled_by(size, _ => {
+    number = i16(rng.below(65536) - 32768)
+    match rng.below(16) {
+      0 => Instruction.load(number)
+      1 => :load_rpm
+      2 => :busy(u16(1 + rng.below(9)))
+      3 => :jump(u8(rng.below(size)))
+      4 | 5 => :divide(u16(1 + rng.below(9)))
+      6..=10 => :add(number)
+      else => :multiply(number)
+    }
+  })
+
+  code + [Instruction.jump(0)]
+}

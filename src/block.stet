@@ -1,0 +1,97 @@
+// Joins a channel's instructions into blocks, each of which runs in one step. Nothing outside a
+// channel can see its register, so only a block's total time and its last instruction matter.
+import ./program { Action, Instruction, max_instructions }
+
+// After this many instructions a channel has to wait its turn again, so a loop can't keep the unit.
+pub const instructions_per_service = 64
+
+// The number of an instruction. The one after a channel's last is a halt.
+pub type Address = u16 where it <= max_instructions
+
+// Any series of loads, sums and products comes to one of these, since they all wrap at 32 bits.
+pub data Linear { scale: i32 = 1, offset: i32 = 0 }
+
+// What the block's last instruction does, apart from arithmetic.
+pub type Ending = at_angle | after_ticks | pin | jump_if_below | halt | go_on
+
+// A block starts from A or the rpm, applies `before`, divides, and applies `after`.
+pub data Block {
+  reads_rpm: Bool = false,
+  rpm_delay: u32 = 0,  // The rpm is read this many ticks after the block begins.
+  before: Linear = Linear {},
+  divisor: u16 where it >= 1 = 1,
+  after: Linear = Linear {},
+  ending: Ending = :go_on,
+  action: Action = :keep,
+  operand: Linear = Linear {},  // This gives the ending's angle, delay or limit, from the new A.
+  branch: Address = 0,
+  next: Address,
+  instructions: u8 = 0,
+  ticks: u32 = 0,
+}
+
+// Returns the block that begins at `start`, with at least one instruction and at most `limit`.
+pub fn Block.of(code: [Instruction], start: Address, limit: Int) -> Block {
+  require 1 <= limit <= instructions_per_service
+
+  var block = Block { next: start }
+  while block.ending == :go_on and block.instructions < limit {
+    instruction = code.get(block.next) else Instruction.halt
+
+    // A pin's change is printed, so it has to wait for any match that fires before it.
+    if instruction is :pin(_) and block.instructions > 0 { break }
+    if instruction is :divide(_) and block.divisor > 1 { break }
+    block.append(instruction)
+  }
+
+  block
+}
+
+fn Block.append(edit self, instruction: Instruction) {
+  if instruction != :halt { @next += 1 }
+  edit last = if @divisor > 1 { @after } else { @before }
+  match instruction {
+    :halt => @ending = :halt
+    :busy(_) => {}
+    :pin(action) => (@ending, @action) = (:pin, action)
+    :at_angle(action, bearing) => @end_with(:at_angle, action, constant(i32(bearing)))
+    :at_angle_in_a(action) => @end_with(:at_angle, action, Linear {})
+    :after_ticks(action, ticks) => @end_with(:after_ticks, action, constant(ticks))
+    :after_ticks_in_a(action) => @end_with(:after_ticks, action, Linear {})
+    :load(number) => @start_over(reads_rpm: false, before: constant(number))
+    :load_rpm => @start_over(reads_rpm: true, before: Linear {})
+    :add(number) => last.offset = last.offset +% i32(number)
+    :multiply(number) => last = Linear {
+      scale: last.scale *% i32(number),
+      offset: last.offset *% i32(number),
+    }
+    :divide(number) => @divisor = number
+    :jump(target) => @next = target
+    :jump_if_below(target, number) => {
+      @end_with(:jump_if_below, :keep, constant(number))
+      @branch = target
+    }
+  }
+
+  @instructions += 1
+  @ticks += if instruction is :busy(ticks) { ticks } else { 1 }
+}
+
+fn constant(number: i32) -> Linear { Linear { scale: 0, offset: number } }
+
+fn Block.end_with(edit self, ending: Ending, action: Action, operand: Linear) {
+  (@ending, @action, @operand) = (ending, action, operand)
+}
+
+// A load makes the arithmetic so far pointless.
+fn Block.start_over(edit self, reads_rpm: Bool, before: Linear) {
+  (@reads_rpm, @rpm_delay) = (reads_rpm, if reads_rpm { @ticks } else { 0 })
+  (@before, @divisor, @after) = (before, 1, Linear {})
+}
+
+pub inline fn Linear.at(self, number: i32) -> i32 { number *% @scale +% @offset }
+
+// Returns the new A.
+pub inline fn Block.compute(self, a: i32, rpm: i32) -> i32 {
+  @after.at(@before.at(if @reads_rpm { rpm } else { a }) / i32(@divisor))
+}
