@@ -1,69 +1,46 @@
-// A summary of what the channels are waiting for, so that an idle tick or tooth needs no look at
-// each of them.
-import ./channel { Channel, Instant, State, is_due }
-import ./ramp { Ramp }
-import ./units { Tick }
+// The tick on which each channel's match will fire. It's a tournament tree, so that finding the
+// first is free and changing one takes four steps, with no branches.
+import ./program { ChannelNumber, max_channels }
+import ./units { DueTick, out_of_reach }
 
-// No run reaches this tick or angle.
-pub const out_of_reach = Int.max_value()
+// A tick and a channel in one number, so that of matches on the same tick, the lowest-numbered
+// channel's comes first.
+pub type Key = Int where 0 <= it < (out_of_reach + 1) * max_channels
 
-// The earliest targets that are armed, and whether any channel wants the execution unit.
-pub data Agenda { tick: Int = out_of_reach, angle: Int = out_of_reach, wants_unit: Bool = false }
+pub inline fn key_of(tick: DueTick, channel: ChannelNumber) -> Key { tick * max_channels + channel }
+pub inline fn tick_of(key: Key) -> DueTick { key >> 4 }
+pub inline fn channel_of(key: Key) -> ChannelNumber { key & 15 }
 
-pub fn Agenda.of(channels: [Channel]) -> Agenda {
-  claim every channel in channels { result.covers(channel.state) }
+// Node 1 is the root, and node n has the lesser of nodes 2n and 2n + 1. The leaves are the
+// channels.
+pub type Agenda { nodes: [Key; 2 * max_channels] }
 
-  var agenda = Agenda {}
-  for channel in channels {
-    match channel.state {
-      :armed(armed) => match armed.target {
-        :angle(angle) => agenda.angle = min(agenda.angle, angle)
-        :tick(tick) => agenda.tick = min(agenda.tick, tick)
-      }
-      :waiting(_) | :running => agenda.wants_unit = true
-      :halted => {}
-    }
-  }
-
+pub fn Agenda.new() -> Agenda {
+  var agenda = Agenda { nodes: [0; 2 * max_channels] }
+  for channel in 0..max_channels { agenda.set(channel, out_of_reach) }
   agenda
 }
 
-pub fn Agenda.has_match_due(self, now: Instant) -> Bool { now.tick >= @tick or now.angle >= @angle }
+pub inline fn Agenda.first(self) -> Key { @nodes[1] }
 
-// Returns the first tick at which anything is due, unless a tooth comes first. It may be past.
-pub fn Agenda.first_due(self, ramp: Ramp, unit_free_at: Int) -> Int {
-  next_match = min(@tick, ramp.first_tick_at(@angle) else out_of_reach)
-  if @wants_unit { min(next_match, unit_free_at) } else { next_match }
+pub inline fn Agenda.first_apart_from(self, channel: ChannelNumber) -> Key {
+  leaf = max_channels + channel
+  min(
+    min(@nodes[leaf ^ 1], @nodes[(leaf >> 1) ^ 1]),
+    min(@nodes[(leaf >> 2) ^ 1], @nodes[(leaf >> 3) ^ 1]),
+  )
 }
 
-spec fn Agenda.covers(self, state: State) -> Bool {
-  match state {
-    :armed(armed) => match armed.target {
-      :angle(angle) => @angle <= angle
-      :tick(tick) => @tick <= tick
-    }
-    :waiting(_) | :running => @wants_unit
-    :halted => true
-  }
-}
-
-pub proof fn no_due_match_is_overlooked(channels: [Channel], now: Instant) {
-  require channels.any(channel => is_due(channel.state, now.tick, now.angle))
-
-  claim Agenda.of(channels).has_match_due(now)
-}
-
-// On a tick that's jumped over, no match is due, and the unit is busy or nobody wants it.
-pub proof fn skipped_ticks_are_idle(
-  channels: [Channel],
-  ramp: Ramp,
-  unit_free_at: Int,
-  tick: Tick,
-) {
-  require ramp.start_tick <= tick < Agenda.of(channels).first_due(ramp, unit_free_at)
-
-  claim every channel in channels { not is_due(channel.state, tick, ramp.angle_at(tick)) }
-  claim every channel in channels {
-    if channel.state is :waiting(_) | :running { tick < unit_free_at }
-  }
+pub inline fn Agenda.set(edit self, channel: ChannelNumber, tick: DueTick) {
+  leaf = max_channels + channel
+  of_one = key_of(tick, channel)
+  of_two = min(of_one, @nodes[leaf ^ 1])
+  of_four = min(of_two, @nodes[(leaf >> 1) ^ 1])
+  of_eight = min(of_four, @nodes[(leaf >> 2) ^ 1])
+  of_all = min(of_eight, @nodes[(leaf >> 3) ^ 1])
+  @nodes[leaf] = of_one
+  @nodes[leaf >> 1] = of_two
+  @nodes[leaf >> 2] = of_four
+  @nodes[leaf >> 3] = of_eight
+  @nodes[1] = of_all
 }

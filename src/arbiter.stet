@@ -1,41 +1,69 @@
-// Decides which waiting channel gets the execution unit.
-import ./channel { Channel }
+// Keeps track of the channels that are waiting, and decides which gets the execution unit.
+import masks
+import ./program { ChannelNumber, max_channels }
+import ./units { Tick }
 
-pub fn choose(channels: [Channel]) -> Size? {
-  // The unit isn't left idle while a channel waits.
-  claim (result is not none) == channels.any(channel => channel.state is :waiting(_))
-  claim if result is some(chosen) {
-    chosen < channels.size and channels[chosen].state is :waiting(_)
+pub type Arbiter {
+  priorities: [u8; max_channels] = [0; max_channels],
+  last_served: [Int; max_channels] = [never_served; max_channels],
+  since: [Tick; max_channels] = [0; max_channels],
+  waiting: u16 = 0,  // This has a bit for each channel.
+}
+
+const never_served = -1
+
+// Every channel waits at the start.
+pub fn Arbiter.new(priorities: [u8]) -> Arbiter {
+  require priorities.size <= max_channels
+
+  var arbiter = Arbiter {}
+  for channel, priority in priorities {
+    arbiter.priorities[channel] = priority
+    arbiter.begin_wait(channel, 0)
   }
 
-  // No waiting channel has a higher priority.
-  claim if result is some(chosen) {
-    every other in channels {
-      if other.state is :waiting(_) { other.priority <= channels[chosen].priority }
-    }
-  }
+  arbiter
+}
 
-  // A channel that has had a turn waits until each waiting equal has had one since.
-  claim if result is some(chosen) and channels[chosen].last_served is some(last_turn) {
-    every other in channels {
-      if other.state is :waiting(_) and other.priority == channels[chosen].priority {
-        other.last_served is some(other_turn) and other_turn >= last_turn
-      }
-    }
-  }
+pub inline fn Arbiter.is_anyone_waiting(self) -> Bool { @waiting != 0 }
 
-  var best: Size? = none
-  for index, channel in channels {
-    if channel.state is not :waiting(_) { continue }
-    if best is some(leader) and not goes_before(channel, channels[leader]) { continue }
-    best = index
+pub inline fn Arbiter.is_waiting(self, channel: ChannelNumber) -> Bool {
+  ((@waiting >> channel) & 1) == 1
+}
+
+pub inline fn Arbiter.delay(self, channel: ChannelNumber, now: Tick) -> Int {
+  now - @since[channel]
+}
+
+pub inline fn Arbiter.begin_wait(edit self, channel: ChannelNumber, now: Tick) {
+  @waiting |= u16(1) << channel
+  @since[channel] = now
+}
+
+pub inline fn Arbiter.end_wait(edit self, channel: ChannelNumber) {
+  @waiting &= ~(u16(1) << channel)
+}
+
+pub inline fn Arbiter.record_turn(edit self, channel: ChannelNumber, now: Tick) {
+  @last_served[channel] = now
+}
+
+pub inline fn Arbiter.choose(self) -> ChannelNumber {
+  require @is_anyone_waiting()
+
+  var best: ChannelNumber = masks.first_set_bit(@waiting)
+  var rest = masks.clear_first_set_bit(@waiting)
+  while rest != 0 {
+    rival = masks.first_set_bit(rest)
+    best = if @rank(rival) > @rank(best) { rival } else { best }
+    rest = masks.clear_first_set_bit(rest)
   }
 
   best
 }
 
-// Equals tie only if neither has been served yet, and then the lower-numbered one goes first.
-fn goes_before(a: Channel, b: Channel) -> Bool {
-  if a.priority != b.priority { return a.priority > b.priority }
-  (a.last_served else -1) < (b.last_served else -1)
+// A step in priority outweighs any time. Equals tie only if neither has been served yet, and then
+// the lower-numbered one goes first.
+inline fn Arbiter.rank(self, channel: ChannelNumber) -> Int {
+  (Int(@priorities[channel]) << 52) - @last_served[channel]
 }

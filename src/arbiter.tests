@@ -1,16 +1,12 @@
-import ./program { Routine }
-
-fn waiting_channels(priorities: [u8]) -> List<Channel> {
-  priorities.map(priority => Channel(Routine { priority, code: [] }, 0))
-}
-
 // Returns the order in which channels are served if each asks again at once.
 fn turns(priorities: [u8], count: Size) -> List<Int> {
-  var channels = waiting_channels(priorities), order = List<Int>()
+  var arbiter = Arbiter(priorities), order = List<Int>()
   for tick in 0..count {
-    chosen = choose(channels) else break
-    channels[chosen].begin_service(tick)
-    channels[chosen].suspend(tick + 1)
+    if not arbiter.is_anyone_waiting() { break }
+    chosen = arbiter.choose()
+    arbiter.end_wait(chosen)
+    arbiter.record_turn(chosen, tick)
+    arbiter.begin_wait(chosen, tick + 1)
     order.push(chosen)
   }
 
@@ -24,9 +20,15 @@ test "the highest priority is served, and its equals take turns" {
 }
 
 test "a channel that isn't waiting is passed over" {
-  var channels = waiting_channels([9, 1])
-  channels[0].begin_service(0)
-  expect choose(channels) == 1
-  channels[1].begin_service(1)
-  expect choose(channels) is none
+  var arbiter = Arbiter([9, 1])
+  arbiter.end_wait(0)
+  expect arbiter.choose() == 1
+  arbiter.end_wait(1)
+  expect not arbiter.is_anyone_waiting()
+}
+
+test "no wait is long enough to make up for a lower priority" {
+  var arbiter = Arbiter([254, 255])
+  arbiter.record_turn(1, units.max_tick)
+  expect arbiter.choose() == 1
 }

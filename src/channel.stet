@@ -1,136 +1,85 @@
-// A channel: a routine with its register, a pin, and a comparator that switches the pin.
-import ./program { Action, Instruction, Routine }
+// A channel: its place in its code, a register, a pin, and a comparator that switches the pin.
+import ./block { Address, Block }
+import ./program { Action }
 import ./units { Bearing, Tick, full_turn }
 
 pub data Instant { tick: Tick, angle: Int }
 
-pub type Target = angle(Int) | tick(Int)
-pub data Match { target: Target, action: Action }
-
 // A channel sleeps while its comparator is armed, so no instruction can overwrite a match.
-pub type State = waiting(since: Tick) | running | armed(Match) | halted
-
-pub spec fn is_due(state: State, tick: Int, angle: Int) -> Bool {
-  match state {
-    :armed(Match { target: :angle(target), .. }) => angle >= target
-    :armed(Match { target: :tick(target), .. }) => tick >= target
-    else => false
-  }
-}
+pub type Comparator = disarmed | at_angle | at_tick
 
 pub type Channel {
-  pub readonly priority: u8,
-  pub readonly state: State = :waiting(0),
+  pub readonly comparator: Comparator = :disarmed,
   pub readonly is_high: Bool = false,
-  pub readonly last_served: Tick? = none,
-  code: List<Instruction>,
-  next: Size = 0,
+  action: Action = :keep,
+  pub readonly next: Address = 0,
   a: i32 = 0,
+  pub readonly target: Int = 0,
 
   // Where the last match was meant to happen. The next one is measured from here, and not from the
   // moment that it's armed, so a late service can't make it skip a revolution or drift.
   mark: Instant,
 }
-  // Only firing disarms a match.
-  claim every method {
-    if old @state is :armed(armed) and @state != old @state {
-      @state is :waiting(_) and @is_high == level_after(armed.action, old @is_high)
-    }
-  }
 
-pub fn Channel.new(routine: Routine, start_angle: Int) -> Channel {
-  Channel {
-    priority: routine.priority,
-    code: routine.code,
-    mark: Instant { tick: 0, angle: start_angle },
+pub fn Channel.new(start_angle: Int) -> Channel {
+  Channel { mark: Instant { tick: 0, angle: start_angle } }
+}
+
+pub inline fn Channel.is_due(self, now: Instant) -> Bool {
+  match @comparator {
+    :at_angle => now.angle >= @target
+    :at_tick => now.tick >= @target
+    :disarmed => false
   }
 }
 
-// Fires the armed match if its target has been reached, and then returns that target.
-pub fn Channel.compare(edit self, now: Instant) -> Target? {
-  // A match fires at its target or any distance past it, and never before.
-  claim (result is not none) == is_due(old @state, now.tick, now.angle)
+pub inline fn Channel.fire(edit self, now: Instant) {
+  require @is_due(now)
 
-  // Once it has fired it's no longer armed, so it can't fire again.
-  claim if result is none { identical(self, old self) } else { @state == :waiting(now.tick) }
-
-  :armed(Match { target, action }) = @state else return none
-  match target {
-    :angle(angle) if now.angle >= angle => @mark = Instant { ..now, angle }
-    :tick(tick) if now.tick >= tick => @mark = Instant { ..now, tick }
-    else => return none
+  @mark = if @comparator == :at_angle {
+    Instant { ..now, angle: @target }
+  } else {
+    Instant { ..now, tick: @target }
   }
 
-  @is_high = level_after(action, @is_high)
-  @state = :waiting(now.tick)
-  target
+  @is_high = level_after(@action, @is_high)
+  @comparator = :disarmed
 }
 
-pub fn Channel.begin_service(edit self, tick: Tick) {
-  require @state is :waiting(_)
+// Runs the block at the channel's place. `rpm` is what the block reads, if it does.
+pub inline fn Channel.execute(edit self, block: Block, rpm: i32) {
+  require @comparator == :disarmed
 
-  @state = :running
-  @last_served = tick
+  @a = block.compute(@a, rpm)
+  @next = block.next
+  operand = Int(block.operand.at(@a))
+  if block.ending == :at_angle {
+    (@comparator, @action, @target) = (:at_angle, block.action, next_pass(operand, @mark.angle))
+  } else if block.ending == :after_ticks {
+    (@comparator, @action, @target) = (:at_tick, block.action, @mark.tick + max(operand, 0))
+  } else if block.ending == :pin {
+    @is_high = level_after(block.action, @is_high)
+  } else if block.ending == :jump_if_below and @a < operand {
+    @next = block.branch
+  }
 }
 
-// Sends the channel back to wait, and keeps its place in its code.
-pub fn Channel.suspend(edit self, tick: Tick) {
-  require @state == :running
+// Returns the first angle past `after` that's a whole number of revolutions from `angle`.
+inline fn next_pass(angle: Int, after: Int) -> Int {
+  claim after < result <= after + full_turn
+    and result.floor_mod(full_turn) == angle.floor_mod(full_turn)
 
-  @state = :waiting(tick)
+  after + 1 + (angle - after - 1).floor_mod(full_turn)
 }
 
-// Runs one instruction, and returns how many ticks it takes.
-pub fn Channel.execute(edit self, rpm: fn() -> i32) -> Int {
-  require @state == :running
-
-  claim result >= 1
-
-  // Running off the end of the code halts the channel.
-  instruction = @code.get(@next) else Instruction.halt
-  @next += 1
-  match instruction {
-    :halt => @state = :halted
-    :busy(ticks) => return ticks
-    :pin(action) => @is_high = level_after(action, @is_high)
-    :at_angle(action, bearing) => @arm_at_angle(action, bearing)
-    :at_angle_in_a(action) => @arm_at_angle(action, Int(@a).floor_mod(full_turn))
-    :after_ticks(action, ticks) => @arm_after(action, ticks)
-    :after_ticks_in_a(action) => @arm_after(action, max(Int(@a), 0))
-    :load(number) => @a = number
-    :load_rpm => @a = rpm()
-    :add(number) => @a = @a +% i32(number)
-    :multiply(number) => @a = @a *% i32(number)
-    :divide(number) => @a /= i32(number)
-    :jump(target) => @next = target
-    :jump_if_below(target, number) => if @a < number { @next = target }
+// The table has two bits for each action: the level that it leaves a low pin at, and a high one.
+inline fn level_after(action: Action, is_high: Bool) -> Bool {
+  claim result == match action {
+    :low => false
+    :high => true
+    :toggle => not is_high
+    :keep => is_high
   }
 
-  1
-}
-
-fn Channel.arm_at_angle(edit self, action: Action, bearing: Bearing) {
-  require @state == :running
-
-  @state = :armed(Match { target: :angle(next_pass(bearing, @mark.angle)), action })
-}
-
-fn Channel.arm_after(edit self, action: Action, ticks: Size) {
-  require @state == :running
-
-  @state = :armed(Match { target: :tick(@mark.tick + ticks), action })
-}
-
-// Returns the first angle past `after` that has this bearing.
-fn next_pass(bearing: Bearing, after: Int) -> Int {
-  claim after < result <= after + full_turn and result.floor_mod(full_turn) == bearing
-
-  after + 1 + (bearing - after - 1).floor_mod(full_turn)
-}
-
-table level_after(action: Action, is_high: Bool) -> Bool {
-  :low    | _ => false
-  :high   | _ => true
-  :toggle | _ => not is_high
-  :keep   | _ => is_high
+  ((0b10_01_11_00 >> (2 * Int(action) + Int(is_high))) & 1) == 1
 }

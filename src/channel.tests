@@ -1,49 +1,74 @@
+import ./events { Target }
+import ./program { Instruction }
+
+// A channel with its code.
+data Rig { channel: Channel, code: List<Instruction> }
+
 // Returns a channel that starts at 10 degrees.
-fn channel_of(code: List<Instruction>) -> Channel { Channel(Routine { priority: 0, code }, 100) }
+fn rig_of(code: List<Instruction>) -> Rig { Rig { channel: Channel(100), code } }
 
 // Serves the channel until it sleeps or halts, at 3,000 rpm, and returns the ticks that it took.
-fn Channel.serve(edit self) -> Int {
-  @begin_service(0)
+fn Rig.serve(edit self) -> Int {
   var ticks = 0
-  while @state == :running { ticks += @execute(() => 3000) }
-  ticks
+  loop {
+    block = Block.of(@code, @channel.next, 64)
+    @channel.execute(block, 3000)
+    ticks += block.ticks
+    if block.ending == :halt or @channel.comparator != :disarmed { return ticks }
+  }
 }
 
-fn Channel.next_target(edit self) -> Target? {
+fn Rig.target(self) -> Target? {
+  match @channel.comparator {
+    :at_angle => :angle(@channel.target)
+    :at_tick => :tick(@channel.target)
+    :disarmed => none
+  }
+}
+
+fn Rig.next_target(edit self) -> Target? {
   _ = @serve()
-  if @state is :armed(armed) { armed.target } else { none }
+  @target()
+}
+
+// Fires the match if it's due, and then returns its target.
+fn Rig.compare(edit self, now: Instant) -> Target? {
+  if not @channel.is_due(now) { return none }
+  target = @target()
+  @channel.fire(now)
+  target
 }
 
 test "a match fires once, when its angle is reached or jumped over" {
-  var channel = channel_of([:at_angle(:toggle, 500)])
-  expect channel.next_target() == :angle(500)
-  expect channel.compare(Instant { tick: 7, angle: 499 }) is none and not channel.is_high
-  expect channel.compare(Instant { tick: 8, angle: each(500, 900) }) == :angle(500)
-  expect channel.compare(Instant { tick: 9, angle: 900 }) is none
-  expect channel.is_high and channel.state == :waiting(8)
+  var rig = rig_of([:at_angle(:toggle, 500)])
+  expect rig.next_target() == :angle(500)
+  expect rig.compare(Instant { tick: 7, angle: 499 }) is none and not rig.channel.is_high
+  expect rig.compare(Instant { tick: 8, angle: each(500, 900) }) == :angle(500)
+  expect rig.compare(Instant { tick: 9, angle: 900 }) is none
+  expect rig.channel.is_high and rig.channel.comparator == :disarmed
 }
 
 test "an angle that was jumped over before it was armed isn't put off for a revolution" {
-  var channel = channel_of([:at_angle(:high, 500), :at_angle(:low, 520)])
-  _ = channel.serve()
-  _ = channel.compare(Instant { tick: 8, angle: 600 })
-  expect channel.next_target() == :angle(520)
+  var rig = rig_of([:at_angle(:high, 500), :at_angle(:low, 520)])
+  _ = rig.serve()
+  _ = rig.compare(Instant { tick: 8, angle: 600 })
+  expect rig.next_target() == :angle(520)
 }
 
 test "arming the same angle again waits for the next revolution" {
-  var channel = channel_of([:at_angle(:high, 500), :jump(0)])
-  _ = channel.serve()
-  _ = channel.compare(Instant { tick: 8, angle: 500 })
-  expect channel.next_target() == :angle(4100)
+  var rig = rig_of([:at_angle(:high, 500), :jump(0)])
+  _ = rig.serve()
+  _ = rig.compare(Instant { tick: 8, angle: 500 })
+  expect rig.next_target() == :angle(4100)
 }
 
 test "a delay counts from the last match, and a late one doesn't add drift" {
-  var channel = channel_of([:at_angle(:high, 500), :after_ticks(:toggle, 30), :jump(1)])
-  _ = channel.serve()
-  _ = channel.compare(Instant { tick: 8, angle: 600 })
-  expect channel.next_target() == :tick(38)
-  _ = channel.compare(Instant { tick: 45, angle: 700 })
-  expect channel.next_target() == :tick(68)
+  var rig = rig_of([:at_angle(:high, 500), :after_ticks(:toggle, 30), :jump(1)])
+  _ = rig.serve()
+  _ = rig.compare(Instant { tick: 8, angle: 600 })
+  expect rig.next_target() == :tick(38)
+  _ = rig.compare(Instant { tick: 45, angle: 700 })
+  expect rig.next_target() == :tick(68)
 }
 
 test "the register can give an angle or a delay" {
@@ -55,23 +80,23 @@ test "the register can give an angle or a delay" {
   ]
 
   for (code, target) in cases {
-    var channel = channel_of(code)
-    expect channel.next_target() == target
+    var rig = rig_of(code)
+    expect rig.next_target() == target
   }
 }
 
 test "arithmetic wraps at 32 bits, and division rounds toward zero" {
-  var channel = channel_of([:load(-32768), :multiply(-32768), :multiply(2), :add(-1)])
-  _ = channel.serve()
-  expect channel.a == 2_147_483_647
+  var rig = rig_of([:load(-32768), :multiply(-32768), :multiply(2), :add(-1)])
+  _ = rig.serve()
+  expect rig.channel.a == 2_147_483_647
 
-  channel = channel_of([:load(-7), :divide(2)])
-  _ = channel.serve()
-  expect channel.a == -3
+  rig = rig_of([:load(-7), :divide(2)])
+  _ = rig.serve()
+  expect rig.channel.a == -3
 }
 
 test "a loop takes a tick for each instruction, and busy takes its own count" {
-  var channel = channel_of([:pin(:toggle), :add(1), :jump_if_below(0, 3), :busy(100)])
-  expect channel.serve() == 3 * 3 + 100 + 1
-  expect channel.is_high and channel.state == :halted
+  var rig = rig_of([:pin(:toggle), :add(1), :jump_if_below(0, 3), :busy(100)])
+  expect rig.serve() == 3 * 3 + 100 + 1
+  expect rig.channel.is_high and rig.channel.next == 4 and rig.channel.comparator == :disarmed
 }

@@ -62,15 +62,40 @@ pub type Crank {
   claim if @sync == :searching { @tooth == sync_tooth and @ramp.height == 0 }
 
 pub fn Crank.new(wheel: Wheel) -> Crank {
-  start_angle = wheel.angle_of(sync_tooth)
   Crank {
     wheel,
     teeth: List.filled_by(wheel.teeth(), number => Tooth.of(wheel, number)),
-    ramp: Ramp { start_tick: 0, start_angle, interval: max_tick, span: 1, height: 0, rpm: 0 },
+    ramp: ramp_at_rest(wheel),
   }
 }
 
-pub inline fn Crank.add_tooth(edit self, tick: Tick) -> Finding? {
+pub fn ramp_at_rest(wheel: Wheel) -> Ramp {
+  Ramp {
+    start_tick: 0,
+    start_angle: wheel.angle_of(sync_tooth),
+    interval: max_tick,
+    span: 1,
+    height: 0,
+    rpm: 0,
+  }
+}
+
+// What the crankshaft did over some teeth. The first ramp is the one that it was on before them,
+// and each finding has the index of its tooth's ramp.
+pub data Motion { ramps: List<Ramp> = [], findings: List<(Size, Finding)> = [] }
+
+// Adds the teeth, and replaces what `motion` had with what they show.
+pub fn Crank.add_teeth(edit self, ticks: [Tick], edit motion: Motion) {
+  motion.findings.clear()
+  motion.ramps.clear()
+  motion.ramps.push(@ramp)
+  for tick in ticks {
+    if @add_tooth(tick) is some(finding) { motion.findings.push((motion.ramps.size, finding)) }
+    motion.ramps.push(@ramp)
+  }
+}
+
+inline fn Crank.add_tooth(edit self, tick: Tick) -> Finding? {
   require tick > @ramp.start_tick or (tick == @ramp.start_tick and not @has_turned)
 
   // The estimate doesn't step back as the tooth arrives, however late that is.

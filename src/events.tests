@@ -1,11 +1,12 @@
 // A trace in plain terms, with one event for each line.
-import ./channel { Target }
 import ./crank { Finding }
 import ./entry { Entry, no_angle }
 import ./units { Tick }
 
 // There's no angle while the processor is searching for the gap.
 pub data Event { tick: Tick, angle: Int?, kind: Kind }
+
+pub type Target = angle(Int) | tick(Int)
 
 pub type Kind =
   | pin(channel: Int, is_high: Bool, cause: Target?)  // There's no cause if an instruction set it.

@@ -1,4 +1,5 @@
 import random
+import ./crank { Crank }
 import ./drives
 import ./events { Event }
 import ./model
@@ -10,11 +11,24 @@ const six_less_one = Wheel { slots: 6, missing: 1 }
 // These teeth show the gap, so the angle is known to be 60 degrees at tick 500.
 const cranking: List<Tick> = [100, 200, 400, 500]
 
-fn run(wheel: Wheel, routines: [Routine], teeth: [Tick], last_tick: Tick) -> List<Event> {
-  var machine = Machine(wheel, routines), entries = List<Entry>()
-  for tick in teeth { machine.add_tooth(tick, entry => entries.push(entry)) }
-  machine.finish(last_tick, entry => entries.push(entry))
-  events.of(entries)
+// Hands the machine `teeth_at_once` teeth at a time, and takes its entries `batch_size` at a time.
+fn run(
+  wheel: Wheel,
+  routines: [Routine],
+  teeth: [Tick],
+  last_tick: Tick,
+  teeth_at_once: Size = 1000,
+  batch_size: Size = 1000,
+) -> List<Event> {
+  var machine = Machine(wheel, routines, batch_size), shaft = Crank(wheel), motion = Motion {}
+  var entries = List<Entry>(), flushed = List<Entry>()
+  for ticks in teeth.chunks(teeth_at_once) {
+    shaft.add_teeth(ticks, edit motion)
+    machine.follow(motion, edit entries, (edit full) => flushed.append(full.take()))
+  }
+
+  machine.finish(last_tick, edit entries, (edit full) => flushed.append(full.take()))
+  events.of(flushed + entries)
 }
 
 // Runs one channel, and returns the tick of each change of its pin, and its new level.
@@ -98,7 +112,28 @@ test "the machine agrees with a model that visits every tick" (seed: u64) {
   teeth = drives.random_teeth(edit rng, wheel, noise: 40)
   routines = drives.random_routines(edit rng)
   last_tick = (teeth.last() else 0) + rng.below(2) * rng.below(200)
-  expect run(wheel, routines, teeth, last_tick) == model.run(wheel, routines, teeth, last_tick)
+  expected = model.run(wheel, routines, teeth, last_tick)
+  expect run(wheel, routines, teeth, last_tick) == expected
+  expect run(wheel, routines, teeth, last_tick, 1 + rng.below(8), 2 + rng.below(8)) == expected
+}
+
+test "it agrees with the model on all 16 channels, when some of them never sleep" (seed: u64) {
+  var rng = random.new(seed), routines = List<Routine>()
+  wheel = drives.random_wheel(edit rng)
+  teeth = drives.random_teeth(edit rng, wheel, noise: 40)
+  while routines.size < max_channels {
+    routines.append(drives.random_routines(edit rng))
+    code = drives.random_arithmetic(edit rng)
+    routines.push(Routine {
+      priority: 0,
+      code: code[..code.size - 1] + [Instruction.at_angle_in_a(:toggle), :jump(0)],
+    })
+  }
+
+  routines.truncate(max_channels)
+  last_tick = teeth.last() else 0
+  expect run(wheel, routines, teeth, last_tick, 1 + rng.below(40))
+    == model.run(wheel, routines, teeth, last_tick)
 }
 
 // The tests below read only the trace, and look for harm without knowing how the machine works.

@@ -2,6 +2,7 @@
 import cli
 import io
 import system
+import ./crank { Crank, Motion }
 import ./entry { Entry }
 import ./input { BadLine }
 import ./machine { Machine }
@@ -76,32 +77,35 @@ fn read_teeth<E>(take reader: io.Reader, until: Tick, visit: fn([Tick]) fails E)
 
 const entries_at_once = 1024
 
-// Entries that are waiting to be printed, and room for their text.
-type Output { entries: List<Entry> = [], text: List<u8> = [] }
-
-fn Output.add(edit self, entry: Entry, print: fn([u8]) fails io.Error) {
-  @entries.push(entry)
-  if @entries.size == entries_at_once { @flush(print) }
-}
-
-fn Output.flush(edit self, print: fn([u8]) fails io.Error) {
-  size = trace.write(@entries, edit @text)
-  @entries.clear()
-  print(@text[..size])
+fn print_entries(edit entries: List<Entry>, edit text: List<u8>, print: fn([u8]) fails io.Error) {
+  size = trace.write(entries, edit text)
+  entries.clear()
+  print(text[..size])
 }
 
 fn run(options: Options) {
-  var machine = Machine(options.wheel, load(options.program, options.raw)), output = Output {}
+  var machine = Machine(options.wheel, load(options.program, options.raw), entries_at_once)
+  var shaft = Crank(options.wheel), motion = Motion {}, entries = List<Entry>(), text = List<u8>()
   io.with_stdout(print => {
     reader = io.reader_or_stdin(options.teeth?.path())
     print(trace.heading)
     last_tooth = read_teeth(reader, options.until else max_tick, ticks => {
-      for tick in ticks { machine.add_tooth(tick, entry => output.add(entry, print)) }
-      output.flush(print)
+      shaft.add_teeth(ticks, edit motion)
+      machine.follow(
+        motion,
+        edit entries,
+        (edit full) => print_entries(edit full, edit text, print),
+      )
+      print_entries(edit entries, edit text, print)
     })
 
-    machine.finish(options.until else last_tooth else 0, entry => output.add(entry, print))
-    output.flush(print)
+    last_tick = options.until else last_tooth else 0
+    machine.finish(
+      last_tick,
+      edit entries,
+      (edit full) => print_entries(edit full, edit text, print),
+    )
+    print_entries(edit entries, edit text, print)
   })
 }
 

@@ -1,7 +1,6 @@
 // A slow, plain coprocessor, written from README.md. It visits every tick, and shares only types
 // with the real one.
-import ./channel { Target }
-import ./events { Event, Kind }
+import ./events { Event, Kind, Target }
 import ./program { Action, Routine }
 import ./units { Tick }
 import ./wheel { Wheel }

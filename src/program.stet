@@ -9,6 +9,8 @@ import ./units { Bearing }
 
 pub const max_channels = 16
 
+pub type ChannelNumber = Int where 0 <= it < max_channels
+
 // A jump names its target with the small operand.
 pub const max_instructions = 256
 

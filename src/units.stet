@@ -14,3 +14,9 @@ pub const full_turn = 3600
 
 // An angle within one revolution.
 pub type Bearing = Int where 0 <= it < full_turn
+
+// No run comes to this tick, and no match or instruction can be put off so far.
+pub const out_of_reach = 2 * max_tick
+
+// When something will happen, if the run goes on for that long.
+pub type DueTick = Int where 0 <= it <= out_of_reach
