@@ -1,15 +1,11 @@
-// The command: loads a program, feeds the machine its teeth as they're read, and prints the trace.
+// The command: loads a program, and prints the trace of its drive.
 import cli
 import io
 import system
-import ./crank { Crank, Motion }
-import ./entry { Entry }
 import ./input { BadLine }
-import ./machine { Machine }
+import ./pipeline { BadTooth, Drive }
 import ./program { Routine }
-import ./teeth { Parser }
-import ./trace
-import ./units { Tick, max_tick }
+import ./units { Tick }
 import ./wheel { Wheel }
 
 // Runs a program for the engine angle coprocessor, and prints each pin change and service delay.
@@ -49,64 +45,16 @@ fn bad_line(file: Str, line: BadLine) -> BadInput {
   BadInput { file, place: "line {line.number}", message: line.problem.message }
 }
 
-// Calls `visit` with the teeth up to `until` as they're read, and returns the last of them.
-fn read_teeth<E>(take reader: io.Reader, until: Tick, visit: fn([Tick]) fails E) -> Tick? {
-  var parser = Parser(until), ticks = List<Tick>(), is_open = true
-  while is_open and not parser.is_past_the_end {
-    unfinished = reader.buffered().size
-    is_open = reader.fill(unfinished + 1) > unfinished
-    text = reader.buffered()
-    whole = if is_open {
-      unfinished + 1 + (text[unfinished..].find_last('\n') else continue)
-    } else {
-      text.size
-    }
-
-    ticks.clear()
-    parser.parse(text[..whole], edit ticks) catch line {
-      visit(ticks)
-      fail bad_line(reader.name, line)
-    }
-
-    visit(ticks)
-    reader.skip(whole)
+fn run(options: Options) {
+  routines = load(options.program, options.raw)
+  drive = Drive {
+    wheel: options.wheel,
+    routines,
+    teeth: options.teeth?.path(),
+    until: options.until,
   }
 
-  parser.last_tooth
-}
-
-const entries_at_once = 1024
-
-fn print_entries(edit entries: List<Entry>, edit text: List<u8>, print: fn([u8]) fails io.Error) {
-  size = trace.write(entries, edit text)
-  entries.clear()
-  print(text[..size])
-}
-
-fn run(options: Options) {
-  var machine = Machine(options.wheel, load(options.program, options.raw), entries_at_once)
-  var shaft = Crank(options.wheel), motion = Motion {}, entries = List<Entry>(), text = List<u8>()
-  io.with_stdout(print => {
-    reader = io.reader_or_stdin(options.teeth?.path())
-    print(trace.heading)
-    last_tooth = read_teeth(reader, options.until else max_tick, ticks => {
-      shaft.add_teeth(ticks, edit motion)
-      machine.follow(
-        motion,
-        edit entries,
-        (edit full) => print_entries(edit full, edit text, print),
-      )
-      print_entries(edit entries, edit text, print)
-    })
-
-    last_tick = options.until else last_tooth else 0
-    machine.finish(
-      last_tick,
-      edit entries,
-      (edit full) => print_entries(edit full, edit text, print),
-    )
-    print_entries(edit entries, edit text, print)
-  })
+  pipeline.run(drive) catch BadTooth(bad) { fail bad_line(bad.file, bad.line) }
 }
 
 fn main() -> u8 {

@@ -1,5 +1,6 @@
 // These tests run the real main on a simulated machine.
 import server/scenarios { CommandResult, run_command, start_command, write_file }
+import ./trace
 
 const pulse = """
   C0 01 0000  # a channel of priority 1

@@ -27,6 +27,22 @@ expect_text out '550        0   90.0  ch0 pin high'
 seq 1 1000000000000 | expect_exit 0 "$PROGRAM" program --until 1000
 expect_text out '1000        -      -  end'
 
+# The trace keeps up with teeth that are slow to come, even if a line arrives in pieces.
+rm out
+{
+  printf '100\n200\n400\n500\n6'
+  for _ in $(seq 300); do
+    if grep -qs 'gap found' out; then echo 00; break; fi
+    sleep 0.1
+  done
+} | expect_exit 0 "$PROGRAM" program --wheel 6-1
+expect_text out '600        0  120.0  end'
+
+# Every stage stops once nobody reads the trace, though this one would go on for years.
+echo 'C0 00 0000  02 02 0000  30 00 0000' > spinner
+"$PROGRAM" spinner teeth --until 1000000000000000 | head -n 100000 > out
+test "$(wc -l < out)" -eq 100000
+
 echo soon | expect_exit 1 "$PROGRAM" program
 expect_text err 'line 1: expected a tick'
 

@@ -1,0 +1,215 @@
+// Runs a drive in stages, each on its own core:
+//
+//   1. the reader parses teeth, and works out the crankshaft's motion
+//   2. the machine runs the program through that motion
+//   3. two printers take turns, so that one makes text while the other writes
+//
+// Batches go down one queue, and come back up another to be used again. There are only a few, so a
+// stage that gets ahead has to wait, and memory doesn't grow with the drive.
+import cores
+import io
+import queue { Queue, Request, Response }
+import tasks
+import ./crank { Crank, Motion }
+import ./entry { Entry }
+import ./input { BadLine }
+import ./machine { Machine }
+import ./program { Routine }
+import ./teeth { Parser }
+import ./trace
+import ./units { Tick, max_tick }
+import ./wheel { Wheel }
+
+// There's no path for standard input. Without `until`, the run ends at the last tooth.
+pub data Drive {
+  wheel: Wheel,
+  routines: List<Routine>,
+  teeth: Path?,
+  until: Tick?,
+  sizes: Sizes = Sizes {},
+}
+
+// Smaller batches take less memory, but the stages then spend longer waking each other.
+pub data Sizes { teeth: Size = 4096, entries: Size = 4096 }
+
+const motion_batches = 4
+const entry_batches = 4
+const printers = 2
+
+pub data BadTooth { file: Text, line: BadLine }
+
+type ReadFailure = bad_tooth(BadTooth) | unreadable(io.Error)
+type News = motion(Motion) | end(last_tick: Tick)
+data Batch { number: Size, entries: List<Entry> }
+
+// A stage has failed, so the others have been canceled.
+type Canceled {}
+
+locked port Motions = Queue<News> { handle }
+locked port SpareMotions = Queue<Motion> { handle }
+locked port Batches = Queue<Batch> { handle }
+locked port SpareEntries = Queue<List<Entry>> { handle }
+locked port Progress = Ledger { is_turn_of, end_turn, put_failure, take_failure }
+
+fn motions(take request: Request<News>) -> Response<News> { Motions.handle(request) }
+fn spare_motions(take request: Request<Motion>) -> Response<Motion> { SpareMotions.handle(request) }
+fn batches(take request: Request<Batch>) -> Response<Batch> { Batches.handle(request) }
+
+fn spare_entries(take request: Request<List<Entry>>) -> Response<List<Entry>> {
+  SpareEntries.handle(request)
+}
+
+const batch_printed = tasks.Notify.new()
+
+type Ledger { printed: Size = 0, failure: ReadFailure? = none }
+
+fn Ledger.is_turn_of(self, number: Size) -> Bool { @printed == number }
+
+fn Ledger.end_turn(edit self, number: Size) {
+  @printed = number + 1
+  batch_printed.wake_all()
+}
+
+fn Ledger.put_failure(edit self, take failure: ReadFailure) { @failure = failure }
+fn Ledger.take_failure(edit self) -> ReadFailure? { @failure.take() }
+
+// Prints the drive's trace. If the teeth can't all be read, it fails once the trace of those before
+// has been printed.
+pub fn run(drive: Drive) fails BadTooth | io.Error {
+  with Motions = Queue<News>.new(motion_batches + 1),
+      SpareMotions = Queue<Motion>.new(motion_batches),
+      Batches = Queue<Batch>.new(entry_batches),
+      SpareEntries = Queue<List<Entry>>.new(entry_batches),
+      Progress = Ledger {} {
+    for _ in 0..motion_batches { _ = queue.try_put(spare_motions, Motion {}) }
+    for _ in 1..entry_batches { _ = queue.try_put(spare_entries, List<Entry>()) }
+    cores.each(2 + printers, core => match core {
+      0 => run_reader(drive)
+      1 => run_machine(drive)
+      else => run_printer()
+    }) catch Canceled(_) {
+      panic("only a failure cancels the stages, and that comes first")
+    }
+
+    match Progress.take_failure() else return {
+      :bad_tooth(bad) => fail bad
+      :unreadable(error) => fail error
+    }
+  }
+}
+
+fn send<T: Owned>(to: fn(take Request<T>) -> Response<T>, take item: T) {
+  if not queue.put(to, item) { fail Canceled {} }
+}
+
+// Returns none once the queue is closed and empty.
+fn receive<T: Owned>(from: fn(take Request<T>) -> Response<T>) -> T? {
+  match take queue.pop(from) {
+    :ok(item) => item
+    :done => none
+    :not_yet => fail Canceled {}
+  }
+}
+
+fn run_reader(drive: Drive) {
+  // Failing here would cancel the printing of the teeth that were good.
+  read_drive(drive) catch failure {
+    match failure {
+      BadTooth(bad) => Progress.put_failure(:bad_tooth(bad))
+      io.Error(error) => Progress.put_failure(:unreadable(error))
+      Canceled(canceled) => fail canceled
+    }
+  }
+
+  queue.close(motions)
+}
+
+fn read_drive(drive: Drive) {
+  reader = io.reader_or_stdin(drive.teeth)
+  print(trace.heading)
+  var crank = Crank(drive.wheel)
+  last_tooth = read_teeth(reader, drive.until else max_tick, ticks => {
+    for some_ticks in ticks.chunks(drive.sizes.teeth) {
+      var motion = receive(spare_motions) else panic("it's never closed")
+      crank.add_teeth(some_ticks, edit motion)
+      send(motions, :motion(motion))
+    }
+  })
+
+  send(motions, :end(drive.until else last_tooth else 0))
+}
+
+// Calls `visit` with the teeth up to `until` as they're read, and returns the last of them.
+fn read_teeth<E>(take reader: io.Reader, until: Tick, visit: fn([Tick]) fails E) -> Tick? {
+  var parser = Parser(until), ticks = List<Tick>(), is_open = true
+  while is_open and not parser.is_past_the_end {
+    unfinished = reader.buffered().size
+    is_open = reader.fill(unfinished + 1) > unfinished
+    text = reader.buffered()
+    whole = if is_open {
+      unfinished + 1 + (text[unfinished..].find_last('\n') else continue)
+    } else {
+      text.size
+    }
+
+    ticks.clear()
+    parser.parse(text[..whole], edit ticks) catch line {
+      visit(ticks)
+      fail BadTooth { file: reader.name, line }
+    }
+
+    visit(ticks)
+    reader.skip(whole)
+  }
+
+  parser.last_tooth
+}
+
+fn run_machine(drive: Drive) {
+  var machine = Machine(drive.wheel, drive.routines, drive.sizes.entries)
+  var entries = List<Entry>(), sent: Size = 0
+  loop {
+    news = if take queue.try_pop(motions) is :ok(ready) {
+      ready
+    } else {
+      // The next tooth may be a long time coming, so the trace is brought up to date first.
+      hand_over(edit entries, edit sent)
+      receive(motions) else break
+    }
+
+    match take news {
+      :motion(motion) => {
+        machine.follow(motion, edit entries, (edit full) => hand_over(edit full, edit sent))
+        send(spare_motions, motion)
+      }
+      :end(last_tick) =>
+        machine.finish(last_tick, edit entries, (edit full) => hand_over(edit full, edit sent))
+    }
+  }
+
+  queue.close(batches)
+}
+
+// Sends the entries to be printed, and leaves an empty list in their place.
+fn hand_over(edit entries: List<Entry>, edit sent: Size) {
+  if entries.is_empty() { return }
+  send(batches, Batch { number: sent, entries: entries.take() })
+  sent += 1
+  entries = receive(spare_entries) else panic("it's never closed")
+}
+
+fn run_printer() {
+  var text = List<u8>()
+  while take receive(batches) is some(batch) {
+    number = batch.number
+    var entries = take batch.entries
+    size = trace.write(entries, edit text)
+    entries.clear()
+    send(spare_entries, entries)
+    if not batch_printed.wait_until(test: () => Progress.is_turn_of(number)) { fail Canceled {} }
+    print(text[..size])
+    Progress.end_turn(number)
+  }
+}
+
+fn print(text: [u8]) { io.with_stdout(add => add(text)) }
