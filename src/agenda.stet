@@ -1,46 +1,48 @@
-// The tick on which each channel's match will fire. It's a tournament tree, so that finding the
-// first is free and changing one takes four steps, with no branches.
+// The ticks on which the armed matches will fire, in order. They fit in a few vector registers, so
+// adding one takes no branches: each slot keeps its key, or takes its neighbor's or the new one.
 import ./program { ChannelNumber, max_channels }
 import ./units { DueTick, out_of_reach }
 
 // A tick and a channel in one number, so that of matches on the same tick, the lowest-numbered
 // channel's comes first.
-pub type Key = Int where 0 <= it < (out_of_reach + 1) * max_channels
+pub type Key = Int where 0 <= it <= no_match
+
+const no_match = (out_of_reach + 1) * max_channels - 1
 
 pub inline fn key_of(tick: DueTick, channel: ChannelNumber) -> Key { tick * max_channels + channel }
 pub inline fn tick_of(key: Key) -> DueTick { key >> 4 }
 pub inline fn channel_of(key: Key) -> ChannelNumber { key & 15 }
 
-// Node 1 is the root, and node n has the lesser of nodes 2n and 2n + 1. The leaves are the
-// channels.
-pub type Agenda { nodes: [Key; 2 * max_channels] }
+pub type Agenda { keys: [Key; max_channels] }
 
-pub fn Agenda.new() -> Agenda {
-  var agenda = Agenda { nodes: [0; 2 * max_channels] }
-  for channel in 0..max_channels { agenda.set(channel, out_of_reach) }
-  agenda
+pub fn Agenda.new() -> Agenda { Agenda { keys: [no_match; max_channels] } }
+
+pub inline fn Agenda.first(self) -> Key { @keys[0] }
+pub inline fn Agenda.second(self) -> Key { @keys[1] }
+
+// There's room, since a channel has only one match.
+pub inline fn Agenda.add(edit self, key: Key) {
+  var before: [Key; max_channels] = [0; max_channels]
+  for slot in 0..max_channels {
+    before[slot] = if slot > 0 { @keys[slot - 1] } else { 0 }
+  }
+
+  for slot in 0..max_channels { @keys[slot] = max(before[slot], min(@keys[slot], key)) }
 }
 
-pub inline fn Agenda.first(self) -> Key { @nodes[1] }
+pub inline fn Agenda.remove_first(edit self) { @keys = @after_first() }
 
-pub inline fn Agenda.first_apart_from(self, channel: ChannelNumber) -> Key {
-  leaf = max_channels + channel
-  min(
-    min(@nodes[leaf ^ 1], @nodes[(leaf >> 1) ^ 1]),
-    min(@nodes[(leaf >> 2) ^ 1], @nodes[(leaf >> 3) ^ 1]),
-  )
+// The key can't be less than the one that it replaces.
+pub inline fn Agenda.replace_first(edit self, key: Key) {
+  after = @after_first()
+  for slot in 0..max_channels { @keys[slot] = min(after[slot], max(@keys[slot], key)) }
 }
 
-pub inline fn Agenda.set(edit self, channel: ChannelNumber, tick: DueTick) {
-  leaf = max_channels + channel
-  of_one = key_of(tick, channel)
-  of_two = min(of_one, @nodes[leaf ^ 1])
-  of_four = min(of_two, @nodes[(leaf >> 1) ^ 1])
-  of_eight = min(of_four, @nodes[(leaf >> 2) ^ 1])
-  of_all = min(of_eight, @nodes[(leaf >> 3) ^ 1])
-  @nodes[leaf] = of_one
-  @nodes[leaf >> 1] = of_two
-  @nodes[leaf >> 2] = of_four
-  @nodes[leaf >> 3] = of_eight
-  @nodes[1] = of_all
+inline fn Agenda.after_first(self) -> [Key; max_channels] {
+  var after: [Key; max_channels] = [0; max_channels]
+  for slot in 0..max_channels {
+    after[slot] = if slot + 1 < max_channels { @keys[slot + 1] } else { no_match }
+  }
+
+  after
 }

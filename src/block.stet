@@ -16,6 +16,7 @@ pub type Ending = at_angle | after_ticks | pin | jump_if_below | halt | go_on
 
 // A block starts from A or the rpm, applies `before`, divides, and applies `after`.
 pub data Block {
+  changes_a: Bool = false,
   reads_rpm: Bool = false,
   rpm_delay: u32 = 0,  // The rpm is read this many ticks after the block begins.
   before: Linear = Linear {},
@@ -73,6 +74,7 @@ fn Block.append(edit self, instruction: Instruction) {
     }
   }
 
+  @changes_a = @reads_rpm or @before != Linear {} or @divisor > 1
   @instructions += 1
   @ticks += if instruction is :busy(ticks) { ticks } else { 1 }
 }

@@ -1,7 +1,7 @@
 // A channel: its place in its code, a register, a pin, and a comparator that switches the pin.
 import ./block { Address, Block }
 import ./program { Action }
-import ./units { Bearing, Tick, full_turn }
+import ./units { Angle, DueTick, Tick, full_turn }
 
 pub data Instant { tick: Tick, angle: Int }
 
@@ -14,62 +14,89 @@ pub type Channel {
   action: Action = :keep,
   pub readonly next: Address = 0,
   a: i32 = 0,
-  pub readonly target: Int = 0,
 
   // Where the last match was meant to happen. The next one is measured from here, and not from the
-  // moment that it's armed, so a late service can't make it skip a revolution or drift.
-  mark: Instant,
+  // moment that it's armed, so a late service can't make it skip a revolution or drift. Arming sets
+  // one of the two to the target, and firing sets the other.
+  pub readonly mark_tick: DueTick = 0,
+  pub readonly mark_angle: Angle,
 }
 
-pub fn Channel.new(start_angle: Int) -> Channel {
-  Channel { mark: Instant { tick: 0, angle: start_angle } }
-}
+pub fn Channel.new(start_angle: Angle) -> Channel { Channel { mark_angle: start_angle } }
 
 pub inline fn Channel.is_due(self, now: Instant) -> Bool {
   match @comparator {
-    :at_angle => now.angle >= @target
-    :at_tick => now.tick >= @target
+    :at_angle => now.angle >= @mark_angle
+    :at_tick => now.tick >= @mark_tick
     :disarmed => false
   }
 }
 
-pub inline fn Channel.fire(edit self, now: Instant) {
+// Returns the match's target.
+pub inline fn Channel.fire(edit self, now: Instant) -> Int {
   require @is_due(now)
 
-  @mark = if @comparator == :at_angle {
-    Instant { ..now, angle: @target }
-  } else {
-    Instant { ..now, tick: @target }
-  }
-
-  @is_high = level_after(@action, @is_high)
+  is_by_angle = @comparator == :at_angle
   @comparator = :disarmed
+  @is_high = level_after(@action, @is_high)
+  if is_by_angle {
+    @mark_tick = now.tick
+    @mark_angle
+  } else {
+    @mark_angle = now.angle
+    @mark_tick
+  }
 }
 
-// Runs the block at the channel's place. `rpm` is what the block reads, if it does.
+// Runs a block up to its ending, and returns the ending's operand. `rpm` is what the block reads.
+pub inline fn Channel.compute(edit self, block: Block, rpm: i32) -> i32 {
+  @next = block.next
+  if block.changes_a { @a = block.compute(@a, rpm) }
+  block.operand.at(@a)
+}
+
+// The angle is taken within a revolution. Returns the target.
+pub inline fn Channel.arm_at_angle(edit self, action: Action, angle: i32) -> Angle {
+  require @comparator == :disarmed
+
+  target = next_pass(angle, @mark_angle)
+  (@comparator, @action, @mark_angle) = (:at_angle, action, target)
+  target
+}
+
+// Returns the target.
+pub inline fn Channel.arm_after(edit self, action: Action, ticks: i32) -> DueTick {
+  require @comparator == :disarmed
+
+  target = @mark_tick + max(Int(ticks), 0)
+  (@comparator, @action, @mark_tick) = (:at_tick, action, target)
+  target
+}
+
+// Runs a whole block.
 pub inline fn Channel.execute(edit self, block: Block, rpm: i32) {
   require @comparator == :disarmed
 
-  @a = block.compute(@a, rpm)
-  @next = block.next
-  operand = Int(block.operand.at(@a))
-  if block.ending == :at_angle {
-    (@comparator, @action, @target) = (:at_angle, block.action, next_pass(operand, @mark.angle))
-  } else if block.ending == :after_ticks {
-    (@comparator, @action, @target) = (:at_tick, block.action, @mark.tick + max(operand, 0))
-  } else if block.ending == :pin {
-    @is_high = level_after(block.action, @is_high)
-  } else if block.ending == :jump_if_below and @a < operand {
-    @next = block.branch
+  operand = @compute(block, rpm)
+  match block.ending {
+    :at_angle => _ = @arm_at_angle(block.action, operand)
+    :after_ticks => _ = @arm_after(block.action, operand)
+    :pin => @is_high = level_after(block.action, @is_high)
+    :jump_if_below => if @a < operand { @next = block.branch }
+    :halt | :go_on => {}
   }
 }
 
-// Returns the first angle past `after` that's a whole number of revolutions from `angle`.
-inline fn next_pass(angle: Int, after: Int) -> Int {
-  claim after < result <= after + full_turn
-    and result.floor_mod(full_turn) == angle.floor_mod(full_turn)
+// Adding these whole revolutions to any i32 makes it positive.
+const many_turns = full_turn << 20
 
-  after + 1 + (angle - after - 1).floor_mod(full_turn)
+// Returns the first angle past `after` that's a whole number of revolutions from `angle`.
+inline fn next_pass(angle: i32, after: Angle) -> Int {
+  claim after < result <= after + full_turn
+    and result.floor_mod(full_turn) == Int(angle).floor_mod(full_turn)
+
+  same_turn = after - after % full_turn + (Int(angle) + many_turns) % full_turn
+  same_turn + full_turn * Int(same_turn <= after)
 }
 
 // The table has two bits for each action: the level that it leaves a low pin at, and a high one.

@@ -20,8 +20,8 @@ fn Rig.serve(edit self) -> Int {
 
 fn Rig.target(self) -> Target? {
   match @channel.comparator {
-    :at_angle => :angle(@channel.target)
-    :at_tick => :tick(@channel.target)
+    :at_angle => :angle(@channel.mark_angle)
+    :at_tick => :tick(@channel.mark_tick)
     :disarmed => none
   }
 }
@@ -35,7 +35,7 @@ fn Rig.next_target(edit self) -> Target? {
 fn Rig.compare(edit self, now: Instant) -> Target? {
   if not @channel.is_due(now) { return none }
   target = @target()
-  @channel.fire(now)
+  _ = @channel.fire(now)
   target
 }
 

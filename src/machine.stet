@@ -7,6 +7,7 @@
 //
 // It goes straight from one match or block of instructions to the next. To know when those are, it
 // looks ahead at teeth, but what it reports is the same however many it's given at a time.
+import hint
 import ./agenda { Agenda }
 import ./arbiter { Arbiter }
 import ./block { Block, instructions_per_service }
@@ -138,10 +139,13 @@ fn Machine.run<E>(
 
   // The earlier stretch couldn't tell when the angles that it didn't reach would be. Only the match
   // that was armed last can be so late that it has to wait for its own instruction to end.
+  @agenda = Agenda()
   for number in 0..max_channels {
-    if @channels[number].comparator != :at_angle { continue }
-    earliest = max(ramps[0].start_tick, if number == @owner { @unit_free_at } else { 0 })
-    @agenda.set(number, max(stretch.first_tick_at(@channels[number].target, @dial), earliest))
+    @add_to_agenda(
+      number,
+      stretch,
+      max(ramps[0].start_tick, if number == @owner { @unit_free_at } else { 0 }),
+    )
   }
 
   var ramp: Size = 0
@@ -149,6 +153,21 @@ fn Machine.run<E>(
     ramp = reached
     flush(edit entries)
   }
+}
+
+inline fn Machine.add_to_agenda(
+  edit self,
+  number: ChannelNumber,
+  stretch: Stretch,
+  earliest: DueTick,
+) {
+  due = match @channels[number].comparator {
+    :at_angle => stretch.first_tick_at(@channels[number].mark_angle, @dial)
+    :at_tick => @channels[number].mark_tick
+    :disarmed => return
+  }
+
+  @agenda.add(agenda.key_of(max(due, earliest), number))
 }
 
 // Returns the index of the ramp that it had come to if the entries are full, or none at the end.
@@ -159,99 +178,146 @@ simd fn Machine.run_until_full(
   edit entries: List<Entry>,
 ) -> Size? {
   var ramp = from
-  while entries.size + 2 <= @batch_size {
-    first = @agenda.first()
+  loop {
     is_unit_wanted = @instructions_left is not none or @arbiter.is_anyone_waiting()
-    is_match_next = not is_unit_wanted or agenda.tick_of(first) <= @unit_free_at
-    tick = if is_match_next { agenda.tick_of(first) } else { @unit_free_at }
+    if not is_unit_wanted { ramp = @serve_lone_matches(stretch, ramp, edit entries) }
+    if entries.size + 2 > @batch_size { return ramp }
+    match_tick = agenda.tick_of(@agenda.first())
+    is_match_next = not is_unit_wanted or match_tick <= @unit_free_at
+    tick = if is_match_next { match_tick } else { @unit_free_at }
     if tick >= stretch.end { return none }
 
     ramp = stretch.ramp_at(ramp, tick)
     now = Instant { tick, angle: stretch.ramps[ramp].angle_at(tick) }
-    angle = if @is_searching { no_angle } else { now.angle }
-    var number: ChannelNumber = @owner, left = u8(instructions_per_service)
     if is_match_next {
-      number = agenda.channel_of(first)
-      is_served_now = not is_unit_wanted
-        and @unit_free_at <= tick
-        and agenda.tick_of(@agenda.first_apart_from(number)) > tick
-      edit channel = @channels[number]
-      was_high = channel.is_high
-      kind: Kind = if channel.comparator == :at_angle { :pin_at_angle } else { :pin_at_tick }
-      channel.fire(now)
-      if channel.is_high != was_high {
-        entries.push(Entry {
-          tick,
-          angle,
-          kind,
-          channel: u8(number),
-          number: channel.target,
-          is_high: not was_high,
-          is_served_now,
-        })
-      } else if is_served_now {
-        entries.push(Entry { tick, angle, kind: :served, channel: u8(number) })
-      }
-
-      if not is_served_now {
-        @agenda.set(number, out_of_reach)
-        @arbiter.begin_wait(number, tick)
-        @unit_free_at = max(@unit_free_at, tick)
-        continue
-      }
-
-      @arbiter.record_turn(number, tick)
-    } else if @instructions_left is some(count) and count > 0 {
-      left = count
+      number = agenda.channel_of(@agenda.first())
+      @agenda.remove_first()
+      @fire(number, now, is_served_now: false, edit entries)
+      @arbiter.begin_wait(number, tick)
+      @unit_free_at = max(@unit_free_at, tick)
     } else {
-      if @instructions_left is not none { @arbiter.begin_wait(number, tick) }
-      number = @arbiter.choose()
-      @arbiter.end_wait(number)
-      @arbiter.record_turn(number, tick)
-      entries.push(Entry {
-        tick,
-        angle,
-        kind: :served,
-        channel: u8(number),
-        number: @arbiter.delay(number, tick),
-      })
+      @run_block(stretch, ramp, now, edit entries)
+    }
+  }
+}
+
+// Most matches find the unit free, are alone on their tick, and are followed by one block that arms
+// the next. This runs those until it comes to any other, and returns the index of its last ramp.
+// Nobody may be waiting for the unit, or have it.
+simd fn Machine.serve_lone_matches(
+  edit self,
+  stretch: Stretch,
+  from: Size,
+  edit entries: List<Entry>,
+) -> Size {
+  hint.no_inline()
+  var ramp = from, upcoming = @agenda, first = @agenda.first(), free_at = @unit_free_at
+  while entries.size < @batch_size {
+    (tick, number, second) = (agenda.tick_of(first), agenda.channel_of(first), upcoming.second())
+    if tick < free_at or agenda.tick_of(second) == tick { break }
+    block = @code[Int(@code_start[number]) + @channels[number].next].longest
+    if block.ending is not :at_angle | :after_ticks or tick + block.rpm_delay >= stretch.end {
+      break
     }
 
+    ramp = stretch.ramp_at(ramp, tick)
+    if ramp + 1 >= stretch.ramps.size
+        or stretch.ramps[ramp + 1].start_tick <= tick + block.rpm_delay {
+      break
+    }
+
+    now = Instant { tick, angle: stretch.ramps[ramp].angle_at(tick) }
+    @fire(number, now, is_served_now: true, edit entries)
+    @arbiter.record_turn(number, tick)
     edit channel = @channels[number]
-    blocks = @code[@code_start[number] + channel.next]
-    does_fit = blocks.longest.instructions <= left and tick + blocks.longest.rpm_delay < stretch.end
-    block = if does_fit { blocks.longest } else { blocks.single }
-    var rpm_ramp = ramp
-    while rpm_ramp + 1 < stretch.ramps.size
-        and stretch.ramps[rpm_ramp + 1].start_tick <= tick + block.rpm_delay {
-      rpm_ramp += 1
+    operand = channel.compute(block, stretch.ramps[ramp].rpm)
+    due = if block.ending == :at_angle {
+      stretch.first_tick_at(channel.arm_at_angle(block.action, operand), @dial)
+    } else {
+      channel.arm_after(block.action, operand)
     }
 
-    was_high = channel.is_high
-    channel.execute(block, stretch.ramps[rpm_ramp].rpm)
     free_at = tick + block.ticks
-    (@owner, @unit_free_at) = (number, free_at)
-    var due: DueTick = out_of_reach
-    @instructions_left = none
-    if channel.comparator == :at_angle {
-      due = max(stretch.first_tick_at(channel.target, @dial), free_at)
-    } else if channel.comparator == :at_tick {
-      due = max(channel.target, free_at)
-    } else if block.ending != :halt {
-      @instructions_left = left - block.instructions
-      if channel.is_high != was_high {
-        entries.push(Entry {
-          tick,
-          angle,
-          kind: :pin_by_instruction,
-          channel: u8(number),
-          is_high: not was_high,
-        })
-      }
-    }
+    @owner = number
+    key = agenda.key_of(max(due, free_at), number)
+    upcoming.replace_first(key)
 
-    @agenda.set(number, due)
+    // As a branch, this lets the CPU start on the next match while it's still working out this key.
+    first = second
+    if key < second {
+      hint.cold_path()
+      first = key
+    }
   }
 
+  (@agenda, @unit_free_at) = (upcoming, free_at)
   ramp
+}
+
+inline fn Machine.fire(
+  edit self,
+  number: ChannelNumber,
+  now: Instant,
+  is_served_now: Bool,
+  edit entries: List<Entry>,
+) {
+  edit channel = @channels[number]
+  was_high = channel.is_high
+  kind: Kind = if channel.comparator == :at_angle { :pin_at_angle } else { :pin_at_tick }
+  target = channel.fire(now)
+  if channel.is_high != was_high {
+    entries.push(Entry {
+      ..@entry(now, kind, number),
+      number: target,
+      is_high: not was_high,
+      is_served_now,
+    })
+  } else if is_served_now {
+    entries.push(@entry(now, :served, number))
+  }
+}
+
+// Runs the next block of the channel that has the unit, or else of the one that's chosen for it.
+inline fn Machine.run_block(
+  edit self,
+  stretch: Stretch,
+  ramp: Size,
+  now: Instant,
+  edit entries: List<Entry>,
+) {
+  if @instructions_left == 0 { @arbiter.begin_wait(@owner, now.tick) }
+  var left = @instructions_left else 0
+  if left == 0 {
+    (@owner, left) = (@arbiter.choose(), instructions_per_service)
+    @arbiter.end_wait(@owner)
+    @arbiter.record_turn(@owner, now.tick)
+    entries.push(Entry { ..@entry(now, :served, @owner), number: @arbiter.delay(@owner, now.tick) })
+  }
+
+  edit channel = @channels[@owner]
+  blocks = @code[Int(@code_start[@owner]) + channel.next]
+  does_fit =
+    blocks.longest.instructions <= left and now.tick + blocks.longest.rpm_delay < stretch.end
+  block = if does_fit { blocks.longest } else { blocks.single }
+  was_high = channel.is_high
+  channel.execute(block, stretch.ramps[stretch.ramp_at(ramp, now.tick + block.rpm_delay)].rpm)
+  @unit_free_at = now.tick + block.ticks
+  if block.ending is :at_angle | :after_ticks | :halt {
+    @instructions_left = none
+    @add_to_agenda(@owner, stretch, @unit_free_at)
+  } else {
+    @instructions_left = left - block.instructions
+    if channel.is_high != was_high {
+      entries.push(Entry { ..@entry(now, :pin_by_instruction, @owner), is_high: not was_high })
+    }
+  }
+}
+
+inline fn Machine.entry(self, now: Instant, kind: Kind, channel: ChannelNumber) -> Entry {
+  Entry {
+    tick: now.tick,
+    angle: if @is_searching { no_angle } else { now.angle },
+    kind,
+    channel: u8(channel),
+  }
 }

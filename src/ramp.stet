@@ -1,6 +1,6 @@
 // The estimate of the angle from one tooth until the next. It climbs at the speed that was last
 // measured, and then levels off until the next tooth starts a new ramp.
-import ./units { Tick, full_turn }
+import ./units { Angle, Tick, full_turn }
 
 pub type Interval = Tick where it >= 1
 
@@ -11,7 +11,7 @@ pub type Span = u16 where 1 <= it <= full_turn
 // the fields are narrow.
 pub data Ramp {
   start_tick: Tick,
-  start_angle: Int,
+  start_angle: Angle,
   interval: Interval,
   span: Span,
   height: u16 where it < full_turn,

@@ -1,11 +1,11 @@
 // A stretch of time whose teeth have all been read, and in which the gap isn't found or lost.
 // Within one, the tick on which an angle will be reached can be worked out as soon as it's armed.
 import ./ramp { Ramp }
-import ./units { DueTick, Tick, full_turn, out_of_reach }
+import ./units { Angle, DueTick, Tick, full_turn, out_of_reach }
 import ./wheel { Wheel }
 
 // Finds the tooth that an angle comes after.
-pub type Dial { teeth: u16, tooth_at: [u16; full_turn] }
+pub type Dial { teeth: u16 where it < full_turn, tooth_at: [u16; full_turn] }
 
 pub fn Dial.new(wheel: Wheel) -> Dial {
   var dial = Dial { teeth: u16(wheel.teeth()), tooth_at: [0; full_turn] }
@@ -17,16 +17,16 @@ pub fn Dial.new(wheel: Wheel) -> Dial {
 }
 
 // Teeth are numbered on from one revolution to the next.
-inline fn Dial.tooth_number(self, angle: Int) -> Int {
-  Int(u64(angle) / full_turn) * @teeth + @tooth_at[u64(angle) % full_turn]
+inline fn Dial.tooth_number(self, angle: Angle) -> Int {
+  angle / full_turn * @teeth + @tooth_at[angle % full_turn]
 }
 
 // The ramps are those of consecutive teeth. The stretch stops just before the tick `end`.
 pub type Stretch {
   pub readonly ramps: [Ramp],
   pub readonly end: Size,
-  first_tooth: Int,
-  start_angle: Int,
+  first_tooth: Angle,
+  start_angle: Angle,
   top_angle: Int,
 }
 
@@ -60,7 +60,7 @@ pub inline fn Stretch.ramp_at(self, from: Size, tick: Int) -> Size {
 
 // Returns the first tick at which the estimate reaches `angle`, or 0 if it had at the start. Any
 // tick from `end` on means only that it isn't reached in this stretch.
-pub inline fn Stretch.first_tick_at(self, angle: Int, dial: Dial) -> DueTick {
+pub inline fn Stretch.first_tick_at(self, angle: Angle, dial: Dial) -> DueTick {
   if angle > @top_angle { return out_of_reach }
   if angle <= @start_angle { return 0 }
   index = dial.tooth_number(angle) - @first_tooth

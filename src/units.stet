@@ -12,6 +12,9 @@ pub type Tick = Int where 0 <= it <= max_tick
 // goes on growing from one revolution to the next, so a later angle is always a larger number.
 pub const full_turn = 3600
 
+// A revolution takes at least two ticks, so no run comes near this angle.
+pub type Angle = Int where 0 <= it <= max_tick * full_turn
+
 // An angle within one revolution.
 pub type Bearing = Int where 0 <= it < full_turn
 
