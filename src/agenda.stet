@@ -19,6 +19,7 @@ pub fn Agenda.new() -> Agenda { Agenda { keys: [no_match; max_channels] } }
 
 pub inline fn Agenda.first(self) -> Key { @keys[0] }
 pub inline fn Agenda.second(self) -> Key { @keys[1] }
+pub inline fn Agenda.third(self) -> Key { @keys[2] }
 
 // There's room, since a channel has only one match.
 pub inline fn Agenda.add(edit self, key: Key) {

@@ -1,12 +1,12 @@
 // Joins a channel's instructions into blocks, each of which runs in one step. Nothing outside a
 // channel can see its register, so only a block's total time and its last instruction matter.
-import ./program { Action, Instruction, max_instructions }
+import ./program { Action, Instruction }
 
 // After this many instructions a channel has to wait its turn again, so a loop can't keep the unit.
 pub const instructions_per_service = 64
 
 // The number of an instruction. The one after a channel's last is a halt.
-pub type Address = u16 where it <= max_instructions
+pub type Address = u16
 
 // Any series of loads, sums and products comes to one of these, since they all wrap at 32 bits.
 pub data Linear { scale: i32 = 1, offset: i32 = 0 }
@@ -24,7 +24,7 @@ pub data Block {
   after: Linear = Linear {},
   ending: Ending = :go_on,
   action: Action = :keep,
-  operand: Linear = Linear {},  // This gives the ending's angle, delay or limit, from the new A.
+  operand: i32? = none,  // This is the ending's angle, delay or limit, unless that's in A.
   branch: Address = 0,
   next: Address,
   instructions: u8 = 0,
@@ -48,6 +48,11 @@ pub fn Block.of(code: [Instruction], start: Address, limit: Int) -> Block {
   block
 }
 
+// Returns the block as it is when its channel's code begins at `base`.
+pub fn Block.moved_to(self, base: Address) -> Block {
+  Block { ..self, next: base + @next, branch: base + @branch }
+}
+
 fn Block.append(edit self, instruction: Instruction) {
   if instruction != :halt { @next += 1 }
   edit last = if @divisor > 1 { @after } else { @before }
@@ -55,11 +60,11 @@ fn Block.append(edit self, instruction: Instruction) {
     :halt => @ending = :halt
     :busy(_) => {}
     :pin(action) => (@ending, @action) = (:pin, action)
-    :at_angle(action, bearing) => @end_with(:at_angle, action, constant(i32(bearing)))
-    :at_angle_in_a(action) => @end_with(:at_angle, action, Linear {})
-    :after_ticks(action, ticks) => @end_with(:after_ticks, action, constant(ticks))
-    :after_ticks_in_a(action) => @end_with(:after_ticks, action, Linear {})
-    :load(number) => @start_over(reads_rpm: false, before: constant(number))
+    :at_angle(action, bearing) => @end_with(:at_angle, action, i32(bearing))
+    :at_angle_in_a(action) => @end_with(:at_angle, action, none)
+    :after_ticks(action, ticks) => @end_with(:after_ticks, action, i32(ticks))
+    :after_ticks_in_a(action) => @end_with(:after_ticks, action, none)
+    :load(number) => @start_over(reads_rpm: false, before: Linear { scale: 0, offset: number })
     :load_rpm => @start_over(reads_rpm: true, before: Linear {})
     :add(number) => last.offset = last.offset +% i32(number)
     :multiply(number) => last = Linear {
@@ -69,7 +74,7 @@ fn Block.append(edit self, instruction: Instruction) {
     :divide(number) => @divisor = number
     :jump(target) => @next = target
     :jump_if_below(target, number) => {
-      @end_with(:jump_if_below, :keep, constant(number))
+      @end_with(:jump_if_below, :keep, i32(number))
       @branch = target
     }
   }
@@ -79,9 +84,7 @@ fn Block.append(edit self, instruction: Instruction) {
   @ticks += if instruction is :busy(ticks) { ticks } else { 1 }
 }
 
-fn constant(number: i32) -> Linear { Linear { scale: 0, offset: number } }
-
-fn Block.end_with(edit self, ending: Ending, action: Action, operand: Linear) {
+fn Block.end_with(edit self, ending: Ending, action: Action, operand: i32?) {
   (@ending, @action, @operand) = (ending, action, operand)
 }
 

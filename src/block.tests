@@ -12,7 +12,7 @@ test "the usual way from one match to the next is one block" {
   ]
   block = Block.of(code, 5, 64)
   expect (block.instructions, block.ticks, block.rpm_delay, block.next) == (6, 6, 1, 5)
-  expect block.ending == :at_angle and block.operand.at(block.compute(0, 3000)) == -200
+  expect block.ending == :at_angle and block.operand is none and block.compute(0, 3000) == -200
 }
 
 test "a pin's change is a block by itself, and a second division begins a new one" {

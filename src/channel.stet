@@ -1,5 +1,6 @@
 // A channel: its place in its code, a register, a pin, and a comparator that switches the pin.
 import ./block { Address, Block }
+import ./position { Position }
 import ./program { Action }
 import ./units { Angle, DueTick, Tick, full_turn }
 
@@ -12,7 +13,7 @@ pub type Channel {
   pub readonly comparator: Comparator = :disarmed,
   pub readonly is_high: Bool = false,
   action: Action = :keep,
-  pub readonly next: Address = 0,
+  pub readonly next: Address,
   a: i32 = 0,
 
   // Where the last match was meant to happen. The next one is measured from here, and not from the
@@ -22,7 +23,9 @@ pub type Channel {
   pub readonly mark_angle: Angle,
 }
 
-pub fn Channel.new(start_angle: Angle) -> Channel { Channel { mark_angle: start_angle } }
+pub fn Channel.new(start: Address, start_angle: Angle) -> Channel {
+  Channel { next: start, mark_angle: start_angle }
+}
 
 pub inline fn Channel.is_due(self, now: Instant) -> Bool {
   match @comparator {
@@ -52,15 +55,15 @@ pub inline fn Channel.fire(edit self, now: Instant) -> Int {
 pub inline fn Channel.compute(edit self, block: Block, rpm: i32) -> i32 {
   @next = block.next
   if block.changes_a { @a = block.compute(@a, rpm) }
-  block.operand.at(@a)
+  block.operand else @a
 }
 
 // The angle is taken within a revolution. Returns the target.
-pub inline fn Channel.arm_at_angle(edit self, action: Action, angle: i32) -> Angle {
+pub inline fn Channel.arm_at_angle(edit self, action: Action, angle: i32) -> Position {
   require @comparator == :disarmed
 
-  target = next_pass(angle, @mark_angle)
-  (@comparator, @action, @mark_angle) = (:at_angle, action, target)
+  target = Position.of(@mark_angle).next_pass((Int(angle) + many_turns) % full_turn)
+  (@comparator, @action, @mark_angle) = (:at_angle, action, target.angle())
   target
 }
 
@@ -89,15 +92,6 @@ pub inline fn Channel.execute(edit self, block: Block, rpm: i32) {
 
 // Adding these whole revolutions to any i32 makes it positive.
 const many_turns = full_turn << 20
-
-// Returns the first angle past `after` that's a whole number of revolutions from `angle`.
-inline fn next_pass(angle: i32, after: Angle) -> Int {
-  claim after < result <= after + full_turn
-    and result.floor_mod(full_turn) == Int(angle).floor_mod(full_turn)
-
-  same_turn = after - after % full_turn + (Int(angle) + many_turns) % full_turn
-  same_turn + full_turn * Int(same_turn <= after)
-}
 
 // The table has two bits for each action: the level that it leaves a low pin at, and a high one.
 inline fn level_after(action: Action, is_high: Bool) -> Bool {

@@ -5,7 +5,7 @@ import ./program { Instruction }
 data Rig { channel: Channel, code: List<Instruction> }
 
 // Returns a channel that starts at 10 degrees.
-fn rig_of(code: List<Instruction>) -> Rig { Rig { channel: Channel(100), code } }
+fn rig_of(code: List<Instruction>) -> Rig { Rig { channel: Channel(0, 100), code } }
 
 // Serves the channel until it sleeps or halts, at 3,000 rpm, and returns the ticks that it took.
 fn Rig.serve(edit self) -> Int {

@@ -14,6 +14,7 @@ import ./block { Block, instructions_per_service }
 import ./channel { Channel, Instant }
 import ./crank { Finding, Motion }
 import ./entry { Entry, Kind, no_angle }
+import ./position { Position }
 import ./program { ChannelNumber, Routine, max_channels }
 import ./ramp { Ramp }
 import ./stretch { Dial, Stretch }
@@ -27,7 +28,6 @@ data Blocks { longest: Block, single: Block }
 pub type Machine {
   channels: [Channel; max_channels],
   code: List<Blocks> = [],
-  code_start: [u16; max_channels] = [0; max_channels],
   agenda: Agenda,
   arbiter: Arbiter,
   dial: Dial,
@@ -48,7 +48,7 @@ pub fn Machine.new(wheel: Wheel, routines: [Routine], batch_size: Size) -> Machi
 
   at_rest = crank.ramp_at_rest(wheel)
   var machine = Machine {
-    channels: [Channel(at_rest.start_angle); max_channels],
+    channels: [Channel(0, at_rest.start_angle); max_channels],
     agenda: Agenda(),
     arbiter: Arbiter(routines.map(routine => routine.priority)),
     dial: Dial(wheel),
@@ -57,11 +57,12 @@ pub fn Machine.new(wheel: Wheel, routines: [Routine], batch_size: Size) -> Machi
   }
 
   for number, routine in routines {
-    machine.code_start[number] = u16(machine.code.size)
+    base = u16(machine.code.size)
+    machine.channels[number] = Channel(base, at_rest.start_angle)
     for start in 0..=routine.code.size {
       machine.code.push(Blocks {
-        longest: Block.of(routine.code, u16(start), instructions_per_service),
-        single: Block.of(routine.code, u16(start), 1),
+        longest: Block.of(routine.code, u16(start), instructions_per_service).moved_to(base),
+        single: Block.of(routine.code, u16(start), 1).moved_to(base),
       })
     }
   }
@@ -135,7 +136,8 @@ fn Machine.run<E>(
   edit entries: List<Entry>,
   flush: fn(edit List<Entry>) fails E,
 ) fails E {
-  stretch = Stretch(ramps, end, @dial)
+  // While the angle is held, one flat ramp is like another.
+  stretch = Stretch(if @is_searching { ramps[..1] } else { ramps }, end, @dial)
 
   // The earlier stretch couldn't tell when the angles that it didn't reach would be. Only the match
   // that was armed last can be so late that it has to wait for its own instruction to end.
@@ -162,7 +164,7 @@ inline fn Machine.add_to_agenda(
   earliest: DueTick,
 ) {
   due = match @channels[number].comparator {
-    :at_angle => stretch.first_tick_at(@channels[number].mark_angle, @dial)
+    :at_angle => stretch.first_tick_at(Position.of(@channels[number].mark_angle), @dial)
     :at_tick => @channels[number].mark_tick
     :disarmed => return
   }
@@ -192,7 +194,13 @@ simd fn Machine.run_until_full(
     if is_match_next {
       number = agenda.channel_of(@agenda.first())
       @agenda.remove_first()
-      @fire(number, now, is_served_now: false, edit entries)
+      @fire(
+        number,
+        now,
+        if @is_searching { no_angle } else { now.angle },
+        is_served_now: false,
+        edit entries,
+      )
       @arbiter.begin_wait(number, tick)
       @unit_free_at = max(@unit_free_at, tick)
     } else {
@@ -211,26 +219,33 @@ simd fn Machine.serve_lone_matches(
   edit entries: List<Entry>,
 ) -> Size {
   hint.no_inline()
-  var ramp = from, upcoming = @agenda, first = @agenda.first(), free_at = @unit_free_at
-  while entries.size < @batch_size {
-    (tick, number, second) = (agenda.tick_of(first), agenda.channel_of(first), upcoming.second())
+  var ramp = from, upcoming = @agenda, free_at = @unit_free_at
+  var first = @agenda.first(), second = @agenda.second()
+  ramps = stretch.ramps
+  while entries.size < @batch_size and ramp + 4 < ramps.size {
+    (tick, number) = (agenda.tick_of(first), agenda.channel_of(first))
     if tick < free_at or agenda.tick_of(second) == tick { break }
-    block = @code[Int(@code_start[number]) + @channels[number].next].longest
-    if block.ending is not :at_angle | :after_ticks or tick + block.rpm_delay >= stretch.end {
-      break
+    block = @code[@channels[number].next].longest
+    if block.ending is not :at_angle | :after_ticks { break }
+    ramps.prefetch(ramp + 96)
+    ramps.prefetch(ramp + 98)
+    index = ramp
+      + Int(ramps[ramp + 1].start_tick <= tick)
+      + Int(ramps[ramp + 2].start_tick <= tick)
+      + Int(ramps[ramp + 3].start_tick <= tick)
+    if ramps[index + 1].start_tick <= tick + block.rpm_delay {
+      hint.cold_path()
+      if ramps[index + 1].start_tick > tick { break }
+      ramp = index + 1
+      continue
     }
 
-    ramp = stretch.ramp_at(ramp, tick)
-    if ramp + 1 >= stretch.ramps.size
-        or stretch.ramps[ramp + 1].start_tick <= tick + block.rpm_delay {
-      break
-    }
-
-    now = Instant { tick, angle: stretch.ramps[ramp].angle_at(tick) }
-    @fire(number, now, is_served_now: true, edit entries)
+    ramp = index
+    now = Instant { tick, angle: ramps[ramp].angle_at(tick) }
+    @fire(number, now, now.angle, is_served_now: true, edit entries)
     @arbiter.record_turn(number, tick)
     edit channel = @channels[number]
-    operand = channel.compute(block, stretch.ramps[ramp].rpm)
+    operand = channel.compute(block, ramps[ramp].rpm)
     due = if block.ending == :at_angle {
       stretch.first_tick_at(channel.arm_at_angle(block.action, operand), @dial)
     } else {
@@ -240,14 +255,16 @@ simd fn Machine.serve_lone_matches(
     free_at = tick + block.ticks
     @owner = number
     key = agenda.key_of(max(due, free_at), number)
-    upcoming.replace_first(key)
 
     // As a branch, this lets the CPU start on the next match while it's still working out this key.
-    first = second
     if key < second {
       hint.cold_path()
       first = key
+    } else {
+      (first, second) = (second, min(upcoming.third(), key))
     }
+
+    upcoming.replace_first(key)
   }
 
   (@agenda, @unit_free_at) = (upcoming, free_at)
@@ -258,6 +275,7 @@ inline fn Machine.fire(
   edit self,
   number: ChannelNumber,
   now: Instant,
+  angle: Int,
   is_served_now: Bool,
   edit entries: List<Entry>,
 ) {
@@ -267,13 +285,16 @@ inline fn Machine.fire(
   target = channel.fire(now)
   if channel.is_high != was_high {
     entries.push(Entry {
-      ..@entry(now, kind, number),
+      tick: now.tick,
+      angle,
+      kind,
+      channel: u8(number),
       number: target,
       is_high: not was_high,
       is_served_now,
     })
   } else if is_served_now {
-    entries.push(@entry(now, :served, number))
+    entries.push(Entry { tick: now.tick, angle, kind: :served, channel: u8(number) })
   }
 }
 
@@ -295,7 +316,7 @@ inline fn Machine.run_block(
   }
 
   edit channel = @channels[@owner]
-  blocks = @code[Int(@code_start[@owner]) + channel.next]
+  blocks = @code[channel.next]
   does_fit =
     blocks.longest.instructions <= left and now.tick + blocks.longest.rpm_delay < stretch.end
   block = if does_fit { blocks.longest } else { blocks.single }

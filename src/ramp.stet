@@ -1,6 +1,6 @@
 // The estimate of the angle from one tooth until the next. It climbs at the speed that was last
 // measured, and then levels off until the next tooth starts a new ramp.
-import ./units { Angle, Tick, full_turn }
+import ./units { Angle, Bearing, Tick, full_turn }
 
 pub type Interval = Tick where it >= 1
 
@@ -42,6 +42,11 @@ pub fn Ramp.first_tick_at(self, angle: Int) -> Int? {
   }
 
   if angle > @start_angle + @height { return none }
-  if angle <= @start_angle { return @start_tick }
-  @start_tick + ((angle - @start_angle) * @interval + @span - 1) / Int(@span)
+  @first_tick_past(max(angle - @start_angle, 0))
+}
+
+// Returns the first tick at which the estimate would be `climb` past its start, if it didn't level
+// off.
+pub inline fn Ramp.first_tick_past(self, climb: Bearing) -> Int {
+  @start_tick + (climb * @interval + @span - 1) / Int(@span)
 }

@@ -13,7 +13,9 @@ pub type Tick = Int where 0 <= it <= max_tick
 pub const full_turn = 3600
 
 // A revolution takes at least two ticks, so no run comes near this angle.
-pub type Angle = Int where 0 <= it <= max_tick * full_turn
+pub type Angle = Int where 0 <= it < max_tick * full_turn
+
+pub type Revolution = Int where 0 <= it < max_tick
 
 // An angle within one revolution.
 pub type Bearing = Int where 0 <= it < full_turn
