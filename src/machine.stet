@@ -17,7 +17,7 @@ import ./entry { Entry, Kind, no_angle }
 import ./position { Position }
 import ./program { ChannelNumber, Routine, max_channels }
 import ./ramp { Ramp }
-import ./stretch { Dial, Stretch }
+import ./stretch { Stretch }
 import ./units { DueTick, Tick, out_of_reach }
 import ./wheel { Wheel }
 
@@ -30,7 +30,7 @@ pub type Machine {
   code: List<Blocks> = [],
   agenda: Agenda,
   arbiter: Arbiter,
-  dial: Dial,
+  wheel: Wheel,
   last_ramp: Ramp,
   is_searching: Bool = true,
   batch_size: Size,
@@ -51,7 +51,7 @@ pub fn Machine.new(wheel: Wheel, routines: [Routine], batch_size: Size) -> Machi
     channels: [Channel(0, at_rest.start_angle); max_channels],
     agenda: Agenda(),
     arbiter: Arbiter(routines.map(routine => routine.priority)),
-    dial: Dial(wheel),
+    wheel,
     last_ramp: at_rest,
     batch_size,
   }
@@ -137,7 +137,7 @@ fn Machine.run<E>(
   flush: fn(edit List<Entry>) fails E,
 ) fails E {
   // While the angle is held, one flat ramp is like another.
-  stretch = Stretch(if @is_searching { ramps[..1] } else { ramps }, end, @dial)
+  stretch = Stretch(if @is_searching { ramps[..1] } else { ramps }, end, @wheel)
 
   // The earlier stretch couldn't tell when the angles that it didn't reach would be. Only the match
   // that was armed last can be so late that it has to wait for its own instruction to end.
@@ -164,7 +164,7 @@ inline fn Machine.add_to_agenda(
   earliest: DueTick,
 ) {
   due = match @channels[number].comparator {
-    :at_angle => stretch.first_tick_at(Position.of(@channels[number].mark_angle), @dial)
+    :at_angle => stretch.first_tick_at(Position.of(@channels[number].mark_angle))
     :at_tick => @channels[number].mark_tick
     :disarmed => return
   }
@@ -247,7 +247,7 @@ simd fn Machine.serve_lone_matches(
     edit channel = @channels[number]
     operand = channel.compute(block, ramps[ramp].rpm)
     due = if block.ending == :at_angle {
-      stretch.first_tick_at(channel.arm_at_angle(block.action, operand), @dial)
+      stretch.first_tick_at(channel.arm_at_angle(block.action, operand))
     } else {
       channel.arm_after(block.action, operand)
     }

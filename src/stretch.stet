@@ -3,42 +3,26 @@
 import hint
 import ./position { Position }
 import ./ramp { Ramp }
-import ./units { Angle, DueTick, full_turn, out_of_reach }
+import ./units { Angle, DueTick, out_of_reach }
 import ./wheel { Wheel }
 
-type Small = u16 where it < full_turn
+// The ramps are those of consecutive teeth. The stretch stops just before the tick `end`.
+pub type Stretch {
+  pub readonly ramps: [Ramp],
+  pub readonly end: Size,
+  wheel: Wheel,
+  first_tooth: Angle,
+}
 
-// A bearing is `climb` past a tooth.
-data Mark { tooth: Small, climb: Small }
+pub fn Stretch.new(ramps: [Ramp], end: Size, wheel: Wheel) -> Stretch {
+  require ramps.size > 0
 
-// Finds the tooth that an angle comes after.
-pub type Dial { teeth: Small, marks: [Mark; full_turn] }
-
-pub fn Dial.new(wheel: Wheel) -> Dial {
-  var dial = Dial { teeth: u16(wheel.teeth()), marks: [Mark { tooth: 0, climb: 0 }; full_turn] }
-  for tooth in 0..wheel.teeth() {
-    start = wheel.angle_of(tooth)
-    for climb in 0..wheel.span_after(tooth) {
-      dial.marks[start + climb] = Mark { tooth: u16(tooth), climb: u16(climb) }
-    }
-  }
-
-  dial
+  Stretch { ramps, end, wheel, first_tooth: tooth_number(wheel, Position.of(ramps[0].start_angle)) }
 }
 
 // Teeth are numbered on from one revolution to the next.
-inline fn Dial.tooth_number(self, position: Position) -> Angle {
-  position.revolution * @teeth + @marks[position.bearing].tooth
-}
-
-// The ramps are those of consecutive teeth. The stretch stops just before the tick `end`.
-pub type Stretch { pub readonly ramps: [Ramp], pub readonly end: Size, first_tooth: Angle }
-
-pub fn Stretch.new(ramps: [Ramp], end: Size, dial: Dial) -> Stretch {
-  from ramps
-  require ramps.size > 0
-
-  Stretch { ramps, end, first_tooth: dial.tooth_number(Position.of(ramps[0].start_angle)) }
+inline fn tooth_number(wheel: Wheel, position: Position) -> Angle {
+  position.revolution * wheel.teeth() + wheel.tooth_before(position.bearing)
 }
 
 // Returns the index of the ramp that `tick` is on, which is `from` or a later one.
@@ -57,11 +41,12 @@ pub inline fn Stretch.ramp_at(self, from: Size, tick: Int) -> Size {
 
 // Returns the first tick at which the estimate reaches `target`, or 0 if it had at the start. Any
 // tick from `end` on means only that it isn't reached in this stretch.
-pub inline fn Stretch.first_tick_at(self, target: Position, dial: Dial) -> DueTick {
-  index = dial.tooth_number(target) - @first_tooth
+pub inline fn Stretch.first_tick_at(self, target: Position) -> DueTick {
+  index = tooth_number(@wheel, target) - @first_tooth
   if 0 <= index < @ramps.size - 1 {
+    ramp = @ramps[index]
     return min(
-      @ramps[index].first_tick_past(dial.marks[target.bearing].climb),
+      ramp.first_tick_past(target.angle() - ramp.start_angle),
       @ramps[index + 1].start_tick,
     )
   }

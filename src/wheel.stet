@@ -1,6 +1,6 @@
 // The shape of a toothed wheel. A "36-1" wheel has 36 evenly spaced slots, with a tooth in all but
 // the last one. Tooth 0 is the first after the gap.
-import ./units { Tick, full_turn }
+import ./units { Bearing, Tick, full_turn }
 
 // With more slots, two teeth would share an angle.
 pub type Slots = Int where 1 <= it <= full_turn
@@ -39,6 +39,13 @@ pub fn Wheel.angle_of(self, tooth: Int) -> Int {
   }
 
   if tooth == @teeth() { full_turn } else { tooth * full_turn / @slots }
+}
+
+// Returns the last tooth that's at or before a bearing.
+pub inline fn Wheel.tooth_before(self, bearing: Bearing) -> Size {
+  claim result < @teeth() and @angle_of(result) <= bearing < @angle_of(result + 1)
+
+  min(((bearing + 1) * @slots - 1) / full_turn, @teeth() - 1)
 }
 
 // Returns the angle from a tooth to the next one.
