@@ -1,5 +1,6 @@
 // Joins a channel's instructions into blocks, each of which runs in one step. Nothing outside a
 // channel can see its register, so only a block's total time and its last instruction matter.
+import ./divisor { Divisor }
 import ./program { Action, Instruction }
 
 // After this many instructions a channel has to wait its turn again, so a loop can't keep the unit.
@@ -20,7 +21,7 @@ pub data Block {
   reads_rpm: Bool = false,
   rpm_delay: u32 = 0,  // The rpm is read this many ticks after the block begins.
   before: Linear = Linear {},
-  divisor: u16 where it >= 1 = 1,
+  divisor: Divisor = Divisor(1),
   after: Linear = Linear {},
   ending: Ending = :go_on,
   action: Action = :keep,
@@ -41,7 +42,7 @@ pub fn Block.of(code: [Instruction], start: Address, limit: Int) -> Block {
 
     // A pin's change is printed, so it has to wait for any match that fires before it.
     if instruction is :pin(_) and block.instructions > 0 { break }
-    if instruction is :divide(_) and block.divisor > 1 { break }
+    if instruction is :divide(_) and block.divisor.number > 1 { break }
     block.append(instruction)
   }
 
@@ -55,7 +56,7 @@ pub fn Block.moved_to(self, base: Address) -> Block {
 
 fn Block.append(edit self, instruction: Instruction) {
   if instruction != :halt { @next += 1 }
-  edit last = if @divisor > 1 { @after } else { @before }
+  edit last = if @divisor.number > 1 { @after } else { @before }
   match instruction {
     :halt => @ending = :halt
     :busy(_) => {}
@@ -71,7 +72,7 @@ fn Block.append(edit self, instruction: Instruction) {
       scale: last.scale *% i32(number),
       offset: last.offset *% i32(number),
     }
-    :divide(number) => @divisor = number
+    :divide(number) => @divisor = Divisor(number)
     :jump(target) => @next = target
     :jump_if_below(target, number) => {
       @end_with(:jump_if_below, :keep, i32(number))
@@ -79,7 +80,7 @@ fn Block.append(edit self, instruction: Instruction) {
     }
   }
 
-  @changes_a = @reads_rpm or @before != Linear {} or @divisor > 1
+  @changes_a = @reads_rpm or @before != Linear {} or @divisor.number > 1
   @instructions += 1
   @ticks += if instruction is :busy(ticks) { ticks } else { 1 }
 }
@@ -91,12 +92,12 @@ fn Block.end_with(edit self, ending: Ending, action: Action, operand: i32?) {
 // A load makes the arithmetic so far pointless.
 fn Block.start_over(edit self, reads_rpm: Bool, before: Linear) {
   (@reads_rpm, @rpm_delay) = (reads_rpm, if reads_rpm { @ticks } else { 0 })
-  (@before, @divisor, @after) = (before, 1, Linear {})
+  (@before, @divisor, @after) = (before, Divisor(1), Linear {})
 }
 
-pub inline fn Linear.at(self, number: i32) -> i32 { number *% @scale +% @offset }
+pub inline fn Linear.at(self, number: Int) -> i32 { i32.wrap(number) *% @scale +% @offset }
 
 // Returns the new A.
 pub inline fn Block.compute(self, a: i32, rpm: i32) -> i32 {
-  @after.at(@before.at(if @reads_rpm { rpm } else { a }) / i32(@divisor))
+  @after.at(@divisor.divide(@before.at(if @reads_rpm { rpm } else { a })))
 }

@@ -54,8 +54,9 @@ pub inline fn Channel.fire(edit self, now: Instant) -> Int {
 // Runs a block up to its ending, and returns the ending's operand. `rpm` is what the block reads.
 pub inline fn Channel.compute(edit self, block: Block, rpm: i32) -> i32 {
   @next = block.next
-  if block.changes_a { @a = block.compute(@a, rpm) }
-  block.operand else @a
+  a = if block.changes_a { block.compute(@a, rpm) } else { @a }
+  @a = a
+  block.operand else a
 }
 
 // The angle is taken within a revolution. Returns the target.

@@ -212,13 +212,12 @@ simd fn Machine.run_until_full(
 // Most matches find the unit free, are alone on their tick, and are followed by one block that arms
 // the next. This runs those until it comes to any other, and returns the index of its last ramp.
 // Nobody may be waiting for the unit, or have it.
-simd fn Machine.serve_lone_matches(
+inline fn Machine.serve_lone_matches(
   edit self,
   stretch: Stretch,
   from: Size,
   edit entries: List<Entry>,
 ) -> Size {
-  hint.no_inline()
   var ramp = from, upcoming = @agenda, free_at = @unit_free_at
   var first = @agenda.first(), second = @agenda.second()
   ramps = stretch.ramps

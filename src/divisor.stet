@@ -1,0 +1,16 @@
+// Divides by a number that's known in advance, with a product and a shift, which take less than
+// half as long. The method is Granlund and Montgomery's.
+
+pub type Divisor { pub readonly number: u16, reciprocal: u32, shift: u8 where it < 64 }
+
+pub fn Divisor.new(number: u16) -> Divisor {
+  require number >= 1
+
+  shift = 31 + u64(number - 1).bit_width()
+  Divisor { number, reciprocal: u32((1 << shift) / Int(number) + 1), shift: u8(shift) }
+}
+
+// Rounds toward 0.
+pub inline fn Divisor.divide(self, dividend: i32) -> Int {
+  ((Int(dividend) * Int(@reciprocal)) >> @shift) + Int(dividend < 0)
+}
