@@ -1,7 +1,8 @@
 // Works out the crankshaft's angle from the arrival times of teeth. It finds the gap, and from then
 // on counts teeth, and checks once in each revolution that the gap is where the count puts it.
+import hint
 import ./ramp { Interval, Ramp, Span }
-import ./units { Tick, full_turn, max_tick, ticks_per_minute }
+import ./units { Angle, Tick, full_turn, max_tick, ticks_per_minute }
 import ./wheel { Wheel }
 
 // How sure the count of teeth is. It's `doubtful` after the gap has been missed once, which a
@@ -32,6 +33,18 @@ fn Tooth.of(wheel: Wheel, number: Size) -> Tooth {
     behind: u16(wheel.span_after(if number == 0 { wheel.teeth() - 1 } else { number - 1 })),
     ahead: u16(wheel.span_after(number)),
     rpm_ticks: u32(ticks_per_minute * slots_passed / wheel.slots),
+  }
+}
+
+// Returns the ramp that the tooth starts, in the revolution that begins at the angle `turn_start`.
+inline fn Tooth.ramp(self, turn_start: Angle, tick: Tick, interval: Interval) -> Ramp {
+  Ramp {
+    start_tick: tick,
+    start_angle: turn_start + @bearing,
+    interval,
+    span: @behind,
+    height: @ahead - 1,
+    rpm: if interval > ticks_per_minute { 0 } else { i32(@rpm_ticks / u32(interval)) },
   }
 }
 
@@ -89,10 +102,36 @@ pub fn Crank.add_teeth(edit self, ticks: [Tick], edit motion: Motion) {
   motion.findings.clear()
   motion.ramps.clear()
   motion.ramps.push(@ramp)
-  for tick in ticks {
+  var rest = ticks
+  while rest.first() is some(tick) {
     if @add_tooth(tick) is some(finding) { motion.findings.push((motion.ramps.size, finding)) }
     motion.ramps.push(@ramp)
+    rest = rest[1..]
+    if @sync != :searching and @tooth >= sync_tooth {
+      ordinary = rest.first_items(@teeth.size - 1 - @tooth)
+      @add_ordinary_teeth(ordinary, edit motion.ramps)
+      rest = rest[ordinary.size..]
+    }
   }
+}
+
+// Does what `add_tooth` does, for teeth from the check of the gap up to the end of that revolution,
+// which only have to be counted.
+fn Crank.add_ordinary_teeth(edit self, ticks: [Tick], edit ramps: List<Ramp>) {
+  require @sync != :searching, @tooth + ticks.size < @teeth.size
+
+  hint.no_inline()
+  if ticks.is_empty() { return }
+  teeth = @teeth[@tooth + 1..@tooth + 1 + ticks.size]
+  turn_start: Angle = @revolution * full_turn
+  var previous = @ramp.start_tick
+  for index, tick in ticks {
+    ramps.push(teeth[index].ramp(turn_start, tick, tick - previous))
+    previous = tick
+  }
+
+  @older_interval = ramps[ramps.size - 2].interval
+  (@tooth, @ramp) = (@tooth + ticks.size, ramps[ramps.size - 1])
 }
 
 inline fn Crank.add_tooth(edit self, tick: Tick) -> Finding? {
@@ -117,23 +156,10 @@ inline fn Crank.add_tooth(edit self, tick: Tick) -> Finding? {
     (@sync, finding) = after_check(@sync, @wheel.is_gap(@older_interval, @ramp.interval, interval))
   }
 
-  tooth = @teeth[@tooth]
-  is_held = @sync == :searching
+  ramp = @teeth[@tooth].ramp(@revolution * full_turn, tick, interval)
   @has_turned = true
   @older_interval = @ramp.interval
-  @ramp = Ramp {
-    start_tick: tick,
-    start_angle: @revolution * full_turn + tooth.bearing,
-    interval,
-    span: tooth.behind,
-    height: if is_held { 0 } else { tooth.ahead - 1 },
-    rpm: if is_held or interval > ticks_per_minute {
-      0
-    } else {
-      i32(tooth.rpm_ticks / u32(interval))
-    },
-  }
-
+  @ramp = if @sync == :searching { Ramp { ..ramp, height: 0, rpm: 0 } } else { ramp }
   finding
 }
 

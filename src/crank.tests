@@ -1,3 +1,6 @@
+import random
+import ./drives
+
 // This wheel has teeth at 0, 60, 120, 180 and 240 degrees.
 const six_less_one = Wheel { slots: 6, missing: 1 }
 
@@ -83,4 +86,20 @@ test "the longest intervals don't overflow" {
   var crank = Crank(Wheel { slots: 3600, missing: 3598 })
   expect crank.turn([0, 1, 3599, 1]) == [:found]
   expect crank.turn([max_tick - 3601]) == [] and crank.ramp.rpm == 0
+}
+
+test "many teeth at once show what they do one at a time" (seed: u64) {
+  var rng = random.new(seed)
+  wheel = drives.random_wheel(edit rng)
+  var together = Crank(wheel), singly = Crank(wheel), motion = Motion {}
+  for ticks in drives.random_teeth(edit rng, wheel, noise: 20).chunks(1 + rng.below(30)) {
+    var expected = Motion { ramps: [singly.ramp] }
+    for index, tick in ticks {
+      if singly.add_tooth(tick) is some(finding) { expected.findings.push((index + 1, finding)) }
+      expected.ramps.push(singly.ramp)
+    }
+
+    together.add_teeth(ticks, edit motion)
+    expect motion == expected and together == singly
+  }
 }
