@@ -30,10 +30,10 @@ pub data Drive {
 }
 
 // Smaller batches take less memory, but the stages then spend longer waking each other.
-pub data Sizes { teeth: Size = 4096, entries: Size = 4096 }
+pub data Sizes { teeth: Size = 3072, entries: Size = 4096 }
 
-const motion_batches = 4
-const entry_batches = 4
+const motion_batches = 3
+const entry_batches = 3
 const printers = 2
 
 pub data BadTooth { file: Text, line: BadLine }
@@ -81,12 +81,15 @@ pub fn run(drive: Drive) fails BadTooth | io.Error {
       Batches = Queue<Batch>.new(entry_batches),
       SpareEntries = Queue<List<Entry>>.new(entry_batches),
       Progress = Ledger {} {
-    for _ in 0..motion_batches { _ = queue.try_put(spare_motions, Motion {}) }
-    for _ in 1..entry_batches { _ = queue.try_put(spare_entries, List<Entry>()) }
+    for _ in 0..motion_batches {
+      _ = queue.try_put(spare_motions, Motion { ramps: with_room(drive.sizes.teeth + 1) })
+    }
+
+    for _ in 1..entry_batches { _ = queue.try_put(spare_entries, new_entries(drive)) }
     cores.each(2 + printers, core => match core {
       0 => run_reader(drive)
       1 => run_machine(drive)
-      else => run_printer()
+      else => run_printer(drive)
     }) catch Canceled(_) {
       panic("only a failure cancels the stages, and that comes first")
     }
@@ -97,6 +100,17 @@ pub fn run(drive: Drive) fails BadTooth | io.Error {
     }
   }
 }
+
+// A list that grew into its size would leave its smaller selves behind, while room that's never
+// used costs nothing.
+fn with_room<T>(size: Size) -> List<T> {
+  var list = List<T>()
+  list.reserve_exact(size)
+  list
+}
+
+// A finding can come when a batch is already full.
+fn new_entries(drive: Drive) -> List<Entry> { with_room(drive.sizes.entries + 1) }
 
 fn send<T: Owned>(to: fn(take Request<T>) -> Response<T>, take item: T) {
   if not queue.put(to, item) { fail Canceled {} }
@@ -167,7 +181,7 @@ fn read_teeth<E>(take reader: io.Reader, until: Tick, visit: fn([Tick]) fails E)
 
 fn run_machine(drive: Drive) {
   var machine = Machine(drive.wheel, drive.routines, drive.sizes.entries)
-  var entries = List<Entry>(), sent: Size = 0
+  var entries = new_entries(drive), sent: Size = 0
   loop {
     news = if take queue.try_pop(motions) is :ok(ready) {
       ready
@@ -198,8 +212,8 @@ fn hand_over(edit entries: List<Entry>, edit sent: Size) {
   entries = receive(spare_entries) else panic("it's never closed")
 }
 
-fn run_printer() {
-  var text = List<u8>()
+fn run_printer(drive: Drive) {
+  var text = with_room<u8>(drive.sizes.entries * trace.room_for_entry)
   while take receive(batches) is some(batch) {
     number = batch.number
     var entries = take batch.entries

@@ -8,7 +8,7 @@ import ./units { Bearing, full_turn }
 pub const heading = "        tick      rev  angle  event\n"
 
 // An entry's two lines and what spills from them always fit in this many bytes.
-const room_for_entry = 320
+pub const room_for_entry = 320
 
 // The places in that room where a piece can begin.
 type Column = Int where 0 <= it <= 48
