@@ -59,10 +59,13 @@ const eight_digits = 100_000_000
 // No line of any shape is longer than this.
 const longest_line = 7 + 8 + 2
 
-fn Shape.of(line: [u8]) -> Shape? {
+inline fn Shape.of(line: [u8]) -> Shape? {
   digits = line.strip_suffix("\r") else line
-  if not (8 <= digits.size <= 15) or not digits.all(byte => byte.is_digit()) { return none }
-  leading_size = digits.size - 8
+  leading_size = try PartOfWord.of(digits.size - 8)
+  if not are_digits(digits.load_le64(leading_size)) or not are_digits(digits.load_le64(0)) {
+    return none
+  }
+
   has_return = digits.size < line.size
   Shape {
     leading_size,
@@ -81,12 +84,14 @@ fn Shape.parse_run(self, text: [u8], previous: Tick, until: Tick, edit teeth: Li
   base = previous - previous % eight_digits
   var at: Size = 0, last = previous
   while at + longest_line <= text.size {
-    digits = text.load_le64(at + @leading_size) ^ 0x3030_3030_3030_3030
-    non_digits = (digits | (digits +% 0x7676_7676_7676_7676)) & 0x8080_8080_8080_8080
+    digits = text.load_le64(at + @leading_size)
     wrong_leading = (text.load_le64(at) & leading_mask) ^ @leading
     wrong_ending = (text.load_le16(at + @leading_size + 8) & ending_mask) ^ @ending
-    tick = base + Int(value_of(digits))
-    if (non_digits | wrong_leading | u64(wrong_ending)) != 0 or tick <= last or tick > until {
+    tick = base + Int(value_of(digits ^ zeros))
+    if not are_digits(digits)
+        or (wrong_leading | u64(wrong_ending)) != 0
+        or tick <= last
+        or tick > until {
       break
     }
 
@@ -96,6 +101,14 @@ fn Shape.parse_run(self, text: [u8], previous: Tick, until: Tick, edit teeth: Li
   }
 
   text[at..]
+}
+
+const zeros: u64 = 0x3030_3030_3030_3030
+
+// Adding 0x76 sets a byte's top bit just when it's over 9.
+inline fn are_digits(word: u64) -> Bool {
+  values = word ^ zeros
+  ((values | (values +% 0x7676_7676_7676_7676)) & 0x8080_8080_8080_8080) == 0
 }
 
 fn low_bytes(count: PartOfWord) -> u64 { (u64(1) << (8 * count)) - 1 }
