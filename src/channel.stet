@@ -2,9 +2,14 @@
 import ./block { Address, Block }
 import ./position { Position }
 import ./program { Action }
+import ./ramp { Ramp }
 import ./units { Angle, DueTick, Tick, full_turn }
 
 pub data Instant { tick: Tick, angle: Int }
+
+pub inline fn Instant.on(ramp: Ramp, tick: Tick) -> Instant {
+  Instant { tick, angle: ramp.angle_at(tick) }
+}
 
 // A channel sleeps while its comparator is armed, so no instruction can overwrite a match.
 pub type Comparator = disarmed | at_angle | at_tick

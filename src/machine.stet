@@ -27,7 +27,7 @@ data Blocks { longest: Block, single: Block }
 
 pub type Machine {
   channels: [Channel; max_channels],
-  code: List<Blocks> = [],
+  code: List<Blocks> = [],  // This has each channel's in turn.
   agenda: Agenda,
   arbiter: Arbiter,
   wheel: Wheel,
@@ -85,7 +85,7 @@ pub fn Machine.follow<E>(
     first = index
     @last_ramp = motion.ramps[index]
     @is_searching = finding == :lost
-    entries.push(@entry_at(@last_ramp.start_tick, kind_of(finding)))
+    entries.push(@entry(Instant.on(@last_ramp, @last_ramp.start_tick), kind_of(finding)))
   }
 
   last = motion.ramps.size - 1
@@ -105,17 +105,15 @@ pub fn Machine.finish<E>(
   require last_tick >= @last_ramp.start_tick
 
   @run([@last_ramp], last_tick + 1, edit entries, flush)
+  now = Instant.on(@last_ramp, last_tick)
   for number in 0..max_channels {
-    if not @arbiter.is_waiting(number) { continue }
-    delay = @arbiter.delay(number, last_tick)
-    entries.push(Entry {
-      ..@entry_at(last_tick, :still_waiting),
-      channel: u8(number),
-      number: delay,
-    })
+    if @arbiter.is_waiting(number) {
+      delay = @arbiter.delay(number, last_tick)
+      entries.push(Entry { ..@entry(now, :still_waiting, number), number: delay })
+    }
   }
 
-  entries.push(@entry_at(last_tick, :end))
+  entries.push(@entry(now, :end))
 }
 
 table kind_of(finding: Finding) -> Kind {
@@ -124,8 +122,12 @@ table kind_of(finding: Finding) -> Kind {
   :lost   => :gap_lost
 }
 
-fn Machine.entry_at(self, tick: Tick, kind: Kind) -> Entry {
-  Entry { tick, angle: if @is_searching { no_angle } else { @last_ramp.angle_at(tick) }, kind }
+inline fn Machine.shown(self, angle: Int) -> Int {
+  if @is_searching { no_angle } else { angle }
+}
+
+inline fn Machine.entry(self, now: Instant, kind: Kind, channel: ChannelNumber = 0) -> Entry {
+  Entry { tick: now.tick, angle: @shown(now.angle), kind, channel: u8(channel) }
 }
 
 // Runs from the first ramp's start until just before `end`.
@@ -143,11 +145,8 @@ fn Machine.run<E>(
   // that was armed last can be so late that it has to wait for its own instruction to end.
   @agenda = Agenda()
   for number in 0..max_channels {
-    @add_to_agenda(
-      number,
-      stretch,
-      max(ramps[0].start_tick, if number == @owner { @unit_free_at } else { 0 }),
-    )
+    earliest = max(ramps[0].start_tick, if number == @owner { @unit_free_at } else { 0 })
+    @add_to_agenda(number, stretch, earliest)
   }
 
   var ramp: Size = 0
@@ -183,6 +182,8 @@ simd fn Machine.run_until_full(
   loop {
     is_unit_wanted = @instructions_left is not none or @arbiter.is_anyone_waiting()
     if not is_unit_wanted { ramp = @serve_lone_matches(stretch, ramp, edit entries) }
+
+    // A block can report both a service and a pin's change.
     if entries.size + 2 > @batch_size { return ramp }
     match_tick = agenda.tick_of(@agenda.first())
     is_match_next = not is_unit_wanted or match_tick <= @unit_free_at
@@ -190,17 +191,11 @@ simd fn Machine.run_until_full(
     if tick >= stretch.end { return none }
 
     ramp = stretch.ramp_at(ramp, tick)
-    now = Instant { tick, angle: stretch.ramps[ramp].angle_at(tick) }
+    now = Instant.on(stretch.ramps[ramp], tick)
     if is_match_next {
       number = agenda.channel_of(@agenda.first())
       @agenda.remove_first()
-      @fire(
-        number,
-        now,
-        if @is_searching { no_angle } else { now.angle },
-        is_served_now: false,
-        edit entries,
-      )
+      @fire(number, now, @shown(now.angle), is_served_now: false, edit entries)
       @arbiter.begin_wait(number, tick)
       @unit_free_at = max(@unit_free_at, tick)
     } else {
@@ -211,7 +206,8 @@ simd fn Machine.run_until_full(
 
 // Most matches find the unit free, are alone on their tick, and are followed by one block that arms
 // the next. This runs those until it comes to any other, and returns the index of its last ramp.
-// Nobody may be waiting for the unit, or have it.
+// Nobody may be waiting for the unit, or have it. It leaves alone a stretch's last few ramps, and
+// so all of a search, whose stretch has only one.
 inline fn Machine.serve_lone_matches(
   edit self,
   stretch: Stretch,
@@ -226,21 +222,19 @@ inline fn Machine.serve_lone_matches(
     if tick < free_at or agenda.tick_of(second) == tick { break }
     block = @code[@channels[number].next].longest
     if block.ending is not :at_angle | :after_ticks { break }
-    ramps.prefetch(ramp + 96)
-    ramps.prefetch(ramp + 98)
-    index = ramp
-      + Int(ramps[ramp + 1].start_tick <= tick)
-      + Int(ramps[ramp + 2].start_tick <= tick)
-      + Int(ramps[ramp + 3].start_tick <= tick)
+    stretch.prefetch_after(ramp)
+    index = stretch.ramp_near(ramp, tick)
     if ramps[index + 1].start_tick <= tick + block.rpm_delay {
       hint.cold_path()
+
+      // Either a tooth arrives just before the rpm is read, or the match is more teeth away.
       if ramps[index + 1].start_tick > tick { break }
       ramp = index + 1
       continue
     }
 
     ramp = index
-    now = Instant { tick, angle: ramps[ramp].angle_at(tick) }
+    now = Instant.on(ramps[ramp], tick)
     @fire(number, now, now.angle, is_served_now: true, edit entries)
     @arbiter.record_turn(number, tick)
     edit channel = @channels[number]
@@ -274,7 +268,7 @@ inline fn Machine.fire(
   edit self,
   number: ChannelNumber,
   now: Instant,
-  angle: Int,
+  shown_angle: Int,
   is_served_now: Bool,
   edit entries: List<Entry>,
 ) {
@@ -285,7 +279,7 @@ inline fn Machine.fire(
   if channel.is_high != was_high {
     entries.push(Entry {
       tick: now.tick,
-      angle,
+      angle: shown_angle,
       kind,
       channel: u8(number),
       number: target,
@@ -293,7 +287,7 @@ inline fn Machine.fire(
       is_served_now,
     })
   } else if is_served_now {
-    entries.push(Entry { tick: now.tick, angle, kind: :served, channel: u8(number) })
+    entries.push(Entry { tick: now.tick, angle: shown_angle, kind: :served, channel: u8(number) })
   }
 }
 
@@ -330,14 +324,5 @@ inline fn Machine.run_block(
     if channel.is_high != was_high {
       entries.push(Entry { ..@entry(now, :pin_by_instruction, @owner), is_high: not was_high })
     }
-  }
-}
-
-inline fn Machine.entry(self, now: Instant, kind: Kind, channel: ChannelNumber) -> Entry {
-  Entry {
-    tick: now.tick,
-    angle: if @is_searching { no_angle } else { now.angle },
-    kind,
-    channel: u8(channel),
   }
 }

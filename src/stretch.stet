@@ -28,15 +28,29 @@ inline fn tooth_number(wheel: Wheel, position: Position) -> Angle {
 // Returns the index of the ramp that `tick` is on, which is `from` or a later one.
 pub inline fn Stretch.ramp_at(self, from: Size, tick: Int) -> Size {
   var index = from
-
-  // It's usually one of the next few, but which is hard to predict.
   if from + 3 < @ramps.size {
-    for step in 1..=3 { index += Int(@ramps[from + step].start_tick <= tick) }
+    index = @ramp_near(from, tick)
     if index < from + 3 { return index }
   }
 
   while index + 1 < @ramps.size and @ramps[index + 1].start_tick <= tick { index += 1 }
   index
+}
+
+// Does the same, but looks at most three ramps on. Which of those it is is hard to predict, so this
+// has no branches.
+pub inline fn Stretch.ramp_near(self, from: Size, tick: Int) -> Size {
+  require from + 3 < @ramps.size
+
+  var index = from
+  for step in 1..=3 { index += Int(@ramps[from + step].start_tick <= tick) }
+  index
+}
+
+// Another core wrote the ramps, so they're fetched well before a match is armed on one.
+pub inline fn Stretch.prefetch_after(self, index: Size) {
+  @ramps.prefetch(index + 96)
+  @ramps.prefetch(index + 98)
 }
 
 // Returns the first tick at which the estimate reaches `target`, or 0 if it had at the start. Any
