@@ -14,10 +14,17 @@ pub inline fn tick_of(key: Key) -> DueTick { key >> 4 }
 pub inline fn channel_of(key: Key) -> ChannelNumber { key & 15 }
 
 pub type Agenda { keys: [Key; max_channels] }
+  claim every slot in 1..max_channels { @keys[slot - 1] <= @keys[slot] }
 
 pub fn Agenda.new() -> Agenda { Agenda { keys: [no_match; max_channels] } }
 
-pub inline fn Agenda.first(self) -> Key { @keys[0] }
+// No match is due before this one, so the ticks up to it can be jumped over.
+pub inline fn Agenda.first(self) -> Key {
+  claim every key in @keys { result <= key }
+
+  @keys[0]
+}
+
 pub inline fn Agenda.second(self) -> Key { @keys[1] }
 pub inline fn Agenda.third(self) -> Key { @keys[2] }
 

@@ -1,16 +1,19 @@
 // Keeps track of the channels that are waiting, and decides which gets the execution unit.
 import masks
 import ./program { ChannelNumber, max_channels }
-import ./units { Tick }
+import ./units { Tick, max_tick }
 
 pub type Arbiter {
   priorities: [u8; max_channels] = [0; max_channels],
-  last_served: [Int; max_channels] = [never_served; max_channels],
+  last_served: [Turn; max_channels] = [never_served; max_channels],
   since: [Tick; max_channels] = [0; max_channels],
   waiting: u16 = 0,  // This has a bit for each channel.
 }
 
 const never_served = -1
+
+// The tick on which a channel's last turn began.
+type Turn = Int where never_served <= it <= max_tick
 
 // Every channel waits at the start.
 pub fn Arbiter.new(priorities: [u8]) -> Arbiter {
@@ -51,9 +54,36 @@ pub inline fn Arbiter.record_turn(edit self, channel: ChannelNumber, now: Tick) 
 pub inline fn Arbiter.choose(self) -> ChannelNumber {
   require @is_anyone_waiting()
 
+  claim @is_waiting(result)
+
+  // No waiting channel has a higher priority.
+  claim every other: ChannelNumber {
+    if @is_waiting(other) { @priorities[other] <= @priorities[result] }
+  }
+
+  // A channel that has had a turn waits until each waiting equal has had one since.
+  claim every other: ChannelNumber {
+    if @is_waiting(other) and @priorities[other] == @priorities[result] {
+      @last_served[other] >= @last_served[result]
+    }
+  }
+
   var best: ChannelNumber = masks.first_set_bit(@waiting)
   var rest = masks.clear_first_set_bit(@waiting)
   while rest != 0 {
+    invariant @is_waiting(best)
+    invariant every other: ChannelNumber {
+      if ((rest >> other) & 1) == 1 {
+        @is_waiting(other)
+      } else if @is_waiting(other) {
+        @rank(other) <= @rank(best)
+      } else {
+        true
+      }
+    }
+
+    invariant rest < 1 << 16
+
     rival = masks.first_set_bit(rest)
     best = if @rank(rival) > @rank(best) { rival } else { best }
     rest = masks.clear_first_set_bit(rest)

@@ -27,6 +27,18 @@ pub type Channel {
   pub readonly mark_tick: DueTick = 0,
   pub readonly mark_angle: Angle,
 }
+  // Only firing disarms a match, and nothing overwrites one.
+  claim every method {
+    if old @comparator != :disarmed and @comparator == :disarmed {
+      @is_high == level_after(old @action, old @is_high)
+    }
+  }
+  claim every method {
+    if old @comparator != :disarmed and @comparator != :disarmed {
+      (@comparator, @action, @mark_tick, @mark_angle)
+        == old (@comparator, @action, @mark_tick, @mark_angle)
+    }
+  }
 
 pub fn Channel.new(start: Address, start_angle: Angle) -> Channel {
   Channel { next: start, mark_angle: start_angle }
@@ -43,6 +55,9 @@ pub inline fn Channel.is_due(self, now: Instant) -> Bool {
 // Returns the match's target.
 pub inline fn Channel.fire(edit self, now: Instant) -> Int {
   require @is_due(now)
+
+  // Once it has fired it's no longer armed, so it can't fire again.
+  claim @comparator == :disarmed and @is_high == level_after(old @action, old @is_high)
 
   is_by_angle = @comparator == :at_angle
   @comparator = :disarmed

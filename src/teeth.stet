@@ -19,8 +19,12 @@ pub fn Parser.new(until: Tick) -> Parser { Parser { until } }
 // Adds the teeth in `text` to `teeth`, up to any bad line. The text has to be whole lines, though
 // the input's last line needs no ending.
 pub fn Parser.parse(edit self, text: [u8], edit teeth: List<Tick>) fails BadLine {
+  require @lines_read + text.size <= 1 << 56
+
   var rest = if @lines_read == 0 { input.without_byte_order_mark(text) } else { text }
   while not rest.is_empty() and not @is_past_the_end {
+    invariant @lines_read + rest.size <= 1 << 56
+
     (line, after) = rest.cut('\n')
     rest = after else []
     @lines_read += 1
@@ -78,6 +82,13 @@ inline fn Shape.of(line: [u8]) -> Shape? {
 // Parses lines of this shape for as long as each is a good tooth, and returns the rest of the text.
 // The line before them had this shape too, and was the tooth `previous`.
 fn Shape.parse_run(self, text: [u8], previous: Tick, until: Tick, edit teeth: List<Tick>) -> [u8] {
+  require teeth.last() == previous
+
+  claim 0 <= teeth.size - old teeth.size <= text.size - result.size
+
+  // Each tooth is later than the one before, as it is from `input.parse_tooth`.
+  claim every index in old teeth.size..teeth.size { teeth[index - 1] < teeth[index] <= until }
+
   hint.no_inline()
   leading_mask = low_bytes(@leading_size)
   ending_mask = u16(low_bytes(@ending_size))
