@@ -30,6 +30,11 @@ pub inline fn Agenda.third(self) -> Key { @keys[2] }
 
 // There's room, since a channel has only one match.
 pub inline fn Agenda.add(edit self, key: Key) {
+  // No match is lost or doubled.
+  claim if old @keys[max_channels - 1] == no_match {
+    is_inserted(key, old @keys[..max_channels - 1], @keys)
+  }
+
   var before: [Key; max_channels] = [0; max_channels]
   for slot in 0..max_channels {
     before[slot] = if slot > 0 { @keys[slot - 1] } else { 0 }
@@ -38,10 +43,16 @@ pub inline fn Agenda.add(edit self, key: Key) {
   for slot in 0..max_channels { @keys[slot] = max(before[slot], min(@keys[slot], key)) }
 }
 
-pub inline fn Agenda.remove_first(edit self) { @keys = @after_first() }
+pub inline fn Agenda.remove_first(edit self) {
+  claim is_inserted(no_match, old @keys[1..], @keys)
+
+  @keys = @after_first()
+}
 
 // The key can't be less than the one that it replaces.
 pub inline fn Agenda.replace_first(edit self, key: Key) {
+  claim if key >= old @keys[0] { is_inserted(key, old @keys[1..], @keys) }
+
   after = @after_first()
   for slot in 0..max_channels { @keys[slot] = min(after[slot], max(@keys[slot], key)) }
 }
@@ -53,4 +64,13 @@ inline fn Agenda.after_first(self) -> [Key; max_channels] {
   }
 
   after
+}
+
+// Whether `keys` is `others` with `key` put in somewhere.
+spec fn is_inserted(key: Int, others: [Key], keys: [Key]) -> Bool {
+  others.size == max_channels - 1 and keys.size == max_channels and any place in 0..max_channels {
+    keys[place] == key and every slot in 0..max_channels - 1 {
+      others[slot] == keys[if slot < place { slot } else { slot + 1 }]
+    }
+  }
 }

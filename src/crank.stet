@@ -119,6 +119,14 @@ pub fn Crank.add_teeth(edit self, ticks: [Tick], edit motion: Motion) {
 // which only have to be counted.
 fn Crank.add_ordinary_teeth(edit self, ticks: [Tick], edit ramps: List<Ramp>) {
   require @sync != :searching, @tooth + ticks.size < @teeth.size
+  proved require ramps.last() == @ramp
+
+  // Each tooth is counted once, and its ramp starts above the top of the one before.
+  claim @teeth_counted() == (old self).teeth_counted() + ticks.size
+    and ramps.size == old ramps.size + ticks.size
+  claim every index in old ramps.size..ramps.size {
+    ramps[index - 1].start_angle + ramps[index - 1].height < ramps[index].start_angle
+  }
 
   hint.no_inline()
   if ticks.is_empty() { return }

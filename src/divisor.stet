@@ -2,6 +2,9 @@
 // half as long. The method is Granlund and Montgomery's.
 
 pub type Divisor { pub readonly number: u16, reciprocal: u32, shift: u8 where it < 64 }
+  claim 31 <= @shift <= 47 and @number >= 1
+  claim 0 < Int(@reciprocal) * Int(@number) - (1 << @shift)
+    and (Int(@reciprocal) * Int(@number) - (1 << @shift)) * (1 << 31) <= (1 << @shift)
 
 pub fn Divisor.new(number: u16) -> Divisor {
   require number >= 1
@@ -12,5 +15,7 @@ pub fn Divisor.new(number: u16) -> Divisor {
 
 // Rounds toward 0.
 pub inline fn Divisor.divide(self, dividend: i32) -> Int {
+  claim result == Int(dividend) / Int(@number)
+
   ((Int(dividend) * Int(@reciprocal)) >> @shift) + Int(dividend < 0)
 }

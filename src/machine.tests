@@ -136,6 +136,28 @@ test "it agrees with the model on all 16 channels, when some of them never sleep
     == model.run(wheel, routines, teeth, last_tick)
 }
 
+// The model is too slow for these. Given one tooth at a time, the machine can't look ahead.
+test "looking ahead changes nothing, even with hours between teeth" (seed: u64) {
+  var rng = random.new(seed)
+  wheel = drives.random_wheel(edit rng)
+  scale = 10.pow(rng.below(12))
+  var teeth = drives.random_teeth(edit rng, wheel, noise: 40)
+  for edit tick in teeth { tick *= scale }
+  routines = List.filled_by(1 + rng.below(max_channels), _ => Routine {
+    priority: u8(rng.below(2)),
+    code: [
+      :load_rpm,
+      :add(i16(rng.below(3600))),
+      :at_angle_in_a(:high),
+      :after_ticks(:low, u16(rng.below(99))),
+      :jump(0),
+    ],
+  })
+
+  last_tick = teeth.last() else 0
+  expect run(wheel, routines, teeth, last_tick) == run(wheel, routines, teeth, last_tick, 1)
+}
+
 // The tests below read only the trace, and look for harm without knowing how the machine works.
 
 test "the angle in a trace never runs backward, even with noisy teeth" (seed: u64) {
