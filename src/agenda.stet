@@ -20,7 +20,7 @@ pub fn Agenda.new() -> Agenda { Agenda { keys: [no_match; max_channels] } }
 
 // No match is due before this one, so the ticks up to it can be jumped over.
 pub inline fn Agenda.first(self) -> Key {
-  claim every key in @keys { result <= key }
+  claim @keys.has(result) and every key in @keys { result <= key }
 
   @keys[0]
 }

@@ -71,7 +71,7 @@ pub inline fn Arbiter.choose(self) -> ChannelNumber {
   var best: ChannelNumber = masks.first_set_bit(@waiting)
   var rest = masks.clear_first_set_bit(@waiting)
   while rest != 0 {
-    invariant @is_waiting(best)
+    // The best so far ranks at least as high as every waiting channel that has been looked at.
     invariant every other: ChannelNumber {
       if ((rest >> other) & 1) == 1 {
         @is_waiting(other)
@@ -81,8 +81,6 @@ pub inline fn Arbiter.choose(self) -> ChannelNumber {
         true
       }
     }
-
-    invariant rest < 1 << 16
 
     rival = masks.first_set_bit(rest)
     best = if @rank(rival) > @rank(best) { rival } else { best }

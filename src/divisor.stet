@@ -3,6 +3,8 @@
 
 pub type Divisor { pub readonly number: u16, reciprocal: u32, shift: u8 where it < 64 }
   claim 31 <= @shift <= 47 and @number >= 1
+
+  // The reciprocal is too large, but by so little that no i32's quotient shows it.
   claim 0 < Int(@reciprocal) * Int(@number) - (1 << @shift)
     and (Int(@reciprocal) * Int(@number) - (1 << @shift)) * (1 << 31) <= (1 << @shift)
 

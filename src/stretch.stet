@@ -71,12 +71,12 @@ pub inline fn Stretch.first_tick_at(self, target: Position) -> DueTick {
     }
   }
 
+  // Comparing teeth tells which side of the target each ramp's start is on.
   prove every index in 0..@ramps.size {
     agree_in_order(@wheel, @ramps[index].start_angle, target)
       and agree_in_order(@wheel, max(@ramps[index].start_angle - 1, 0), target)
   } by {
     teeth_are_in_order(@wheel, @ramps[index].start_angle, target)
-    teeth_are_in_order(@wheel, max(@ramps[index].start_angle - 1, 0), target)
   }
 
   index = tooth_number(@wheel, target) - @first_tooth

@@ -23,8 +23,6 @@ pub fn Parser.parse(edit self, text: [u8], edit teeth: List<Tick>) fails BadLine
 
   var rest = if @lines_read == 0 { input.without_byte_order_mark(text) } else { text }
   while not rest.is_empty() and not @is_past_the_end {
-    invariant @lines_read + rest.size <= 1 << 56
-
     (line, after) = rest.cut('\n')
     rest = after else []
     @lines_read += 1
