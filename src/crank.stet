@@ -1,6 +1,5 @@
 // Works out the crankshaft's angle from the arrival times of teeth. It finds the gap, and from then
 // on counts teeth, and checks once in each revolution that the gap is where the count puts it.
-import hint
 import ./ramp { Interval, Ramp, Span }
 import ./units { Angle, Tick, full_turn, max_tick, ticks_per_minute }
 import ./wheel { Wheel }
@@ -128,7 +127,6 @@ fn Crank.add_ordinary_teeth(edit self, ticks: [Tick], edit ramps: List<Ramp>) {
     ramps[index - 1].start_angle + ramps[index - 1].height < ramps[index].start_angle
   }
 
-  hint.no_inline()
   if ticks.is_empty() { return }
   teeth = @teeth[@tooth + 1..@tooth + 1 + ticks.size]
   turn_start: Angle = @revolution * full_turn

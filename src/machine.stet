@@ -7,7 +7,6 @@
 //
 // It goes straight from one match or block of instructions to the next. To know when those are, it
 // looks ahead at teeth, but what it reports is the same however many it's given at a time.
-import hint
 import ./agenda { Agenda }
 import ./arbiter { Arbiter }
 import ./block { Block, instructions_per_service }
@@ -225,8 +224,6 @@ inline fn Machine.serve_lone_matches(
     stretch.prefetch_after(ramp)
     index = stretch.ramp_near(ramp, tick)
     if ramps[index + 1].start_tick <= tick + block.rpm_delay {
-      hint.cold_path()
-
       // Either a tooth arrives just before the rpm is read, or the match is more teeth away.
       if ramps[index + 1].start_tick > tick { break }
       ramp = index + 1
@@ -250,12 +247,7 @@ inline fn Machine.serve_lone_matches(
     key = agenda.key_of(max(due, free_at), number)
 
     // As a branch, this lets the CPU start on the next match while it's still working out this key.
-    if key < second {
-      hint.cold_path()
-      first = key
-    } else {
-      (first, second) = (second, min(upcoming.third(), key))
-    }
+    if key < second { first = key } else { (first, second) = (second, min(upcoming.third(), key)) }
 
     upcoming.replace_first(key)
   }

@@ -1,6 +1,5 @@
 // A stretch of time whose teeth have all been read, and in which the gap isn't found or lost.
 // Within one, the tick on which an angle will be reached can be worked out as soon as it's armed.
-import hint
 import ./position { Position }
 import ./ramp { Ramp }
 import ./units { Angle, DueTick, Tick, out_of_reach }
@@ -88,7 +87,6 @@ pub inline fn Stretch.first_tick_at(self, target: Position) -> DueTick {
     )
   }
 
-  hint.cold_path()
   if index < 0 { return 0 }
   min(@ramps[@ramps.size - 1].first_tick_at(target.angle()) else out_of_reach, out_of_reach)
 }

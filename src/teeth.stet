@@ -1,7 +1,6 @@
 // Parses the arrival times of teeth, many lines at a time.
 must not panic
 
-import hint
 import ./input { BadLine }
 import ./units { Tick }
 
@@ -87,7 +86,6 @@ fn Shape.parse_run(self, text: [u8], previous: Tick, until: Tick, edit teeth: Li
   // Each tooth is later than the one before, as it is from `input.parse_tooth`.
   claim every index in old teeth.size..teeth.size { teeth[index - 1] < teeth[index] <= until }
 
-  hint.no_inline()
   leading_mask = low_bytes(@leading_size)
   ending_mask = u16(low_bytes(@ending_size))
   base = previous - previous % eight_digits

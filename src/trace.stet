@@ -1,6 +1,5 @@
 // Writes entries as lines of text. A long drive has millions, so each line is put together from
 // tables, in whole words. A word may spill past its piece, and the next piece then overwrites that.
-import hint
 import ./entry { Entry, Kind, no_angle }
 import ./program { max_channels }
 import ./units { Bearing, full_turn }
@@ -18,10 +17,7 @@ type Offset = Int where 0 <= it <= 128
 pub simd fn write(entries: [Entry], edit text: List<u8>) -> Size {
   var size: Size = 0, shared = Shared {}
   for entry in entries {
-    if size + room_for_entry > text.size {
-      hint.cold_path()
-      text.grow_by(max(room_for_entry, min(size, 16_384)), 0)
-    }
+    if size + room_for_entry > text.size { text.grow_by(max(room_for_entry, min(size, 16_384)), 0) }
 
     size += write_entry(edit text[size..size + room_for_entry], entry, edit shared)
   }
@@ -32,10 +28,7 @@ pub simd fn write(entries: [Entry], edit text: List<u8>) -> Size {
 inline fn write_entry(edit line: [u8], entry: Entry, edit shared: Shared) -> Size {
   require line.size == room_for_entry
 
-  if not shared.covers(entry) {
-    hint.cold_path()
-    shared = Shared.of(entry)
-  }
+  if not shared.covers(entry) { shared = Shared.of(entry) }
 
   columns: Column = if shared.covers(entry) {
     shared.write_columns(edit line, entry)
@@ -99,7 +92,6 @@ inline fn Shared.write_columns(self, edit line: [u8], entry: Entry) -> Column {
 
 // Does the same for any entry. A column grows if it has to.
 fn write_any_columns(edit line: [u8], entry: Entry) -> Column {
-  hint.no_inline()
   line[..24].fill(' ')
   tick_end = write_number(edit line, max(12 - digit_count(entry.tick), 0), entry.tick)
   if entry.angle == no_angle {
