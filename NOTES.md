@@ -17,7 +17,8 @@
    even when sudden acceleration jumps over its angle.
 4. No channel is served while one of higher priority is waiting.
 5. Equals take turns: no channel is served twice while another of its priority is kept waiting.
-6. Jumping over idle ticks changes nothing that's printed.
+6. Jumping over idle ticks changes nothing that's printed. Nor does the number of teeth that are
+   read at a time, or the timing of the cores.
 
 ## Other rules
 - A pin action that leaves the level as it was prints no line, but the service after it does.
@@ -31,4 +32,6 @@
   of a degree.
 - A program is checked whole before it runs. Teeth are read as they're needed, so a bad line ends a
   trace partway, with no `end` line, and lines after the first tooth past `--until` aren't read.
+- The trace is printed up to the last tooth that has arrived, without waiting for the next.
+- If the trace can't be written and there's also a bad tooth, the failure to write is reported.
 - With no teeth and no `--until`, only tick 0 runs.

@@ -3,7 +3,7 @@
 An emulator of an invented engine timing coprocessor, for seeing how an engine computer times its
 sparks. It takes a program's bytes and the arrival times of the teeth on a crankshaft wheel, and
 prints each pin change and service delay. It jumps over idle ticks, so a twelve-hour shift with the
-sample program takes about five seconds.
+sample program takes under a second.
 
     stet build -o tmp/sparks
     awk -v seconds=1 -f examples/drive.awk > tmp/teeth
@@ -51,7 +51,8 @@ is held until the gap is found again.
 
 There are up to 16 channels. Each has up to 256 instructions, a 32-bit register A that starts at 0
 and wraps, a pin that starts low, and a comparator. A program is a series of four-byte words, with
-each number's high byte first. [examples/engine.hex](examples/engine.hex) is a commented one.
+each number's high byte first. [examples/engine.hex](examples/engine.hex) is a commented one, and
+[examples/six_cylinders.hex](examples/six_cylinders.hex) uses all 16 channels.
 
 | Word | Meaning |
 |-|-|
@@ -81,21 +82,43 @@ after its match fires. That wait is its *service delay*. The waiting channel of 
 served, and among equals, the one whose last turn was longest ago. It keeps the unit until it
 sleeps, halts or has run 64 instructions, after which it waits again.
 
+## Speed
+
+Two hours of the six-cylinder engine are 10 million teeth, and 16 million lines or 900 MB of trace.
+
+    awk -v seconds=7200 -f examples/drive.awk > tmp/teeth
+    tmp/sparks examples/six_cylinders.hex tmp/teeth > /dev/null
+
+On four cores that takes about 0.2 s, or 0.3 s to a file and 0.45 s into a pipe. On one core it
+takes about 0.5 s. It needs under 5 MB, however long the drive is.
+
+One core reads teeth, one runs the processor, and two print (src/pipeline.stet). The processor's is
+the busiest. It works out each match's tick as the match is armed, from the teeth that have been
+read, and runs a whole series of instructions in one step (src/machine.stet). None of that changes
+the trace, which keeps up with teeth that arrive slowly through a pipe.
+
 ## What's proved, and what's tested
 
 These are proved of the parts, for every input:
 - The estimated angle never falls, between teeth or as one arrives.
 - It stays short of the next tooth's angle, and each arrival is counted as at most one tooth.
-- A comparator that's checked fires just when its angle or time has been reached or passed. Firing
-  disarms it and sets the pin, and nothing else disarms it.
+- The tick that's worked out for an angle is the first on which the estimate has reached or passed
+  it, if that's within the teeth that have been read. This assumes that those teeth's estimates
+  follow one another around the wheel, which is only tested.
+- The agenda of armed matches stays in order, and its first is the earliest. Adding a match while
+  there's room, or taking off the first, loses and doubles none of the others.
+- Firing a match disarms it and sets the pin. Nothing else that a channel does disarms or overwrites
+  it. That a match has been reached when it fires is checked on every call.
 - The channel that's chosen is a waiting one of the highest priority, and none of its waiting equals
-  has gone longer without a turn.
-- The next tick that's worked out for a jump skips no tick on which a match is due, or on which the
-  unit is free and wanted.
-- No bytes can crash the decoder of programs, or the parsers of hex and teeth.
+  has gone longer without a turn. Recording the waits and the turns is only tested.
+- The quick way of dividing gives the exact quotient.
+- No bytes can crash the decoder of programs, or the parsers of hex and of up to 2^56 bytes of teeth.
 
-The rest is only tested: finding the gap, what each instruction does, the printing, and the loop
-that puts the parts together, including that it checks every comparator on time. That loop is
-compared with a plain model that visits every tick, on random programs and rough drives. Random
-traces are also searched for a backward angle, a lost or doubled spark and unfair service. Outside
-the decoder and the parsers, overflow and indexes that aren't proved safe are checked at run time.
+The rest is only tested: finding the gap, what each instruction does and how they're joined, reading
+the digits of teeth, the printing, the hand-over between cores, and the loop that puts the parts
+together. That includes that every armed match is on the agenda, and so fires on time, and that the
+ticks that are jumped over are idle. The loop is compared with a plain model that visits every tick,
+on random programs and rough drives, and the parser and the printer with slow versions. Random
+traces are also searched for a backward angle, a lost or doubled spark and unfair service, and the
+cores are run in many simulated orders. Outside the decoder and the parsers, overflow and indexes
+that aren't proved safe are checked at run time.
