@@ -19,5 +19,17 @@ pub fn Divisor.new(number: u16) -> Divisor {
 pub inline fn Divisor.divide(self, dividend: i32) -> Int {
   claim result == Int(dividend) / Int(@number)
 
+  // The product lies between two multiples of the power of two, and they show the quotient.
+  proof product_is_near(Int(dividend).abs(), @number, @reciprocal, 1 << @shift)
+
   ((Int(dividend) * Int(@reciprocal)) >> @shift) + Int(dividend < 0)
+}
+
+proof fn product_is_near(size: Int, number: Int, reciprocal: Int, power: Int) {
+  require 0 <= size <= 1 << 31, number >= 1, power >= 1
+  require 0 < reciprocal * number - power, (reciprocal * number - power) * (1 << 31) <= power
+
+  claim size / number * power <= size * reciprocal <= (size / number + 1) * power
+  claim if size > 0 { size / number * power < size * reciprocal }
+  claim if size < 1 << 31 { size * reciprocal < (size / number + 1) * power }
 }
