@@ -23,6 +23,38 @@ pub fn random_teeth(edit rng: Rng, wheel: Wheel, noise: Int) -> List<Tick> {
   teeth
 }
 
+// A tooth, and where the crankshaft really was as it arrived.
+pub data Arrival { tick: Tick, angle: Int }
+
+// Returns ten revolutions with no tooth out of place, from just before the gap. The speed changes
+// by up to a hundredfold, at any tooth but the three that show the gap.
+pub fn random_arrivals(edit rng: Rng, wheel: Wheel) -> List<Arrival> {
+  var arrivals = List<Arrival>(), tick = 0, pace = 3 + rng.below(300)
+  for slot in wheel.teeth() - 2..=11 * wheel.slots {
+    place = slot % wheel.slots
+    if 2 <= place < wheel.teeth() { pace = 3 + rng.below(300) }
+    tick += pace
+    angle = slot * 3600 / wheel.slots - 3600
+    if place < wheel.teeth() { arrivals.push(Arrival { tick, angle }) }
+  }
+
+  arrivals
+}
+
+// Returns up to 16 routines that mostly sleep, as an engine's do, so that most matches are alone.
+pub fn random_coils(edit rng: Rng) -> List<Routine> {
+  List.filled_by(1 + rng.below(16), _ => Routine {
+    priority: u8(rng.below(2)),
+    code: [
+      :load_rpm,
+      :add(i16(rng.below(3600))),
+      :at_angle_in_a(:high),
+      :after_ticks(:low, u16(rng.below(99))),
+      :jump(0),
+    ],
+  })
+}
+
 // Returns up to five routines that loop, with few enough priorities that some are equal.
 pub fn random_routines(edit rng: Rng) -> List<Routine> {
   var routines = List<Routine>()

@@ -136,6 +136,16 @@ test "it agrees with the model on all 16 channels, when some of them never sleep
     == model.run(wheel, routines, teeth, last_tick)
 }
 
+test "it agrees with the model on an engine, whose matches are mostly alone" (seed: u64) {
+  var rng = random.new(seed)
+  wheel = drives.random_wheel(edit rng)
+  teeth = drives.random_arrivals(edit rng, wheel).first_items(30).map(arrival => arrival.tick)
+  routines = drives.random_coils(edit rng)
+  last_tick = teeth.last() else 0
+  expect run(wheel, routines, teeth, last_tick, 1 + rng.below(40), 2 + rng.below(40))
+    == model.run(wheel, routines, teeth, last_tick)
+}
+
 // The model is too slow for these. Given one tooth at a time, the machine can't look ahead.
 test "looking ahead changes nothing, even with hours between teeth" (seed: u64) {
   var rng = random.new(seed)
@@ -143,17 +153,7 @@ test "looking ahead changes nothing, even with hours between teeth" (seed: u64) 
   scale = 10.pow(rng.below(12))
   var teeth = drives.random_teeth(edit rng, wheel, noise: 40)
   for edit tick in teeth { tick *= scale }
-  routines = List.filled_by(1 + rng.below(max_channels), _ => Routine {
-    priority: u8(rng.below(2)),
-    code: [
-      :load_rpm,
-      :add(i16(rng.below(3600))),
-      :at_angle_in_a(:high),
-      :after_ticks(:low, u16(rng.below(99))),
-      :jump(0),
-    ],
-  })
-
+  routines = drives.random_coils(edit rng)
   last_tick = teeth.last() else 0
   expect run(wheel, routines, teeth, last_tick) == run(wheel, routines, teeth, last_tick, 1)
 }
@@ -167,6 +167,52 @@ test "the angle in a trace never runs backward, even with noisy teeth" (seed: u6
   every_other_tick = Routine { priority: 0, code: [:pin(:toggle), :jump(0)] }
   seen = run(wheel, [every_other_tick], teeth, (teeth.last() else 0) + 100)
   expect seen.filter_map(event => event.angle).is_sorted()
+}
+
+// Returns an engine's routines, rough ones, or one that prints the angle on every other tick.
+fn any_routines(edit rng: random.Rng) -> List<Routine> {
+  match rng.below(3) {
+    0 => drives.random_coils(edit rng)
+    1 => drives.random_routines(edit rng)
+    else => [Routine { priority: 0, code: [:pin(:toggle), :jump(0)] }]
+  }
+}
+
+test "every angle is from the last tooth that has arrived, and short of the next" (seed: u64) {
+  var rng = random.new(seed)
+  wheel = drives.random_wheel(edit rng)
+  arrivals = drives.random_arrivals(edit rng, wheel)
+
+  // The engine stalls before the last of them.
+  teeth = arrivals[..arrivals.size - 1].map(arrival => arrival.tick)
+  last_tick = teeth[teeth.size - 1] + 1000
+  for event in run(wheel, any_routines(edit rng), teeth, last_tick, 1 + rng.below(100)) {
+    arrived = teeth.partition_point(tick => tick <= event.tick)
+    expect (event.angle is none) == (arrived < 4)
+    angle = event.angle else continue
+    expect arrivals[arrived - 1].angle <= angle < arrivals[arrived].angle
+  }
+}
+
+test "with noisy teeth, no angle is ahead of those that arrived while it wasn't held" (seed: u64) {
+  var rng = random.new(seed)
+  wheel = drives.random_wheel(edit rng)
+  teeth = drives.random_teeth(edit rng, wheel, noise: 15)
+  last_tick = (teeth.last() else 0) + 100
+
+  // The count starts at tooth 1, where the gap is found.
+  var next_tooth = 2, arrived = 0, is_held = true
+  for event in run(wheel, any_routines(edit rng), teeth, last_tick, 1 + rng.below(100)) {
+    while teeth.get(arrived) is some(tick) and tick <= event.tick {
+      arrived += 1
+      if not is_held { next_tooth += 1 }
+    }
+
+    if event.kind is :gap(finding) { is_held = finding == :lost }
+    expect (event.angle is none) == is_held
+    next_slot = next_tooth / wheel.teeth() * wheel.slots + next_tooth % wheel.teeth()
+    if event.angle is some(angle) { expect angle < next_slot * 3600 / wheel.slots }
+  }
 }
 
 test "each revolution has one spark, between the teeth around its angle" (seed: u64) {

@@ -5,7 +5,7 @@ examples=$(dirname "$0")/../examples
 
 # An hour of revving has five million teeth. Each revolution has to have exactly one spark, from 5
 # to 26 degrees before the top, and the angle must never run backward.
-awk -v seconds=3600 -f "$examples/drive.awk" | "$PROGRAM" "$examples/engine.hex" > trace
+awk -v seconds=3600 -f "$examples/drive.awk" | tee teeth | "$PROGRAM" "$examples/engine.hex" > trace
 awk '
   function fail(why) { print why ": " $0; failed = 1; exit 1 }
   NR == 1 || $2 == "-" { next }
@@ -13,6 +13,19 @@ awk '
   /gap (missed|lost)/ { fail("the gap was missed") }
   /ch0 pin low/ && ($2 != sparks++ || $3 < 334 || $3 > 355) { fail("a spark is out of place") }
   END { if (!failed && ($4 != "end" || sparks < 143990 || sparks < $2)) fail("sparks are missing") }
+' trace
+
+# Every angle has to be short of the first tooth that hasn't arrived by its tick, and no less than
+# the last one that has. The drive's first tooth is in slot 30, and revolution 0 begins at slot 36.
+awk '
+  function read_tooth() { if ((getline due < "teeth") <= 0) due = 1e16 }
+  BEGIN { ahead = 30; read_tooth() }
+  NR == 1 || $2 == "-" { next }
+  {
+    for (; due + 0 <= $1 + 0; read_tooth()) { behind = ahead; ahead += ahead % 36 == 34 ? 2 : 1 }
+    angle = ($2 + 1) * 360 + $3
+    if (angle < behind * 10 || angle >= ahead * 10) { print "not between its teeth: " $0; exit 1 }
+  }
 ' trace
 
 # The engine stalls, and the clock runs on to its last tick.
