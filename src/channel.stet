@@ -27,24 +27,33 @@ pub type Channel {
   pub readonly mark_tick: DueTick = 0,
   pub readonly mark_angle: Angle,
 }
-  // Only firing disarms a match, and nothing overwrites one.
-  claim every method {
-    if old @comparator != :disarmed and @comparator == :disarmed {
-      @is_high == level_after(old @action, old @is_high)
-    }
-  }
-  claim every method {
-    if old @comparator != :disarmed and @comparator != :disarmed {
-      (@comparator, @action, @mark_tick, @mark_angle)
-        == old (@comparator, @action, @mark_tick, @mark_angle)
-    }
+  // Only firing disarms a match, and nothing else changes it or its pin.
+  claim every method except [fire] {
+    if (old self).is_armed() { @has_match_of(old self) }
   }
 
+pub spec fn Channel.is_armed(self) -> Bool { @comparator != :disarmed }
+
+spec fn Channel.has_match_of(self, other: Channel) -> Bool {
+  (@comparator, @action, @is_high) == (other.comparator, other.action, other.is_high)
+    and (@mark_tick, @mark_angle) == (other.mark_tick, other.mark_angle)
+}
+
 pub fn Channel.new(start: Address, start_angle: Angle) -> Channel {
+  claim not result.is_armed()
+
   Channel { next: start, mark_angle: start_angle }
 }
 
+// Whether a match is armed, and its angle or its time has been reached or passed.
+pub spec fn Channel.is_reached(self, tick: Int, angle: Int) -> Bool {
+  (@comparator == :at_angle and angle >= @mark_angle)
+    or (@comparator == :at_tick and tick >= @mark_tick)
+}
+
 pub inline fn Channel.is_due(self, now: Instant) -> Bool {
+  claim result == @is_reached(now.tick, now.angle)
+
   match @comparator {
     :at_angle => now.angle >= @mark_angle
     :at_tick => now.tick >= @mark_tick
@@ -58,6 +67,7 @@ pub inline fn Channel.fire(edit self, now: Instant) -> Int {
 
   // Once it has fired it's no longer armed, so it can't fire again.
   claim @comparator == :disarmed and @is_high == level_after(old @action, old @is_high)
+  claim result == if old @comparator == :at_angle { old @mark_angle } else { old @mark_tick }
 
   is_by_angle = @comparator == :at_angle
   @comparator = :disarmed
@@ -73,6 +83,8 @@ pub inline fn Channel.fire(edit self, now: Instant) -> Int {
 
 // Runs a block up to its ending, and returns the ending's operand. `rpm` is what the block reads.
 pub inline fn Channel.compute(edit self, block: Block, rpm: i32) -> i32 {
+  claim @has_match_of(old self)
+
   @next = block.next
   a = if block.changes_a { block.compute(@a, rpm) } else { @a }
   @a = a
@@ -83,6 +95,11 @@ pub inline fn Channel.compute(edit self, block: Block, rpm: i32) -> i32 {
 pub inline fn Channel.arm_at_angle(edit self, action: Action, angle: i32) -> Position {
   require @comparator == :disarmed
 
+  // The target is the next time that the crankshaft comes to the angle, from the last match.
+  claim @comparator == :at_angle and @action == action and @mark_angle == result.angle()
+  claim old @mark_angle < @mark_angle <= old @mark_angle + 3600
+  claim (@mark_angle - angle) % 3600 == 0
+
   target = Position.of(@mark_angle).next_pass((Int(angle) + many_turns) % full_turn)
   (@comparator, @action, @mark_angle) = (:at_angle, action, target.angle())
   target
@@ -92,6 +109,9 @@ pub inline fn Channel.arm_at_angle(edit self, action: Action, angle: i32) -> Pos
 pub inline fn Channel.arm_after(edit self, action: Action, ticks: i32) -> DueTick {
   require @comparator == :disarmed
 
+  claim @comparator == :at_tick and @action == action and @mark_tick == result
+  claim result == old @mark_tick + if ticks < 0 { 0 } else { ticks }
+
   target = @mark_tick + max(Int(ticks), 0)
   (@comparator, @action, @mark_tick) = (:at_tick, action, target)
   target
@@ -100,6 +120,8 @@ pub inline fn Channel.arm_after(edit self, action: Action, ticks: i32) -> DueTic
 // Runs a whole block.
 pub inline fn Channel.execute(edit self, block: Block, rpm: i32) {
   require @comparator == :disarmed
+
+  claim @is_armed() == (block.ending is :at_angle | :after_ticks)
 
   operand = @compute(block, rpm)
   match block.ending {
