@@ -4,20 +4,28 @@ import ./program { ChannelNumber, max_channels }
 import ./units { Tick, max_tick }
 
 pub type Arbiter {
-  priorities: [u8; max_channels] = [0; max_channels],
-  last_served: [Turn; max_channels] = [never_served; max_channels],
-  since: [Tick; max_channels] = [0; max_channels],
+  pub readonly priorities: [u8; max_channels] = [0; max_channels],
+  pub readonly last_served: [Turn; max_channels] = [never_served; max_channels],
+  pub readonly since: [Tick; max_channels] = [0; max_channels],
   waiting: u16 = 0,  // This has a bit for each channel.
 }
+  claim every method { @priorities == old @priorities }
 
 const never_served = -1
 
 // The tick on which a channel's last turn began.
-type Turn = Int where never_served <= it <= max_tick
+pub type Turn = Int where never_served <= it <= max_tick
 
 // Every channel waits at the start.
 pub fn Arbiter.new(priorities: [u8]) -> Arbiter {
   require priorities.size <= max_channels
+
+  claim every channel, priority in priorities { result.priorities[channel] == priority }
+  claim every channel: ChannelNumber {
+    result.is_waiting(channel) == (channel < priorities.size)
+      and result.since[channel] == 0
+      and result.last_served[channel] < 0
+  }
 
   var arbiter = Arbiter {}
   for channel, priority in priorities {
@@ -28,7 +36,11 @@ pub fn Arbiter.new(priorities: [u8]) -> Arbiter {
   arbiter
 }
 
-pub inline fn Arbiter.is_anyone_waiting(self) -> Bool { @waiting != 0 }
+pub inline fn Arbiter.is_anyone_waiting(self) -> Bool {
+  claim result == any channel: ChannelNumber { @is_waiting(channel) }
+
+  @waiting != 0
+}
 
 pub inline fn Arbiter.is_waiting(self, channel: ChannelNumber) -> Bool {
   ((@waiting >> channel) & 1) == 1
@@ -39,19 +51,55 @@ pub inline fn Arbiter.delay(self, channel: ChannelNumber, now: Tick) -> Int {
 }
 
 pub inline fn Arbiter.begin_wait(edit self, channel: ChannelNumber, now: Tick) {
+  // The wait is recorded, and nothing else changes.
+  claim @is_waiting(channel) and @since[channel] == now and @last_served == old @last_served
+  claim @agrees_apart_from(channel, old self)
+
   @waiting |= u16(1) << channel
   @since[channel] = now
 }
 
-pub inline fn Arbiter.end_wait(edit self, channel: ChannelNumber) {
-  @waiting &= ~(u16(1) << channel)
+// Gives the unit to the waiting channel whose turn it is, and returns that channel.
+pub inline fn Arbiter.serve_next(edit self, now: Tick) -> ChannelNumber {
+  require @is_anyone_waiting()
+
+  claim result == (old self).choose()
+
+  // Its wait is over and its turn is recorded, and nothing else changes.
+  claim not @is_waiting(result) and @last_served[result] == now and @since == old @since
+  claim @agrees_apart_from(result, old self)
+
+  chosen = @choose()
+  @end_wait(chosen)
+  @record_turn(chosen, now)
+  chosen
 }
 
-pub inline fn Arbiter.record_turn(edit self, channel: ChannelNumber, now: Tick) {
+// Gives the unit to a channel that has only just come to need it.
+pub inline fn Arbiter.serve_at_once(edit self, channel: ChannelNumber, now: Tick) {
+  claim @last_served[channel] == now and @is_waiting(channel) == (old self).is_waiting(channel)
+  claim @agrees_apart_from(channel, old self)
+
+  @record_turn(channel, now)
+}
+
+pub spec fn Arbiter.agrees_apart_from(self, channel: ChannelNumber, before: Arbiter) -> Bool {
+  every other: ChannelNumber {
+    if other != channel {
+      @is_waiting(other) == before.is_waiting(other)
+        and @since[other] == before.since[other]
+        and @last_served[other] == before.last_served[other]
+    }
+  }
+}
+
+inline fn Arbiter.end_wait(edit self, channel: ChannelNumber) { @waiting &= ~(u16(1) << channel) }
+
+inline fn Arbiter.record_turn(edit self, channel: ChannelNumber, now: Tick) {
   @last_served[channel] = now
 }
 
-pub inline fn Arbiter.choose(self) -> ChannelNumber {
+inline fn Arbiter.choose(self) -> ChannelNumber {
   require @is_anyone_waiting()
 
   claim @is_waiting(result)

@@ -3,9 +3,7 @@ fn turns(priorities: [u8], count: Size) -> List<Int> {
   var arbiter = Arbiter(priorities), order = List<Int>()
   for tick in 0..count {
     if not arbiter.is_anyone_waiting() { break }
-    chosen = arbiter.choose()
-    arbiter.end_wait(chosen)
-    arbiter.record_turn(chosen, tick)
+    chosen = arbiter.serve_next(tick)
     arbiter.begin_wait(chosen, tick + 1)
     order.push(chosen)
   }
@@ -31,4 +29,12 @@ test "no wait is long enough to make up for a lower priority" {
   var arbiter = Arbiter([254, 255])
   arbiter.record_turn(1, units.max_tick)
   expect arbiter.choose() == 1
+}
+
+test "a turn that was given at once counts like any other" {
+  var arbiter = Arbiter([4, 4])
+  expect arbiter.serve_next(0) == 0 and arbiter.serve_next(1) == 1
+  arbiter.serve_at_once(0, 5)
+  for channel in 0..2 { arbiter.begin_wait(channel, 9) }
+  expect arbiter.serve_next(9) == 1
 }

@@ -233,7 +233,7 @@ inline fn Machine.serve_lone_matches(
     ramp = index
     now = Instant.on(ramps[ramp], tick)
     @fire(number, now, now.angle, is_served_now: true, edit entries)
-    @arbiter.record_turn(number, tick)
+    @arbiter.serve_at_once(number, tick)
     edit channel = @channels[number]
     operand = channel.compute(block, ramps[ramp].rpm)
     due = if block.ending == :at_angle {
@@ -294,9 +294,7 @@ inline fn Machine.run_block(
   if @instructions_left == 0 { @arbiter.begin_wait(@owner, now.tick) }
   var left = @instructions_left else 0
   if left == 0 {
-    (@owner, left) = (@arbiter.choose(), instructions_per_service)
-    @arbiter.end_wait(@owner)
-    @arbiter.record_turn(@owner, now.tick)
+    (@owner, left) = (@arbiter.serve_next(now.tick), instructions_per_service)
     entries.push(Entry { ..@entry(now, :served, @owner), number: @arbiter.delay(@owner, now.tick) })
   }
 
