@@ -1,5 +1,6 @@
 // Works out the crankshaft's angle from the arrival times of teeth. It finds the gap, and from then
 // on counts teeth, and checks once in each revolution that the gap is where the count puts it.
+import ./motion { Finding, Motion, leads_to }
 import ./ramp { Interval, Ramp, Span }
 import ./units { Angle, Tick, full_turn, max_tick, ticks_per_minute }
 import ./wheel { Wheel }
@@ -7,9 +8,6 @@ import ./wheel { Wheel }
 // How sure the count of teeth is. It's `doubtful` after the gap has been missed once, which a
 // sudden change of speed can also cause.
 pub type Sync = searching | locked | doubtful
-
-// What a tooth showed about the gap.
-pub type Finding = found | missed | lost
 
 // The gap is recognized only at tooth 1, once there's an interval on each side of it. So the count
 // rests at tooth 1 during a search, and takes up from there without a jump in either direction.
@@ -68,10 +66,14 @@ pub type Crank {
   claim @ramp.start_angle == @revolution * full_turn + @wheel.angle_of(@tooth)
 
   // The estimate stops short of the next tooth.
-  claim @ramp.start_angle + @ramp.height < @revolution * full_turn + @wheel.angle_of(@tooth + 1)
+  claim @ramp.top() < @revolution * full_turn + @wheel.angle_of(@tooth + 1)
 
   // Nothing moves until the gap is found.
-  claim if @sync == :searching { @tooth == sync_tooth and @ramp.height == 0 }
+  claim if @sync == :searching {
+    @tooth == sync_tooth and @ramp.height == 0 and @ramp.rpm == 0
+  } else {
+    @ramp.top() + 1 == @revolution * full_turn + @wheel.angle_of(@tooth + 1)
+  }
 
 pub fn Crank.new(wheel: Wheel) -> Crank {
   Crank {
@@ -79,6 +81,11 @@ pub fn Crank.new(wheel: Wheel) -> Crank {
     teeth: List.filled_by(wheel.teeth(), number => Tooth.of(wheel, number)),
     ramp: ramp_at_rest(wheel),
   }
+}
+
+// Returns a motion for `add_teeth` to fill, with room for so many teeth.
+pub fn spare_motion(wheel: Wheel, teeth: Size) -> Motion {
+  Motion(wheel, ramp_at_rest(wheel), teeth)
 }
 
 pub fn ramp_at_rest(wheel: Wheel) -> Ramp {
@@ -92,39 +99,71 @@ pub fn ramp_at_rest(wheel: Wheel) -> Ramp {
   }
 }
 
-// What the crankshaft did over some teeth. The first ramp is the one that it was on before them,
-// and each finding has the index of its tooth's ramp.
-pub data Motion { ramps: List<Ramp> = [], findings: List<(Size, Finding)> = [] }
-
 // Adds the teeth, and replaces what `motion` had with what they show.
 pub fn Crank.add_teeth(edit self, ticks: [Tick], edit motion: Motion) {
-  motion.findings.clear()
-  motion.ramps.clear()
-  motion.ramps.push(@ramp)
-  var rest = ticks
-  while rest.first() is some(tick) {
-    if @add_tooth(tick) is some(finding) { motion.findings.push((motion.ramps.size, finding)) }
-    motion.ramps.push(@ramp)
-    rest = rest[1..]
+  // The motion goes from the old ramp to the new one, and each tooth starts a ramp as it arrives.
+  claim motion.ramps.size == ticks.size + 1 and motion.ramps[0] == old @ramp and @is_end_of(motion)
+  claim every index, tick in ticks { motion.ramps[index + 1].start_tick == tick }
+  claim motion.starts_held == (old @sync == :searching) and @wheel == old @wheel
+
+  // No ramp starts below the top of the one before it.
+  claim every index in 0..ticks.size {
+    motion.ramps[index].top() <= motion.ramps[index + 1].start_angle
+  }
+
+  // No ramp reaches a tooth that hasn't arrived by its start.
+  claim @teeth_counted() <= (old self).teeth_counted() + ticks.size
+  claim every arrived, ramp in motion.ramps {
+    @wheel.tooth_at(ramp.top()) <= (old self).teeth_counted() + arrived
+  }
+
+  proof ramp_is_at_last_tooth(self)
+  motion.restart(@wheel, @ramp, @sync == :searching)
+  var added: Size = 0
+  while ticks.get(added) is some(tick) {
+    invariant added <= ticks.size and motion.ramps.size == added + 1 and @is_end_of(motion)
+    invariant motion.ramps[0] == old @ramp and @wheel == old @wheel
+    invariant motion.starts_held == (old @sync == :searching)
+    invariant @teeth_counted() <= (old self).teeth_counted() + added
+    invariant every index in 0..added { motion.ramps[index + 1].start_tick == ticks[index] }
+    invariant every index in 0..added {
+      motion.ramps[index].top() <= motion.ramps[index + 1].start_angle
+    }
+
+    invariant every arrived, ramp in motion.ramps {
+      @wheel.tooth_at(ramp.top()) <= (old self).teeth_counted() + arrived
+    }
+
+    finding = @add_tooth(tick)
+    proof ramp_is_at_last_tooth(self)
+    motion.add(@ramp, finding)
+    added += 1
     if @sync != :searching and @tooth >= sync_tooth {
-      ordinary = rest.first_items(@teeth.size - 1 - @tooth)
-      @add_ordinary_teeth(ordinary, edit motion.ramps)
-      rest = rest[ordinary.size..]
+      ordinary = ticks[added..].first_items(@teeth.size - 1 - @tooth)
+      @add_ordinary_teeth(ordinary, edit motion)
+      added += ordinary.size
     }
   }
 }
 
 // Does what `add_tooth` does, for teeth from the check of the gap up to the end of that revolution,
 // which only have to be counted.
-fn Crank.add_ordinary_teeth(edit self, ticks: [Tick], edit ramps: List<Ramp>) {
+fn Crank.add_ordinary_teeth(edit self, ticks: [Tick], edit motion: Motion) {
   require @sync != :searching, @tooth + ticks.size < @teeth.size
-  proved require ramps.last() == @ramp
+  proved require @is_end_of(motion)
+
+  spec before = old motion.ramps
+  claim @is_end_of(motion) and @wheel == old @wheel and motion.starts_held == old motion.starts_held
+  claim motion.ramps.size == before.size + ticks.size
+  claim every index in 0..before.size { motion.ramps[index] == before[index] }
 
   // Each tooth is counted once, and its ramp starts above the top of the one before.
   claim @teeth_counted() == (old self).teeth_counted() + ticks.size
-    and ramps.size == old ramps.size + ticks.size
-  claim every index in old ramps.size..ramps.size {
-    ramps[index - 1].start_angle + ramps[index - 1].height < ramps[index].start_angle
+  claim every index in before.size..motion.ramps.size {
+    motion.ramps[index].start_tick == ticks[index - before.size]
+      and motion.ramps[index - 1].top() < motion.ramps[index].start_angle
+      and @wheel.tooth_at(motion.ramps[index].top())
+        == (old self).teeth_counted() + index - before.size + 1
   }
 
   if ticks.is_empty() { return }
@@ -132,12 +171,30 @@ fn Crank.add_ordinary_teeth(edit self, ticks: [Tick], edit ramps: List<Ramp>) {
   turn_start: Angle = @revolution * full_turn
   var previous = @ramp.start_tick
   for index, tick in ticks {
-    ramps.push(teeth[index].ramp(turn_start, tick, tick - previous))
+    spec last = motion.ramps[motion.ramps.size - 1]
+
+    invariant motion.ramps.size == before.size + index
+    invariant motion.wheel == @wheel and not motion.ends_held()
+    invariant motion.starts_held == old motion.starts_held
+    invariant last.start_tick == previous
+    invariant last.start_angle == turn_start + @wheel.angle_of(@tooth + index)
+    invariant last.top() + 1 == turn_start + @wheel.angle_of(@tooth + index + 1)
+    invariant every at in 0..before.size { motion.ramps[at] == before[at] }
+    invariant every at in before.size..motion.ramps.size {
+      motion.ramps[at].start_tick == ticks[at - before.size]
+        and motion.ramps[at - 1].top() < motion.ramps[at].start_angle
+        and @wheel.tooth_at(motion.ramps[at].top()) == @teeth_counted() + at - before.size + 1
+    }
+
+    ramp = teeth[index].ramp(turn_start, tick, tick - previous)
+    proof stays_at_tooth(@wheel, @revolution, @tooth + index, last)
+    proof stays_at_tooth(@wheel, @revolution, @tooth + index + 1, ramp)
+    motion.add(ramp, none)
     previous = tick
   }
 
-  @older_interval = ramps[ramps.size - 2].interval
-  (@tooth, @ramp) = (@tooth + ticks.size, ramps[ramps.size - 1])
+  @older_interval = motion.ramps[motion.ramps.size - 2].interval
+  (@tooth, @ramp) = (@tooth + ticks.size, motion.ramps[motion.ramps.size - 1])
 }
 
 inline fn Crank.add_tooth(edit self, tick: Tick) -> Finding? {
@@ -150,6 +207,14 @@ inline fn Crank.add_tooth(edit self, tick: Tick) -> Finding? {
   // Each tooth that arrives is counted once, except during a search.
   claim @teeth_counted() == (old self).teeth_counted() + if old @sync == :searching { 0 } else { 1 }
   claim @wheel == old @wheel
+  claim leads_to(@wheel, old @ramp, @ramp, old @sync == :searching) by {
+    ramp_is_at_last_tooth(old self)
+    ramp_is_at_last_tooth(self)
+  }
+
+  // The angle is held from the tooth that loses the gap until the one that finds it.
+  claim (@sync == :searching)
+    == if result is none { old @sync == :searching } else { result == :lost }
 
   interval: Interval = if @has_turned { tick - @ramp.start_tick } else { max_tick }
   if @sync != :searching {
@@ -179,3 +244,28 @@ table after_check(sync: Sync, saw_gap: Bool) -> (Sync, Finding?) {
 }
 
 spec fn Crank.teeth_counted(self) -> Int { @revolution * @wheel.teeth() + @tooth }
+
+spec fn Crank.is_end_of(self, motion: Motion) -> Bool {
+  motion.wheel == @wheel
+    and motion.ramps.last() == @ramp
+    and motion.ends_held() == (@sync == :searching)
+}
+
+proof fn ramp_is_at_last_tooth(shaft: Crank) {
+  claim shaft.wheel.tooth_at(shaft.ramp.start_angle) == shaft.teeth_counted()
+  claim shaft.wheel.tooth_at(shaft.ramp.top()) == shaft.teeth_counted()
+
+  stays_at_tooth(shaft.wheel, shaft.revolution, shaft.tooth, shaft.ramp)
+}
+
+proof fn stays_at_tooth(shape: Wheel, revolution: Int, tooth: Int, ramp: Ramp) {
+  require 0 <= tooth < shape.teeth()
+  require ramp.start_angle == revolution * full_turn + shape.angle_of(tooth)
+  require ramp.top() < revolution * full_turn + shape.angle_of(tooth + 1)
+
+  claim shape.tooth_at(ramp.start_angle) == revolution * shape.teeth() + tooth
+  claim shape.tooth_at(ramp.top()) == revolution * shape.teeth() + tooth
+
+  wheel.is_at_tooth(shape, revolution, tooth, ramp.start_angle)
+  wheel.is_at_tooth(shape, revolution, tooth, ramp.top())
+}

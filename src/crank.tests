@@ -91,15 +91,15 @@ test "the longest intervals don't overflow" {
 test "many teeth at once show what they do one at a time" (seed: u64) {
   var rng = random.new(seed)
   wheel = drives.random_wheel(edit rng)
-  var together = Crank(wheel), singly = Crank(wheel), motion = Motion {}
+  var together = Crank(wheel), singly = Crank(wheel), motion = spare_motion(wheel, 0)
   for ticks in drives.random_teeth(edit rng, wheel, noise: 20).chunks(1 + rng.below(30)) {
-    var expected = Motion { ramps: [singly.ramp] }
+    var ramps: List<Ramp> = [singly.ramp], findings = List<(Size, Finding)>()
     for index, tick in ticks {
-      if singly.add_tooth(tick) is some(finding) { expected.findings.push((index + 1, finding)) }
-      expected.ramps.push(singly.ramp)
+      if singly.add_tooth(tick) is some(finding) { findings.push((index + 1, finding)) }
+      ramps.push(singly.ramp)
     }
 
     together.add_teeth(ticks, edit motion)
-    expect motion == expected and together == singly
+    expect motion.ramps == ramps and motion.findings == findings and together == singly
   }
 }

@@ -1,6 +1,6 @@
 // A trace in plain terms, with one event for each line.
-import ./crank { Finding }
 import ./entry { Entry, no_angle }
+import ./motion { Finding }
 import ./units { Tick }
 
 // There's no angle while the processor is searching for the gap.

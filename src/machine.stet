@@ -11,8 +11,9 @@ import ./agenda { Agenda }
 import ./arbiter { Arbiter }
 import ./block { Block, instructions_per_service }
 import ./channel { Channel, Instant }
-import ./crank { Finding, Motion }
+import ./crank
 import ./entry { Entry, Kind, no_angle }
+import ./motion { Finding, Motion }
 import ./position { Position }
 import ./program { ChannelNumber, Routine, max_channels }
 import ./ramp { Ramp }

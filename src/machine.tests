@@ -20,7 +20,9 @@ fn run(
   teeth_at_once: Size = 1000,
   batch_size: Size = 1000,
 ) -> List<Event> {
-  var machine = Machine(wheel, routines, batch_size), shaft = Crank(wheel), motion = Motion {}
+  var machine = Machine(wheel, routines, batch_size)
+  var shaft = Crank(wheel)
+  var motion = crank.spare_motion(wheel, 0)
   var entries = List<Entry>(), flushed = List<Entry>()
   for ticks in teeth.chunks(teeth_at_once) {
     shaft.add_teeth(ticks, edit motion)

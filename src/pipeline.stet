@@ -10,10 +10,11 @@ import cores
 import io
 import queue { Queue, Request, Response }
 import tasks
-import ./crank { Crank, Motion }
+import ./crank { Crank }
 import ./entry { Entry }
 import ./input { BadLine }
 import ./machine { Machine }
+import ./motion { Motion }
 import ./program { Routine }
 import ./teeth { Parser }
 import ./trace
@@ -82,7 +83,7 @@ pub fn run(drive: Drive) fails BadTooth | io.Error {
       SpareEntries = Queue<List<Entry>>.new(entry_batches),
       Progress = Ledger {} {
     for _ in 0..motion_batches {
-      _ = queue.try_put(spare_motions, Motion { ramps: with_room(drive.sizes.teeth + 1) })
+      _ = queue.try_put(spare_motions, crank.spare_motion(drive.wheel, drive.sizes.teeth))
     }
 
     for _ in 1..entry_batches { _ = queue.try_put(spare_entries, new_entries(drive)) }

@@ -18,10 +18,13 @@ pub data Ramp {
   rpm: i32,  // This is rounded down, and is 0 until the gap is found.
 }
 
+// The angle at which the estimate levels off.
+pub spec fn Ramp.top(self) -> Int { @start_angle + @height }
+
 pub fn Ramp.angle_at(self, tick: Tick) -> Int {
   require tick >= @start_tick
 
-  claim @start_angle <= result <= @start_angle + @height
+  claim @start_angle <= result <= @top()
   claim if tick == @start_tick { result == @start_angle }
 
   @start_angle + min((tick - @start_tick) * Int(@span) / @interval, Int(@height))

@@ -48,6 +48,21 @@ pub inline fn Wheel.tooth_before(self, bearing: Bearing) -> Size {
   min(((bearing + 1) * @slots - 1) / full_turn, @teeth() - 1)
 }
 
+// The last tooth that's at or before an angle. Teeth are numbered on from one revolution to the
+// next, so an angle is short of a tooth just when this is less than that tooth's number.
+pub spec fn Wheel.tooth_at(self, angle: Int) -> Int {
+  opaque
+
+  angle.floor_div(3600) * @teeth() + @tooth_before(angle.floor_mod(3600))
+}
+
+pub proof fn is_at_tooth(wheel: Wheel, revolution: Int, tooth: Int, angle: Int) {
+  require 0 <= tooth < wheel.teeth()
+  require wheel.angle_of(tooth) <= angle - revolution * 3600 < wheel.angle_of(tooth + 1)
+
+  claim wheel.tooth_at(angle) == revolution * wheel.teeth() + tooth
+}
+
 // Returns the angle from a tooth to the next one.
 pub fn Wheel.span_after(self, tooth: Int) -> Int {
   require 0 <= tooth < @teeth()
