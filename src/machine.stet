@@ -77,11 +77,14 @@ pub fn Machine.follow<E>(
   edit entries: List<Entry>,
   flush: fn(edit List<Entry>) fails E,
 ) fails E {
-  require motion.ramps.first() == @last_ramp
+  // Each motion takes up where the one before it ended.
+  require motion.ramps.first() == @last_ramp, motion.starts_held == @is_searching
 
   var first = 0
-  for (index, finding) in motion.findings {
-    @run(motion.ramps[first..index], motion.ramps[index].start_tick, edit entries, flush)
+  for leg, (index, finding) in motion.findings {
+    invariant first == motion.start_of(leg) and @is_searching == motion.is_held_in(leg)
+
+    @run(Stretch.between(motion, first, index, @is_searching), edit entries, flush)
     first = index
     @last_ramp = motion.ramps[index]
     @is_searching = finding == :lost
@@ -91,7 +94,7 @@ pub fn Machine.follow<E>(
   last = motion.ramps.size - 1
   @last_ramp = motion.ramps[last]
   if first < last {
-    @run(motion.ramps[first..last], @last_ramp.start_tick, edit entries, flush)
+    @run(Stretch.between(motion, first, last, @is_searching), edit entries, flush)
   }
 }
 
@@ -104,7 +107,8 @@ pub fn Machine.finish<E>(
 ) fails E {
   require last_tick >= @last_ramp.start_tick
 
-  @run([@last_ramp], last_tick + 1, edit entries, flush)
+  ramps = [@last_ramp]
+  @run(Stretch(ramps, last_tick + 1, @wheel), edit entries, flush)
   now = Instant.on(@last_ramp, last_tick)
   for number in 0..max_channels {
     if @arbiter.is_waiting(number) {
@@ -130,22 +134,17 @@ inline fn Machine.entry(self, now: Instant, kind: Kind, channel: ChannelNumber =
   Entry { tick: now.tick, angle: @shown(now.angle), kind, channel: u8(channel) }
 }
 
-// Runs from the first ramp's start until just before `end`.
 fn Machine.run<E>(
   edit self,
-  ramps: [Ramp],
-  end: Size,
+  stretch: Stretch,
   edit entries: List<Entry>,
   flush: fn(edit List<Entry>) fails E,
 ) fails E {
-  // While the angle is held, one flat ramp is like another.
-  stretch = Stretch(if @is_searching { ramps[..1] } else { ramps }, end, @wheel)
-
   // The earlier stretch couldn't tell when the angles that it didn't reach would be. Only the match
   // that was armed last can be so late that it has to wait for its own instruction to end.
   @agenda = Agenda()
   for number in 0..max_channels {
-    earliest = max(ramps[0].start_tick, if number == @owner { @unit_free_at } else { 0 })
+    earliest = max(stretch.ramps[0].start_tick, if number == @owner { @unit_free_at } else { 0 })
     @add_to_agenda(number, stretch, earliest)
   }
 

@@ -1,8 +1,9 @@
 // A stretch of time whose teeth have all been read, and in which the gap isn't found or lost.
 // Within one, the tick on which an angle will be reached can be worked out as soon as it's armed.
+import ./motion { Motion, leads_to }
 import ./position { Position }
 import ./ramp { Ramp }
-import ./units { Angle, DueTick, Tick, out_of_reach }
+import ./units { Angle, DueTick, Tick, max_tick, out_of_reach }
 import ./wheel { Wheel }
 
 // The ramps are those of consecutive teeth. The stretch stops just before the tick `end`.
@@ -12,11 +13,85 @@ pub type Stretch {
   wheel: Wheel,
   first_tooth: Angle,
 }
+  claim @ramps.size > 0 and follows_wheel(@wheel, @ramps, @first_tooth)
+  claim every ramp in @ramps { ramp.start_tick <= @end }
+  claim @end <= max_tick + 1
 
 pub fn Stretch.new(ramps: [Ramp], end: Size, wheel: Wheel) -> Stretch {
   require ramps.size > 0
+  proved require are_joined(wheel, ramps)
+  proved require ramps[ramps.size - 1].start_tick <= end <= max_tick + 1
 
+  claim result.ramps == ramps and result.end == end
+
+  proof joined_ramps_follow_wheel(wheel, ramps)
   Stretch { ramps, end, wheel, first_tooth: tooth_number(wheel, Position.of(ramps[0].start_angle)) }
+}
+
+// Returns the stretch from the start of the motion's ramp `first` to the start of its ramp `last`.
+pub fn Stretch.between(motion: Motion, first: Size, last: Size, is_held: Bool) -> Stretch {
+  proved require first < last < motion.ramps.size
+  proved require every index in first..last {
+    leads_to(motion.wheel, motion.ramps[index], motion.ramps[index + 1], is_held)
+  }
+
+  claim result.start() == motion.ramps[first].start_tick
+  claim result.end == motion.ramps[last].start_tick
+  claim if is_held { result.ramps.size == 1 }
+
+  // On each tick, its angle and its rpm are those of the last tooth that has arrived by then.
+  claim every index in first..last {
+    every tick: Tick {
+      if motion.ramps[index].start_tick <= tick < motion.ramps[index + 1].start_tick {
+        result.angle_at(tick) == motion.ramps[index].angle_at(tick)
+          and result.ramp_on(tick).rpm == motion.ramps[index].rpm
+      }
+    }
+  }
+
+  prove every index in first..=last {
+    motion.ramps[first].start_tick <= motion.ramps[index].start_tick
+      and if is_held {
+        motion.ramps[index].start_angle == motion.ramps[first].start_angle
+      }
+  }
+
+  // While the angle is held, one flat ramp is like another.
+  ramps = motion.ramps[first..if is_held { first + 1 } else { last }]
+  stretch = Stretch(ramps, motion.ramps[last].start_tick, motion.wheel)
+  prove every index in first..last {
+    every tick: Tick {
+      if motion.ramps[index].start_tick <= tick < motion.ramps[index + 1].start_tick {
+        stretch.index_on(tick) == if is_held { 0 } else { index - first }
+      }
+    }
+  } by {
+    is_on_one_ramp(stretch, if is_held { 0 } else { index - first }, tick)
+  }
+
+  stretch
+}
+
+pub spec fn Stretch.start(self) -> Int { @ramps[0].start_tick }
+pub spec fn Stretch.has(self, tick: Int) -> Bool { @start() <= tick < @end }
+
+// The estimate on a tick of the stretch, which owes nothing to a tooth that arrives after it.
+pub spec fn Stretch.angle_at(self, tick: Tick) -> Int {
+  opaque
+
+  ramp = @ramp_on(tick)
+  ramp.angle_at(max(tick, ramp.start_tick))
+}
+
+pub spec fn Stretch.ramp_on(self, tick: Int) -> Ramp { @ramps[@index_on(tick)] }
+
+pub spec fn Stretch.index_on(self, tick: Int) -> Int {
+  opaque
+
+  claim 0 <= result < @ramps.size
+  claim if tick >= @start() { @is_on(result, tick) }
+
+  @ramps.find_last_where(ramp => ramp.start_tick <= tick) else 0
 }
 
 // Teeth are numbered on from one revolution to the next.
@@ -26,9 +101,7 @@ inline fn tooth_number(wheel: Wheel, position: Position) -> Angle {
 
 // Returns the index of the ramp that `tick` is on, which is `from` or a later one.
 pub inline fn Stretch.ramp_at(self, from: Size, tick: Int) -> Size {
-  claim if @follows_wheel() and from < @ramps.size and @ramps[from].start_tick <= tick {
-    @is_on(result, tick)
-  }
+  claim if from < @ramps.size and @ramps[from].start_tick <= tick { result == @index_on(tick) }
 
   var index = from
   if from + 3 < @ramps.size {
@@ -45,6 +118,10 @@ pub inline fn Stretch.ramp_at(self, from: Size, tick: Int) -> Size {
 pub inline fn Stretch.ramp_near(self, from: Size, tick: Int) -> Size {
   require from + 3 < @ramps.size
 
+  claim from <= result <= from + 3
+  claim if @ramps[from].start_tick <= tick { @ramps[result].start_tick <= tick }
+  claim if result < from + 3 { tick < @ramps[result + 1].start_tick }
+
   var index = from
   for step in 1..=3 { index += Int(@ramps[from + step].start_tick <= tick) }
   index
@@ -60,14 +137,8 @@ pub inline fn Stretch.prefetch_after(self, index: Size) {
 // tick from `end` on means only that it isn't reached in this stretch.
 pub inline fn Stretch.first_tick_at(self, target: Position) -> DueTick {
   // No tick that's jumped over has reached the angle, and every tick from the result on has.
-  claim if @follows_wheel() {
-    every index in 0..@ramps.size {
-      every tick: Tick {
-        if @is_on(index, tick) {
-          (@ramps[index].angle_at(tick) >= target.angle()) == (tick >= result)
-        }
-      }
-    }
+  claim every tick: Tick {
+    if tick >= @start() { (@angle_at(tick) >= target.angle()) == (tick >= result) }
   }
 
   // Comparing teeth tells which side of the target each ramp's start is on.
@@ -91,44 +162,44 @@ pub inline fn Stretch.first_tick_at(self, target: Position) -> DueTick {
   min(@ramps[@ramps.size - 1].first_tick_at(target.angle()) else out_of_reach, out_of_reach)
 }
 
-spec fn Stretch.is_on(self, index: Int, tick: Int) -> Bool {
+pub spec fn Stretch.is_on(self, index: Int, tick: Int) -> Bool {
   0 <= index < @ramps.size
     and @ramps[index].start_tick <= tick
     and (index + 1 == @ramps.size or tick < @ramps[index + 1].start_tick)
 }
 
-spec fn tooth_of(wheel: Wheel, angle: Angle) -> Int { tooth_number(wheel, Position.of(angle)) }
+pub proof fn is_on_one_ramp(stretch: Stretch, index: Int, tick: Int) {
+  claim if stretch.is_on(index, tick) { stretch.index_on(tick) == index }
+}
 
-// What the crank provides: a ramp for each tooth in turn, which stops just short of the next one.
-spec fn Stretch.follows_wheel(self) -> Bool {
-  @ramps.size > 0 and every index in 0..@ramps.size {
-    @starts_at_its_tooth(index) and @is_after_the_others(index)
+spec fn are_joined(wheel: Wheel, ramps: [Ramp]) -> Bool {
+  every index in 1..ramps.size {
+    leads_to(wheel, ramps[index - 1], ramps[index], is_held: false)
   }
 }
 
-spec fn Stretch.starts_at_its_tooth(self, index: Int) -> Bool {
-  require 0 <= index < @ramps.size
-
-  start = @ramps[index].start_angle
-  if tooth_of(@wheel, start) != @first_tooth + index { return false }
-  index == 0
-    or (start == @ramps[index - 1].start_angle + @ramps[index - 1].height + 1
-      and tooth_of(@wheel, start - 1) == @first_tooth + index - 1)
+// There's a ramp for each tooth in turn, which stops just short of the next one.
+spec fn follows_wheel(wheel: Wheel, ramps: [Ramp], first_tooth: Int) -> Bool {
+  are_joined(wheel, ramps) and every index in 0..ramps.size {
+    wheel.tooth_at(ramps[index].start_angle) == first_tooth + index and every earlier in 0..index {
+      ramps[earlier].start_tick <= ramps[index].start_tick
+        and ramps[earlier].top() < ramps[index].start_angle
+    }
+  }
 }
 
-spec fn Stretch.is_after_the_others(self, index: Int) -> Bool {
-  require 0 <= index < @ramps.size
+proof fn joined_ramps_follow_wheel(wheel: Wheel, ramps: [Ramp]) {
+  require ramps.size > 0, are_joined(wheel, ramps)
 
-  every earlier in 0..index {
-    @ramps[earlier].start_tick < @ramps[index].start_tick
-      and @ramps[earlier].start_angle + @ramps[earlier].height < @ramps[index].start_angle
-  }
+  claim follows_wheel(wheel, ramps, wheel.tooth_at(ramps[0].start_angle))
+
+  if ramps.size > 1 { joined_ramps_follow_wheel(wheel, ramps[..ramps.size - 1]) }
 }
 
 // Of an angle and a target, the greater doesn't have the earlier tooth.
 spec fn agree_in_order(wheel: Wheel, angle: Angle, target: Position) -> Bool {
-  (if angle <= target.angle() { tooth_of(wheel, angle) <= tooth_number(wheel, target) })
-    and (if angle >= target.angle() { tooth_of(wheel, angle) >= tooth_number(wheel, target) })
+  (if angle <= target.angle() { wheel.tooth_at(angle) <= tooth_number(wheel, target) })
+    and (if angle >= target.angle() { wheel.tooth_at(angle) >= tooth_number(wheel, target) })
 }
 
 proof fn teeth_are_in_order(wheel: Wheel, angle: Angle, target: Position) {
