@@ -36,8 +36,16 @@ pub data Block {
 pub fn Block.of(code: [Instruction], start: Address, limit: Int) -> Block {
   require 1 <= limit <= instructions_per_service
 
+  claim 1 <= result.instructions <= limit and result.rpm_delay < result.ticks
+  claim if limit == 1 { result.rpm_delay == 0 }
+
   var block = Block { next: start }
   while block.ending == :go_on and block.instructions < limit {
+    invariant block.instructions <= limit
+    invariant block.rpm_delay < max(block.ticks, 1) and block.instructions <= block.ticks
+    invariant if block.instructions <= 1 { block.rpm_delay == 0 }
+    invariant if block.instructions == 0 { block.ticks == 0 and block.ending == :go_on }
+
     instruction = code.get(block.next) else Instruction.halt
 
     // A pin's change is printed, so it has to wait for any match that fires before it.

@@ -7,7 +7,9 @@
 //
 // It goes straight from one match or block of instructions to the next. To know when those are, it
 // looks ahead at teeth, but what it reports is the same however many it's given at a time.
-import ./agenda { Agenda }
+part machine_rules
+
+import ./agenda { Agenda, Key, no_match }
 import ./arbiter { Arbiter }
 import ./block { Block, instructions_per_service }
 import ./channel { Channel, Instant }
@@ -23,7 +25,8 @@ import ./wheel { Wheel }
 
 // The two blocks that begin at an instruction. The single one is for when the longest would outlast
 // the channel's turn, or would read the rpm of a tooth that hasn't been read.
-data Blocks { longest: Block, single: Block }
+type Blocks { longest: Block, single: Block }
+  claim @longest.ticks >= 1 and @single.ticks >= 1 and @single.rpm_delay == 0
 
 pub type Machine {
   channels: [Channel; max_channels],
@@ -39,12 +42,20 @@ pub type Machine {
   owner: ChannelNumber = 0,
   instructions_left: u8? = none,
   unit_free_at: DueTick = 0,
+
+  // The tick that it has come to. Only `skip_to` moves this.
+  clock: ProofOnly<Int> = proof_only(0),
+
+  // The tick after each channel's last instruction, which is the first that its match can fire on.
+  ran_until: [ProofOnly<Int>; max_channels] = [proof_only(0); max_channels],
 }
 
 // The methods below add to a list of entries, and call `flush` to empty it when it has
 // `batch_size`.
 pub fn Machine.new(wheel: Wheel, routines: [Routine], batch_size: Size) -> Machine {
   require routines.size <= max_channels, batch_size >= 2
+
+  claim result.is_ready()
 
   at_rest = crank.ramp_at_rest(wheel)
   var machine = Machine {
@@ -57,6 +68,8 @@ pub fn Machine.new(wheel: Wheel, routines: [Routine], batch_size: Size) -> Machi
   }
 
   for number, routine in routines {
+    invariant machine.is_ready()
+
     base = u16(machine.code.size)
     machine.channels[number] = Channel(base, at_rest.start_angle)
     for start in 0..=routine.code.size {
@@ -79,10 +92,17 @@ pub fn Machine.follow<E>(
 ) fails E {
   // Each motion takes up where the one before it ended.
   require motion.ramps.first() == @last_ramp, motion.starts_held == @is_searching
+  proved require @is_ready()
+
+  // Every tick before the last tooth's has been run, or was idle.
+  claim if succeeds {
+    @is_ready() and @clock == motion.ramps[motion.ramps.size - 1].start_tick
+  }
 
   var first = 0
   for leg, (index, finding) in motion.findings {
     invariant first == motion.start_of(leg) and @is_searching == motion.is_held_in(leg)
+    invariant @is_sound() and @clock == motion.ramps[first].start_tick
 
     @run(Stretch.between(motion, first, index, @is_searching), edit entries, flush)
     first = index
@@ -106,6 +126,9 @@ pub fn Machine.finish<E>(
   flush: fn(edit List<Entry>) fails E,
 ) fails E {
   require last_tick >= @last_ramp.start_tick
+  proved require @is_ready()
+
+  claim if succeeds { @clock == last_tick + 1 }
 
   ramps = [@last_ramp]
   @run(Stretch(ramps, last_tick + 1, @wheel), edit entries, flush)
@@ -140,18 +163,40 @@ fn Machine.run<E>(
   edit entries: List<Entry>,
   flush: fn(edit List<Entry>) fails E,
 ) fails E {
-  // The earlier stretch couldn't tell when the angles that it didn't reach would be. Only the match
-  // that was armed last can be so late that it has to wait for its own instruction to end.
+  proved require @is_sound() and @clock == stretch.start()
+
+  claim if succeeds { @is_sound() and @clock == stretch.end }
+  claim @has_angle_of(old self)
+
+  @make_agenda(stretch)
+  var ramp: Size = 0
+  loop {
+    invariant @is_running(stretch, ramp) and @has_angle_of(old self)
+
+    ramp = @run_until_full(stretch, ramp, edit entries) else return
+    flush(edit entries)
+  }
+}
+
+// The earlier stretch couldn't tell when the angles that it didn't reach would be.
+inline fn Machine.make_agenda(edit self, stretch: Stretch) {
+  proved require @is_sound() and @clock == stretch.start()
+
+  claim @are_all_on(@agenda, stretch)
+  claim identical(self, Machine { ..old self, agenda: @agenda })
+
   @agenda = Agenda()
   for number in 0..max_channels {
+    invariant identical(self, Machine { ..old self, agenda: @agenda })
+    invariant every other: ChannelNumber {
+      key = @agenda.by_channel[other]
+      if other < number { @is_key_for(other, stretch, key) } else { key == no_match }
+    }
+
+    // Only the match that was armed last can be so late that it has to wait for its own instruction
+    // to end.
     earliest = max(stretch.ramps[0].start_tick, if number == @owner { @unit_free_at } else { 0 })
     @add_to_agenda(number, stretch, earliest)
-  }
-
-  var ramp: Size = 0
-  while @run_until_full(stretch, ramp, edit entries) is some(reached) {
-    ramp = reached
-    flush(edit entries)
   }
 }
 
@@ -161,6 +206,16 @@ inline fn Machine.add_to_agenda(
   stretch: Stretch,
   earliest: DueTick,
 ) {
+  proved require @agenda.by_channel[number] == no_match
+  proved require @clock <= earliest and earliest == max(stretch.start(), @ran_until[number])
+
+  claim @is_key_for(number, stretch, @agenda.by_channel[number])
+  claim every other: ChannelNumber {
+    other == number or @agenda.by_channel[other] == old @agenda.by_channel[other]
+  }
+
+  claim identical(self, Machine { ..old self, agenda: @agenda })
+
   due = match @channels[number].comparator {
     :at_angle => stretch.first_tick_at(Position.of(@channels[number].mark_angle))
     :at_tick => @channels[number].mark_tick
@@ -177,9 +232,21 @@ simd fn Machine.run_until_full(
   from: Size,
   edit entries: List<Entry>,
 ) -> Size? {
+  proved require @is_running(stretch, from)
+
+  claim if result is some(ramp) {
+    @is_running(stretch, ramp)
+  } else {
+    @is_sound() and @clock == stretch.end
+  }
+
+  claim @has_angle_of(old self)
+
   var ramp = from
   loop {
-    is_unit_wanted = @instructions_left is not none or @arbiter.is_anyone_waiting()
+    invariant @is_running(stretch, ramp) and @has_angle_of(old self)
+
+    is_unit_wanted = @is_unit_wanted()
     if not is_unit_wanted { ramp = @serve_lone_matches(stretch, ramp, edit entries) }
 
     // A block can report both a service and a pin's change.
@@ -187,38 +254,46 @@ simd fn Machine.run_until_full(
     match_tick = agenda.tick_of(@agenda.first())
     is_match_next = not is_unit_wanted or match_tick <= @unit_free_at
     tick = if is_match_next { match_tick } else { @unit_free_at }
+    @skip_to(stretch, proof_only(min(tick, stretch.end)))
     if tick >= stretch.end { return none }
 
     ramp = stretch.ramp_at(ramp, tick)
-    now = Instant.on(stretch.ramps[ramp], tick)
+    now = stretch.instant(ramp, tick)
     if is_match_next {
-      number = agenda.channel_of(@agenda.first())
-      @agenda.remove_first()
-      @fire(number, now, @shown(now.angle), is_served_now: false, edit entries)
-      @arbiter.begin_wait(number, tick)
-      @unit_free_at = max(@unit_free_at, tick)
+      @fire_first(stretch, now, edit entries)
     } else {
       @run_block(stretch, ramp, now, edit entries)
     }
   }
 }
 
+inline fn Machine.is_unit_wanted(self) -> Bool {
+  @instructions_left is not none or @arbiter.is_anyone_waiting()
+}
+
 // Most matches find the unit free, are alone on their tick, and are followed by one block that arms
 // the next. This runs those until it comes to any other, and returns the index of its last ramp.
-// Nobody may be waiting for the unit, or have it. It leaves alone a stretch's last few ramps, and
-// so all of a search, whose stretch has only one.
+// It leaves alone a stretch's last few ramps, and so all of a search, whose stretch has only one.
 inline fn Machine.serve_lone_matches(
   edit self,
   stretch: Stretch,
   from: Size,
   edit entries: List<Entry>,
 ) -> Size {
-  var ramp = from, upcoming = @agenda, free_at = @unit_free_at
+  proved require @is_running(stretch, from) and not @is_unit_wanted()
+
+  claim @is_running(stretch, result) and not @is_unit_wanted() and @has_angle_of(old self)
+
+  var ramp = from, upcoming = @agenda
   var first = @agenda.first(), second = @agenda.second()
   ramps = stretch.ramps
   while entries.size < @batch_size and ramp + 4 < ramps.size {
+    invariant first == upcoming.first() and second == upcoming.second()
+    invariant @is_sound() and @is_at(stretch, ramp) and @are_all_on(upcoming, stretch)
+    invariant not @is_unit_wanted() and @has_angle_of(old self)
+
     (tick, number) = (agenda.tick_of(first), agenda.channel_of(first))
-    if tick < free_at or agenda.tick_of(second) == tick { break }
+    if tick < @unit_free_at or agenda.tick_of(second) == tick { break }
     block = @code[@channels[number].next].longest
     if block.ending is not :at_angle | :after_ticks { break }
     stretch.prefetch_after(ramp)
@@ -227,24 +302,13 @@ inline fn Machine.serve_lone_matches(
       // Either a tooth arrives just before the rpm is read, or the match is more teeth away.
       if ramps[index + 1].start_tick > tick { break }
       ramp = index + 1
+      @skip_to(stretch, proof_only(max(@clock, ramps[ramp].start_tick)))
       continue
     }
 
     ramp = index
-    now = Instant.on(ramps[ramp], tick)
-    @fire(number, now, now.angle, is_served_now: true, edit entries)
-    @arbiter.serve_at_once(number, tick)
-    edit channel = @channels[number]
-    operand = channel.compute(block, ramps[ramp].rpm)
-    due = if block.ending == :at_angle {
-      stretch.first_tick_at(channel.arm_at_angle(block.action, operand))
-    } else {
-      channel.arm_after(block.action, operand)
-    }
-
-    free_at = tick + block.ticks
-    @owner = number
-    key = agenda.key_of(max(due, free_at), number)
+    @skip_to(stretch, proof_only(tick))
+    key = @serve_lone_match(number, block, stretch, ramp, tick, edit entries)
 
     // As a branch, this lets the CPU start on the next match while it's still working out this key.
     if key < second { first = key } else { (first, second) = (second, min(upcoming.third(), key)) }
@@ -252,18 +316,129 @@ inline fn Machine.serve_lone_matches(
     upcoming.replace_first(key)
   }
 
-  (@agenda, @unit_free_at) = (upcoming, free_at)
+  @agenda = upcoming
   ramp
+}
+
+// Fires a channel's match, runs the block that arms its next one, and returns that one's key.
+inline fn Machine.serve_lone_match(
+  edit self,
+  number: ChannelNumber,
+  block: Block,
+  stretch: Stretch,
+  ramp: Size,
+  tick: Tick,
+  edit entries: List<Entry>,
+) -> Key {
+  proved require @is_sound() and not @is_unit_wanted() and @unit_free_at <= tick
+  proved require tick == @clock and stretch.is_on(ramp, tick)
+  proved require @is_first_due_on(number, stretch, tick)
+  proved require every other: ChannelNumber { other == number or not @is_due(other, stretch, tick) }
+  proved require block.ticks >= 1 and block.ending is :at_angle | :after_ticks
+
+  claim @is_key_for(number, stretch, result)
+  claim agenda.tick_of(result) > tick and agenda.channel_of(result) == number
+  claim @is_sound() and not @is_unit_wanted() and @differs_only_in(number, old self)
+
+  now = stretch.instant(ramp, tick)
+  @fire(number, stretch, now, now.angle, is_served_now: true, edit entries)
+  @arbiter.serve_at_once(number, tick)
+  @owner = number
+  @occupy_unit(block, stretch, tick)
+  edit channel = @channels[number]
+  operand = channel.compute(block, stretch.ramps[ramp].rpm)
+  due = if block.ending == :at_angle {
+    stretch.first_tick_at(channel.arm_at_angle(block.action, operand))
+  } else {
+    channel.arm_after(block.action, operand)
+  }
+
+  agenda.key_of(max(due, @unit_free_at), number)
+}
+
+// Fires the agenda's first match, whose channel then waits for the unit.
+inline fn Machine.fire_first(edit self, stretch: Stretch, now: Instant, edit entries: List<Entry>) {
+  proved require @is_sound() and @are_all_on(@agenda, stretch) and @is_now(stretch, now)
+  proved require now.tick == agenda.tick_of(@agenda.first())
+
+  spec fired = agenda.channel_of((old @agenda).first())
+  claim @arbiter.is_waiting(fired) and @arbiter.since[fired] == now.tick
+  claim @is_sound() and @are_all_on(@agenda, stretch) and @differs_only_in(fired, old self)
+
+  number = agenda.channel_of(@agenda.first())
+  @agenda.remove_first()
+  @fire(number, stretch, now, @shown(now.angle), is_served_now: false, edit entries)
+  @arbiter.begin_wait(number, now.tick)
+  @unit_free_at = max(@unit_free_at, now.tick)
+}
+
+// Runs the next block of the channel that has the unit, or else of the one that's chosen for it.
+inline fn Machine.run_block(
+  edit self,
+  stretch: Stretch,
+  ramp: Size,
+  now: Instant,
+  edit entries: List<Entry>,
+) {
+  proved require @is_running(stretch, ramp) and @is_now(stretch, now)
+  proved require now.tick == @unit_free_at and now.tick < agenda.tick_of(@agenda.first())
+
+  claim @is_sound() and @are_all_on(@agenda, stretch) and @differs_only_in(@owner, old self)
+
+  if @instructions_left == 0 { @arbiter.begin_wait(@owner, now.tick) }
+  var left = @instructions_left else 0
+  if left == 0 {
+    (@owner, left) = (@arbiter.serve_next(now.tick), instructions_per_service)
+    entries.push(Entry { ..@entry(now, :served, @owner), number: @arbiter.delay(@owner, now.tick) })
+  }
+
+  blocks = @code[@channels[@owner].next]
+  does_fit =
+    blocks.longest.instructions <= left and now.tick + blocks.longest.rpm_delay < stretch.end
+  block = if does_fit { blocks.longest } else { blocks.single }
+  @occupy_unit(block, stretch, now.tick)
+  edit channel = @channels[@owner]
+  was_high = channel.is_high
+  channel.execute(block, stretch.ramps[stretch.ramp_at(ramp, now.tick + block.rpm_delay)].rpm)
+  if block.ending is :at_angle | :after_ticks | :halt {
+    @instructions_left = none
+    @add_to_agenda(@owner, stretch, @unit_free_at)
+  } else {
+    @instructions_left = left - block.instructions
+    if channel.is_high != was_high {
+      entries.push(Entry { ..@entry(now, :pin_by_instruction, @owner), is_high: not was_high })
+    }
+  }
+}
+
+// All that the machine does is made of the three steps below, so their callers have to prove the
+// rules.
+
+inline fn Machine.skip_to(edit self, stretch: Stretch, tick: ProofOnly<Int>) {
+  proved require stretch.start() <= @clock <= tick <= stretch.end
+
+  // The ticks that are jumped over are idle, so no due match is overlooked.
+  proved require every skipped: Tick {
+    if @clock <= skipped < tick {
+      @is_none_due(stretch, skipped) and (skipped < @unit_free_at or not @is_unit_wanted())
+    }
+  }
+
+  @clock = tick
 }
 
 inline fn Machine.fire(
   edit self,
   number: ChannelNumber,
+  stretch: Stretch,
   now: Instant,
   shown_angle: Int,
   is_served_now: Bool,
   edit entries: List<Entry>,
 ) {
+  // A match fires on the first tick that it's due.
+  proved require @is_now(stretch, now) and @is_first_due_on(number, stretch, now.tick)
+
   edit channel = @channels[number]
   was_high = channel.is_high
   kind: Kind = if channel.comparator == :at_angle { :pin_at_angle } else { :pin_at_tick }
@@ -283,36 +458,11 @@ inline fn Machine.fire(
   }
 }
 
-// Runs the next block of the channel that has the unit, or else of the one that's chosen for it.
-inline fn Machine.run_block(
-  edit self,
-  stretch: Stretch,
-  ramp: Size,
-  now: Instant,
-  edit entries: List<Entry>,
-) {
-  if @instructions_left == 0 { @arbiter.begin_wait(@owner, now.tick) }
-  var left = @instructions_left else 0
-  if left == 0 {
-    (@owner, left) = (@arbiter.serve_next(now.tick), instructions_per_service)
-    entries.push(Entry { ..@entry(now, :served, @owner), number: @arbiter.delay(@owner, now.tick) })
-  }
+// Takes up the unit for as long as a block of its owner's takes.
+inline fn Machine.occupy_unit(edit self, block: Block, stretch: Stretch, tick: Tick) {
+  // The unit is free, and each match that's due on this tick has fired.
+  proved require tick == @clock and @unit_free_at <= tick and @is_none_due(stretch, tick)
 
-  edit channel = @channels[@owner]
-  blocks = @code[channel.next]
-  does_fit =
-    blocks.longest.instructions <= left and now.tick + blocks.longest.rpm_delay < stretch.end
-  block = if does_fit { blocks.longest } else { blocks.single }
-  was_high = channel.is_high
-  channel.execute(block, stretch.ramps[stretch.ramp_at(ramp, now.tick + block.rpm_delay)].rpm)
-  @unit_free_at = now.tick + block.ticks
-  if block.ending is :at_angle | :after_ticks | :halt {
-    @instructions_left = none
-    @add_to_agenda(@owner, stretch, @unit_free_at)
-  } else {
-    @instructions_left = left - block.instructions
-    if channel.is_high != was_high {
-      entries.push(Entry { ..@entry(now, :pin_by_instruction, @owner), is_high: not was_high })
-    }
-  }
+  @unit_free_at = tick + block.ticks
+  @ran_until[@owner] = proof_only(tick + block.ticks)
 }

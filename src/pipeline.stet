@@ -184,6 +184,8 @@ fn run_machine(drive: Drive) {
   var machine = Machine(drive.wheel, drive.routines, drive.sizes.entries)
   var entries = new_entries(drive), sent: Size = 0
   loop {
+    invariant machine.is_ready()
+
     news = if take queue.try_pop(motions) is :ok(ready) {
       ready
     } else {
@@ -197,8 +199,11 @@ fn run_machine(drive: Drive) {
         machine.follow(motion, edit entries, (edit full) => hand_over(edit full, edit sent))
         send(spare_motions, motion)
       }
-      :end(last_tick) =>
+      :end(last_tick) => {
         machine.finish(last_tick, edit entries, (edit full) => hand_over(edit full, edit sent))
+        hand_over(edit entries, edit sent)
+        break
+      }
     }
   }
 

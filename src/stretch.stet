@@ -1,5 +1,6 @@
 // A stretch of time whose teeth have all been read, and in which the gap isn't found or lost.
 // Within one, the tick on which an angle will be reached can be worked out as soon as it's armed.
+import ./channel { Instant }
 import ./motion { Motion, leads_to }
 import ./position { Position }
 import ./ramp { Ramp }
@@ -101,7 +102,9 @@ inline fn tooth_number(wheel: Wheel, position: Position) -> Angle {
 
 // Returns the index of the ramp that `tick` is on, which is `from` or a later one.
 pub inline fn Stretch.ramp_at(self, from: Size, tick: Int) -> Size {
-  claim if from < @ramps.size and @ramps[from].start_tick <= tick { result == @index_on(tick) }
+  proved require @has_begun(from, tick)
+
+  claim result == @index_on(tick)
 
   var index = from
   if from + 3 < @ramps.size {
@@ -125,6 +128,15 @@ pub inline fn Stretch.ramp_near(self, from: Size, tick: Int) -> Size {
   var index = from
   for step in 1..=3 { index += Int(@ramps[from + step].start_tick <= tick) }
   index
+}
+
+// Returns the tick with its estimate, given the ramp that it's on.
+pub inline fn Stretch.instant(self, index: Size, tick: Tick) -> Instant {
+  proved require @is_on(index, tick)
+
+  claim result.tick == tick and result.angle == @angle_at(tick) and index == @index_on(tick)
+
+  Instant.on(@ramps[index], tick)
 }
 
 // Another core wrote the ramps, so they're fetched well before a match is armed on one.
@@ -162,13 +174,15 @@ pub inline fn Stretch.first_tick_at(self, target: Position) -> DueTick {
   min(@ramps[@ramps.size - 1].first_tick_at(target.angle()) else out_of_reach, out_of_reach)
 }
 
-pub spec fn Stretch.is_on(self, index: Int, tick: Int) -> Bool {
-  0 <= index < @ramps.size
-    and @ramps[index].start_tick <= tick
-    and (index + 1 == @ramps.size or tick < @ramps[index + 1].start_tick)
+pub spec fn Stretch.has_begun(self, index: Int, tick: Int) -> Bool {
+  0 <= index < @ramps.size and @ramps[index].start_tick <= tick
 }
 
-pub proof fn is_on_one_ramp(stretch: Stretch, index: Int, tick: Int) {
+pub spec fn Stretch.is_on(self, index: Int, tick: Int) -> Bool {
+  @has_begun(index, tick) and (index + 1 == @ramps.size or tick < @ramps[index + 1].start_tick)
+}
+
+proof fn is_on_one_ramp(stretch: Stretch, index: Int, tick: Int) {
   claim if stretch.is_on(index, tick) { stretch.index_on(tick) == index }
 }
 

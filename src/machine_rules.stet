@@ -1,0 +1,69 @@
+// The terms that the machine's claims are written in.
+part of machine
+
+// Whether a channel's comparator would fire on a tick, if the machine stopped to look.
+spec fn Machine.is_due(self, number: ChannelNumber, stretch: Stretch, tick: Tick) -> Bool {
+  tick >= @ran_until[number] and @channels[number].is_reached(tick, stretch.angle_at(tick))
+}
+
+spec fn Machine.is_none_due(self, stretch: Stretch, tick: Tick) -> Bool {
+  every number: ChannelNumber { not @is_due(number, stretch, tick) }
+}
+
+spec fn Machine.is_first_due_on(self, number: ChannelNumber, stretch: Stretch, tick: Tick) -> Bool {
+  stretch.has(tick) and @is_due(number, stretch, tick) and every earlier: Tick {
+    if stretch.start() <= earlier < tick { not @is_due(number, stretch, earlier) }
+  }
+}
+
+// Every armed match is on the agenda, and no other is.
+spec fn Machine.are_all_on(self, upcoming: Agenda, stretch: Stretch) -> Bool {
+  every number: ChannelNumber { @is_key_for(number, stretch, upcoming.by_channel[number]) }
+}
+
+// A match's key has the first tick on which it's due, or one past the stretch if there's none.
+spec fn Machine.is_key_for(self, number: ChannelNumber, stretch: Stretch, key: Key) -> Bool {
+  if not @channels[number].is_armed() { return key == no_match }
+  agenda.tick_of(key) >= @clock and every tick: Tick {
+    if stretch.has(tick) {
+      @is_due(number, stretch, tick) == (tick >= agenda.tick_of(key))
+    }
+  }
+}
+
+// What holds between one motion and the next.
+pub spec fn Machine.is_ready(self) -> Bool { @is_sound() and @clock == @last_ramp.start_tick }
+
+// What holds between the steps through a stretch.
+spec fn Machine.is_running(self, stretch: Stretch, ramp: Int) -> Bool {
+  @is_sound() and @is_at(stretch, ramp) and @are_all_on(@agenda, stretch)
+}
+
+spec fn Machine.is_at(self, stretch: Stretch, ramp: Int) -> Bool {
+  stretch.has_begun(ramp, @clock) and stretch.start() <= @clock <= stretch.end
+}
+
+spec fn Machine.is_now(self, stretch: Stretch, now: Instant) -> Bool {
+  now.tick == @clock and stretch.has(now.tick) and now.angle == stretch.angle_at(now.tick)
+}
+
+spec fn Machine.is_sound(self) -> Bool { @is_unit_on_time() }
+
+// The unit is busy just until its owner's block ends, and is never left idle while it's wanted.
+spec fn Machine.is_unit_on_time(self) -> Bool {
+  max(@unit_free_at, @clock) == max(@ran_until[@owner], @clock)
+    and (if @is_unit_wanted() { @unit_free_at >= @clock })
+    and every number: ChannelNumber { number == @owner or @ran_until[number] <= @clock }
+}
+
+spec fn Machine.has_angle_of(self, before: Machine) -> Bool {
+  @last_ramp == before.last_ramp and @is_searching == before.is_searching
+}
+
+spec fn Machine.differs_only_in(self, number: ChannelNumber, before: Machine) -> Bool {
+  @clock == before.clock and @has_angle_of(before) and every other: ChannelNumber {
+    if other != number {
+      @channels[other] == before.channels[other] and @ran_until[other] == before.ran_until[other]
+    }
+  }
+}
