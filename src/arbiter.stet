@@ -7,9 +7,16 @@ pub type Arbiter {
   pub readonly priorities: [u8; max_channels] = [0; max_channels],
   pub readonly last_served: [Turn; max_channels] = [never_served; max_channels],
   pub readonly since: [Tick; max_channels] = [0; max_channels],
-  waiting: u16 = 0,  // This has a bit for each channel.
+  waiting: u16 = 0,                       // This has a bit for each channel.
+  pub readonly owner: ChannelNumber = 0,  // This is the channel that was given the unit last.
 }
   claim every method { @priorities == old @priorities }
+  claim every pub method except [serve_next, serve_at_once] { @owner == old @owner }
+
+  // A wait begins after the channel's last turn did.
+  claim every channel: ChannelNumber {
+    if ((@waiting >> channel) & 1) == 1 { @last_served[channel] < @since[channel] }
+  }
 
 const never_served = -1
 
@@ -29,6 +36,13 @@ pub fn Arbiter.new(priorities: [u8]) -> Arbiter {
 
   var arbiter = Arbiter {}
   for channel, priority in priorities {
+    invariant every other in 0..channel { arbiter.priorities[other] == priorities[other] }
+    invariant every other: ChannelNumber {
+      arbiter.is_waiting(other) == (other < channel)
+        and arbiter.since[other] == 0
+        and arbiter.last_served[other] < 0
+    }
+
     arbiter.priorities[channel] = priority
     arbiter.begin_wait(channel, 0)
   }
@@ -51,6 +65,8 @@ pub inline fn Arbiter.delay(self, channel: ChannelNumber, now: Tick) -> Int {
 }
 
 pub inline fn Arbiter.begin_wait(edit self, channel: ChannelNumber, now: Tick) {
+  proved require not @is_waiting(channel) and @last_served[channel] < now
+
   // The wait is recorded, and nothing else changes.
   claim @is_waiting(channel) and @since[channel] == now and @last_served == old @last_served
   claim @agrees_apart_from(channel, old self)
@@ -59,25 +75,38 @@ pub inline fn Arbiter.begin_wait(edit self, channel: ChannelNumber, now: Tick) {
   @since[channel] = now
 }
 
-// Gives the unit to the waiting channel whose turn it is, and returns that channel.
-pub inline fn Arbiter.serve_next(edit self, now: Tick) -> ChannelNumber {
+// Gives the unit to the waiting channel whose turn it is.
+pub inline fn Arbiter.serve_next(edit self, now: Tick) {
   require @is_anyone_waiting()
+  proved require @is_anyone_waiting()
 
-  claim result == (old self).choose()
+  claim @owner == (old self).choose() and (old self).is_waiting(@owner)
+
+  // No channel that's left waiting has a higher priority, and none of the same priority was already
+  // waiting when this one last had a turn.
+  claim every other: ChannelNumber {
+    if @is_waiting(other) {
+      @priorities[other] <= @priorities[@owner]
+        and if @priorities[other] == @priorities[@owner] {
+          (old @last_served)[@owner] < @since[other]
+        }
+    }
+  }
 
   // Its wait is over and its turn is recorded, and nothing else changes.
-  claim not @is_waiting(result) and @last_served[result] == now and @since == old @since
-  claim @agrees_apart_from(result, old self)
+  claim not @is_waiting(@owner) and @last_served[@owner] == now and @since == old @since
+  claim @agrees_apart_from(@owner, old self)
 
   chosen = @choose()
   @end_wait(chosen)
   @record_turn(chosen, now)
-  chosen
 }
 
 // Gives the unit to a channel that has only just come to need it.
 pub inline fn Arbiter.serve_at_once(edit self, channel: ChannelNumber, now: Tick) {
-  claim @last_served[channel] == now and @is_waiting(channel) == (old self).is_waiting(channel)
+  proved require not @is_anyone_waiting()
+
+  claim @owner == channel and @last_served[channel] == now and not @is_anyone_waiting()
   claim @agrees_apart_from(channel, old self)
 
   @record_turn(channel, now)
@@ -96,7 +125,10 @@ pub spec fn Arbiter.agrees_apart_from(self, channel: ChannelNumber, before: Arbi
 inline fn Arbiter.end_wait(edit self, channel: ChannelNumber) { @waiting &= ~(u16(1) << channel) }
 
 inline fn Arbiter.record_turn(edit self, channel: ChannelNumber, now: Tick) {
+  proved require not @is_waiting(channel)
+
   @last_served[channel] = now
+  @owner = channel
 }
 
 inline fn Arbiter.choose(self) -> ChannelNumber {

@@ -3,7 +3,8 @@ fn turns(priorities: [u8], count: Size) -> List<Int> {
   var arbiter = Arbiter(priorities), order = List<Int>()
   for tick in 0..count {
     if not arbiter.is_anyone_waiting() { break }
-    chosen = arbiter.serve_next(tick)
+    arbiter.serve_next(tick)
+    chosen = arbiter.owner
     arbiter.begin_wait(chosen, tick + 1)
     order.push(chosen)
   }
@@ -33,8 +34,9 @@ test "no wait is long enough to make up for a lower priority" {
 
 test "a turn that was given at once counts like any other" {
   var arbiter = Arbiter([4, 4])
-  expect arbiter.serve_next(0) == 0 and arbiter.serve_next(1) == 1
+  for tick in 0..2 { arbiter.serve_next(tick) }
   arbiter.serve_at_once(0, 5)
   for channel in 0..2 { arbiter.begin_wait(channel, 9) }
-  expect arbiter.serve_next(9) == 1
+  arbiter.serve_next(9)
+  expect arbiter.owner == 1
 }

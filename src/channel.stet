@@ -64,6 +64,7 @@ pub inline fn Channel.is_due(self, now: Instant) -> Bool {
 // Returns the match's target.
 pub inline fn Channel.fire(edit self, now: Instant) -> Int {
   require @is_due(now)
+  proved require @is_reached(now.tick, now.angle)
 
   // Once it has fired it's no longer armed, so it can't fire again.
   claim @comparator == :disarmed and @is_high == level_after(old @action, old @is_high)
@@ -94,6 +95,7 @@ pub inline fn Channel.compute(edit self, block: Block, rpm: i32) -> i32 {
 // The angle is taken within a revolution. Returns the target.
 pub inline fn Channel.arm_at_angle(edit self, action: Action, angle: i32) -> Position {
   require @comparator == :disarmed
+  proved require not @is_armed()
 
   // The target is the next time that the crankshaft comes to the angle, from the last match.
   claim @comparator == :at_angle and @action == action and @mark_angle == result.angle()
@@ -108,6 +110,7 @@ pub inline fn Channel.arm_at_angle(edit self, action: Action, angle: i32) -> Pos
 // Returns the target.
 pub inline fn Channel.arm_after(edit self, action: Action, ticks: i32) -> DueTick {
   require @comparator == :disarmed
+  proved require not @is_armed()
 
   claim @comparator == :at_tick and @action == action and @mark_tick == result
   claim result == old @mark_tick + if ticks < 0 { 0 } else { ticks }
@@ -120,6 +123,7 @@ pub inline fn Channel.arm_after(edit self, action: Action, ticks: i32) -> DueTic
 // Runs a whole block.
 pub inline fn Channel.execute(edit self, block: Block, rpm: i32) {
   require @comparator == :disarmed
+  proved require not @is_armed()
 
   claim @is_armed() == (block.ending is :at_angle | :after_ticks)
 

@@ -27,6 +27,7 @@ import ./wheel { Wheel }
 // the channel's turn, or would read the rpm of a tooth that hasn't been read.
 type Blocks { longest: Block, single: Block }
   claim @longest.ticks >= 1 and @single.ticks >= 1 and @single.rpm_delay == 0
+  claim 1 <= @longest.instructions <= instructions_per_service and @single.instructions == 1
 
 pub type Machine {
   channels: [Channel; max_channels],
@@ -38,8 +39,7 @@ pub type Machine {
   is_searching: Bool = true,
   batch_size: Size,
 
-  // The channel that had the unit last, and how many more instructions it may run if it still has.
-  owner: ChannelNumber = 0,
+  // How many more instructions the unit's owner may run, if it still has the unit.
   instructions_left: u8? = none,
   unit_free_at: DueTick = 0,
 
@@ -48,6 +48,9 @@ pub type Machine {
 
   // The tick after each channel's last instruction, which is the first that its match can fire on.
   ran_until: [ProofOnly<Int>; max_channels] = [proof_only(0); max_channels],
+
+  // This includes the channels that the program doesn't use.
+  has_halted: [ProofOnly<Bool>; max_channels] = [proof_only(true); max_channels],
 }
 
 // The methods below add to a list of entries, and call `flush` to empty it when it has
@@ -56,6 +59,9 @@ pub fn Machine.new(wheel: Wheel, routines: [Routine], batch_size: Size) -> Machi
   require routines.size <= max_channels, batch_size >= 2
 
   claim result.is_ready()
+  claim every number, routine in routines {
+    result.arbiter.is_waiting(number) and result.arbiter.priorities[number] == routine.priority
+  }
 
   at_rest = crank.ramp_at_rest(wheel)
   var machine = Machine {
@@ -68,10 +74,13 @@ pub fn Machine.new(wheel: Wheel, routines: [Routine], batch_size: Size) -> Machi
   }
 
   for number, routine in routines {
-    invariant machine.is_ready()
+    invariant every other: ChannelNumber {
+      not machine.channels[other].is_armed() and machine.has_halted[other] == (other >= number)
+    }
 
     base = u16(machine.code.size)
     machine.channels[number] = Channel(base, at_rest.start_angle)
+    machine.has_halted[number] = proof_only(false)
     for start in 0..=routine.code.size {
       machine.code.push(Blocks {
         longest: Block.of(routine.code, u16(start), instructions_per_service).moved_to(base),
@@ -168,6 +177,12 @@ fn Machine.run<E>(
   claim if succeeds { @is_sound() and @clock == stretch.end }
   claim @has_angle_of(old self)
 
+  // Nothing goes around the rules on firing a match and on giving out the unit.
+  claim never uses Channel.fire except [Machine.fire]
+  claim never uses Arbiter.serve_next except [Machine.serve_next]
+  claim never uses Arbiter.serve_at_once except [Machine.serve_lone_match]
+  claim never uses Channel.compute except [Machine.run_block, Machine.serve_lone_match]
+
   @make_agenda(stretch)
   var ramp: Size = 0
   loop {
@@ -195,7 +210,8 @@ inline fn Machine.make_agenda(edit self, stretch: Stretch) {
 
     // Only the match that was armed last can be so late that it has to wait for its own instruction
     // to end.
-    earliest = max(stretch.ramps[0].start_tick, if number == @owner { @unit_free_at } else { 0 })
+    earliest =
+      max(stretch.ramps[0].start_tick, if number == @arbiter.owner { @unit_free_at } else { 0 })
     @add_to_agenda(number, stretch, earliest)
   }
 }
@@ -343,7 +359,6 @@ inline fn Machine.serve_lone_match(
   now = stretch.instant(ramp, tick)
   @fire(number, stretch, now, now.angle, is_served_now: true, edit entries)
   @arbiter.serve_at_once(number, tick)
-  @owner = number
   @occupy_unit(block, stretch, tick)
   edit channel = @channels[number]
   operand = channel.compute(block, stretch.ramps[ramp].rpm)
@@ -383,35 +398,50 @@ inline fn Machine.run_block(
   proved require @is_running(stretch, ramp) and @is_now(stretch, now)
   proved require now.tick == @unit_free_at and now.tick < agenda.tick_of(@agenda.first())
 
-  claim @is_sound() and @are_all_on(@agenda, stretch) and @differs_only_in(@owner, old self)
+  proved require @is_unit_wanted()
 
-  if @instructions_left == 0 { @arbiter.begin_wait(@owner, now.tick) }
-  var left = @instructions_left else 0
-  if left == 0 {
-    (@owner, left) = (@arbiter.serve_next(now.tick), instructions_per_service)
-    entries.push(Entry { ..@entry(now, :served, @owner), number: @arbiter.delay(@owner, now.tick) })
+  claim @is_sound() and @are_all_on(@agenda, stretch) and @differs_only_in(@arbiter.owner, old self)
+
+  // A channel keeps the unit only for the rest of its turn, and then the arbiter gives a new one.
+  spec had_left = (old @instructions_left) else 0
+  claim if had_left > 0 {
+    @arbiter == old @arbiter and (@instructions_left else 0) < had_left
+  } else {
+    @arbiter.last_served[@arbiter.owner] == now.tick and (@instructions_left else 0) < 64
   }
 
-  blocks = @code[@channels[@owner].next]
+  if @instructions_left == 0 {
+    @arbiter.begin_wait(@arbiter.owner, now.tick)
+    @instructions_left = none
+  }
+
+  var left = @instructions_left else 0
+  if left == 0 {
+    @serve_next(stretch, now, edit entries)
+    left = instructions_per_service
+  }
+
+  owner = @arbiter.owner
+  blocks = @code[@channels[owner].next]
   does_fit =
     blocks.longest.instructions <= left and now.tick + blocks.longest.rpm_delay < stretch.end
   block = if does_fit { blocks.longest } else { blocks.single }
   @occupy_unit(block, stretch, now.tick)
-  edit channel = @channels[@owner]
+  edit channel = @channels[owner]
   was_high = channel.is_high
   channel.execute(block, stretch.ramps[stretch.ramp_at(ramp, now.tick + block.rpm_delay)].rpm)
   if block.ending is :at_angle | :after_ticks | :halt {
     @instructions_left = none
-    @add_to_agenda(@owner, stretch, @unit_free_at)
+    @add_to_agenda(owner, stretch, @unit_free_at)
   } else {
     @instructions_left = left - block.instructions
     if channel.is_high != was_high {
-      entries.push(Entry { ..@entry(now, :pin_by_instruction, @owner), is_high: not was_high })
+      entries.push(Entry { ..@entry(now, :pin_by_instruction, owner), is_high: not was_high })
     }
   }
 }
 
-// All that the machine does is made of the three steps below, so their callers have to prove the
+// All that the machine does is made of the four steps below, so their callers have to prove the
 // rules.
 
 inline fn Machine.skip_to(edit self, stretch: Stretch, tick: ProofOnly<Int>) {
@@ -458,11 +488,23 @@ inline fn Machine.fire(
   }
 }
 
+inline fn Machine.serve_next(edit self, stretch: Stretch, now: Instant, edit entries: List<Entry>) {
+  // The arbiter knows of every channel that needs the unit, including any that's due on this tick.
+  proved require @is_now(stretch, now) and @is_none_due(stretch, now.tick)
+  proved require @instructions_left is none and @are_waits_recorded()
+
+  @arbiter.serve_next(now.tick)
+  owner = @arbiter.owner
+  entries.push(Entry { ..@entry(now, :served, owner), number: @arbiter.delay(owner, now.tick) })
+}
+
 // Takes up the unit for as long as a block of its owner's takes.
 inline fn Machine.occupy_unit(edit self, block: Block, stretch: Stretch, tick: Tick) {
   // The unit is free, and each match that's due on this tick has fired.
   proved require tick == @clock and @unit_free_at <= tick and @is_none_due(stretch, tick)
+  proved require not @channels[@arbiter.owner].is_armed() and not @has_halted[@arbiter.owner]
 
   @unit_free_at = tick + block.ticks
-  @ran_until[@owner] = proof_only(tick + block.ticks)
+  @ran_until[@arbiter.owner] = proof_only(tick + block.ticks)
+  @has_halted[@arbiter.owner] = proof_only(block.ending == :halt)
 }

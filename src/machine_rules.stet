@@ -47,13 +47,26 @@ spec fn Machine.is_now(self, stretch: Stretch, now: Instant) -> Bool {
   now.tick == @clock and stretch.has(now.tick) and now.angle == stretch.angle_at(now.tick)
 }
 
-spec fn Machine.is_sound(self) -> Bool { @is_unit_on_time() }
+spec fn Machine.is_sound(self) -> Bool { @is_unit_on_time() and @are_waits_recorded() }
 
 // The unit is busy just until its owner's block ends, and is never left idle while it's wanted.
 spec fn Machine.is_unit_on_time(self) -> Bool {
-  max(@unit_free_at, @clock) == max(@ran_until[@owner], @clock)
+  max(@unit_free_at, @clock) == max(@ran_until[@arbiter.owner], @clock)
     and (if @is_unit_wanted() { @unit_free_at >= @clock })
-    and every number: ChannelNumber { number == @owner or @ran_until[number] <= @clock }
+    and every number: ChannelNumber { number == @arbiter.owner or @ran_until[number] <= @clock }
+}
+
+// No channel is forgotten: each has a match armed, has halted, has the unit, or is known to the
+// arbiter to be waiting for it. It's in just one of those states.
+spec fn Machine.are_waits_recorded(self) -> Bool {
+  every number: ChannelNumber {
+    has_unit = number == @arbiter.owner and @instructions_left is not none
+    is_waiting = @arbiter.is_waiting(number)
+    Int(@channels[number].is_armed()) + Int(@has_halted[number]) + Int(has_unit) + Int(is_waiting)
+        == 1
+      and (if is_waiting { @arbiter.since[number] <= @clock })
+      and @arbiter.last_served[number] < @ran_until[number]
+  }
 }
 
 spec fn Machine.has_angle_of(self, before: Machine) -> Bool {
