@@ -76,6 +76,8 @@ pub type Crank {
   }
 
 pub fn Crank.new(wheel: Wheel) -> Crank {
+  claim result.sync == :searching and result.teeth_counted() == 1
+
   Crank {
     wheel,
     teeth: List.filled_by(wheel.teeth(), number => Tooth.of(wheel, number)),

@@ -172,7 +172,7 @@ fn Machine.run<E>(
   edit entries: List<Entry>,
   flush: fn(edit List<Entry>) fails E,
 ) fails E {
-  proved require @is_sound() and @clock == stretch.start()
+  proved require @is_sound() and @clock == stretch.start() and @is_at(stretch, 0)
 
   claim if succeeds { @is_sound() and @clock == stretch.end }
   claim @has_angle_of(old self)
@@ -256,11 +256,12 @@ simd fn Machine.run_until_full(
     @is_sound() and @clock == stretch.end
   }
 
-  claim @has_angle_of(old self)
+  claim @has_angle_of(old self) and @has_reported(stretch, old @clock, old entries, entries)
 
   var ramp = from
   loop {
     invariant @is_running(stretch, ramp) and @has_angle_of(old self)
+    invariant @has_reported(stretch, old @clock, old entries, entries)
 
     is_unit_wanted = @is_unit_wanted()
     if not is_unit_wanted { ramp = @serve_lone_matches(stretch, ramp, edit entries) }
@@ -299,6 +300,7 @@ inline fn Machine.serve_lone_matches(
   proved require @is_running(stretch, from) and not @is_unit_wanted()
 
   claim @is_running(stretch, result) and not @is_unit_wanted() and @has_angle_of(old self)
+  claim @has_reported(stretch, old @clock, old entries, entries)
 
   var ramp = from, upcoming = @agenda
   var first = @agenda.first(), second = @agenda.second()
@@ -307,6 +309,7 @@ inline fn Machine.serve_lone_matches(
     invariant first == upcoming.first() and second == upcoming.second()
     invariant @is_sound() and @is_at(stretch, ramp) and @are_all_on(upcoming, stretch)
     invariant not @is_unit_wanted() and @has_angle_of(old self)
+    invariant @has_reported(stretch, old @clock, old entries, entries)
 
     (tick, number) = (agenda.tick_of(first), agenda.channel_of(first))
     if tick < @unit_free_at or agenda.tick_of(second) == tick { break }
@@ -347,14 +350,18 @@ inline fn Machine.serve_lone_match(
   edit entries: List<Entry>,
 ) -> Key {
   proved require @is_sound() and not @is_unit_wanted() and @unit_free_at <= tick
-  proved require tick == @clock and stretch.is_on(ramp, tick)
+  proved require tick == @clock and stretch.is_on(ramp, tick) and not @is_searching
   proved require @is_first_due_on(number, stretch, tick)
   proved require every other: ChannelNumber { other == number or not @is_due(other, stretch, tick) }
   proved require block.ticks >= 1 and block.ending is :at_angle | :after_ticks
 
+  // No tooth arrives before the block reads the rpm.
+  proved require stretch.has(tick + block.rpm_delay) and stretch.is_on(ramp, tick + block.rpm_delay)
+
   claim @is_key_for(number, stretch, result)
   claim agenda.tick_of(result) > tick and agenda.channel_of(result) == number
   claim @is_sound() and not @is_unit_wanted() and @differs_only_in(number, old self)
+  claim @has_reported(stretch, tick, old entries, entries)
 
   now = stretch.instant(ramp, tick)
   @fire(number, stretch, now, now.angle, is_served_now: true, edit entries)
@@ -379,6 +386,7 @@ inline fn Machine.fire_first(edit self, stretch: Stretch, now: Instant, edit ent
   spec fired = agenda.channel_of((old @agenda).first())
   claim @arbiter.is_waiting(fired) and @arbiter.since[fired] == now.tick
   claim @is_sound() and @are_all_on(@agenda, stretch) and @differs_only_in(fired, old self)
+  claim @has_reported(stretch, now.tick, old entries, entries)
 
   number = agenda.channel_of(@agenda.first())
   @agenda.remove_first()
@@ -401,6 +409,7 @@ inline fn Machine.run_block(
   proved require @is_unit_wanted()
 
   claim @is_sound() and @are_all_on(@agenda, stretch) and @differs_only_in(@arbiter.owner, old self)
+  claim @has_reported(stretch, now.tick, old entries, entries)
 
   // A channel keeps the unit only for the rest of its turn, and then the arbiter gives a new one.
   spec had_left = (old @instructions_left) else 0
@@ -429,7 +438,7 @@ inline fn Machine.run_block(
   @occupy_unit(block, stretch, now.tick)
   edit channel = @channels[owner]
   was_high = channel.is_high
-  channel.execute(block, stretch.ramps[stretch.ramp_at(ramp, now.tick + block.rpm_delay)].rpm)
+  channel.execute(block, stretch.rpm_at(ramp, now.tick + block.rpm_delay))
   if block.ending is :at_angle | :after_ticks | :halt {
     @instructions_left = none
     @add_to_agenda(owner, stretch, @unit_free_at)
@@ -469,6 +478,18 @@ inline fn Machine.fire(
   // A match fires on the first tick that it's due.
   proved require @is_now(stretch, now) and @is_first_due_on(number, stretch, now.tick)
 
+  // If that changes the pin, it's reported once.
+  claim if @channels[number].is_high == old @channels[number].is_high {
+    entries.size == old entries.size + Int(is_served_now)
+  } else {
+    entries.size == old entries.size + 1
+      and entries.last() is some(last)
+      and last.kind is :pin_at_angle | :pin_at_tick
+      and last.channel == number
+      and last.is_high == @channels[number].is_high
+      and last.is_served_now == is_served_now
+  }
+
   edit channel = @channels[number]
   was_high = channel.is_high
   kind: Kind = if channel.comparator == :at_angle { :pin_at_angle } else { :pin_at_tick }
@@ -492,6 +513,13 @@ inline fn Machine.serve_next(edit self, stretch: Stretch, now: Instant, edit ent
   // The arbiter knows of every channel that needs the unit, including any that's due on this tick.
   proved require @is_now(stretch, now) and @is_none_due(stretch, now.tick)
   proved require @instructions_left is none and @are_waits_recorded()
+
+  // The service is reported, with the time that the channel waited.
+  claim entries.size == old entries.size + 1
+    and entries.last() is some(last)
+    and last.kind == :served
+    and last.channel == @arbiter.owner
+    and last.number == now.tick - (old @arbiter).since[@arbiter.owner]
 
   @arbiter.serve_next(now.tick)
   owner = @arbiter.owner

@@ -31,6 +31,24 @@ spec fn Machine.is_key_for(self, number: ChannelNumber, stretch: Stretch, key: K
   }
 }
 
+// Entries have only been added, in order from the tick `from` up to the clock, and each shows the
+// estimate on its own tick.
+spec fn Machine.has_reported(
+  self,
+  stretch: Stretch,
+  from: Int,
+  before: [Entry],
+  entries: [Entry],
+) -> Bool {
+  from <= @clock and before.is_prefix_of(entries) and every index in before.size..entries.size {
+    tick = entries[index].tick
+    stretch.has(tick)
+      and from <= tick <= @clock
+      and (index == before.size or entries[index - 1].tick <= tick)
+      and entries[index].angle == if @is_searching { no_angle } else { stretch.angle_at(tick) }
+  }
+}
+
 // What holds between one motion and the next.
 pub spec fn Machine.is_ready(self) -> Bool { @is_sound() and @clock == @last_ramp.start_tick }
 
@@ -40,7 +58,9 @@ spec fn Machine.is_running(self, stretch: Stretch, ramp: Int) -> Bool {
 }
 
 spec fn Machine.is_at(self, stretch: Stretch, ramp: Int) -> Bool {
-  stretch.has_begun(ramp, @clock) and stretch.start() <= @clock <= stretch.end
+  stretch.has_begun(ramp, @clock)
+    and stretch.start() <= @clock <= stretch.end
+    and if @is_searching { stretch.ramps.size == 1 }
 }
 
 spec fn Machine.is_now(self, stretch: Stretch, now: Instant) -> Bool {

@@ -139,6 +139,16 @@ pub inline fn Stretch.instant(self, index: Size, tick: Tick) -> Instant {
   Instant.on(@ramps[index], tick)
 }
 
+// Returns the rpm on `tick`, which is on the ramp `from` or a later one.
+pub inline fn Stretch.rpm_at(self, from: Size, tick: Int) -> i32 {
+  // Past the stretch, the answer would depend on how many teeth had been read.
+  proved require @has_begun(from, tick) and @has(tick)
+
+  claim result == @ramp_on(tick).rpm
+
+  @ramps[@ramp_at(from, tick)].rpm
+}
+
 // Another core wrote the ramps, so they're fetched well before a match is armed on one.
 pub inline fn Stretch.prefetch_after(self, index: Size) {
   @ramps.prefetch(index + 96)
@@ -184,6 +194,12 @@ pub spec fn Stretch.is_on(self, index: Int, tick: Int) -> Bool {
 
 proof fn is_on_one_ramp(stretch: Stretch, index: Int, tick: Int) {
   claim if stretch.is_on(index, tick) { stretch.index_on(tick) == index }
+}
+
+pub proof fn never_runs_backward(stretch: Stretch, earlier: Tick, later: Tick) {
+  require stretch.start() <= earlier <= later
+
+  claim stretch.angle_at(earlier) <= stretch.angle_at(later)
 }
 
 spec fn are_joined(wheel: Wheel, ramps: [Ramp]) -> Bool {
