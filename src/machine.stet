@@ -358,6 +358,7 @@ inline fn Machine.serve_lone_match(
   // No tooth arrives before the block reads the rpm.
   proved require stretch.has(tick + block.rpm_delay) and stretch.is_on(ramp, tick + block.rpm_delay)
 
+  claim @arbiter.owner == number and @arbiter.last_served[number] == tick
   claim @is_key_for(number, stretch, result)
   claim agenda.tick_of(result) > tick and agenda.channel_of(result) == number
   claim @is_sound() and not @is_unit_wanted() and @differs_only_in(number, old self)
@@ -418,6 +419,9 @@ inline fn Machine.run_block(
   } else {
     @arbiter.last_served[@arbiter.owner] == now.tick and (@instructions_left else 0) < 64
   }
+
+  // A channel whose turn has run out waits from this tick.
+  claim if old @instructions_left == 0 { @arbiter.since[(old @arbiter).owner] == now.tick }
 
   if @instructions_left == 0 {
     @arbiter.begin_wait(@arbiter.owner, now.tick)
