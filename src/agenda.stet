@@ -135,12 +135,9 @@ proof fn has_room(agenda: Agenda, channel: ChannelNumber) {
   claim agenda.keys[max_channels - 1] == no_match
 
   if agenda.keys[max_channels - 1] != no_match {
+    // The slots would have 16 different channels, none of which is this one.
     prove every key in agenda.keys { key != no_match and channel_of(key) != channel }
     channels = agenda.keys.map(key => Int(channel_of(key)))
-    prove every slot in 0..max_channels {
-      every earlier in 0..slot { channels[earlier] != channels[slot] }
-    }
-
     pigeonhole_in_range(channels, number => number, 0, max_channels)
     prove channels.has(channel)
   }

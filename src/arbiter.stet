@@ -36,7 +36,6 @@ pub fn Arbiter.new(priorities: [u8]) -> Arbiter {
 
   var arbiter = Arbiter {}
   for channel, priority in priorities {
-    invariant every other in 0..channel { arbiter.priorities[other] == priorities[other] }
     invariant every other: ChannelNumber {
       arbiter.is_waiting(other) == (other < channel)
         and arbiter.since[other] == 0

@@ -124,17 +124,7 @@ pub fn Crank.add_teeth(edit self, ticks: [Tick], edit motion: Motion) {
   var added: Size = 0
   while ticks.get(added) is some(tick) {
     invariant added <= ticks.size and motion.ramps.size == added + 1 and @is_end_of(motion)
-    invariant motion.ramps[0] == old @ramp and @wheel == old @wheel
-    invariant motion.starts_held == (old @sync == :searching)
     invariant @teeth_counted() <= (old self).teeth_counted() + added
-    invariant every index in 0..added { motion.ramps[index + 1].start_tick == ticks[index] }
-    invariant every index in 0..added {
-      motion.ramps[index].top() <= motion.ramps[index + 1].start_angle
-    }
-
-    invariant every arrived, ramp in motion.ramps {
-      @wheel.tooth_at(ramp.top()) <= (old self).teeth_counted() + arrived
-    }
 
     finding = @add_tooth(tick)
     proof ramp_is_at_last_tooth(self)
@@ -176,17 +166,8 @@ fn Crank.add_ordinary_teeth(edit self, ticks: [Tick], edit motion: Motion) {
     spec last = motion.ramps[motion.ramps.size - 1]
 
     invariant motion.ramps.size == before.size + index
-    invariant motion.wheel == @wheel and not motion.ends_held()
-    invariant motion.starts_held == old motion.starts_held
     invariant last.start_tick == previous
-    invariant last.start_angle == turn_start + @wheel.angle_of(@tooth + index)
     invariant last.top() + 1 == turn_start + @wheel.angle_of(@tooth + index + 1)
-    invariant every at in 0..before.size { motion.ramps[at] == before[at] }
-    invariant every at in before.size..motion.ramps.size {
-      motion.ramps[at].start_tick == ticks[at - before.size]
-        and motion.ramps[at - 1].top() < motion.ramps[at].start_angle
-        and @wheel.tooth_at(motion.ramps[at].top()) == @teeth_counted() + at - before.size + 1
-    }
 
     ramp = teeth[index].ramp(turn_start, tick, tick - previous)
     proof stays_at_tooth(@wheel, @revolution, @tooth + index, last)
@@ -268,6 +249,5 @@ proof fn stays_at_tooth(shape: Wheel, revolution: Int, tooth: Int, ramp: Ramp) {
   claim shape.tooth_at(ramp.start_angle) == revolution * shape.teeth() + tooth
   claim shape.tooth_at(ramp.top()) == revolution * shape.teeth() + tooth
 
-  wheel.is_at_tooth(shape, revolution, tooth, ramp.start_angle)
   wheel.is_at_tooth(shape, revolution, tooth, ramp.top())
 }

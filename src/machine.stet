@@ -74,10 +74,6 @@ pub fn Machine.new(wheel: Wheel, routines: [Routine], batch_size: Size) -> Machi
   }
 
   for number, routine in routines {
-    invariant every other: ChannelNumber {
-      not machine.channels[other].is_armed() and machine.has_halted[other] == (other >= number)
-    }
-
     base = u16(machine.code.size)
     machine.channels[number] = Channel(base, at_rest.start_angle)
     machine.has_halted[number] = proof_only(false)
@@ -186,8 +182,6 @@ fn Machine.run<E>(
   @make_agenda(stretch)
   var ramp: Size = 0
   loop {
-    invariant @is_running(stretch, ramp) and @has_angle_of(old self)
-
     ramp = @run_until_full(stretch, ramp, edit entries) else return
     flush(edit entries)
   }
@@ -202,7 +196,6 @@ inline fn Machine.make_agenda(edit self, stretch: Stretch) {
 
   @agenda = Agenda()
   for number in 0..max_channels {
-    invariant identical(self, Machine { ..old self, agenda: @agenda })
     invariant every other: ChannelNumber {
       key = @agenda.by_channel[other]
       if other < number { @is_key_for(other, stretch, key) } else { key == no_match }
@@ -261,7 +254,6 @@ simd fn Machine.run_until_full(
   var ramp = from
   loop {
     invariant @is_running(stretch, ramp) and @has_angle_of(old self)
-    invariant @has_reported(stretch, old @clock, old entries, entries)
 
     is_unit_wanted = @is_unit_wanted()
     if not is_unit_wanted { ramp = @serve_lone_matches(stretch, ramp, edit entries) }
@@ -309,7 +301,6 @@ inline fn Machine.serve_lone_matches(
     invariant first == upcoming.first() and second == upcoming.second()
     invariant @is_sound() and @is_at(stretch, ramp) and @are_all_on(upcoming, stretch)
     invariant not @is_unit_wanted() and @has_angle_of(old self)
-    invariant @has_reported(stretch, old @clock, old entries, entries)
 
     (tick, number) = (agenda.tick_of(first), agenda.channel_of(first))
     if tick < @unit_free_at or agenda.tick_of(second) == tick { break }

@@ -184,6 +184,7 @@ fn run_machine(drive: Drive) {
   var machine = Machine(drive.wheel, drive.routines, drive.sizes.entries)
   var entries = new_entries(drive), sent: Size = 0
   loop {
+    // All that the machine's proofs rely on holds from one batch of teeth to the next.
     invariant machine.is_ready()
 
     news = if take queue.try_pop(motions) is :ok(ready) {

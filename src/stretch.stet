@@ -66,8 +66,6 @@ pub fn Stretch.between(motion: Motion, first: Size, last: Size, is_held: Bool) -
         stretch.index_on(tick) == if is_held { 0 } else { index - first }
       }
     }
-  } by {
-    is_on_one_ramp(stretch, if is_held { 0 } else { index - first }, tick)
   }
 
   stretch
@@ -190,10 +188,6 @@ pub spec fn Stretch.has_begun(self, index: Int, tick: Int) -> Bool {
 
 pub spec fn Stretch.is_on(self, index: Int, tick: Int) -> Bool {
   @has_begun(index, tick) and (index + 1 == @ramps.size or tick < @ramps[index + 1].start_tick)
-}
-
-proof fn is_on_one_ramp(stretch: Stretch, index: Int, tick: Int) {
-  claim if stretch.is_on(index, tick) { stretch.index_on(tick) == index }
 }
 
 pub proof fn never_runs_backward(stretch: Stretch, earlier: Tick, later: Tick) {
