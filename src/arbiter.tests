@@ -28,7 +28,8 @@ test "a channel that isn't waiting is passed over" {
 
 test "no wait is long enough to make up for a lower priority" {
   var arbiter = Arbiter([254, 255])
-  arbiter.record_turn(1, units.max_tick)
+  arbiter.serve_next(units.max_tick - 1)
+  arbiter.begin_wait(1, units.max_tick)
   expect arbiter.choose() == 1
 }
 
