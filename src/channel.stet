@@ -68,7 +68,11 @@ pub inline fn Channel.fire(edit self, now: Instant) -> Int {
 
   // Once it has fired it's no longer armed, so it can't fire again.
   claim @comparator == :disarmed and @is_high == level_after(old @action, old @is_high)
-  claim result == if old @comparator == :at_angle { old @mark_angle } else { old @mark_tick }
+  claim if old @comparator == :at_angle {
+    result == old @mark_angle and @mark_angle == result and @mark_tick == now.tick
+  } else {
+    result == old @mark_tick and @mark_tick == result and @mark_angle == now.angle
+  }
 
   is_by_angle = @comparator == :at_angle
   @comparator = :disarmed

@@ -7,6 +7,9 @@
 //
 // It goes straight from one match or block of instructions to the next. To know when those are, it
 // looks ahead at teeth, but what it reports is the same however many it's given at a time.
+//
+// The rules are the conditions on the four steps at the end of this file, which each caller proves.
+// machine_rules.stet defines their terms.
 part machine_rules
 
 import ./agenda { Agenda, Key, no_match }
@@ -102,6 +105,10 @@ pub fn Machine.follow<E>(
   // Every tick before the last tooth's has been run, or was idle.
   claim if succeeds {
     @is_ready() and @clock == motion.ramps[motion.ramps.size - 1].start_tick
+  }
+
+  claim if succeeds {
+    motion.ramps.last() == @last_ramp and @is_searching == motion.ends_held()
   }
 
   var first = 0
@@ -397,7 +404,6 @@ inline fn Machine.run_block(
 ) {
   proved require @is_running(stretch, ramp) and @is_now(stretch, now)
   proved require now.tick == @unit_free_at and now.tick < agenda.tick_of(@agenda.first())
-
   proved require @is_unit_wanted()
 
   claim @is_sound() and @are_all_on(@agenda, stretch) and @differs_only_in(@arbiter.owner, old self)
@@ -445,9 +451,7 @@ inline fn Machine.run_block(
   }
 }
 
-// All that the machine does is made of the four steps below, so their callers have to prove the
-// rules.
-
+// Moves the clock on to `tick`.
 inline fn Machine.skip_to(edit self, stretch: Stretch, tick: ProofOnly<Int>) {
   proved require stretch.start() <= @clock <= tick <= stretch.end
 
@@ -504,6 +508,7 @@ inline fn Machine.fire(
   }
 }
 
+// Gives the free unit to the arbiter's choice.
 inline fn Machine.serve_next(edit self, stretch: Stretch, now: Instant, edit entries: List<Entry>) {
   // The arbiter knows of every channel that needs the unit, including any that's due on this tick.
   proved require @is_now(stretch, now) and @is_none_due(stretch, now.tick)
