@@ -99,26 +99,50 @@ the trace, which keeps up with teeth that arrive slowly through a pipe.
 
 ## What's proved, and what's tested
 
-These are proved of the parts, for every input:
-- The estimated angle never falls, between teeth or as one arrives.
+These are proved for every program, wheel and drive, of the code that the command runs. They're
+about a run that gets to its end: that none panics or hangs is only tested.
+
+**The angle** (src/crank.stet, src/motion.stet, src/stretch.stet)
+- The estimate never falls, between teeth or as one arrives.
 - It stays short of the next tooth's angle, and each arrival is counted as at most one tooth.
-- The tick that's worked out for an angle is the first on which the estimate has reached or passed
-  it, if that's within the teeth that have been read. This assumes that those teeth's estimates
-  follow one another around the wheel, which is only tested.
-- The agenda of armed matches stays in order, and its first is the earliest. Adding a match while
-  there's room, or taking off the first, loses and doubles none of the others.
-- Firing a match disarms it and sets the pin. Nothing else that a channel does disarms or overwrites
-  it. That a match has been reached when it fires is checked on every call.
-- The channel that's chosen is a waiting one of the highest priority, and none of its waiting equals
-  has gone longer without a turn. Recording the waits and the turns is only tested.
+- Though the processor looks ahead, the angle that it reports with a pin's change or a service is
+  the estimate on that tick, from the teeth that have arrived by then.
+
+Finding the gap is only tested, and so is that the count of teeth is the wheel's real position. So
+are how fast the estimate climbs, and the angles on the lines about the gap and the end of the run.
+
+**Matches and idle ticks** (src/machine.stet, src/agenda.stet, src/channel.stet)
+- A match is armed for its angle's next pass, or for its delay, measured from the last match.
+- Every armed match is on the agenda, once, for the first tick on which its target has been reached
+  or passed, after the instruction that armed it. It fires on that tick, and on no other.
+- Firing sets the pin, reports any change, and disarms the match. Nothing else that a channel does
+  disarms or changes a match.
+- On a tick that's jumped over, no match is due, and the execution unit is busy or isn't wanted.
+  That holds however many teeth are read at a time.
+
+**Service** (src/machine.stet, src/arbiter.stet)
+- A channel waits for the unit from the start of the run, from the tick when its match fires, or
+  from when its turn runs out, until it's served. One that isn't waiting is asleep, has halted or
+  has the unit.
+- No channel is served while one of higher priority is waiting, or is due on that tick.
+- No channel is served twice while an equal is kept waiting.
+
+These cover the fast loop for lone matches too. They stop at a *block*, which is a series of
+instructions that runs in one step. It's only tested that the right block is run, and that it has
+the effect and takes the ticks of its instructions. It's therefore also only tested that the whole
+trace is what a visit to every tick would print.
+
+**Also proved**
 - The quick way of dividing gives the exact quotient.
 - No bytes can crash the decoder of programs, or the parsers of hex and of up to 2^56 bytes of teeth.
 
-The rest is only tested: finding the gap, what each instruction does and how they're joined, reading
-the digits of teeth, the printing, the hand-over between cores, and the loop that puts the parts
-together. That includes that every armed match is on the agenda, and so fires on time, and that the
-ticks that are jumped over are idle. The loop is compared with a plain model that visits every tick,
-on random programs and rough drives, and the parser and the printer with slow versions. Random
-traces are also searched for a backward angle, a lost or doubled spark and unfair service, and the
-cores are run in many simulated orders. Outside the decoder and the parsers, overflow and indexes
-that aren't proved safe are checked at run time.
+**Checked at run time**
+- Each batch of teeth that the processor is given takes up where the last one ended.
+- Outside the decoder and the parsers, overflow and indexes that aren't proved safe.
+
+**Only tested,** besides what's named above: decoding instructions, reading the digits of teeth,
+working out the rpm, the printing, and the hand-over between cores. The processor is compared with a
+plain model that visits every tick, on random programs and rough drives, and the parser and the
+printer with slow versions. Random traces are also searched for a backward angle, an angle that
+reaches a tooth before it arrives, a lost or doubled spark and unfair service. An hour's printed
+trace is checked against its teeth, and the cores are run in many simulated orders.
