@@ -88,6 +88,17 @@ test "a bad tooth ends the trace where it is" with scenarios {
   })
 }
 
+test "a comment doesn't hide the rest of a file whose lines end with CR alone" with scenarios {
+  with_tool(() => {
+    message = "sparks: bad, line 1: a line has to end with LF or CR LF, and not CR alone\n"
+    write_file("bad", pulse.replace("\n", "\r"))
+    expect run_command("bad teeth") == CommandResult { exit_code: 1, stderr: message }
+    write_file("bad", arrivals.replace("\n", "\r"))
+    expect run_command("pulse bad")
+      == CommandResult { exit_code: 1, stdout: trace.heading, stderr: message }
+  })
+}
+
 test "a bad option or a missing file exits with 2" with scenarios {
   with_tool(() => {
     expect run_command(each("x teeth", "pulse x"))
