@@ -1,4 +1,5 @@
 // These tests run the real main on a simulated machine.
+import random { Rng }
 import server/scenarios { CommandResult, run_command, start_command, write_file }
 import ./trace
 
@@ -96,6 +97,38 @@ test "a comment doesn't hide the rest of a file whose lines end with CR alone" w
     write_file("bad", arrivals.replace("\n", "\r"))
     expect run_command("pulse bad")
       == CommandResult { exit_code: 1, stdout: trace.heading, stderr: message }
+  })
+}
+
+// Ends each line with one of the endings, and puts a comment on some.
+fn retyped(edit rng: Rng, text: Str, endings: [Str]) -> Text {
+  var copied = ""
+  for line in text.lines() {
+    copied.add(line)
+    if rng.below(4) == 0 { copied.add(["#", " # 700"][rng.below(2)]) }
+    copied.add(endings[rng.below(endings.size)])
+  }
+
+  copied
+}
+
+test "however its lines end, a file is read whole or refused" (seed: u64) with scenarios {
+  var rng = random.new(seed)
+
+  // Only the last of these has no LF, so a file without it has to be accepted.
+  endings: List<Str> = ["\n", "\r\n", "\r\r\n", "\n\r", "\r"]
+  count = each(4, 5)
+  program_text = retyped(edit rng, pulse, endings[..count])
+  teeth_text = retyped(edit rng, arrivals, endings[..count])
+  with_tool(() => {
+    write_file("program", program_text)
+    write_file("drive", teeth_text)
+    outcome = run_command(each("program teeth --wheel 6-1", "pulse drive --wheel 6-1"))
+    if count == 5 and outcome.exit_code == 1 {
+      expect whole_trace.starts_with(outcome.stdout) and outcome.stdout != whole_trace
+    } else {
+      expect outcome == CommandResult { stdout: whole_trace }
+    }
   })
 }
 
