@@ -32,6 +32,7 @@
   of a degree.
 - A program is checked whole before it runs. Teeth are read as they're needed, so a bad line ends a
   trace partway, with no `end` line, and lines after the first tooth past `--until` aren't read.
+- A comment with more text after a CR is refused, since that text may be meant as the next line.
 - The trace is printed up to the last tooth that has arrived, without waiting for the next.
 - If the trace can't be written and there's also a bad tooth, the failure to write is reported.
 - With no teeth and no `--until`, only tick 0 runs.

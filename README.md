@@ -29,7 +29,8 @@ earlier as the engine speeds up, look at just the ends of those pulses:
 
 - PROGRAM has the bytes in hex, or in binary with `--raw`.
 - TEETH, or else standard input, has one tooth's arrival tick on each line, each later than the
-  last. A tick is a microsecond, from 0 to 10^15. In both text files, `#` begins a comment.
+  last. A tick is a microsecond, from 0 to 10^15. In both text files, lines end with LF or CR LF,
+  and `#` begins a comment.
 - `--wheel 60-2` is a wheel of 60 slots, whose gap is two missing teeth. The default is 36-1.
 - The run ends at the last tooth, or at `--until`, which can be earlier, or later to show a stall.
 

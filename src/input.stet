@@ -9,6 +9,7 @@ pub table Problem | message: Str {
   not_hex         | "expected bytes, each as two hex digits"
   not_a_tick      | "expected a tick: a whole number from 0 to 1,000,000,000,000,000"
   out_of_order    | "each tooth has to arrive later than the one before"
+  lone_return     | "a line has to end with LF or CR LF, and not CR alone"
 }
 
 pub data BadLine { number: Int, problem: Problem }
@@ -19,7 +20,8 @@ pub data Listing { bytes: List<u8>, line_numbers: List<Int> }
 pub fn parse_hex(text: [u8]) -> Listing fails BadLine {
   var listing = Listing { bytes: [], line_numbers: [] }
   for index, line in without_byte_order_mark(text).split('\n').list() {
-    for word in without_comment(line).words() {
+    code = without_comment(line) catch problem { fail BadLine { number: index + 1, problem } }
+    for word in code.words() {
       bytes = codec.from_hex(word) else fail BadLine { number: index + 1, problem: :not_hex }
       listing.bytes.extend(bytes)
       listing.line_numbers.grow_by(bytes.size, index + 1)
@@ -45,7 +47,13 @@ pub fn parse_tooth(line: [u8], previous: Tick?) -> Tick? fails Problem {
   tick
 }
 
-fn without_comment(line: [u8]) -> [u8] { line[..line.find_or_end('#')] }
+fn without_comment(line: [u8]) -> [u8] fails Problem {
+  start = line.find_or_end('#')
+
+  // An editor shows what follows a CR as another line, so it mustn't pass for part of the comment.
+  if line[start..].trim_end().has('\r') { fail Problem.lone_return }
+  line[..start]
+}
 
 // Some editors begin a text file with one.
 pub fn without_byte_order_mark(text: [u8]) -> [u8] { text.strip_prefix("\u{feff}") else text }
