@@ -111,6 +111,9 @@ pub fn Machine.follow<E>(
     motion.ramps.last() == @last_ramp and @is_searching == motion.ends_held()
   }
 
+  // The angles that it fires on and reports are the motion's own.
+  claim before Machine.run_until_full(_, stretch) { Stretch.between(motion) returned stretch }
+
   var first = 0
   for leg, (index, finding) in motion.findings {
     invariant first == motion.start_of(leg) and @is_searching == motion.is_held_in(leg)
@@ -141,6 +144,9 @@ pub fn Machine.finish<E>(
   proved require @is_ready()
 
   claim if succeeds { @clock == last_tick + 1 }
+
+  // The estimate stays on the last tooth's ramp, so it neither falls nor comes to another tooth.
+  claim before Machine.run_until_full(_, stretch) { stretch.ramps == [old @last_ramp] }
 
   ramps = [@last_ramp]
   @run(Stretch(ramps, last_tick + 1, @wheel), edit entries, flush)
