@@ -483,13 +483,24 @@ inline fn Machine.fire(
   // A match fires on the first tick that it's due.
   proved require @is_now(stretch, now) and @is_first_due_on(number, stretch, now.tick)
 
-  // If that changes the pin, it's reported once.
-  claim if @channels[number].is_high == old @channels[number].is_high {
+  // The next match is measured from this one's target, or from now if it's of the other kind.
+  spec armed = old @channels[number]
+  spec armed_for = if armed.comparator == :at_angle { armed.mark_angle } else { armed.mark_tick }
+  claim (@channels[number].mark_tick, @channels[number].mark_angle)
+    == if armed.comparator == :at_angle { (now.tick, armed_for) } else { (armed_for, now.angle) }
+
+  // If that changes the pin, it's reported once, with its target. So is a service with no delay.
+  claim if @channels[number].is_high == armed.is_high {
     entries.size == old entries.size + Int(is_served_now)
+      and if is_served_now {
+        entries.last()
+          == Entry { tick: now.tick, angle: shown_angle, kind: :served, channel: u8(number) }
+      }
   } else {
     entries.size == old entries.size + 1
       and entries.last() is some(last)
-      and last.kind is :pin_at_angle | :pin_at_tick
+      and last.kind == (if armed.comparator == :at_angle { :pin_at_angle } else { :pin_at_tick })
+      and last.number == armed_for
       and last.channel == number
       and last.is_high == @channels[number].is_high
       and last.is_served_now == is_served_now
