@@ -1,6 +1,10 @@
 # Notes
 
 ## Open questions about the spec
+- **Should a late match by time put off the next angle for a revolution?** It can now. A pulse that
+  was meant to end at 100 degrees, but is served late and ends at 128, makes a match at 120 wait for
+  the next revolution, with no warning. Measuring from 100 would fire it at once, but means keeping
+  old teeth for as long as a channel is kept waiting, so memory could grow with the drive.
 - **What should a dropped or a spurious tooth do?** The spec assumes that every tooth is listed. One
   odd interval looks just like a sudden change of speed, so the processor trusts its count of teeth
   until the gap has failed to show up twice running. Then it holds the angle until it finds the gap.
@@ -24,8 +28,6 @@
 - A pin action that leaves the level as it was prints no line, but the service after it does.
 - Every pin keeps its level through a stall or a lost gap, unless a match on time changes it.
 - Of equals that have never been served, the lowest-numbered channel goes first.
-- A match by angle is timed at the tick when it fired, and a match by time takes the angle of that
-  tick. That's what the next match of the other kind is measured from.
 - Revolution 0 is the one in which the gap is first found. Revolutions that pass while the angle is
   held aren't counted.
 - A wheel has at most 3,600 slots and at least two teeth. A tooth's angle is rounded down to a tenth

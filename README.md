@@ -73,9 +73,13 @@ each number's high byte first. [examples/engine.hex](examples/engine.hex) is a c
 | `30 tt 0000` | Jump to the channel's instruction `tt`, counting from 0 |
 | `31 tt ssss` | Jump to `tt` if A < s |
 
-A match is measured from where the channel's last one was meant to happen, or from the start of the
-run. An angle means the next time that the crankshaft comes to it from there. So a match that's
-armed too late fires on the next tick, and doesn't skip a revolution.
+A match is measured from the channel's last one, and an angle means the next time that the
+crankshaft comes to it from there.
+- If both are by angle, or both by time, it's measured from where the last one was meant to happen.
+  So a match that's armed too late fires on the next tick, and doesn't skip a revolution.
+- If not, it's measured from where the last one really fired. So a pulse that begins late keeps its
+  length. But if it ends past the channel's next angle, that match waits for the next revolution.
+- A channel's first match is measured from tick 0, or from the second tooth after the gap.
 
 On each tick, a tooth arrives if one is due, then comparators fire, and then the one execution unit
 runs an instruction. Each but `01` takes one tick. A channel waits for the unit at the start, and

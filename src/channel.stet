@@ -22,8 +22,9 @@ pub type Channel {
   a: i32 = 0,
 
   // Where the last match was meant to happen. The next one is measured from here, and not from the
-  // moment that it's armed, so a late service can't make it skip a revolution or drift. Arming sets
-  // one of the two to the target, and firing sets the other.
+  // moment that it's armed, so a late service can't make a series of angles skip a revolution, or
+  // one of times drift. Arming sets one of the two to the target, and firing sets the other to
+  // where it really happened.
   pub readonly mark_tick: DueTick = 0,
   pub readonly mark_angle: Angle,
 }

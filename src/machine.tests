@@ -66,6 +66,20 @@ test "acceleration that jumps over both edges of a pulse loses neither" {
   expect pin_changes(code, cranking + [510], 900) == [(510, true), (511, false)]
 }
 
+test "an angle after a late match by time is measured from where that one fired" {
+  pulses: List<Instruction> = [
+    :at_angle(:high, 900),
+    :after_ticks(:low, 20),
+    :at_angle(:high, 1100),
+  ]
+  teeth = cranking + [600, 700, 800, 1000, 1100, 1200]
+  expect pin_changes(pulses, teeth, 1200) == [(550, true), (570, false), (584, true)]
+
+  // The first pulse now ends past 110 degrees, so the second is put off for a revolution.
+  delayed = pulses[..1] + [Instruction.busy(40)] + pulses[1..]
+  expect pin_changes(delayed, teeth, 1200) == [(550, true), (591, false), (1184, true)]
+}
+
 test "a match at a tooth's angle waits for that tooth" {
   expect pin_changes([:at_angle(:high, 1200)], cranking, 2000) == []
   expect pin_changes([:at_angle(:high, 1200)], cranking + [1500], 2000) == [(1500, true)]
