@@ -9,6 +9,12 @@
   odd interval looks just like a sudden change of speed, so the processor trusts its count of teeth
   until the gap has failed to show up twice running. Then it holds the angle until it finds the gap.
   Up to then, the angle is off by the teeth that were miscounted.
+- **Should a pause in cranking pass for the gap?** It does now, however long it is, if the gap
+  hasn't been found yet. Sparks then fire at wrong angles for two revolutions, until the gap is
+  lost. The alternative is to refuse an interval that's far longer than the gap should be.
+- **Should a channel that has fallen revolutions behind catch up?** It does now. Once it's served,
+  it fires each match that it missed, a few ticks apart, wherever the crankshaft is. The alternative
+  is to drop those, and report them.
 - **May a busy channel of high priority starve a lower one?** The spec says only "by priority", so
   it may. The end of the run lists the channels that were still waiting.
 - **Is there a camshaft sensor?** The spec has one wheel, so angles repeat every 360 degrees and not
@@ -19,7 +25,7 @@
 2. The estimated angle never reaches a tooth that hasn't arrived.
 3. An armed match fires exactly once, on the first tick at which its angle or time has been reached,
    even when sudden acceleration jumps over its angle.
-4. No channel is served while one of higher priority is waiting.
+4. No channel is given the unit while one of higher priority is waiting.
 5. Equals take turns: no channel is served twice while another of its priority is kept waiting.
 6. Jumping over idle ticks changes nothing that's printed. Nor does the number of teeth that are
    read at a time, or the timing of the cores.

@@ -34,7 +34,8 @@ earlier as the engine speeds up, look at just the ends of those pulses:
 - `--wheel 60-2` is a wheel of 60 slots, whose gap is two missing teeth. The default is 36-1.
 - The run ends at the last tooth, or at `--until`, which can be earlier, or later to show a stall.
 
-It exits with 1 for a mistake in either file, and with 2 for a bad option or an unreadable file.
+It exits with 1 for a mistake in either file, and with 2 for a bad option, an unreadable file or a
+trace that can't be written.
 
 ## The angle
 
@@ -111,17 +112,19 @@ about a run that gets to its end: that none panics or hangs is only tested.
 - The estimate never falls, between teeth or as one arrives.
 - It stays short of the next tooth's angle, and each arrival is counted as at most one tooth.
 - Though the processor looks ahead, the angle that it reports with a pin's change or a service is
-  the estimate on that tick, from the teeth that have arrived by then.
+  the estimate on that tick, from the teeth that have arrived by then. That includes a stall.
 
-Finding the gap is only tested, and so is that the count of teeth is the wheel's real position. So
-are how fast the estimate climbs, and the angles on the lines about the gap and the end of the run.
+"The next tooth" is the next by the processor's count. After a dropped or spurious tooth, or a pause
+that's taken for the gap, the count is off for up to two revolutions (NOTES.md). Finding the gap is
+only tested, and so is that the count is otherwise the wheel's real position. So are how fast the
+estimate climbs, and the angles on the lines about the gap and the end of the run.
 
 **Matches and idle ticks** (src/machine.stet, src/agenda.stet, src/channel.stet)
 - A match is armed for its angle's next pass, or for its delay, measured from the last match.
 - Every armed match is on the agenda, once, for the first tick on which its target has been reached
   or passed, after the instruction that armed it. It fires on that tick, and on no other.
-- Firing sets the pin, reports any change, and disarms the match. Nothing else that a channel does
-  disarms or changes a match.
+- Firing sets the pin, reports any change with what it was armed for, and disarms the match. Nothing
+  else that a channel does disarms or changes a match.
 - On a tick that's jumped over, no match is due, and the execution unit is busy or isn't wanted.
   That holds however many teeth are read at a time.
 
@@ -129,7 +132,8 @@ are how fast the estimate climbs, and the angles on the lines about the gap and 
 - A channel waits for the unit from the start of the run, from the tick when its match fires, or
   from when its turn runs out, until it's served. One that isn't waiting is asleep, has halted or
   has the unit.
-- No channel is served while one of higher priority is waiting, or is due on that tick.
+- No channel is given the unit while one of higher priority is waiting, or is due on that tick. One
+  that already has it finishes its turn.
 - No channel is served twice while an equal is kept waiting.
 
 These cover the fast loop for lone matches too. They stop at a *block*, which is a series of
@@ -146,8 +150,9 @@ trace is what a visit to every tick would print.
 - Outside the decoder and the parsers, overflow and indexes that aren't proved safe.
 
 **Only tested,** besides what's named above: decoding instructions, reading the digits of teeth,
-working out the rpm, the printing, and the hand-over between cores. The processor is compared with a
-plain model that visits every tick, on random programs and rough drives, and the parser and the
-printer with slow versions. Random traces are also searched for a backward angle, an angle that
-reaches a tooth before it arrives, a lost or doubled spark and unfair service. An hour's printed
-trace is checked against its teeth, and the cores are run in many simulated orders.
+working out the rpm, the hand-over between cores, and that all that's reported gets printed, and
+printed right. The processor is compared with a plain model that visits every tick, on random
+programs and rough drives, and the parser and the printer with slow versions. Random traces are also
+searched for a backward angle, an angle that reaches a tooth before it arrives, a lost or doubled
+spark and unfair service. An hour's printed trace is checked against its teeth, and the cores are
+run in many simulated orders.
