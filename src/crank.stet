@@ -142,7 +142,7 @@ pub fn Crank.add_teeth(edit self, ticks: [Tick], edit motion: Motion) {
 // which only have to be counted.
 fn Crank.add_ordinary_teeth(edit self, ticks: [Tick], edit motion: Motion) {
   require @sync != :searching, @tooth + ticks.size < @teeth.size
-  proved require @is_end_of(motion)
+  proved require @is_end_of(motion) and @tooth >= sync_tooth
 
   spec before = old motion.ramps
   claim @is_end_of(motion) and @wheel == old @wheel and motion.starts_held == old motion.starts_held
@@ -156,6 +156,17 @@ fn Crank.add_ordinary_teeth(edit self, ticks: [Tick], edit motion: Motion) {
       and motion.ramps[index - 1].top() < motion.ramps[index].start_angle
       and @wheel.tooth_at(motion.ramps[index].top())
         == (old self).teeth_counted() + index - before.size + 1
+  }
+
+  // The next check of the gap is given the right intervals.
+  claim @sync == old @sync
+    and if not ticks.is_empty() {
+      @older_interval == motion.ramps[motion.ramps.size - 2].interval
+    }
+
+  claim every index in before.size..motion.ramps.size {
+    motion.ramps[index].interval
+      == motion.ramps[index].start_tick - motion.ramps[index - 1].start_tick
   }
 
   if ticks.is_empty() { return }
@@ -198,6 +209,15 @@ inline fn Crank.add_tooth(edit self, tick: Tick) -> Finding? {
   // The angle is held from the tooth that loses the gap until the one that finds it.
   claim (@sync == :searching)
     == if result is none { old @sync == :searching } else { result == :lost }
+
+  // A pause is never taken for the gap, in a search or in a revolution's check.
+  claim if result == :found or (@tooth == sync_tooth and @sync == :locked) {
+    @older_interval <= 4 * (@wheel.missing + 1) * max(old @older_interval, @ramp.interval)
+  }
+
+  // Those are the intervals between the last four teeth.
+  claim @older_interval == (old @ramp).interval and @has_turned
+  claim if old @has_turned { @ramp.interval == tick - (old @ramp).start_tick }
 
   interval: Interval = if @has_turned { tick - @ramp.start_tick } else { max_tick }
   if @sync != :searching {

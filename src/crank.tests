@@ -88,6 +88,35 @@ test "the longest intervals don't overflow" {
   expect crank.turn([max_tick - 3601]) == [] and crank.ramp.rpm == 0
 }
 
+test "wherever the engine pauses, the count of teeth is the wheel's own" (seed: u64) {
+  var rng = random.new(seed)
+  wheel = drives.random_wheel(edit rng)
+  (first, pace) = (rng.below(wheel.teeth()), 1 + rng.below(5000))
+  steady = List.filled_by(8 * wheel.teeth(), index => {
+    if (first + index) % wheel.teeth() == 0 { (wheel.missing + 1) * pace } else { pace }
+  })
+
+  // A pause is from one tick to hours over the limit, and has an ordinary interval on each side.
+  var intervals = copy steady, paused = 1 + rng.below(wheel.teeth())
+  while paused + 1 < steady.size {
+    limit = 4 * (wheel.missing + 1) * max(steady[paused - 1], steady[paused + 1])
+    intervals[paused] = limit + 1 + rng.below(10.pow(rng.below(11)))
+    paused += 2 + rng.below(3 * wheel.teeth())
+  }
+
+  var crank = Crank(wheel)
+  for index, interval in intervals {
+    _ = crank.turn([interval])
+    tooth = (first + index) % wheel.teeth()
+    expect crank.sync == :searching or crank.tooth == tooth
+
+    // The real gap is seen unless a pause is in it or beside it.
+    if tooth == 1 and index >= 3 {
+      expect (crank.sync == :locked) == (intervals[index - 2..=index] == steady[index - 2..=index])
+    }
+  }
+}
+
 test "many teeth at once show what they do one at a time" (seed: u64) {
   var rng = random.new(seed)
   wheel = drives.random_wheel(edit rng)
