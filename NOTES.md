@@ -9,9 +9,6 @@
   odd interval looks just like a sudden change of speed, so the processor trusts its count of teeth
   until the gap has failed to show up twice running. Then it holds the angle until it finds the gap.
   Up to then, the angle is off by the teeth that were miscounted.
-- **Should a pause in cranking pass for the gap?** It does now, however long it is, if the gap
-  hasn't been found yet. Sparks then fire at wrong angles for two revolutions, until the gap is
-  lost. The alternative is to refuse an interval that's far longer than the gap should be.
 - **Should a channel that has fallen revolutions behind catch up?** It does now. Once it's served,
   it fires each match that it missed, a few ticks apart, wherever the crankshaft is. The alternative
   is to drop those, and report them.
@@ -29,6 +26,7 @@
 5. Equals take turns: no channel is served twice while another of its priority is kept waiting.
 6. Jumping over idle ticks changes nothing that's printed. Nor does the number of teeth that are
    read at a time, or the timing of the cores.
+7. A pause of more than four times the gap's length is never taken for the gap.
 
 ## Other rules
 - A pin action that leaves the level as it was prints no line, but the service after it does.

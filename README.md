@@ -44,6 +44,11 @@ the angle stands still and is shown as `-`. The gap is an interval that, compare
 before it and with the one after, is nearer to the gap's length than to an ordinary one's. So it's
 found at the second tooth after it.
 
+The gap's expected length is MISSING + 1 times the longer of the two intervals beside it. An interval
+of more than four times that is a pause, and never the gap, so a pause inside the real gap counts as
+a missed gap. A shorter hesitation can still pass for the gap: on a 36-1 wheel, that's one of more
+than 1.5 and up to 8 ordinary intervals. Sparks are then at wrong angles for two revolutions.
+
 From then on the processor counts teeth. Between them, the angle climbs at the speed of the last
 interval, and waits a tenth of a degree short of the next tooth. An early tooth makes it jump ahead.
 If the gap isn't where the count puts it, that's reported. If that happens twice running, the angle
@@ -111,13 +116,15 @@ about a run that gets to its end: that none panics or hangs is only tested.
 **The angle** (src/crank.stet, src/motion.stet, src/stretch.stet)
 - The estimate never falls, between teeth or as one arrives.
 - It stays short of the next tooth's angle, and each arrival is counted as at most one tooth.
+- A pause is never taken for the gap, in the search or in a revolution's check.
 - Though the processor looks ahead, the angle that it reports with a pin's change or a service is
   the estimate on that tick, from the teeth that have arrived by then. That includes a stall.
 
-"The next tooth" is the next by the processor's count. After a dropped or spurious tooth, or a pause
-that's taken for the gap, the count is off for up to two revolutions (NOTES.md). Finding the gap is
-only tested, and so is that the count is otherwise the wheel's real position. So are how fast the
-estimate climbs, and the angles on the lines about the gap and the end of the run.
+"The next tooth" is the next by the processor's count. After a dropped or spurious tooth, or a
+hesitation that's taken for the gap, the count is off for up to two revolutions (NOTES.md). That the
+real gap is found is only tested, and so is that the count is otherwise the wheel's real position.
+So are how fast the estimate climbs, and the angles on the lines about the gap and the end of the
+run.
 
 **Matches and idle ticks** (src/machine.stet, src/agenda.stet, src/channel.stet)
 - A match is armed for its angle's next pass, or for its delay, measured from the last match.

@@ -10,7 +10,8 @@ pub fn random_wheel(edit rng: Rng) -> Wheel {
 }
 
 // Returns the teeth of about five revolutions. The speed now and then jumps to anything from 1 to
-// 40 ticks a slot, and one slot in `noise` has a tooth that it shouldn't, or lacks one.
+// 40 ticks a slot, and one slot in `noise` has a tooth that it shouldn't, or lacks one. As many
+// end with a hesitation, which may be long enough to be a pause.
 pub fn random_teeth(edit rng: Rng, wheel: Wheel, noise: Int) -> List<Tick> {
   var teeth = List<Tick>(), tick = rng.below(3), pace = 1 + rng.below(40)
   for slot in rng.below(wheel.slots)..6 * wheel.slots {
@@ -18,6 +19,7 @@ pub fn random_teeth(edit rng: Rng, wheel: Wheel, noise: Int) -> List<Tick> {
     if has_tooth != (rng.below(noise) == 0) { teeth.push(tick) }
     if rng.below(8) == 0 { pace = 1 + rng.below(40) }
     tick += pace
+    if rng.below(noise) == 0 { tick += pace * rng.below(8 * (wheel.missing + 1)) }
   }
 
   teeth

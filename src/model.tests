@@ -90,8 +90,10 @@ fn Model.see_tooth(edit self) {
   if @slot_of(@count) % @wheel.slots != 1 or @arrivals.size < 4 { return }
 
   threshold = (1.0 + F64(@wheel.missing + 1)) / 2.0
+  is_long = [1, 3].all(side => F64(@interval(2)) / F64(@interval(side)) > threshold)
+  is_pause = [1, 3].all(side => @interval(2) > 4 * (@wheel.missing + 1) * @interval(side))
   misses = @misses
-  if [1, 3].all(side => F64(@interval(2)) / F64(@interval(side)) > threshold) {
+  if is_long and not is_pause {
     @misses = 0
     if misses > 0 { @report(:gap(:found)) }
   } else if misses < 2 {

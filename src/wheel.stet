@@ -72,9 +72,14 @@ pub fn Wheel.span_after(self, tooth: Int) -> Int {
   @angle_of(tooth + 1) - @angle_of(tooth)
 }
 
+// An interval of more than this many times the gap's length is a pause.
+const max_gap_lengths = 4
+
 // Whether the middle one of three intervals between teeth looks like the gap, by being nearer to
-// the gap's length than to an ordinary interval's. It's compared with both of its neighbors, so
-// that an engine that suddenly slows down or speeds up doesn't pass for one.
+// the gap's length than to an ordinary interval's, and not a pause. It's compared with both of its
+// neighbors, so that an engine that suddenly slows down or speeds up doesn't pass for one.
 pub fn Wheel.is_gap(self, before: Tick, middle: Tick, after: Tick) -> Bool {
-  2 * middle > (@missing + 2) * max(before, after)
+  ordinary = max(before, after)
+  gap = (@missing + 1) * ordinary
+  2 * middle > ordinary + gap and middle <= max_gap_lengths * gap
 }

@@ -30,3 +30,12 @@ test "the gap is a long interval between two short ones" {
   wide = Wheel { slots: 60, missing: 2 }
   expect wide.is_gap(100, 201, 100) and not wide.is_gap(100, 200, 100)
 }
+
+test "a pause is measured against the longer neighbor, and no length overflows" {
+  wheel = Wheel { slots: 36, missing: 1 }
+  (before, after) = each((100, 7), (7, 100))
+  expect wheel.is_gap(before, 800, after) and not wheel.is_gap(before, 801, after)
+
+  widest = Wheel { slots: 3600, missing: 3598 }
+  expect not widest.is_gap(each(1, units.max_tick), units.max_tick, 1)
+}
