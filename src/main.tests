@@ -142,6 +142,91 @@ test "a pause inside the real gap counts as a missed gap" with scenarios {
     """)
 }
 
+// Returns the teeth of a 6-1 wheel that turns a slot in 1,000 ticks, from just before the gap.
+fn steady_teeth(last: Int) -> List<Int> {
+  List.filled_by(last / 1000 + 1, slot => slot * 1000).filter(tick => tick % 6000 != 2000)
+}
+
+test "a channel that was kept waiting ends its pulse, and skips the rest" with scenarios {
+  chore = "C0 01 0000  12 03 1388  01 00 9858"
+  teeth = steady_teeth(57000)
+  expect_trace(coil + chore, "6-1", teeth, """
+               0        -      -  ch0 served, delay 0
+               1        -      -  ch1 served, delay 1
+            4000        0   60.0  gap found
+            5000        0  120.0  ch1 served, delay 0
+            5500        0  150.0  ch0 pin high, armed for 150.0
+           44001        6  300.0  ch0 served, delay 38501
+           44001        6  300.0  ch0 fell behind, revolutions skipped 6
+           44002        6  300.1  ch0 pin low, armed for 210.0
+           44002        6  300.1  ch0 served, delay 0
+           47500        7  150.0  ch0 pin high, armed for 150.0
+           47500        7  150.0  ch0 served, delay 0
+           48500        7  210.0  ch0 pin low, armed for 210.0
+           48500        7  210.0  ch0 served, delay 0
+           53500        8  150.0  ch0 pin high, armed for 150.0
+           53500        8  150.0  ch0 served, delay 0
+           54500        8  210.0  ch0 pin low, armed for 210.0
+           54500        8  210.0  ch0 served, delay 0
+           57000        9    0.0  end
+
+    """)
+}
+
+test "a match that's exactly a revolution late is moved on, and one just short of that isn't"
+    with scenarios {
+  program = """
+    C0 03 0000  12 03 13BA  10 01 05DC
+    C0 03 0000  12 03 13BA  20 00 05DE  11 01 0000
+    C0 01 0000  12 03 1388  01 00 1964
+    """
+  teeth = steady_teeth(13000)
+  expect_trace(program, "6-1", teeth, """
+               0        -      -  ch0 served, delay 0
+               1        -      -  ch1 served, delay 1
+               2        -      -  ch2 served, delay 2
+            4000        0   60.0  gap found
+            5000        0  120.0  ch2 served, delay 0
+           11501        1  150.0  ch0 served, delay 6451
+           11501        1  150.0  ch0 fell behind, revolutions skipped 1
+           11502        1  150.1  ch0 pin high, armed for 150.0
+           11502        1  150.1  ch1 served, delay 6452
+           11504        1  150.2  ch1 pin high, armed for 150.2
+           11504        1  150.2  ch0 served, delay 2
+           11505        1  150.3  ch1 served, delay 1
+           13000        1  240.0  end
+
+    """)
+}
+
+test "matches by time still catch up, and a skip is reported on the tick that arms" with scenarios {
+  program = """
+    C0 09 0000  01 00 4844
+    C0 02 0000  12 02 1770  30 00 0000
+    C0 01 0000  20 00 FB50  11 02 0000  30 01 0000
+    """
+  teeth = steady_teeth(22000)
+  expect_trace(program, "6-1", teeth, """
+               0        -      -  ch0 served, delay 0
+            4000        0   60.0  gap found
+           18501        2  210.0  ch1 served, delay 18501
+           18502        2  210.1  ch1 pin high, armed for tick 6000
+           18502        2  210.1  ch1 served, delay 0
+           18504        2  210.2  ch1 pin low, armed for tick 12000
+           18504        2  210.2  ch1 served, delay 0
+           18506        2  210.3  ch1 pin high, armed for tick 18000
+           18506        2  210.3  ch1 served, delay 0
+           18508        2  210.4  ch2 served, delay 18508
+           18509        2  210.5  ch2 fell behind, revolutions skipped 1
+           18510        2  210.6  ch2 pin high, armed for 240.0
+           18510        2  210.6  ch2 served, delay 0
+           19000        2  240.0  ch2 pin low, armed for 240.0
+           19000        2  240.0  ch2 served, delay 0
+           22000        3   60.0  end
+
+    """)
+}
+
 test "a mistake in the program is reported with its place, and nothing runs" with scenarios {
   cases = [
     ("", "", "line 1: a program has to begin with a channel word, C0"),
