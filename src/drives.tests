@@ -57,6 +57,15 @@ pub fn random_coils(edit rng: Rng) -> List<Routine> {
   })
 }
 
+// Returns a chore that now and then keeps the unit for up to `longest` ticks.
+pub fn random_chore(edit rng: Rng, longest: Int) -> Routine {
+  busy = 1 + rng.below(longest)
+  Routine {
+    priority: u8(rng.below(3)),
+    code: [:after_ticks(:keep, u16(busy + rng.below(longest))), :busy(u16(busy)), :jump(0)],
+  }
+}
+
 // Returns up to five routines that loop, with few enough priorities that some are equal.
 pub fn random_routines(edit rng: Rng) -> List<Routine> {
   var routines = List<Routine>()

@@ -186,7 +186,8 @@ fn Machine.run<E>(
   claim if succeeds { @is_sound() and @clock == stretch.end }
   claim @has_angle_of(old self)
 
-  // Nothing goes around the rules on firing a match and on giving out the unit.
+  // Nothing goes around the rules on arming and firing a match, and on giving out the unit.
+  claim never uses Channel.arm_at_angle except [Machine.run_block, Machine.serve_lone_match]
   claim never uses Channel.fire except [Machine.fire]
   claim never uses Arbiter.serve_next except [Machine.serve_next]
   claim never uses Arbiter.serve_at_once except [Machine.serve_lone_match]
@@ -363,7 +364,7 @@ inline fn Machine.serve_lone_match(
   proved require stretch.has(tick + block.rpm_delay) and stretch.is_on(ramp, tick + block.rpm_delay)
 
   claim @arbiter.owner == number and @arbiter.last_served[number] == tick
-  claim @is_key_for(number, stretch, result)
+  claim @is_key_for(number, stretch, result) and @is_fresh(number, stretch)
   claim agenda.tick_of(result) > tick and agenda.channel_of(result) == number
   claim @is_sound() and not @is_unit_wanted() and @differs_only_in(number, old self)
   claim @has_reported(stretch, tick, old entries, entries)
@@ -414,6 +415,9 @@ inline fn Machine.run_block(
 
   claim @is_sound() and @are_all_on(@agenda, stretch) and @differs_only_in(@arbiter.owner, old self)
   claim @has_reported(stretch, now.tick, old entries, entries)
+
+  // No match is armed for an angle that's a revolution or more behind the estimate.
+  claim @is_fresh(@arbiter.owner, stretch)
 
   // A channel keeps the unit only for the rest of its turn, and then the arbiter gives a new one.
   spec had_left = (old @instructions_left) else 0

@@ -253,6 +253,24 @@ test "each revolution has one spark, between the teeth around its angle" (seed: 
   }
 }
 
+test "however long a channel is kept waiting, it fires no stale sparks" (seed: u64) {
+  var rng = random.new(seed)
+  wheel = drives.random_wheel(edit rng)
+  teeth = drives.random_teeth(edit rng, wheel, noise: 40)
+  last_tick = teeth.last() else 0
+  bearing = rng.below(3600)
+  coil = Routine { priority: 1, code: [:at_angle(:toggle, bearing), :jump(0)] }
+  routines = [coil, drives.random_chore(edit rng, 1 + last_tick / 2)]
+  var served_at = 0
+  for event in run(wheel, routines, teeth, last_tick, 1 + rng.below(100)) {
+    match event.kind {
+      :served(0, _) => served_at = event.angle else served_at
+      :pin(0, _, some(:angle(target))) => expect served_at - target < 3600
+      else => {}
+    }
+  }
+}
+
 test "while a channel waits, no lesser one is served, and no equal twice" (seed: u64) {
   var rng = random.new(seed)
   wheel = drives.random_wheel(edit rng)

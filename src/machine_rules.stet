@@ -31,6 +31,17 @@ spec fn Machine.is_key_for(self, number: ChannelNumber, stretch: Stretch, key: K
   }
 }
 
+// If a channel's last instruction armed a match by angle, the estimate on that instruction's tick
+// was less than a revolution past the target.
+spec fn Machine.is_fresh(self, number: ChannelNumber, stretch: Stretch) -> Bool {
+  if @channels[number].comparator != :at_angle { return true }
+  stretch.has(@ran_until[number] - 1) and every tick: Tick {
+    if tick == @ran_until[number] - 1 {
+      stretch.angle_at(tick) - @channels[number].mark_angle < 3600
+    }
+  }
+}
+
 // Entries have only been added, in order from the tick `from` up to the clock, and each shows the
 // estimate on its own tick.
 spec fn Machine.has_reported(
