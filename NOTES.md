@@ -9,9 +9,6 @@
   odd interval looks just like a sudden change of speed, so the processor trusts its count of teeth
   until the gap has failed to show up twice running. Then it holds the angle until it finds the gap.
   Up to then, the angle is off by the teeth that were miscounted.
-- **Should a channel that has fallen revolutions behind catch up?** It does now. Once it's served,
-  it fires each match that it missed, a few ticks apart, wherever the crankshaft is. The alternative
-  is to drop those, and report them.
 - **May a busy channel of high priority starve a lower one?** The spec says only "by priority", so
   it may. The end of the run lists the channels that were still waiting.
 - **Is there a camshaft sensor?** The spec has one wheel, so angles repeat every 360 degrees and not
@@ -27,6 +24,8 @@
 6. Jumping over idle ticks changes nothing that's printed. Nor does the number of teeth that are
    read at a time, or the timing of the cores.
 7. A pause of more than four times the gap's length is never taken for the gap.
+8. No match is armed for an angle that's a revolution or more behind the estimate, and every skipped
+   revolution is reported.
 
 ## Other rules
 - A pin action that leaves the level as it was prints no line, but the service after it does.

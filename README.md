@@ -82,10 +82,16 @@ each number's high byte first. [examples/engine.hex](examples/engine.hex) is a c
 A match is measured from the channel's last one, and an angle means the next time that the
 crankshaft comes to it from there.
 - If both are by angle, or both by time, it's measured from where the last one was meant to happen.
-  So a match that's armed too late fires on the next tick, and doesn't skip a revolution.
+  So a match that's armed too late fires on the next tick, and matches by time catch up.
 - If not, it's measured from where the last one really fired. So a pulse that begins late keeps its
   length. But if it ends past the channel's next angle, that match waits for the next revolution.
 - A channel's first match is measured from tick 0, or from the second tooth after the gap.
+
+A channel doesn't fire the sparks of revolutions that it has missed. If the estimate, held or not, is
+360 degrees or more past the target on the tick that arms a match by angle, the target moves on by
+whole revolutions until it's less than 360 behind. The trace says so on that tick, as in `ch0 fell
+behind, revolutions skipped 6`. The match is still late, so it fires on the next tick, and the next
+angle is measured from the moved target.
 
 On each tick, a tooth arrives if one is due, then comparators fire, and then the one execution unit
 runs an instruction. Each but `01` takes one tick. A channel waits for the unit at the start, and
@@ -127,7 +133,10 @@ So are how fast the estimate climbs, and the angles on the lines about the gap a
 run.
 
 **Matches and idle ticks** (src/machine.stet, src/agenda.stet, src/channel.stet)
-- A match is armed for its angle's next pass, or for its delay, measured from the last match.
+- A match is armed for its angle's next pass that isn't skipped, or for its delay, measured from the
+  last match.
+- No match is armed for an angle that's a revolution or more behind the estimate. No more
+  revolutions are skipped than that takes, and they're all reported, on the tick that arms it.
 - Every armed match is on the agenda, once, for the first tick on which its target has been reached
   or passed, after the instruction that armed it. It fires on that tick, and on no other.
 - Firing sets the pin, reports any change with what it was armed for, and disarms the match. Nothing
@@ -160,6 +169,6 @@ trace is what a visit to every tick would print.
 working out the rpm, the hand-over between cores, and that all that's reported gets printed, and
 printed right. The processor is compared with a plain model that visits every tick, on random
 programs and rough drives, and the parser and the printer with slow versions. Random traces are also
-searched for a backward angle, an angle that reaches a tooth before it arrives, a lost or doubled
-spark and unfair service. An hour's printed trace is checked against its teeth, and the cores are
-run in many simulated orders.
+searched for a backward angle, an angle that reaches a tooth before it arrives, a lost, doubled or
+stale spark and unfair service. An hour's printed trace is checked against its teeth, and the cores
+are run in many simulated orders.

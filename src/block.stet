@@ -37,7 +37,7 @@ pub fn Block.of(code: [Instruction], start: Address, limit: Int) -> Block {
   require 1 <= limit <= instructions_per_service
 
   claim 1 <= result.instructions <= limit and result.rpm_delay < result.ticks
-  claim if limit == 1 { result.rpm_delay == 0 }
+  claim if limit == 1 { result.rpm_delay == 0 and result.last_read() == 0 }
 
   var block = Block { next: start }
   while block.ending == :go_on and block.instructions < limit {
@@ -53,6 +53,12 @@ pub fn Block.of(code: [Instruction], start: Address, limit: Int) -> Block {
   }
 
   block
+}
+
+// The block last looks at the crankshaft this many ticks after it begins. Arming a match by angle
+// does, to see how late that is.
+pub inline fn Block.last_read(self) -> Int {
+  if @ending == :at_angle { Int(@ticks) - 1 } else { @rpm_delay }
 }
 
 // Returns the block as it is when its channel's code begins at `base`.

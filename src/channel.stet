@@ -97,6 +97,11 @@ pub inline fn Channel.compute(edit self, block: Block, rpm: i32) -> i32 {
   block.operand else a
 }
 
+// Whether the channel's next angle could be a revolution or more behind the estimate.
+pub inline fn Channel.may_fall_behind(self, estimate: Int) -> Bool {
+  estimate > @mark_angle + full_turn
+}
+
 // The angle is taken within a revolution. Returns the target.
 pub inline fn Channel.arm_at_angle(edit self, action: Action, angle: i32) -> Position {
   require @comparator == :disarmed
@@ -112,6 +117,21 @@ pub inline fn Channel.arm_at_angle(edit self, action: Action, angle: i32) -> Pos
   target
 }
 
+// Does the same, but skips the whole revolutions that the estimate is past the target by. Returns
+// how many.
+inline fn Channel.arm_skipping(edit self, action: Action, angle: i32, estimate: Int) -> Int {
+  proved require not @is_armed()
+
+  claim @comparator == :at_angle and @action == action and (@mark_angle - angle) % 3600 == 0
+  claim old @mark_angle < @mark_angle - 3600 * result <= old @mark_angle + 3600
+  claim estimate - @mark_angle < 3600 and (result == 0 or (result > 0 and @mark_angle <= estimate))
+
+  target = @arm_at_angle(action, angle)
+  skipped = max(estimate - target.angle(), 0) / full_turn
+  @mark_angle += skipped * full_turn
+  skipped
+}
+
 // Returns the target.
 pub inline fn Channel.arm_after(edit self, action: Action, ticks: i32) -> DueTick {
   require @comparator == :disarmed
@@ -125,8 +145,8 @@ pub inline fn Channel.arm_after(edit self, action: Action, ticks: i32) -> DueTic
   target
 }
 
-// Runs a whole block.
-pub inline fn Channel.execute(edit self, block: Block, rpm: i32) {
+// Runs a whole block, and returns the revolutions that its match skips.
+pub inline fn Channel.execute(edit self, block: Block, rpm: i32, estimate: Int) -> Int {
   require @comparator == :disarmed
   proved require not @is_armed()
 
@@ -134,12 +154,14 @@ pub inline fn Channel.execute(edit self, block: Block, rpm: i32) {
 
   operand = @compute(block, rpm)
   match block.ending {
-    :at_angle => _ = @arm_at_angle(block.action, operand)
+    :at_angle => return @arm_skipping(block.action, operand, estimate)
     :after_ticks => _ = @arm_after(block.action, operand)
     :pin => @is_high = level_after(block.action, @is_high)
     :jump_if_below => if @a < operand { @next = block.branch }
     :halt | :go_on => {}
   }
+
+  0
 }
 
 // Adding these whole revolutions to any i32 makes it positive.

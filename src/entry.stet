@@ -10,7 +10,7 @@ pub data Entry {
   angle: Int,
   kind: Kind,
   channel: u8 = 0,
-  number: Int = 0,              // This is a match's target, or a channel's delay.
+  number: Int = 0,              // This is a match's target, a delay, or the revolutions skipped.
   is_high: Bool = false,        // This is the pin's new level.
   is_served_now: Bool = false,  // The channel whose match fired is served, with no delay.
 }
@@ -21,6 +21,7 @@ pub type Kind =
   | pin_by_instruction
   | served
   | still_waiting
+  | fell_behind
   | gap_found
   | gap_missed
   | gap_lost

@@ -11,6 +11,7 @@ pub type Target = angle(Int) | tick(Int)
 pub type Kind =
   | pin(channel: Int, is_high: Bool, cause: Target?)  // There's no cause if an instruction set it.
   | served(channel: Int, delay: Int)
+  | fell_behind(channel: Int, skipped: Int)
   | gap(Finding)
   | still_waiting(channel: Int, delay: Int)
   | end
@@ -35,6 +36,7 @@ fn kind_of(entry: Entry) -> Kind {
     :pin_by_instruction => :pin(entry.channel, entry.is_high, none)
     :served => :served(entry.channel, entry.number)
     :still_waiting => :still_waiting(entry.channel, entry.number)
+    :fell_behind => :fell_behind(entry.channel, entry.number)
     :gap_found => :gap(:found)
     :gap_missed => :gap(:missed)
     :gap_lost => :gap(:lost)
@@ -67,6 +69,7 @@ fn describe(kind: Kind) -> Text {
     }
     :served(channel, delay) => "ch{channel} served, delay {delay}"
     :still_waiting(channel, delay) => "ch{channel} still waiting, delay {delay}"
+    :fell_behind(channel, skipped) => "ch{channel} fell behind, revolutions skipped {skipped}"
     :gap(:found) => "gap found"
     :gap(:missed) => "gap missed, still counting teeth"
     :gap(:lost) => "gap lost, angle held"

@@ -27,9 +27,10 @@ import ./units { DueTick, Tick, out_of_reach }
 import ./wheel { Wheel }
 
 // The two blocks that begin at an instruction. The single one is for when the longest would outlast
-// the channel's turn, or would read the rpm of a tooth that hasn't been read.
+// the channel's turn, would depend on a tooth that hasn't been read, or might skip a revolution.
 type Blocks { longest: Block, single: Block }
-  claim @longest.ticks >= 1 and @single.ticks >= 1 and @single.rpm_delay == 0
+  claim @longest.rpm_delay < @longest.ticks and @single.ticks >= 1
+  claim @single.rpm_delay == 0 and @single.last_read() == 0
   claim 1 <= @longest.instructions <= instructions_per_service and @single.instructions == 1
 
 pub type Machine {
@@ -272,7 +273,7 @@ simd fn Machine.run_until_full(
     is_unit_wanted = @is_unit_wanted()
     if not is_unit_wanted { ramp = @serve_lone_matches(stretch, ramp, edit entries) }
 
-    // A block can report both a service and a pin's change.
+    // A block can report both a service and either a pin's change or skipped revolutions.
     if entries.size + 2 > @batch_size { return ramp }
     match_tick = agenda.tick_of(@agenda.first())
     is_match_next = not is_unit_wanted or match_tick <= @unit_free_at
@@ -322,14 +323,16 @@ inline fn Machine.serve_lone_matches(
     if block.ending is not :at_angle | :after_ticks { break }
     stretch.prefetch_after(ramp)
     index = stretch.ramp_near(ramp, tick)
-    if ramps[index + 1].start_tick <= tick + block.rpm_delay {
-      // Either a tooth arrives just before the rpm is read, or the match is more teeth away.
+    if ramps[index + 1].start_tick <= tick + block.last_read() {
+      // Either a tooth arrives before the block's last reading, or the match is more teeth away.
       if ramps[index + 1].start_tick > tick { break }
       ramp = index + 1
       @skip_to(stretch, proof_only(max(@clock, ramps[ramp].start_tick)))
       continue
     }
 
+    next_tooth = ramps[index + 1].start_angle
+    if @channels[number].may_fall_behind(next_tooth) and block.ending == :at_angle { break }
     ramp = index
     @skip_to(stretch, proof_only(tick))
     key = @serve_lone_match(number, block, stretch, ramp, tick, edit entries)
@@ -358,16 +361,29 @@ inline fn Machine.serve_lone_match(
   proved require tick == @clock and stretch.is_on(ramp, tick) and not @is_searching
   proved require @is_first_due_on(number, stretch, tick)
   proved require every other: ChannelNumber { other == number or not @is_due(other, stretch, tick) }
-  proved require block.ticks >= 1 and block.ending is :at_angle | :after_ticks
+  proved require block.rpm_delay < block.ticks and block.ending is :at_angle | :after_ticks
 
-  // No tooth arrives before the block reads the rpm.
-  proved require stretch.has(tick + block.rpm_delay) and stretch.is_on(ramp, tick + block.rpm_delay)
+  // No tooth arrives before the block's last reading, and it has no revolution to skip.
+  proved require stretch.has(tick + block.last_read())
+  proved require stretch.is_on(ramp, tick + block.last_read())
+  proved require if block.ending == :at_angle {
+    not @channels[number].may_fall_behind(stretch.ramps[ramp].top())
+  }
 
   claim @arbiter.owner == number and @arbiter.last_served[number] == tick
   claim @is_key_for(number, stretch, result) and @is_fresh(number, stretch)
   claim agenda.tick_of(result) > tick and agenda.channel_of(result) == number
   claim @is_sound() and not @is_unit_wanted() and @differs_only_in(number, old self)
   claim @has_reported(stretch, tick, old entries, entries)
+
+  spec fired = old @channels[number]
+  spec last_match = if fired.comparator == :at_angle {
+    fired.mark_angle
+  } else {
+    stretch.angle_at(tick)
+  }
+
+  claim @are_skips_reported(last_match, stretch, old entries, entries)
 
   now = stretch.instant(ramp, tick)
   @fire(number, stretch, now, now.angle, is_served_now: true, edit entries)
@@ -416,8 +432,15 @@ inline fn Machine.run_block(
   claim @is_sound() and @are_all_on(@agenda, stretch) and @differs_only_in(@arbiter.owner, old self)
   claim @has_reported(stretch, now.tick, old entries, entries)
 
-  // No match is armed for an angle that's a revolution or more behind the estimate.
+  // No match is armed for an angle that's a revolution or more behind the estimate, and every
+  // revolution that's skipped is reported.
   claim @is_fresh(@arbiter.owner, stretch)
+  claim @are_skips_reported(
+    (old @channels)[@arbiter.owner].mark_angle,
+    stretch,
+    old entries,
+    entries,
+  )
 
   // A channel keeps the unit only for the rest of its turn, and then the arbiter gives a new one.
   spec had_left = (old @instructions_left) else 0
@@ -444,21 +467,42 @@ inline fn Machine.run_block(
   owner = @arbiter.owner
   blocks = @code[@channels[owner].next]
   does_fit =
-    blocks.longest.instructions <= left and now.tick + blocks.longest.rpm_delay < stretch.end
+    blocks.longest.instructions <= left and @can_run_ahead(blocks.longest, stretch, ramp, now.tick)
   block = if does_fit { blocks.longest } else { blocks.single }
   @occupy_unit(block, stretch, now.tick)
   edit channel = @channels[owner]
   was_high = channel.is_high
-  channel.execute(block, stretch.rpm_at(ramp, now.tick + block.rpm_delay))
+  skipped = channel.execute(block, stretch.rpm_at(ramp, now.tick + block.rpm_delay), now.angle)
   if block.ending is :at_angle | :after_ticks | :halt {
     @instructions_left = none
     @add_to_agenda(owner, stretch, @unit_free_at)
+    if skipped > 0 {
+      entries.push(Entry { ..@entry(now, :fell_behind, owner), number: skipped })
+    }
   } else {
     @instructions_left = left - block.instructions
     if channel.is_high != was_high {
       entries.push(Entry { ..@entry(now, :pin_by_instruction, owner), is_high: not was_high })
     }
   }
+}
+
+// Whether all of a block of the unit's owner can be run on its first tick. One that skips a
+// revolution can't, since that's reported on its last, after any match that fires before then.
+inline fn Machine.can_run_ahead(
+  self,
+  block: Block,
+  stretch: Stretch,
+  ramp: Size,
+  tick: Tick,
+) -> Bool {
+  proved require stretch.has_begun(ramp, tick) and block.ticks >= 1
+
+  last_read = tick + block.last_read()
+  if last_read >= stretch.end { return false }
+  if block.ending != :at_angle { return true }
+  then = stretch.instant(stretch.ramp_at(ramp, last_read), last_read)
+  not @channels[@arbiter.owner].may_fall_behind(then.angle)
 }
 
 // Moves the clock on to `tick`.

@@ -80,6 +80,36 @@ test "an angle after a late match by time is measured from where that one fired"
   expect pin_changes(delayed, teeth, 1200) == [(550, true), (591, false), (1184, true)]
 }
 
+// Runs one channel, with more teeth after the cranking, and returns what happens from then on.
+fn after_cranking(code: List<Instruction>, teeth: [Tick], last_tick: Tick) -> List<Event> {
+  routines = [Routine { priority: 0, code }]
+  run(six_less_one, routines, cranking + teeth, last_tick, teeth_at_once: each(1, 1000))
+    .filter(event => event.tick > 500)
+}
+
+test "a channel's own slow instructions can leave it behind, unless the run ends first" {
+  code: List<Instruction> = [:at_angle(:keep, 900), :busy(700), :at_angle(:high, 1000)]
+  teeth: List<Tick> = [600, 700, 800, 1000, 1100, 1200]
+  served = Event { tick: 550, angle: 900, kind: :served(0, 0) }
+  expect after_cranking(code, teeth, 1249)
+    == [served, Event { tick: 1249, angle: 5094, kind: :end }]
+  expect after_cranking(code, teeth + [1300, 1400], 1400)[..3] == [
+    served,
+    Event { tick: 1250, angle: 5100, kind: :fell_behind(0, 1) },
+    Event { tick: 1251, angle: 5106, kind: :pin(0, true, :angle(4600)) },
+  ]
+}
+
+test "a channel falls behind an angle that's held, too" {
+  code: List<Instruction> = [:busy(2000), :at_angle(:high, 900)]
+  with_no_gap = List.filled_by(12, index => Tick(600 + 100 * index))
+  expect after_cranking(code, with_no_gap, 2001)[1..4] == [
+    Event { tick: 1500, angle: none, kind: :gap(:lost) },
+    Event { tick: 2000, angle: none, kind: :fell_behind(0, 1) },
+    Event { tick: 2001, angle: none, kind: :pin(0, true, :angle(4500)) },
+  ]
+}
+
 test "a match at a tooth's angle waits for that tooth" {
   expect pin_changes([:at_angle(:high, 1200)], cranking, 2000) == []
   expect pin_changes([:at_angle(:high, 1200)], cranking + [1500], 2000) == [(1500, true)]
@@ -159,6 +189,21 @@ test "it agrees with the model on an engine, whose matches are mostly alone" (se
   routines = drives.random_coils(edit rng)
   last_tick = teeth.last() else 0
   expect run(wheel, routines, teeth, last_tick, 1 + rng.below(40), 2 + rng.below(40))
+    == model.run(wheel, routines, teeth, last_tick)
+}
+
+test "it agrees with the model when a chore leaves channels revolutions behind" (seed: u64) {
+  var rng = random.new(seed)
+  wheel = drives.random_wheel(edit rng)
+  teeth = drives.random_teeth(edit rng, wheel, noise: 40)
+  last_tick = teeth.last() else 0
+  var routines = drives.random_routines(edit rng) + drives.random_coils(edit rng).first_items(3)
+
+  // This one is slow itself, between one angle and the next.
+  busy = u16(1 + rng.below(1 + last_tick / 2))
+  slow: List<Instruction> = [:at_angle(:toggle, rng.below(3600)), :busy(busy), :jump(0)]
+  routines.push(each(Routine { priority: 1, code: slow }, drives.random_chore(edit rng, busy)))
+  expect run(wheel, routines, teeth, last_tick, 1 + rng.below(100), 2 + rng.below(8))
     == model.run(wheel, routines, teeth, last_tick)
 }
 
@@ -261,11 +306,18 @@ test "however long a channel is kept waiting, it fires no stale sparks" (seed: u
   bearing = rng.below(3600)
   coil = Routine { priority: 1, code: [:at_angle(:toggle, bearing), :jump(0)] }
   routines = [coil, drives.random_chore(edit rng, 1 + last_tick / 2)]
-  var served_at = 0
+
+  // Each revolution's spark is either fired, once, or reported as skipped.
+  start = wheel.angle_of(1)
+  var served_at = 0, next = if bearing > start { bearing } else { bearing + 3600 }
   for event in run(wheel, routines, teeth, last_tick, 1 + rng.below(100)) {
     match event.kind {
       :served(0, _) => served_at = event.angle else served_at
-      :pin(0, _, some(:angle(target))) => expect served_at - target < 3600
+      :fell_behind(0, skipped) => next += 3600 * skipped
+      :pin(0, _, some(:angle(target))) => {
+        expect served_at - target < 3600 and target == next
+        next += 3600
+      }
       else => {}
     }
   }

@@ -42,6 +42,37 @@ spec fn Machine.is_fresh(self, number: ChannelNumber, stretch: Stretch) -> Bool 
   }
 }
 
+// If the unit's owner has armed a match more than a revolution on from its last one, the
+// revolutions between are reported, last on that instruction's tick, and the estimate has reached
+// the target. No other skip is reported.
+spec fn Machine.are_skips_reported(
+  self,
+  last_match: Int,
+  stretch: Stretch,
+  before: [Entry],
+  entries: [Entry],
+) -> Bool {
+  channel = @channels[@arbiter.owner]
+  skipped = if channel.comparator == :at_angle {
+    (channel.mark_angle - last_match - 1) / 3600
+  } else {
+    0
+  }
+
+  (skipped == 0 or entries.size > before.size) and every index in before.size..entries.size {
+    report = entries[index]
+    if skipped != 0 and index == entries.size - 1 {
+      report.kind == :fell_behind
+        and report.channel == @arbiter.owner
+        and report.number == skipped
+        and report.tick == @ran_until[@arbiter.owner] - 1
+        and channel.mark_angle <= stretch.angle_at(report.tick)
+    } else {
+      report.kind != :fell_behind
+    }
+  }
+}
+
 // Entries have only been added, in order from the tick `from` up to the clock, and each shows the
 // estimate on its own tick.
 spec fn Machine.has_reported(

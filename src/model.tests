@@ -176,6 +176,9 @@ fn Model.execute(edit self, index: Int) {
 fn Model.arm_angle(edit self, index: Int, action: Action, bearing: Int) {
   var angle = @channels[index].mark_angle + 1
   while (angle - bearing) % 3600 != 0 { angle += 1 }
+  var skipped = 0
+  while @angle() >= angle + 3600 { (angle, skipped) = (angle + 3600, skipped + 1) }
+  if skipped > 0 { @report(:fell_behind(index, skipped)) }
   @arm(index, action, :angle(angle))
 }
 

@@ -40,7 +40,7 @@ inline fn write_entry(edit line: [u8], entry: Entry, edit shared: Shared) -> Siz
   end: Offset = match entry.kind {
     :pin_at_angle => write_bearing(edit line, at, Int(u64(entry.number) % full_turn))
     :pin_at_tick => shared.write_tick(edit line, at, entry.number)
-    :served | :still_waiting => return write_last_number(edit line, at, entry.number)
+    :served | :still_waiting | :fell_behind => return write_last_number(edit line, at, entry.number)
     else => return at
   }
 
@@ -124,6 +124,7 @@ fn words_for(kind: Kind, level: Str, channel: Int) -> Text {
     :pin_by_instruction => "ch{channel} pin {level}\n"
     :served => "ch{channel} served, delay "
     :still_waiting => "ch{channel} still waiting, delay "
+    :fell_behind => "ch{channel} fell behind, revolutions skipped "
     :gap_found => "gap found\n"
     :gap_missed => "gap missed, still counting teeth\n"
     :gap_lost => "gap lost, angle held\n"
