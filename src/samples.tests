@@ -1,4 +1,5 @@
 // These tests run examples/six_cylinders.hex, which trainees copy, through the real processor.
+import random
 import ./crank { Crank }
 import ./entry { Entry }
 import ./input
@@ -48,5 +49,22 @@ test "at 3,000 rpm, each coil's first charge is less than half a revolution" {
   wheel = Wheel { slots: 36, missing: 1 }
   for coil in charges(wheel, steady_teeth(wheel, 3000, 30)) {
     expect coil[0].to - coil[0].from <= 1800
+  }
+}
+
+test "at any steady speed, each coil sparks on time, after at most half a revolution" (seed: u64) {
+  var rng = random.new(seed)
+  (slots, missing) = [(36, 1), (60, 2), (12, 1), (6, 1)][rng.below(4)]
+  wheel = Wheel { slots, missing }
+  rpm = each(200, 7000, 200 + rng.below(6801))
+  for cylinder, coil in charges(wheel, steady_teeth(wheel, rpm, rng.below(slots))) {
+    expect coil.size >= 7 and coil.all(charge => charge.to - charge.from <= 1800)
+
+    // After the first, there's a spark in each revolution, within a degree of its angle.
+    spark = (600 * cylinder - 50 - rpm / 20).floor_mod(3600)
+    for index in 1..coil.size {
+      expect (coil[index].to % 3600 - spark).abs() <= 10
+      expect 1800 < coil[index].to - coil[index - 1].to < 5400
+    }
   }
 }
