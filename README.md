@@ -171,4 +171,5 @@ printed right. The processor is compared with a plain model that visits every ti
 programs and rough drives, and the parser and the printer with slow versions. Random traces are also
 searched for a backward angle, an angle that reaches a tooth before it arrives, a lost, doubled or
 stale spark and unfair service. An hour's printed trace is checked against its teeth, and the cores
-are run in many simulated orders.
+are run in many simulated orders. The six-cylinder sample is run on steady drives from 200 to 7,000
+rpm, where no coil may charge for more than 180 degrees.

@@ -1,83 +1,92 @@
 # A six-cylinder engine on all 16 channels: six coils, six injectors, a rev counter and three chores.
 # The cylinders are 60 degrees apart. Each comment begins with the instruction's number.
+#
+# The rpm reads as 0 until the gap is found, so each coil first waits for an angle. A charge that
+# was timed for 0 rpm could begin after its spark's angle, and then last until that came around.
 
 C0 03 0000  # ch0, priority 3: the coil of the cylinder whose top is at 0 degrees
-21 00 0000  #  0  A = rpm
-24 00 0006  #  1  A = A / 6
-23 00 FFFF  #  2  A = A * -1
-22 00 FF6A  #  3  A = A - 150
-11 01 0000  #  4  pin high at angle A, to charge
-21 00 0000  #  5  A = rpm
-24 00 0014  #  6  A = A / 20
-23 00 FFFF  #  7  A = A * -1
-22 00 FFCE  #  8  A = A - 50
-11 00 0000  #  9  pin low at angle A, to spark
-30 00 0000  # 10  jump to 0
+10 03 0065  #  0  sleep until 10.1 degrees, when the rpm is known
+21 00 0000  #  1  A = rpm
+24 00 0006  #  2  A = A / 6
+23 00 FFFF  #  3  A = A * -1
+22 00 FF6A  #  4  A = A - 150
+11 01 0000  #  5  pin high at angle A, to charge
+21 00 0000  #  6  A = rpm
+24 00 0014  #  7  A = A / 20
+23 00 FFFF  #  8  A = A * -1
+22 00 FFCE  #  9  A = A - 50
+11 00 0000  # 10  pin low at angle A, to spark
+30 01 0000  # 11  jump to 1
 
 C0 03 0000  # ch1, priority 3: the coil of the cylinder whose top is at 60 degrees
-21 00 0000  #  0  A = rpm
-24 00 0006  #  1  A = A / 6
-23 00 FFFF  #  2  A = A * -1
-22 00 01C2  #  3  A = A + 450
-11 01 0000  #  4  pin high at angle A, to charge
-21 00 0000  #  5  A = rpm
-24 00 0014  #  6  A = A / 20
-23 00 FFFF  #  7  A = A * -1
-22 00 0226  #  8  A = A + 550
-11 00 0000  #  9  pin low at angle A, to spark
-30 00 0000  # 10  jump to 0
+10 03 0065  #  0  sleep until 10.1 degrees, when the rpm is known
+21 00 0000  #  1  A = rpm
+24 00 0006  #  2  A = A / 6
+23 00 FFFF  #  3  A = A * -1
+22 00 01C2  #  4  A = A + 450
+11 01 0000  #  5  pin high at angle A, to charge
+21 00 0000  #  6  A = rpm
+24 00 0014  #  7  A = A / 20
+23 00 FFFF  #  8  A = A * -1
+22 00 0226  #  9  A = A + 550
+11 00 0000  # 10  pin low at angle A, to spark
+30 01 0000  # 11  jump to 1
 
 C0 03 0000  # ch2, priority 3: the coil of the cylinder whose top is at 120 degrees
-21 00 0000  #  0  A = rpm
-24 00 0006  #  1  A = A / 6
-23 00 FFFF  #  2  A = A * -1
-22 00 041A  #  3  A = A + 1050
-11 01 0000  #  4  pin high at angle A, to charge
-21 00 0000  #  5  A = rpm
-24 00 0014  #  6  A = A / 20
-23 00 FFFF  #  7  A = A * -1
-22 00 047E  #  8  A = A + 1150
-11 00 0000  #  9  pin low at angle A, to spark
-30 00 0000  # 10  jump to 0
+10 03 0065  #  0  sleep until 10.1 degrees, when the rpm is known
+21 00 0000  #  1  A = rpm
+24 00 0006  #  2  A = A / 6
+23 00 FFFF  #  3  A = A * -1
+22 00 041A  #  4  A = A + 1050
+11 01 0000  #  5  pin high at angle A, to charge
+21 00 0000  #  6  A = rpm
+24 00 0014  #  7  A = A / 20
+23 00 FFFF  #  8  A = A * -1
+22 00 047E  #  9  A = A + 1150
+11 00 0000  # 10  pin low at angle A, to spark
+30 01 0000  # 11  jump to 1
 
 C0 03 0000  # ch3, priority 3: the coil of the cylinder whose top is at 180 degrees
-21 00 0000  #  0  A = rpm
-24 00 0006  #  1  A = A / 6
-23 00 FFFF  #  2  A = A * -1
-22 00 0672  #  3  A = A + 1650
-11 01 0000  #  4  pin high at angle A, to charge
-21 00 0000  #  5  A = rpm
-24 00 0014  #  6  A = A / 20
-23 00 FFFF  #  7  A = A * -1
-22 00 06D6  #  8  A = A + 1750
-11 00 0000  #  9  pin low at angle A, to spark
-30 00 0000  # 10  jump to 0
+10 03 0065  #  0  sleep until 10.1 degrees, when the rpm is known
+21 00 0000  #  1  A = rpm
+24 00 0006  #  2  A = A / 6
+23 00 FFFF  #  3  A = A * -1
+22 00 0672  #  4  A = A + 1650
+11 01 0000  #  5  pin high at angle A, to charge
+21 00 0000  #  6  A = rpm
+24 00 0014  #  7  A = A / 20
+23 00 FFFF  #  8  A = A * -1
+22 00 06D6  #  9  A = A + 1750
+11 00 0000  # 10  pin low at angle A, to spark
+30 01 0000  # 11  jump to 1
 
 C0 03 0000  # ch4, priority 3: the coil of the cylinder whose top is at 240 degrees
-21 00 0000  #  0  A = rpm
-24 00 0006  #  1  A = A / 6
-23 00 FFFF  #  2  A = A * -1
-22 00 08CA  #  3  A = A + 2250
-11 01 0000  #  4  pin high at angle A, to charge
-21 00 0000  #  5  A = rpm
-24 00 0014  #  6  A = A / 20
-23 00 FFFF  #  7  A = A * -1
-22 00 092E  #  8  A = A + 2350
-11 00 0000  #  9  pin low at angle A, to spark
-30 00 0000  # 10  jump to 0
+10 03 0065  #  0  sleep until 10.1 degrees, when the rpm is known
+21 00 0000  #  1  A = rpm
+24 00 0006  #  2  A = A / 6
+23 00 FFFF  #  3  A = A * -1
+22 00 08CA  #  4  A = A + 2250
+11 01 0000  #  5  pin high at angle A, to charge
+21 00 0000  #  6  A = rpm
+24 00 0014  #  7  A = A / 20
+23 00 FFFF  #  8  A = A * -1
+22 00 092E  #  9  A = A + 2350
+11 00 0000  # 10  pin low at angle A, to spark
+30 01 0000  # 11  jump to 1
 
 C0 03 0000  # ch5, priority 3: the coil of the cylinder whose top is at 300 degrees
-21 00 0000  #  0  A = rpm
-24 00 0006  #  1  A = A / 6
-23 00 FFFF  #  2  A = A * -1
-22 00 0B22  #  3  A = A + 2850
-11 01 0000  #  4  pin high at angle A, to charge
-21 00 0000  #  5  A = rpm
-24 00 0014  #  6  A = A / 20
-23 00 FFFF  #  7  A = A * -1
-22 00 0B86  #  8  A = A + 2950
-11 00 0000  #  9  pin low at angle A, to spark
-30 00 0000  # 10  jump to 0
+10 03 0065  #  0  sleep until 10.1 degrees, when the rpm is known
+21 00 0000  #  1  A = rpm
+24 00 0006  #  2  A = A / 6
+23 00 FFFF  #  3  A = A * -1
+22 00 0B22  #  4  A = A + 2850
+11 01 0000  #  5  pin high at angle A, to charge
+21 00 0000  #  6  A = rpm
+24 00 0014  #  7  A = A / 20
+23 00 FFFF  #  8  A = A * -1
+22 00 0B86  #  9  A = A + 2950
+11 00 0000  # 10  pin low at angle A, to spark
+30 01 0000  # 11  jump to 1
 
 C0 02 0000  # ch6, priority 2: an injector
 10 01 0384  #  0  pin high at 90.0 degrees

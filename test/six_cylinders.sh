@@ -1,8 +1,9 @@
 #!/bin/sh
 # Runs the built program, $PROGRAM, on twenty minutes of the six-cylinder engine, and compares its
-# whole trace with the one that the program printed before it was tuned.
+# whole trace with the one that the program printed before it was tuned. It runs the bytes
+# that the sample had then.
 set -eu
-program=$(dirname "$0")/../examples/six_cylinders.hex
+program=$(dirname "$0")/six_cylinders_before_tuning.hex
 expected='401653655 150162490'
 
 # The engine revs between 800 and 4,000 rpm. Whole numbers make the teeth the same on any machine.
