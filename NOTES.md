@@ -1,18 +1,7 @@
 # Notes
 
 ## Open questions about the spec
-- **Should a late match by time put off the next angle for a revolution?** It can now. A pulse that
-  was meant to end at 100 degrees, but is served late and ends at 128, makes a match at 120 wait for
-  the next revolution, with no warning. Measuring from 100 would fire it at once, but means keeping
-  old teeth for as long as a channel is kept waiting, so memory could grow with the drive.
-- **What should a dropped or a spurious tooth do?** The spec assumes that every tooth is listed. One
-  odd interval looks just like a sudden change of speed, so the processor trusts its count of teeth
-  until the gap has failed to show up twice running. Then it holds the angle until it finds the gap.
-  Up to then, the angle is off by the teeth that were miscounted.
-- **May a busy channel of high priority starve a lower one?** The spec says only "by priority", so
-  it may. The end of the run lists the channels that were still waiting.
-- **Is there a camshaft sensor?** The spec has one wheel, so angles repeat every 360 degrees and not
-  every 720. A spark fires on every revolution, as in a wasted-spark ignition.
+There are none.
 
 ## Rules that must always hold
 1. The estimated angle never runs backward.
@@ -28,6 +17,14 @@
    revolution is reported.
 
 ## Other rules
+- A pulse by time that ends past the channel's next angle puts that match off for a revolution, with
+  no warning. That includes one that ends there only because it was served late.
+- Every listed arrival counts as a tooth. After a dropped or a spurious one, the angle is off by the
+  teeth that were miscounted, until the gap has been missed twice running and is found again.
+- A busy channel of high priority may starve a lower one. The end of the run lists the channels that
+  were still waiting.
+- There's one wheel, and angles repeat every 360 degrees. So a spark fires on every revolution, as
+  in a wasted-spark ignition.
 - A pin action that leaves the level as it was prints no line, but the service after it does.
 - Every pin keeps its level through a stall or a lost gap, unless a match on time changes it.
 - Of equals that have never been served, the lowest-numbered channel goes first.

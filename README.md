@@ -107,7 +107,8 @@ Two hours of the six-cylinder engine are 10 million teeth, and 16 million lines 
     tmp/sparks examples/six_cylinders.hex tmp/teeth > /dev/null
 
 On four cores that takes about 0.2 s, or 0.3 s to a file and 0.45 s into a pipe. On one core it
-takes about 0.5 s. It needs under 5 MB, however long the drive is.
+takes about 0.5 s. It needs under 5 MB, however long the drive is. But a line of input is held
+whole, so a 400 MB line takes 400 MB.
 
 One core reads teeth, one runs the processor, and two print (src/pipeline.stet). The processor's is
 the busiest. It works out each match's tick as the match is armed, from the teeth that have been
