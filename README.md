@@ -44,10 +44,11 @@ the angle stands still and is shown as `-`. The gap is an interval that, compare
 before it and with the one after, is nearer to the gap's length than to an ordinary one's. So it's
 found at the second tooth after it.
 
-The gap's expected length is MISSING + 1 times the longer of the two intervals beside it. An interval
-of more than four times that is a pause, and never the gap, so a pause inside the real gap counts as
-a missed gap. A shorter hesitation can still pass for the gap: on a 36-1 wheel, that's one of more
-than 1.5 and up to 8 ordinary intervals. Sparks are then at wrong angles for two revolutions.
+The gap's expected length is MISSING + 1 times the longer of the two intervals beside it. An
+interval of more than four times that is a pause, and never the gap, so a pause inside the real gap
+counts as a missed gap. A shorter hesitation can still pass for the gap: on a 36-1 wheel, that's one
+of more than 1.5 and up to 8 ordinary intervals. Sparks are then at wrong angles for two
+revolutions.
 
 From then on the processor counts teeth. Between them, the angle climbs at the speed of the last
 interval, and waits a tenth of a degree short of the next tooth. An early tooth makes it jump ahead.
@@ -87,11 +88,11 @@ crankshaft comes to it from there.
   length. But if it ends past the channel's next angle, that match waits for the next revolution.
 - A channel's first match is measured from tick 0, or from the second tooth after the gap.
 
-A channel doesn't fire the sparks of revolutions that it has missed. If the estimate, held or not, is
-360 degrees or more past the target on the tick that arms a match by angle, the target moves on by
-whole revolutions until it's less than 360 behind. The trace says so on that tick, as in `ch0 fell
-behind, revolutions skipped 6`. The match is still late, so it fires on the next tick, and the next
-angle is measured from the moved target.
+A channel doesn't fire the sparks of revolutions that it has missed. If the estimate, held or not,
+is 360 degrees or more past the target on the tick that arms a match by angle, the target moves on
+by whole revolutions until it's less than 360 behind. The trace says so on that tick, as in `ch0
+fell behind, revolutions skipped 6`. The match is still late, so it fires on the next tick, and the
+next angle is measured from the moved target.
 
 On each tick, a tooth arrives if one is due, then comparators fire, and then the one execution unit
 runs an instruction. Each but `01` takes one tick. A channel waits for the unit at the start, and
