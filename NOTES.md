@@ -15,16 +15,25 @@ There are none.
 7. A pause of more than four times the gap's length is never taken for the gap.
 8. No match is armed for an angle that's a revolution or more behind the estimate, and every skipped
    revolution is reported.
+9. A cycle match that's armed while the phase is known is armed for the right revolution of the
+   cycle.
+10. A cam pulse never moves the estimated angle.
+11. An armed match keeps its target and fires exactly once, whatever happens to the phase.
 
 ## Other rules
-- A pulse by time that ends past the channel's next angle puts that match off for a revolution, with
-  no warning. That includes one that ends there only because it was served late.
-- Every listed arrival counts as a tooth. After a dropped or a spurious one, the angle is off by the
-  teeth that were miscounted, until the gap has been missed twice running and is found again.
+- A pin's pulse by time that ends past the channel's next angle puts that match off for a revolution
+  or a cycle, with no warning. That includes one that ends there only because it was served late.
+- Every listed tooth is counted. After a dropped or a spurious one, the angle is off by the teeth
+  that were miscounted, until the gap has been missed twice running and is found again.
 - A busy channel of high priority may starve a lower one. The end of the run lists the channels that
   were still waiting.
-- There's one wheel, and angles repeat every 360 degrees. So a spark fires on every revolution, as
-  in a wasted-spark ignition.
+- The angles of `10` and `11` repeat every 360 degrees, whatever the phase. Those of `14` and `15`
+  repeat every 720 if the phase is known on the tick that arms them, and else every 360.
+- A cam pulse finds an unknown phase, unless the angle is held. Only a pulse in a second revolution
+  or a lost gap loses it, so it outlasts any number of missed pulses, each of which is reported.
+- A pin's line names the angle as it was armed, with or without `of 720`, even if the phase has been
+  found or lost since.
+- A cam pulse's line is a tick, spaces or tabs, and `cam` in lower case. It may have a comment.
 - A pin action that leaves the level as it was prints no line, but the service after it does.
 - Every pin keeps its level through a stall or a lost gap, unless a match on time changes it.
 - Of equals that have never been served, the lowest-numbered channel goes first.
@@ -32,9 +41,11 @@ There are none.
   held aren't counted.
 - A wheel has at most 3,600 slots and at least two teeth. A tooth's angle is rounded down to a tenth
   of a degree.
-- A program is checked whole before it runs. Teeth are read as they're needed, so a bad line ends a
-  trace partway, with no `end` line, and lines after the first tooth past `--until` aren't read.
+- A program is checked whole before it runs. Teeth and cam pulses are read as they're needed, so a
+  bad line ends a trace partway, with no `end` line, and lines after the first of either that's past
+  `--until` aren't read.
 - A comment with more text after a CR is refused, since that text may be meant as the next line.
-- The trace is printed up to the last tooth that has arrived, without waiting for the next.
+- The trace is printed up to the last tooth or cam pulse that has arrived, with that one's own
+  lines, without waiting for the next.
 - If the trace can't be written and there's also a bad tooth, the failure to write is reported.
-- With no teeth and no `--until`, only tick 0 runs.
+- With no teeth, no cam pulses and no `--until`, only tick 0 runs.
