@@ -182,7 +182,7 @@ fn Machine.run<E>(
   edit entries: List<Entry>,
   flush: fn(edit List<Entry>) fails E,
 ) fails E {
-  proved require @is_sound() and @clock == stretch.start() and @is_at(stretch, 0)
+  proved require @is_sound() and @clock == stretch.start and @is_at(stretch, 0)
 
   claim if succeeds { @is_sound() and @clock == stretch.end }
   claim @has_angle_of(old self)
@@ -204,7 +204,7 @@ fn Machine.run<E>(
 
 // The earlier stretch couldn't tell when the angles that it didn't reach would be.
 inline fn Machine.make_agenda(edit self, stretch: Stretch) {
-  proved require @is_sound() and @clock == stretch.start()
+  proved require @is_sound() and @clock == stretch.start
 
   claim @are_all_on(@agenda, stretch)
   claim identical(self, Machine { ..old self, agenda: @agenda })
@@ -218,8 +218,7 @@ inline fn Machine.make_agenda(edit self, stretch: Stretch) {
 
     // Only the match that was armed last can be so late that it has to wait for its own instruction
     // to end.
-    earliest =
-      max(stretch.ramps[0].start_tick, if number == @arbiter.owner { @unit_free_at } else { 0 })
+    earliest = max(stretch.start, if number == @arbiter.owner { @unit_free_at } else { 0 })
     @add_to_agenda(number, stretch, earliest)
   }
 }
@@ -231,7 +230,7 @@ inline fn Machine.add_to_agenda(
   earliest: DueTick,
 ) {
   proved require @agenda.by_channel[number] == no_match
-  proved require @clock <= earliest and earliest == max(stretch.start(), @ran_until[number])
+  proved require @clock <= earliest and earliest == max(stretch.start, @ran_until[number])
 
   claim @is_key_for(number, stretch, @agenda.by_channel[number])
   claim every other: ChannelNumber {
@@ -507,7 +506,7 @@ inline fn Machine.can_run_ahead(
 
 // Moves the clock on to `tick`.
 inline fn Machine.skip_to(edit self, stretch: Stretch, tick: ProofOnly<Int>) {
-  proved require stretch.start() <= @clock <= tick <= stretch.end
+  proved require stretch.start <= @clock <= tick <= stretch.end
 
   // The ticks that are jumped over are idle, so no due match is overlooked.
   proved require every skipped: Tick {

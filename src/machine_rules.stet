@@ -12,7 +12,7 @@ spec fn Machine.is_none_due(self, stretch: Stretch, tick: Tick) -> Bool {
 
 spec fn Machine.is_first_due_on(self, number: ChannelNumber, stretch: Stretch, tick: Tick) -> Bool {
   stretch.has(tick) and @is_due(number, stretch, tick) and every earlier: Tick {
-    if stretch.start() <= earlier < tick { not @is_due(number, stretch, earlier) }
+    if stretch.start <= earlier < tick { not @is_due(number, stretch, earlier) }
   }
 }
 
@@ -101,7 +101,7 @@ spec fn Machine.is_running(self, stretch: Stretch, ramp: Int) -> Bool {
 
 spec fn Machine.is_at(self, stretch: Stretch, ramp: Int) -> Bool {
   stretch.has_begun(ramp, @clock)
-    and stretch.start() <= @clock <= stretch.end
+    and stretch.start <= @clock <= stretch.end
     and if @is_searching { stretch.ramps.size == 1 }
 }
 

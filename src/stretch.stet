@@ -7,26 +7,29 @@ import ./ramp { Ramp }
 import ./units { Angle, DueTick, Tick, max_tick, out_of_reach }
 import ./wheel { Wheel }
 
-// The ramps are those of consecutive teeth. The stretch stops just before the tick `end`.
+// The ramps are those of consecutive teeth. The stretch may start partway up the first, and stops
+// just before the tick `end`.
 pub type Stretch {
   pub readonly ramps: [Ramp],
+  pub readonly start: Tick,
   pub readonly end: Size,
   wheel: Wheel,
   first_tooth: Angle,
 }
   claim @ramps.size > 0 and follows_wheel(@wheel, @ramps, @first_tooth)
   claim every ramp in @ramps { ramp.start_tick <= @end }
-  claim @end <= max_tick + 1
+  claim @ramps[0].start_tick <= @start <= @end <= max_tick + 1
 
 pub fn Stretch.new(ramps: [Ramp], end: Size, wheel: Wheel) -> Stretch {
   require ramps.size > 0
   proved require are_joined(wheel, ramps)
   proved require ramps[ramps.size - 1].start_tick <= end <= max_tick + 1
 
-  claim result.ramps == ramps and result.end == end
+  claim result.ramps == ramps and result.start == ramps[0].start_tick and result.end == end
 
   proof joined_ramps_follow_wheel(wheel, ramps)
-  Stretch { ramps, end, wheel, first_tooth: tooth_number(wheel, Position.of(ramps[0].start_angle)) }
+  first_tooth = tooth_number(wheel, Position.of(ramps[0].start_angle))
+  Stretch { ramps, start: ramps[0].start_tick, end, wheel, first_tooth }
 }
 
 // Returns the stretch from the start of the motion's ramp `first` to the start of its ramp `last`.
@@ -36,7 +39,7 @@ pub fn Stretch.between(motion: Motion, first: Size, last: Size, is_held: Bool) -
     leads_to(motion.wheel, motion.ramps[index], motion.ramps[index + 1], is_held)
   }
 
-  claim result.start() == motion.ramps[first].start_tick
+  claim result.start == motion.ramps[first].start_tick
   claim result.end == motion.ramps[last].start_tick
   claim if is_held { result.ramps.size == 1 }
 
@@ -71,8 +74,34 @@ pub fn Stretch.between(motion: Motion, first: Size, last: Size, is_held: Bool) -
   stretch
 }
 
-pub spec fn Stretch.start(self) -> Int { @ramps[0].start_tick }
-pub spec fn Stretch.has(self, tick: Int) -> Bool { @start() <= tick < @end }
+// Returns the part before `tick`, and the part from then on, whose first ramp is that tick's.
+pub fn Stretch.split(self, tick: Tick) -> (Stretch, Stretch) {
+  require @start <= tick <= @end
+
+  claim result.0.is_part_of(self) and result.0.start == @start and result.0.end == tick
+  claim result.1.is_part_of(self) and result.1.start == tick and result.1.end == @end
+  claim result.1.is_on(0, tick)
+
+  index = @ramp_at(0, tick)
+  (
+    Stretch { ..self, ramps: @ramps[..index + 1], end: tick },
+    Stretch { ..self, ramps: @ramps[index..], start: tick, first_tooth: @first_tooth + index },
+  )
+}
+
+// A part has the whole's angle and rpm on each of its ticks, and on the one that it stops at.
+pub spec fn Stretch.is_part_of(self, whole: Stretch) -> Bool {
+  whole.start <= @start
+    and @end <= whole.end
+    and @ramps.size <= whole.ramps.size
+    and every tick: Tick {
+      if @start <= tick <= @end {
+        @angle_at(tick) == whole.angle_at(tick) and @ramp_on(tick) == whole.ramp_on(tick)
+      }
+    }
+}
+
+pub spec fn Stretch.has(self, tick: Int) -> Bool { @start <= tick < @end }
 
 // The estimate on a tick of the stretch, which owes nothing to a tooth that arrives after it.
 pub spec fn Stretch.angle_at(self, tick: Tick) -> Int {
@@ -88,7 +117,7 @@ pub spec fn Stretch.index_on(self, tick: Int) -> Int {
   opaque
 
   claim 0 <= result < @ramps.size
-  claim if tick >= @start() { @is_on(result, tick) }
+  claim if tick >= @ramps[0].start_tick { @is_on(result, tick) }
 
   @ramps.find_last_where(ramp => ramp.start_tick <= tick) else 0
 }
@@ -153,12 +182,12 @@ pub inline fn Stretch.prefetch_after(self, index: Size) {
   @ramps.prefetch(index + 98)
 }
 
-// Returns the first tick at which the estimate reaches `target`, or 0 if it had at the start. Any
-// tick from `end` on means only that it isn't reached in this stretch.
+// Returns the first tick at which the estimate reaches `target`. Any tick up to `start` means only
+// that it had by then, and any from `end` on that it isn't reached in this stretch.
 pub inline fn Stretch.first_tick_at(self, target: Position) -> DueTick {
   // No tick that's jumped over has reached the angle, and every tick from the result on has.
   claim every tick: Tick {
-    if tick >= @start() { (@angle_at(tick) >= target.angle()) == (tick >= result) }
+    if tick >= @start { (@angle_at(tick) >= target.angle()) == (tick >= result) }
   }
 
   // Comparing teeth tells which side of the target each ramp's start is on.
@@ -191,7 +220,7 @@ pub spec fn Stretch.is_on(self, index: Int, tick: Int) -> Bool {
 }
 
 pub proof fn never_runs_backward(stretch: Stretch, earlier: Tick, later: Tick) {
-  require stretch.start() <= earlier <= later
+  require stretch.start <= earlier <= later
 
   claim stretch.angle_at(earlier) <= stretch.angle_at(later)
 }
