@@ -43,6 +43,23 @@ pub fn random_arrivals(edit rng: Rng, wheel: Wheel) -> List<Arrival> {
   arrivals
 }
 
+// Returns the pulses of a cam sensor that may be dead, sound or noisy. Many share a tooth's tick or
+// are next to one, and a few come before the first tooth or after the last.
+pub fn random_pulses(edit rng: Rng, wheel: Wheel, teeth: [Tick]) -> List<Tick> {
+  cycle = 2 * wheel.teeth()
+  (place, strays) = (rng.below(cycle), [0, 0, 1, 3, 30][rng.below(5)])
+  var near = List<Tick>()
+  for index, tick in teeth {
+    if index % cycle == place and rng.below(4) > 0 { near.push(tick) }
+  }
+
+  for _ in 0..strays { near.push(teeth.get(rng.below(teeth.size + 1)) else 0) }
+  var pulses = near.map(tick => Tick(max(tick + [0, 0, -1, 1, rng.below(60)][rng.below(5)], 0)))
+  pulses.sort()
+  pulses.dedup()
+  pulses
+}
+
 // Returns up to 16 routines that mostly sleep, as an engine's do, so that most matches are alone.
 pub fn random_coils(edit rng: Rng) -> List<Routine> {
   List.filled_by(1 + rng.below(16), _ => Routine {

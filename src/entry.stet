@@ -25,4 +25,8 @@ pub type Kind =
   | gap_found
   | gap_missed
   | gap_lost
+  | cam_pulse
+  | cam_found
+  | cam_missed
+  | cam_lost
   | end

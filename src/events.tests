@@ -1,4 +1,5 @@
 // A trace in plain terms, with one event for each line.
+import ./cam { Sign }
 import ./entry { Entry, no_angle }
 import ./motion { Finding }
 import ./units { Tick }
@@ -13,6 +14,7 @@ pub type Kind =
   | served(channel: Int, delay: Int)
   | fell_behind(channel: Int, skipped: Int)
   | gap(Finding)
+  | cam(Sign)
   | still_waiting(channel: Int, delay: Int)
   | end
 
@@ -40,6 +42,10 @@ fn kind_of(entry: Entry) -> Kind {
     :gap_found => :gap(:found)
     :gap_missed => :gap(:missed)
     :gap_lost => :gap(:lost)
+    :cam_pulse => :cam(:pulse)
+    :cam_found => :cam(:found)
+    :cam_missed => :cam(:missed)
+    :cam_lost => :cam(:lost)
     :end => :end
   }
 }
@@ -73,6 +79,8 @@ fn describe(kind: Kind) -> Text {
     :gap(:found) => "gap found"
     :gap(:missed) => "gap missed, still counting teeth"
     :gap(:lost) => "gap lost, angle held"
+    :cam(:missed) => "cam missed, still counting revolutions"
+    :cam(sign) => "cam {sign.name}"
     :end => "end"
   }
 }

@@ -1,8 +1,9 @@
 // The whole coprocessor. On each tick, in this order:
 //
 //   1. a tooth arrives, if one is due
-//   2. every match whose target has been reached fires, and its channel starts to wait
-//   3. the execution unit, unless it's busy, runs an instruction of the channel that it's serving,
+//   2. so does a cam pulse
+//   3. every match whose target has been reached fires, and its channel starts to wait
+//   4. the execution unit, unless it's busy, runs an instruction of the channel that it's serving,
 //      or of the one that the arbiter chooses
 //
 // It goes straight from one match or block of instructions to the next. To know when those are, it
@@ -15,6 +16,7 @@ part machine_rules
 import ./agenda { Agenda, Key, no_match }
 import ./arbiter { Arbiter }
 import ./block { Block, instructions_per_service }
+import ./cam { Cam, Sign }
 import ./channel { Channel, Instant }
 import ./crank
 import ./entry { Entry, Kind, no_angle }
@@ -23,11 +25,11 @@ import ./position { Position }
 import ./program { ChannelNumber, Routine, max_channels }
 import ./ramp { Ramp }
 import ./stretch { Stretch }
-import ./units { DueTick, Tick, out_of_reach }
+import ./units { DueTick, Tick, full_turn, out_of_reach }
 import ./wheel { Wheel }
 
 // The two blocks that begin at an instruction. The single one is for when the longest would outlast
-// the channel's turn, would depend on a tooth that hasn't been read, or might skip a revolution.
+// the channel's turn, would look past the end of the stretch, or might skip a revolution.
 type Blocks { longest: Block, single: Block }
   claim @longest.rpm_delay < @longest.ticks and @single.ticks >= 1
   claim @single.rpm_delay == 0 and @single.last_read() == 0
@@ -41,6 +43,8 @@ pub type Machine {
   wheel: Wheel,
   last_ramp: Ramp,
   is_searching: Bool = true,
+  cam: Cam,
+  last_arrival: Tick = 0,  // This is the tick of the last tooth or cam pulse.
   batch_size: Size,
 
   // How many more instructions the unit's owner may run, if it still has the unit.
@@ -74,6 +78,7 @@ pub fn Machine.new(wheel: Wheel, routines: [Routine], batch_size: Size) -> Machi
     arbiter: Arbiter(routines.map(routine => routine.priority)),
     wheel,
     last_ramp: at_rest,
+    cam: Cam(),
     batch_size,
   }
 
@@ -92,10 +97,11 @@ pub fn Machine.new(wheel: Wheel, routines: [Routine], batch_size: Size) -> Machi
   machine
 }
 
-// Runs up to the arrival of the motion's last tooth.
+// Runs up to the last arrival of the motion's teeth and the cam's pulses, which are in order.
 pub fn Machine.follow<E>(
   edit self,
   motion: Motion,
+  pulses: [Tick],
   edit entries: List<Entry>,
   flush: fn(edit List<Entry>) fails E,
 ) fails E {
@@ -103,9 +109,9 @@ pub fn Machine.follow<E>(
   require motion.ramps.first() == @last_ramp, motion.starts_held == @is_searching
   proved require @is_ready()
 
-  // Every tick before the last tooth's has been run, or was idle.
+  // Every tick before the last arrival's has been run, or was idle.
   claim if succeeds {
-    @is_ready() and @clock == motion.ramps[motion.ramps.size - 1].start_tick
+    @is_ready() and @clock >= motion.ramps[motion.ramps.size - 1].start_tick
   }
 
   claim if succeeds {
@@ -113,35 +119,57 @@ pub fn Machine.follow<E>(
   }
 
   // The angles that it fires on and reports are the motion's own.
-  claim before Machine.run_until_full(_, stretch) { Stretch.between(motion) returned stretch }
+  claim never uses Machine.run_until_full except [Machine.run_with_cam]
+  claim before Machine.run_with_cam(_, stretch) {
+    Stretch.between(motion) returned stretch
+      or stretch.ramps == [motion.ramps[motion.ramps.size - 1]]
+  }
 
-  var first = 0
+  var first = 0, rest = pulses
   for leg, (index, finding) in motion.findings {
     invariant first == motion.start_of(leg) and @is_searching == motion.is_held_in(leg)
-    invariant @is_sound() and @clock == motion.ramps[first].start_tick
+    invariant @is_sound() and @clock == @last_arrival
 
-    @run(Stretch.between(motion, first, index, @is_searching), edit entries, flush)
+    stretch = Stretch.between(motion, first, index, @is_searching)
+
+    // A pulse on a tooth's tick comes after that tooth's lines.
+    count = rest.partition_point(pulse => pulse < stretch.end)
+    @run_with_cam(stretch, rest[..count], edit entries, flush)
+    rest = rest[count..]
     first = index
     @last_ramp = motion.ramps[index]
     @is_searching = finding == :lost
-    entries.push(@entry(Instant.on(@last_ramp, @last_ramp.start_tick), kind_of(finding)))
+    now = Instant.on(@last_ramp, @last_ramp.start_tick)
+    entries.push(@entry(now, kind_of(finding)))
+    if finding == :lost and @cam.is_known() {
+      @cam = Cam()
+      entries.push(@entry(now, :cam_lost))
+    }
   }
 
   last = motion.ramps.size - 1
   @last_ramp = motion.ramps[last]
   if first < last {
-    @run(Stretch.between(motion, first, last, @is_searching), edit entries, flush)
+    stretch = Stretch.between(motion, first, last, @is_searching)
+    count = rest.partition_point(pulse => pulse < stretch.end)
+    @run_with_cam(stretch, rest[..count], edit entries, flush)
+    rest = rest[count..]
   }
+
+  // The last tooth may show that a pulse was missed, and pulses may come after it.
+  ramps = [@last_ramp]
+  end = rest.last() else @last_arrival
+  @run_with_cam(Stretch(ramps, end, @wheel), rest, edit entries, flush)
 }
 
-// Runs to the end of `last_tick`, with no more teeth.
+// Runs to the end of `last_tick`, with no more teeth or pulses.
 pub fn Machine.finish<E>(
   edit self,
   last_tick: Tick,
   edit entries: List<Entry>,
   flush: fn(edit List<Entry>) fails E,
 ) fails E {
-  require last_tick >= @last_ramp.start_tick
+  require last_tick >= @last_arrival
   proved require @is_ready()
 
   claim if succeeds { @clock == last_tick + 1 }
@@ -150,7 +178,7 @@ pub fn Machine.finish<E>(
   claim before Machine.run_until_full(_, stretch) { stretch.ramps == [old @last_ramp] }
 
   ramps = [@last_ramp]
-  @run(Stretch(ramps, last_tick + 1, @wheel), edit entries, flush)
+  @run(Stretch(ramps, last_tick + 1, @wheel).split(@last_arrival).1, edit entries, flush)
   now = Instant.on(@last_ramp, last_tick)
   for number in 0..max_channels {
     if @arbiter.is_waiting(number) {
@@ -168,6 +196,13 @@ table kind_of(finding: Finding) -> Kind {
   :lost   => :gap_lost
 }
 
+table kind_of_sign(sign: Sign) -> Kind {
+  :pulse  => :cam_pulse
+  :found  => :cam_found
+  :missed => :cam_missed
+  :lost   => :cam_lost
+}
+
 inline fn Machine.shown(self, angle: Int) -> Int {
   if @is_searching { no_angle } else { angle }
 }
@@ -176,6 +211,60 @@ inline fn Machine.entry(self, now: Instant, kind: Kind, channel: ChannelNumber =
   Entry { tick: now.tick, angle: @shown(now.angle), kind, channel: u8(channel) }
 }
 
+// Runs what's left of a stretch, stopping for each of the pulses.
+fn Machine.run_with_cam<E>(
+  edit self,
+  stretch: Stretch,
+  pulses: [Tick],
+  edit entries: List<Entry>,
+  flush: fn(edit List<Entry>) fails E,
+) fails E {
+  proved require @is_sound() and @clock == @last_arrival
+  proved require if @is_searching { stretch.ramps.size == 1 }
+
+  claim if succeeds { @is_sound() and @clock == @last_arrival == stretch.end }
+  claim (@last_ramp, @is_searching) == old (@last_ramp, @is_searching)
+
+  // A pulse never moves the estimate: every part that's run has the whole stretch's angles.
+  claim before Machine.run(_, piece) { piece.is_part_of(stretch) }
+
+  var rest = stretch.split(@last_arrival).1
+  for pulse in pulses {
+    rest = @run_up_to(rest, pulse, edit entries, flush)
+    now = rest.instant(0, pulse)
+    sign = @cam.see_pulse(if @is_searching { none } else { now.angle / full_turn })
+    entries.push(@entry(now, kind_of_sign(sign)))
+  }
+
+  @last_arrival = @run_up_to(rest, stretch.end, edit entries, flush).start
+}
+
+// Runs the ticks before `tick`, which have no pulse, and returns the rest of the stretch.
+inline fn Machine.run_up_to<E>(
+  edit self,
+  stretch: Stretch,
+  tick: Tick,
+  edit entries: List<Entry>,
+  flush: fn(edit List<Entry>) fails E,
+) -> Stretch fails E {
+  var rest = stretch
+  loop {
+    // The estimate comes to the start of a revolution just as that one's tooth arrives.
+    missed_at = match @cam.missed_by() {
+      some(revolution) => max(rest.first_tick_at(Position { revolution, bearing: 0 }), rest.start)
+      none => out_of_reach
+    }
+
+    (piece, after) = rest.split(min(missed_at, tick))
+    @run(piece, edit entries, flush)
+    rest = after
+    if missed_at > tick { return rest }
+    @cam.miss_pulse()
+    entries.push(@entry(rest.instant(0, missed_at), kind_of_sign(:missed)))
+  }
+}
+
+// Runs a stretch in which the phase doesn't change.
 fn Machine.run<E>(
   edit self,
   stretch: Stretch,

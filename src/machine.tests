@@ -11,7 +11,8 @@ const six_less_one = Wheel { slots: 6, missing: 1 }
 // These teeth show the gap, so the angle is known to be 60 degrees at tick 500.
 const cranking: List<Tick> = [100, 200, 400, 500]
 
-// Hands the machine `teeth_at_once` teeth at a time, and takes its entries `batch_size` at a time.
+// Hands the machine `teeth_at_once` teeth or pulses at a time, and takes its entries `batch_size`
+// at a time.
 fn run(
   wheel: Wheel,
   routines: [Routine],
@@ -19,14 +20,17 @@ fn run(
   last_tick: Tick,
   teeth_at_once: Size = 1000,
   batch_size: Size = 1000,
+  pulses: [Tick] = [],
 ) -> List<Event> {
   var machine = Machine(wheel, routines, batch_size)
   var shaft = Crank(wheel)
   var motion = crank.spare_motion(wheel, 0)
   var entries = List<Entry>(), flushed = List<Entry>()
-  for ticks in teeth.chunks(teeth_at_once) {
-    shaft.add_teeth(ticks, edit motion)
-    machine.follow(motion, edit entries, (edit full) => flushed.append(full.take()))
+  arrivals = (teeth.map(tick => (tick, false)) + pulses.map(tick => (tick, true))).sorted()
+  for batch in arrivals.chunks(teeth_at_once) {
+    shaft.add_teeth(batch.filter(arrival => not arrival.1).map(arrival => arrival.0), edit motion)
+    some_pulses = batch.filter(arrival => arrival.1).map(arrival => arrival.0)
+    machine.follow(motion, some_pulses, edit entries, (edit full) => flushed.append(full.take()))
   }
 
   machine.finish(last_tick, edit entries, (edit full) => flushed.append(full.take()))
@@ -207,6 +211,29 @@ test "it agrees with the model when a chore leaves channels revolutions behind" 
     == model.run(wheel, routines, teeth, last_tick)
 }
 
+test "it agrees with the model when the cam's pulses come, fail and stray" (seed: u64) {
+  var rng = random.new(seed)
+  wheel = drives.random_wheel(edit rng)
+  teeth = if rng.below(2) == 0 {
+    drives.random_teeth(edit rng, wheel, noise: 25)
+  } else {
+    drives.random_arrivals(edit rng, wheel).map(arrival => Tick(arrival.tick / 3)).first_items(40)
+  }
+
+  pulses = drives.random_pulses(edit rng, wheel, teeth)
+  routines = if rng.below(2) == 0 {
+    drives.random_routines(edit rng)
+  } else {
+    drives.random_coils(edit rng)
+  }
+
+  last_tick = ((teeth + pulses).max() else 0) + rng.below(2) * rng.below(200)
+  expected = model.run(wheel, routines, teeth, last_tick, pulses)
+  expect run(wheel, routines, teeth, last_tick, pulses: pulses) == expected
+  expect run(wheel, routines, teeth, last_tick, 1 + rng.below(8), 2 + rng.below(8), pulses)
+    == expected
+}
+
 // The model is too slow for these. Given one tooth at a time, the machine can't look ahead.
 test "looking ahead changes nothing, even with hours between teeth" (seed: u64) {
   var rng = random.new(seed)
@@ -274,6 +301,18 @@ test "with noisy teeth, no angle is ahead of those that arrived while it wasn't 
     next_slot = next_tooth / wheel.teeth() * wheel.slots + next_tooth % wheel.teeth()
     if event.angle is some(angle) { expect angle < next_slot * 3600 / wheel.slots }
   }
+}
+
+test "cam pulses move no angle, and change nothing for a program that ignores them" (seed: u64) {
+  var rng = random.new(seed)
+  wheel = drives.random_wheel(edit rng)
+  teeth = drives.random_teeth(edit rng, wheel, noise: 25)
+  pulses = drives.random_pulses(edit rng, wheel, teeth)
+  routines = any_routines(edit rng)
+  last_tick = (teeth + pulses).max() else 0
+  seen = run(wheel, routines, teeth, last_tick, 1 + rng.below(100), pulses: pulses)
+  expect seen.filter(event => event.kind is not :cam(_)) == run(wheel, routines, teeth, last_tick)
+  expect seen.filter_map(event => event.angle).is_sorted()
 }
 
 test "each revolution has one spark, between the teeth around its angle" (seed: u64) {

@@ -92,7 +92,9 @@ spec fn Machine.has_reported(
 }
 
 // What holds between one motion and the next.
-pub spec fn Machine.is_ready(self) -> Bool { @is_sound() and @clock == @last_ramp.start_tick }
+pub spec fn Machine.is_ready(self) -> Bool {
+  @is_sound() and @clock == @last_arrival and @last_ramp.start_tick <= @clock
+}
 
 // What holds between the steps through a stretch.
 spec fn Machine.is_running(self, stretch: Stretch, ramp: Int) -> Bool {
@@ -132,7 +134,7 @@ spec fn Machine.are_waits_recorded(self) -> Bool {
 }
 
 spec fn Machine.has_angle_of(self, before: Machine) -> Bool {
-  @last_ramp == before.last_ramp and @is_searching == before.is_searching
+  @last_ramp == before.last_ramp and @is_searching == before.is_searching and @cam == before.cam
 }
 
 spec fn Machine.differs_only_in(self, number: ChannelNumber, before: Machine) -> Bool {

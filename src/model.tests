@@ -21,8 +21,10 @@ data Model {
   channels: List<ModelChannel> = [],
   turn_order: List<Int> = [],  // A channel goes to the back when it's served.
   arrivals: List<Int> = [],
-  count: Int = 1,   // The number of the last tooth, counted over all revolutions.
-  misses: Int = 2,  // Two gaps missed in a row mean that the angle isn't known.
+  count: Int = 1,          // The number of the last tooth, counted over all revolutions.
+  misses: Int = 2,         // Two gaps missed in a row mean that the angle isn't known.
+  is_first: Bool? = none,  // Whether this revolution is a cycle's first, if the phase is known.
+  has_had_pulse: Bool = false,
   tick: Tick = 0,
   running: Int? = none,
   instructions_run: Int = 0,
@@ -30,16 +32,28 @@ data Model {
   events: List<Event> = [],
 }
 
-pub fn run(wheel: Wheel, routines: [Routine], teeth: [Tick], last_tick: Tick) -> List<Event> {
+pub fn run(
+  wheel: Wheel,
+  routines: [Routine],
+  teeth: [Tick],
+  last_tick: Tick,
+  pulses: [Tick] = [],
+) -> List<Event> {
   var model = Model { wheel }
   for index, routine in routines {
     model.channels.push(ModelChannel { routine, mark_angle: model.angle() })
     model.turn_order.push(index)
   }
 
+  var pulses_seen = 0
   for tick in 0..=last_tick {
     model.tick = tick
     if teeth.get(model.arrivals.size) == tick { model.see_tooth() }
+    if pulses.get(pulses_seen) == tick {
+      model.see_pulse()
+      pulses_seen += 1
+    }
+
     for index in 0..routines.size { model.compare(index) }
     if model.busy_ticks > 0 { model.busy_ticks -= 1 } else { model.run_unit() }
   }
@@ -87,6 +101,7 @@ fn Model.rpm(self) -> Int {
 fn Model.see_tooth(edit self) {
   @arrivals.push(@tick)
   if @misses < 2 { @count += 1 }
+  if @slot_of(@count) % @wheel.slots == 0 { @begin_revolution() }
   if @slot_of(@count) % @wheel.slots != 1 or @arrivals.size < 4 { return }
 
   threshold = (1.0 + F64(@wheel.missing + 1)) / 2.0
@@ -99,6 +114,29 @@ fn Model.see_tooth(edit self) {
   } else if misses < 2 {
     @misses += 1
     @report(:gap(if @misses == 2 { :lost } else { :missed }))
+    if @misses == 2 and @is_first.take() is not none { @report(:cam(:lost)) }
+  }
+}
+
+fn Model.begin_revolution(edit self) {
+  if @is_first == true and not @has_had_pulse { @report(:cam(:missed)) }
+  @is_first = @is_first.map(was_first => not was_first)
+  @has_had_pulse = false
+}
+
+fn Model.see_pulse(edit self) {
+  if @misses == 2 { return @report(:cam(:pulse)) }
+  @has_had_pulse = true
+  match @is_first {
+    none => {
+      @is_first = true
+      @report(:cam(:found))
+    }
+    some(true) => @report(:cam(:pulse))
+    some(false) => {
+      @is_first = none
+      @report(:cam(:lost))
+    }
   }
 }
 

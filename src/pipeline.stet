@@ -197,7 +197,7 @@ fn run_machine(drive: Drive) {
 
     match take news {
       :motion(motion) => {
-        machine.follow(motion, edit entries, (edit full) => hand_over(edit full, edit sent))
+        machine.follow(motion, [], edit entries, (edit full) => hand_over(edit full, edit sent))
         send(spare_motions, motion)
       }
       :end(last_tick) => {

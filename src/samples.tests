@@ -30,7 +30,7 @@ fn charges(wheel: Wheel, teeth: [Tick]) -> List<List<Charge>> {
   var shaft = Crank(wheel), motion = crank.spare_motion(wheel, 0)
   var entries = List<Entry>(), flushed = List<Entry>()
   shaft.add_teeth(teeth, edit motion)
-  processor.follow(motion, edit entries, (edit full) => flushed.append(full.take()))
+  processor.follow(motion, [], edit entries, (edit full) => flushed.append(full.take()))
 
   var coils = List.filled(6, List<Charge>()), since = [0; 6]
   for change in flushed + entries {

@@ -128,6 +128,10 @@ fn words_for(kind: Kind, level: Str, channel: Int) -> Text {
     :gap_found => "gap found\n"
     :gap_missed => "gap missed, still counting teeth\n"
     :gap_lost => "gap lost, angle held\n"
+    :cam_pulse => "cam pulse\n"
+    :cam_found => "cam found\n"
+    :cam_missed => "cam missed, still counting revolutions\n"
+    :cam_lost => "cam lost\n"
     :end => "end\n"
   }
 }
