@@ -1,5 +1,5 @@
-// Reads the two kinds of text file: a program's bytes in hex, and the arrival times of teeth. Both
-// may have blank lines, and comments that begin with #.
+// Reads the two kinds of text file: a program's bytes in hex, and the arrival times of teeth and
+// cam pulses. Both may have blank lines, and comments that begin with #.
 must not panic
 
 import codec
@@ -9,6 +9,7 @@ pub table Problem | message: Str {
   not_hex         | "expected bytes, each as two hex digits"
   not_a_tick      | "expected a tick: a whole number from 0 to 1,000,000,000,000,000"
   out_of_order    | "each tooth has to arrive later than the one before"
+  pulse_order     | "each tooth or cam pulse has to be later than the last, except a pulse on a tooth's tick"
   lone_return     | "a line has to end with LF or CR LF, and not CR alone"
 }
 
@@ -31,20 +32,35 @@ pub fn parse_hex(text: [u8]) -> Listing fails BadLine {
   listing
 }
 
-// Returns none if the line has no tooth on it.
-pub fn parse_tooth(line: [u8], previous: Tick?) -> Tick? fails Problem {
-  claim if succeeds and result is some(tick) and previous is some(before) { tick > before }
+// A tooth, or a cam pulse.
+pub data Arrival { tick: Tick, is_pulse: Bool = false }
+
+const blanks = ascii_set(" \t")
+
+// Returns none if the line has no tooth or pulse on it.
+pub fn parse_arrival(line: [u8], previous: Arrival?) -> Arrival? fails Problem {
+  // Only a pulse may share a tick, and only with the tooth just before it.
+  claim if succeeds and result is some(next) and previous is some(before) {
+    next.tick > before.tick or (next.tick == before.tick and next.is_pulse and not before.is_pulse)
+  }
 
   // Nearly every line is just a number, so that's tried first.
+  var is_pulse = false
   number = line.parse_digits(10) else {
-    digits = without_comment(line).trim()
-    if digits.is_empty() { return none }
-    digits.parse_digits(10) else fail Problem.not_a_tick
+    words = without_comment(line).trim()
+    if words.is_empty() { return none }
+    end = words.find_in(blanks) else words.size
+    is_pulse = end < words.size
+    if is_pulse and words[words.skip(end, blanks)..] != "cam".bytes { fail Problem.not_a_tick }
+    words[..end].parse_digits(10) else fail Problem.not_a_tick
   }
 
   tick = Tick.of(number) else fail Problem.not_a_tick
-  if previous is some(before) and tick <= before { fail Problem.out_of_order }
-  tick
+  if previous is some(before) and tick < before.tick + Int(before.is_pulse or not is_pulse) {
+    fail if is_pulse or before.is_pulse { Problem.pulse_order } else { Problem.out_of_order }
+  }
+
+  Arrival { tick, is_pulse }
 }
 
 fn without_comment(line: [u8]) -> [u8] fails Problem {

@@ -12,18 +12,40 @@ test "anything but whole bytes of hex is refused" {
   }
 }
 
-test parse_tooth {
-  "0", none                => 0
-  " 12 # idle", 11         => 12
-  "1000000000000000", none => 1_000_000_000_000_000
-  "", 5                    => none
-  "  # 7", 5               => none
+fn tooth(tick: Tick) -> Arrival { Arrival { tick } }
+fn pulse(tick: Tick) -> Arrival { Arrival { tick, is_pulse: true } }
+
+test parse_arrival {
+  "0", none                       => tooth(0)
+  " 12 # idle", tooth(11)         => tooth(12)
+  "1000000000000000", none        => tooth(1_000_000_000_000_000)
+  "", tooth(5)                    => none
+  "  # 7", tooth(5)               => none
+  "0 cam", none                   => pulse(0)
+  "5 cam", tooth(5)               => pulse(5)
+  " 6\t \tcam# stray\r", pulse(5) => pulse(6)
+  "6 # cam", pulse(5)             => tooth(6)
 }
 
 test "a tooth's time is a tick, and later than the last" {
   for line in ["-1", "1.5", "1 2", "1e3", "1000000000000001", "99999999999999999999"] {
-    expect parse_tooth(line, none) fails :not_a_tick
+    expect parse_arrival(line, none) fails :not_a_tick
   }
 
-  expect parse_tooth(each("5", "4"), 5) fails :out_of_order
+  expect parse_arrival(each("5", "4"), tooth(5)) fails :out_of_order
+}
+
+test "a pulse is a tick, spaces or tabs, and the word cam" {
+  for line in [
+    "cam", "5cam", "5 CAM", "5 cams", "5 cam cam", "5 6 cam", "cam 5", "5\rcam", "-5 cam",
+  ] {
+    expect parse_arrival(line, none) fails :not_a_tick
+  }
+
+  expect parse_arrival("1000000000000001 cam", none) fails :not_a_tick
+}
+
+test "only a pulse shares a tick, and only with the tooth before it" {
+  expect parse_arrival("4 cam", tooth(5)) fails :pulse_order
+  expect parse_arrival(each("4", "5", "4 cam", "5 cam"), pulse(5)) fails :pulse_order
 }

@@ -10,12 +10,13 @@ import ./wheel { Wheel }
 
 // Runs a program for the engine angle coprocessor, and prints each pin change and service delay.
 // TEETH has the arrival tick of a tooth on each line. Without it, they come from standard input.
+// A line such as "7400 cam" among them is a cam pulse.
 data Options {
   program: cli.File,
   teeth: cli.File?,
   wheel: Wheel = Wheel { slots: 36, missing: 1 },  // the wheel's slots, and how many have no tooth
-  until: Tick?,                                    // end at this tick, and not at the last tooth
-  raw: Bool,                                       // PROGRAM is binary, and not hex text
+  until: Tick?,  // end at this tick, and not at the last tooth or pulse
+  raw: Bool,  // PROGRAM is binary, and not hex text
 }
 
 Options is cli.Cli {

@@ -317,3 +317,42 @@ test "a reader that goes away ends the tool with 141" with scenarios {
     expect process.wait_for_exit(1m) == 141
   })
 }
+
+test "a pulse that's earlier than the tooth before it is a bad line" with scenarios {
+  with_tool(() => {
+    write_file("program", "C0 00 0000\n")
+    write_file("bad", "0\n600\n599 cam\n1800\n")
+    message =
+      "each tooth or cam pulse has to be later than the last, except a pulse on a tooth's tick"
+    expect run_command("program bad --wheel 6-1") == CommandResult {
+      exit_code: 1,
+      stdout: trace.heading + "           0        -      -  ch0 served, delay 0\n",
+      stderr: "sparks: bad, line 3: {message}\n",
+    }
+  })
+}
+
+test "the run ends at the last pulse, unless --until is earlier" with scenarios {
+  with_tool(() => {
+    write_file("drive", "100\n200\n400\n500\n560 cam\n")
+    expect run_command("pulse drive --wheel 6-1").stdout == until_the_pulse + """
+               560        0   96.0  cam found
+               560        0   96.0  end
+
+      """
+    expect run_command("pulse drive --wheel 6-1 --until 559").stdout
+      == until_the_pulse + "         559        0   95.4  end\n"
+  })
+}
+
+test "a bad line doesn't cut off the lines of the last tooth or pulse" with scenarios {
+  with_tool(() => {
+    good = steady_teeth(21000)
+      .map(tick => if tick == 5000 { "5000\n5000 cam\n" } else { "{tick}\n" })
+      .join("")
+    missed = "       21000        3    0.0  cam missed, still counting revolutions\n"
+    expect run_command("pulse --wheel 6-1", input: good + "soon\n").stdout.ends_with(missed)
+    expect run_command("pulse --wheel 6-1", input: good + "21500 cam\nsoon\n").stdout
+      .ends_with(missed + "       21500        3   30.0  cam lost\n")
+  })
+}

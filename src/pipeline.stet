@@ -1,6 +1,6 @@
 // Runs a drive in stages, each on its own core:
 //
-//   1. the reader parses teeth, and works out the crankshaft's motion
+//   1. the reader parses teeth and cam pulses, and works out the crankshaft's motion
 //   2. the machine runs the program through that motion
 //   3. two printers take turns, so that one makes text while the other writes
 //
@@ -21,7 +21,8 @@ import ./trace
 import ./units { Tick, max_tick }
 import ./wheel { Wheel }
 
-// There's no path for standard input. Without `until`, the run ends at the last tooth.
+// There's no path for standard input. Without `until`, the run ends at the last tooth or
+// pulse.
 pub data Drive {
   wheel: Wheel,
   routines: List<Routine>,
@@ -40,7 +41,7 @@ const printers = 2
 pub data BadTooth { file: Text, line: BadLine }
 
 type ReadFailure = bad_tooth(BadTooth) | unreadable(io.Error)
-type News = motion(Motion) | end(last_tick: Tick)
+type News = motion(Motion, pulses: List<Tick>) | end(last_tick: Tick)
 data Batch { number: Size, entries: List<Entry> }
 
 // A stage has failed, so the others have been canceled.
@@ -143,20 +144,30 @@ fn read_drive(drive: Drive) {
   reader = io.reader_or_stdin(drive.teeth)
   print(trace.heading)
   var crank = Crank(drive.wheel)
-  last_tooth = read_teeth(reader, drive.until else max_tick, ticks => {
+  last_arrival = read_teeth(reader, drive.until else max_tick, (ticks, pulses) => {
+    var rest = pulses
     for some_ticks in ticks.chunks(drive.sizes.teeth) {
-      var motion = receive(spare_motions) else panic("it's never closed")
-      crank.add_teeth(some_ticks, edit motion)
-      send(motions, :motion(motion))
+      count = rest.partition_point(pulse => pulse < some_ticks[some_ticks.size - 1])
+      send_motion(edit crank, some_ticks, rest[..count])
+      rest = rest[count..]
     }
+
+    if not rest.is_empty() { send_motion(edit crank, [], rest) }
   })
 
-  send(motions, :end(drive.until else last_tooth else 0))
+  send(motions, :end(drive.until else last_arrival else 0))
 }
 
-// Calls `visit` with the teeth up to `until` as they're read, and returns the last of them.
-fn read_teeth<E>(take reader: io.Reader, until: Tick, visit: fn([Tick]) fails E) -> Tick? {
-  var parser = Parser(until), ticks = List<Tick>(), is_open = true
+fn send_motion(edit shaft: Crank, ticks: [Tick], pulses: [Tick]) {
+  var motion = receive(spare_motions) else panic("it's never closed")
+  shaft.add_teeth(ticks, edit motion)
+  send(motions, :motion(motion, pulses))
+}
+
+// Calls `visit` with the teeth and the pulses up to `until` as they're read, and returns the last
+// of either.
+fn read_teeth<E>(take reader: io.Reader, until: Tick, visit: fn([Tick], [Tick]) fails E) -> Tick? {
+  var parser = Parser(until), ticks = List<Tick>(), pulses = List<Tick>(), is_open = true
   while is_open and not parser.is_past_the_end {
     unfinished = reader.buffered().size
     is_open = reader.fill(unfinished + 1) > unfinished
@@ -168,16 +179,17 @@ fn read_teeth<E>(take reader: io.Reader, until: Tick, visit: fn([Tick]) fails E)
     }
 
     ticks.clear()
-    parser.parse(text[..whole], edit ticks) catch line {
-      visit(ticks)
+    pulses.clear()
+    parser.parse(text[..whole], edit ticks, edit pulses) catch line {
+      visit(ticks, pulses)
       fail BadTooth { file: reader.name, line }
     }
 
-    visit(ticks)
+    visit(ticks, pulses)
     reader.skip(whole)
   }
 
-  parser.last_tooth
+  parser.last?.tick
 }
 
 fn run_machine(drive: Drive) {
@@ -196,8 +208,8 @@ fn run_machine(drive: Drive) {
     }
 
     match take news {
-      :motion(motion) => {
-        machine.follow(motion, [], edit entries, (edit full) => hand_over(edit full, edit sent))
+      :motion(motion, pulses) => {
+        machine.follow(motion, pulses, edit entries, (edit full) => hand_over(edit full, edit sent))
         send(spare_motions, motion)
       }
       :end(last_tick) => {

@@ -29,17 +29,20 @@ fn tiny_batches() -> u8 {
 }
 
 // Returns the trace of the ticks before `end`.
-fn trace_before(teeth: [Tick], end: Int) -> Text {
-  all = model.run(six_less_one, two_channels, teeth, teeth.last() else 0)
+fn trace_before(teeth: [Tick], end: Int, pulses: [Tick] = []) -> Text {
+  all = model.run(six_less_one, two_channels, teeth, (teeth + pulses).max() else 0, pulses)
   trace.heading + all.filter(event => event.tick < end).map(event => events.line(event)).join("")
 }
 
 test "the trace is whole and in order, however the stages are timed" (seed: u64) with scenarios {
   var rng = random.new(seed)
   teeth = drives.random_teeth(edit rng, six_less_one, noise: 40)
-  input = teeth.map(tick => "{tick}\n").join("")
+  pulses = drives.random_pulses(edit rng, six_less_one, teeth)
+  lines = teeth.map(tick => (tick, "{tick}\n")) + pulses.map(tick => (tick, "{tick} cam\n"))
+  input = lines.sorted_by(line => line.0).map(line => line.1).join("")
+  expected = trace_before(teeth, max_tick, pulses)
   scenarios.run(tiny_batches, autostart: false, () => simulate(only: [], () => {
-    expect run_command("", input: input) == CommandResult { stdout: trace_before(teeth, max_tick) }
+    expect run_command("", input: input) == CommandResult { stdout: expected }
   }))
 }
 

@@ -1,23 +1,24 @@
-// Parses the arrival times of teeth, many lines at a time.
+// Parses the arrival times of teeth and cam pulses, many lines at a time.
 must not panic
 
-import ./input { BadLine }
+import ./input { Arrival, BadLine }
 import ./units { Tick }
 
 pub type Parser {
   until: Tick,
   lines_read: Size = 0,
-  pub readonly last_tooth: Tick? = none,
+  pub readonly last: Arrival? = none,
 
-  // Whether it has come to a tooth after `until`. No later line is looked at.
+  // Whether it has come to a tooth or a pulse after `until`. No later line is looked at.
   pub readonly is_past_the_end: Bool = false,
 }
 
 pub fn Parser.new(until: Tick) -> Parser { Parser { until } }
 
-// Adds the teeth in `text` to `teeth`, up to any bad line. The text has to be whole lines, though
-// the input's last line needs no ending.
-pub fn Parser.parse(edit self, text: [u8], edit teeth: List<Tick>) fails BadLine {
+// Adds what's in `text` to `teeth` and `pulses`, up to any bad line. The text has to be whole
+// lines, though the input's last line needs no ending.
+pub fn Parser.parse(edit self, text: [u8], edit teeth: List<Tick>, edit pulses: List<Tick>)
+    fails BadLine {
   require @lines_read + text.size <= 1 << 56
 
   var rest = if @lines_read == 0 { input.without_byte_order_mark(text) } else { text }
@@ -25,21 +26,27 @@ pub fn Parser.parse(edit self, text: [u8], edit teeth: List<Tick>) fails BadLine
     (line, after) = rest.cut('\n')
     rest = after else []
     @lines_read += 1
-    tooth = input.parse_tooth(line, @last_tooth) catch problem {
+    arrival = input.parse_arrival(line, @last) catch problem {
       fail BadLine { number: @lines_read, problem }
     }
 
-    tick = tooth else continue
+    Arrival { tick, is_pulse } = arrival else continue
     if tick > @until {
       @is_past_the_end = true
       return
+    }
+
+    if is_pulse {
+      pulses.push(tick)
+      @last = arrival
+      continue
     }
 
     teeth.push(tick)
     count = teeth.size
     if Shape.of(line) is some(shape) { rest = shape.parse_run(rest, tick, @until, edit teeth) }
     @lines_read += teeth.size - count
-    @last_tooth = teeth.last()
+    @last = Arrival { tick: teeth[teeth.size - 1] }
   }
 }
 
@@ -83,7 +90,7 @@ fn Shape.parse_run(self, text: [u8], previous: Tick, until: Tick, edit teeth: Li
 
   claim 0 <= teeth.size - old teeth.size <= text.size - result.size
 
-  // Each tooth is later than the one before, as it is from `input.parse_tooth`.
+  // Each tooth is later than the one before, as it is from `input.parse_arrival`.
   claim every index in old teeth.size..teeth.size { teeth[index - 1] < teeth[index] <= until }
 
   leading_mask = low_bytes(@leading_size)
