@@ -15,11 +15,14 @@ pub data Linear { scale: i32 = 1, offset: i32 = 0 }
 // What the block's last instruction does, apart from arithmetic.
 pub type Ending = at_angle | after_ticks | pin | jump_if_below | halt | go_on
 
-// A block starts from A or the rpm, applies `before`, divides, and applies `after`.
+// The number that a block starts from. The phase reads as 1 if it's known, and else as 0.
+pub type Source = a | rpm | phase
+
+// A block starts from its source, applies `before`, divides, and applies `after`.
 pub data Block {
   changes_a: Bool = false,
-  reads_rpm: Bool = false,
-  rpm_delay: u32 = 0,  // The rpm is read this many ticks after the block begins.
+  source: Source = :a,
+  read_delay: u32 = 0,  // The rpm or the phase is read this many ticks after the block begins.
   before: Linear = Linear {},
   divisor: Divisor = Divisor(1),
   after: Linear = Linear {},
@@ -36,8 +39,8 @@ pub data Block {
 pub fn Block.of(code: [Instruction], start: Address, limit: Int) -> Block {
   require 1 <= limit <= instructions_per_service
 
-  claim 1 <= result.instructions <= limit and result.rpm_delay < result.ticks
-  claim if limit == 1 { result.rpm_delay == 0 and result.last_read() == 0 }
+  claim 1 <= result.instructions <= limit and result.read_delay < result.ticks
+  claim if limit == 1 { result.read_delay == 0 and result.last_read() == 0 }
 
   var block = Block { next: start }
   while block.ending == :go_on and block.instructions < limit {
@@ -55,10 +58,10 @@ pub fn Block.of(code: [Instruction], start: Address, limit: Int) -> Block {
   block
 }
 
-// The block last looks at the crankshaft this many ticks after it begins. Arming a match by angle
+// The block last looks at the engine this many ticks after it begins. Arming a match by angle
 // does, to see how late that is.
 pub inline fn Block.last_read(self) -> Int {
-  if @ending == :at_angle { Int(@ticks) - 1 } else { @rpm_delay }
+  if @ending == :at_angle { Int(@ticks) - 1 } else { @read_delay }
 }
 
 // Returns the block as it is when its channel's code begins at `base`.
@@ -77,8 +80,9 @@ fn Block.append(edit self, instruction: Instruction) {
     :at_angle_in_a(action) => @end_with(:at_angle, action, none)
     :after_ticks(action, ticks) => @end_with(:after_ticks, action, i32(ticks))
     :after_ticks_in_a(action) => @end_with(:after_ticks, action, none)
-    :load(number) => @start_over(reads_rpm: false, before: Linear { scale: 0, offset: number })
-    :load_rpm => @start_over(reads_rpm: true, before: Linear {})
+    :load(number) => @start_over(:a, Linear { scale: 0, offset: number })
+    :load_rpm => @start_over(:rpm, Linear {})
+    :load_phase => @start_over(:phase, Linear {})
     :add(number) => last.offset = last.offset +% i32(number)
     :multiply(number) => last = Linear {
       scale: last.scale *% i32(number),
@@ -92,7 +96,7 @@ fn Block.append(edit self, instruction: Instruction) {
     }
   }
 
-  @changes_a = @reads_rpm or @before != Linear {} or @divisor.number > 1
+  @changes_a = @source != :a or @before != Linear {} or @divisor.number > 1
   @instructions += 1
   @ticks += if instruction is :busy(ticks) { ticks } else { 1 }
 }
@@ -102,14 +106,20 @@ fn Block.end_with(edit self, ending: Ending, action: Action, operand: i32?) {
 }
 
 // A load makes the arithmetic so far pointless.
-fn Block.start_over(edit self, reads_rpm: Bool, before: Linear) {
-  (@reads_rpm, @rpm_delay) = (reads_rpm, if reads_rpm { @ticks } else { 0 })
+fn Block.start_over(edit self, source: Source, before: Linear) {
+  (@source, @read_delay) = (source, if source == :a { 0 } else { @ticks })
   (@before, @divisor, @after) = (before, Divisor(1), Linear {})
 }
 
 pub inline fn Linear.at(self, number: Int) -> i32 { i32.wrap(number) *% @scale +% @offset }
 
 // Returns the new A.
-pub inline fn Block.compute(self, a: i32, rpm: i32) -> i32 {
-  @after.at(@divisor.divide(@before.at(if @reads_rpm { rpm } else { a })))
+pub inline fn Block.compute(self, a: i32, rpm: i32, is_phase_known: Bool) -> i32 {
+  start = match @source {
+    :a => a
+    :rpm => rpm
+    :phase => i32(is_phase_known)
+  }
+
+  @after.at(@divisor.divide(@before.at(start)))
 }

@@ -1,5 +1,6 @@
 // A channel: its place in its code, a register, a pin, and a comparator that switches the pin.
 import ./block { Address, Block }
+import ./cam { Cam }
 import ./position { Position }
 import ./program { Action }
 import ./ramp { Ramp }
@@ -87,12 +88,12 @@ pub inline fn Channel.fire(edit self, now: Instant) -> Int {
   }
 }
 
-// Runs a block up to its ending, and returns the ending's operand. `rpm` is what the block reads.
-pub inline fn Channel.compute(edit self, block: Block, rpm: i32) -> i32 {
+// Runs a block up to its ending, and returns the ending's operand. It may read `rpm` or `cam`.
+pub inline fn Channel.compute(edit self, block: Block, rpm: i32, cam: Cam) -> i32 {
   claim @has_match_of(old self)
 
   @next = block.next
-  a = if block.changes_a { block.compute(@a, rpm) } else { @a }
+  a = if block.changes_a { block.compute(@a, rpm, cam.is_known()) } else { @a }
   @a = a
   block.operand else a
 }
@@ -146,13 +147,13 @@ pub inline fn Channel.arm_after(edit self, action: Action, ticks: i32) -> DueTic
 }
 
 // Runs a whole block, and returns the revolutions that its match skips.
-pub inline fn Channel.execute(edit self, block: Block, rpm: i32, estimate: Int) -> Int {
+pub inline fn Channel.execute(edit self, block: Block, rpm: i32, cam: Cam, estimate: Int) -> Int {
   require @comparator == :disarmed
   proved require not @is_armed()
 
   claim @is_armed() == (block.ending is :at_angle | :after_ticks)
 
-  operand = @compute(block, rpm)
+  operand = @compute(block, rpm, cam)
   match block.ending {
     :at_angle => return @arm_skipping(block.action, operand, estimate)
     :after_ticks => _ = @arm_after(block.action, operand)

@@ -12,7 +12,7 @@ fn Rig.serve(edit self) -> Int {
   var ticks = 0
   loop {
     block = Block.of(@code, @channel.next, 64)
-    _ = @channel.execute(block, 3000, estimate: @channel.mark_angle)
+    _ = @channel.execute(block, 3000, Cam(), estimate: @channel.mark_angle)
     ticks += block.ticks
     if block.ending == :halt or @channel.comparator != :disarmed { return ticks }
   }

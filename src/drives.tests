@@ -74,6 +74,21 @@ pub fn random_coils(edit rng: Rng) -> List<Routine> {
   })
 }
 
+// Returns the routines with about half of their readings changed to those of the phase.
+pub fn with_cam_instructions(edit rng: Rng, take routines: List<Routine>) -> List<Routine> {
+  for edit routine in routines {
+    for edit instruction in routine.code {
+      if rng.below(2) == 0 { continue }
+      instruction = match instruction {
+        :load_rpm | :load(_) => :load_phase
+        else => instruction
+      }
+    }
+  }
+
+  routines
+}
+
 // Returns a chore that now and then keeps the unit for up to `longest` ticks.
 pub fn random_chore(edit rng: Rng, longest: Int) -> Routine {
   busy = 1 + rng.below(longest)
@@ -131,6 +146,7 @@ pub fn random_arithmetic(edit rng: Rng) -> List<Instruction> {
       3 => :jump(u8(rng.below(size)))
       4 | 5 => :divide(u16(1 + rng.below(9)))
       6..=10 => :add(number)
+      11 => :load_phase
       else => :multiply(number)
     }
   })

@@ -31,8 +31,8 @@ import ./wheel { Wheel }
 // The two blocks that begin at an instruction. The single one is for when the longest would outlast
 // the channel's turn, would look past the end of the stretch, or might skip a revolution.
 type Blocks { longest: Block, single: Block }
-  claim @longest.rpm_delay < @longest.ticks and @single.ticks >= 1
-  claim @single.rpm_delay == 0 and @single.last_read() == 0
+  claim @longest.read_delay < @longest.ticks and @single.ticks >= 1
+  claim @single.read_delay == 0 and @single.last_read() == 0
   claim 1 <= @longest.instructions <= instructions_per_service and @single.instructions == 1
 
 pub type Machine {
@@ -449,7 +449,7 @@ inline fn Machine.serve_lone_match(
   proved require tick == @clock and stretch.is_on(ramp, tick) and not @is_searching
   proved require @is_first_due_on(number, stretch, tick)
   proved require every other: ChannelNumber { other == number or not @is_due(other, stretch, tick) }
-  proved require block.rpm_delay < block.ticks and block.ending is :at_angle | :after_ticks
+  proved require block.read_delay < block.ticks and block.ending is :at_angle | :after_ticks
 
   // No tooth arrives before the block's last reading, and it has no revolution to skip.
   proved require stretch.has(tick + block.last_read())
@@ -478,7 +478,7 @@ inline fn Machine.serve_lone_match(
   @arbiter.serve_at_once(number, tick)
   @occupy_unit(block, stretch, tick)
   edit channel = @channels[number]
-  operand = channel.compute(block, stretch.ramps[ramp].rpm)
+  operand = channel.compute(block, stretch.ramps[ramp].rpm, @cam)
   due = if block.ending == :at_angle {
     stretch.first_tick_at(channel.arm_at_angle(block.action, operand))
   } else {
@@ -560,7 +560,8 @@ inline fn Machine.run_block(
   @occupy_unit(block, stretch, now.tick)
   edit channel = @channels[owner]
   was_high = channel.is_high
-  skipped = channel.execute(block, stretch.rpm_at(ramp, now.tick + block.rpm_delay), now.angle)
+  rpm = stretch.rpm_at(ramp, now.tick + block.read_delay)
+  skipped = channel.execute(block, rpm, @cam, now.angle)
   if block.ending is :at_angle | :after_ticks | :halt {
     @instructions_left = none
     @add_to_agenda(owner, stretch, @unit_free_at)

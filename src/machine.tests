@@ -114,6 +114,21 @@ test "a channel falls behind an angle that's held, too" {
   ]
 }
 
+test "the phase is read on its own instruction's tick, after any pulse on that tick" {
+  // The reading is on tick 560, and sets a delay of 100 ticks if the phase is known.
+  code: List<Instruction> = [
+    :after_ticks(:keep, 550),
+    :busy(10),
+    :load_phase,
+    :multiply(100),
+    :after_ticks_in_a(:high),
+  ]
+  teeth = cranking + [600, 700, 800, 1000, 1100, 1200]
+  (pulse, target) = each((559, 650), (560, 650), (561, 550))
+  seen = run(six_less_one, [Routine { priority: 0, code }], teeth, 1200, pulses: [pulse])
+  expect seen.any(event => event.kind == :pin(0, true, :tick(target)))
+}
+
 test "a match at a tooth's angle waits for that tooth" {
   expect pin_changes([:at_angle(:high, 1200)], cranking, 2000) == []
   expect pin_changes([:at_angle(:high, 1200)], cranking + [1500], 2000) == [(1500, true)]
@@ -221,12 +236,7 @@ test "it agrees with the model when the cam's pulses come, fail and stray" (seed
   }
 
   pulses = drives.random_pulses(edit rng, wheel, teeth)
-  routines = if rng.below(2) == 0 {
-    drives.random_routines(edit rng)
-  } else {
-    drives.random_coils(edit rng)
-  }
-
+  routines = drives.with_cam_instructions(edit rng, any_routines(edit rng))
   last_tick = ((teeth + pulses).max() else 0) + rng.below(2) * rng.below(200)
   expected = model.run(wheel, routines, teeth, last_tick, pulses)
   expect run(wheel, routines, teeth, last_tick, pulses: pulses) == expected

@@ -203,6 +203,7 @@ fn Model.execute(edit self, index: Int) {
     :after_ticks_in_a(action) => @arm(index, action, :tick(channel.mark_tick + max(a, 0)))
     :load(number) => channel.a = number
     :load_rpm => channel.a = i32(rpm)
+    :load_phase => channel.a = if @is_first is none { 0 } else { 1 }
     :add(number) => channel.a = i32.wrap(a + number)
     :multiply(number) => channel.a = i32.wrap(a * number)
     :divide(number) => channel.a = i32(a / number)

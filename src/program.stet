@@ -33,6 +33,7 @@ pub type Instruction =
   | after_ticks_in_a(Action)
   | load(i16)
   | load_rpm
+  | load_phase
   | add(i16)
   | multiply(i16)
   | divide(Positive)
@@ -127,9 +128,10 @@ fn decode_word(opcode: u8, small: u8, number: u16) -> Instruction fails Problem 
     (0x22, 0, _) => :add(i16.wrap(number))
     (0x23, 0, _) => :multiply(i16.wrap(number))
     (0x24, 0, _) => :divide(positive(number))
+    (0x25, 0, 0) => :load_phase
     (0x30, _, 0) => :jump(small)
     (0x31, _, _) => :jump_if_below(small, i16.wrap(number))
-    (0x00..=0x02 | 0x11 | 0x13 | 0x20..=0x24 | 0x30, _, _) => fail Problem.unused_operand
+    (0x00..=0x02 | 0x11 | 0x13 | 0x20..=0x25 | 0x30, _, _) => fail Problem.unused_operand
     else => fail Problem.bad_opcode
   }
 }

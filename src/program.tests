@@ -21,6 +21,7 @@ test "every instruction is decoded" {
     (0x22_00_ffff, :add(-1)),
     (0x23_00_fffe, :multiply(-2)),
     (0x24_00_ffff, :divide(65535)),
+    (0x25_00_0000, :load_phase),
     (0x30_0d_0000, :jump(13)),
     (0x31_02_fc18, :jump_if_below(2, -1000)),
   ]
@@ -44,6 +45,7 @@ test "a bad word is refused, with its offset" {
     (0x01_00_0000, :zero_operand),
     (0x24_00_0000, :zero_operand),
     (0x00_01_0000, :unused_operand),
+    (0x25_00_0001, :unused_operand),
     (0x30_00_0001, :unused_operand),
     (0xc0_00_0001, :unused_operand),
     (0x30_01_0000, :bad_jump),
