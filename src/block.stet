@@ -27,6 +27,7 @@ pub data Block {
   divisor: Divisor = Divisor(1),
   after: Linear = Linear {},
   ending: Ending = :go_on,
+  is_by_cycle: Bool = false,  // The ending's angle is a cycle angle.
   action: Action = :keep,
   operand: i32? = none,  // This is the ending's angle, delay or limit, unless that's in A.
   branch: Address = 0,
@@ -77,7 +78,8 @@ fn Block.append(edit self, instruction: Instruction) {
     :busy(_) => {}
     :pin(action) => (@ending, @action) = (:pin, action)
     :at_angle(action, bearing) => @end_with(:at_angle, action, i32(bearing))
-    :at_angle_in_a(action) => @end_with(:at_angle, action, none)
+    :at_cycle_angle(action, angle) => @end_with(:at_angle, action, i32(angle))
+    :at_angle_in_a(action) | :at_cycle_angle_in_a(action) => @end_with(:at_angle, action, none)
     :after_ticks(action, ticks) => @end_with(:after_ticks, action, i32(ticks))
     :after_ticks_in_a(action) => @end_with(:after_ticks, action, none)
     :load(number) => @start_over(:a, Linear { scale: 0, offset: number })
@@ -96,6 +98,7 @@ fn Block.append(edit self, instruction: Instruction) {
     }
   }
 
+  @is_by_cycle = instruction is :at_cycle_angle(_, _) | :at_cycle_angle_in_a(_)
   @changes_a = @source != :a or @before != Linear {} or @divisor.number > 1
   @instructions += 1
   @ticks += if instruction is :busy(ticks) { ticks } else { 1 }

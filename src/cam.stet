@@ -1,6 +1,7 @@
 // Works out the phase, which is whether a revolution is the first or the second of the four-stroke
 // cycle, from the cam's pulses. It reads the angle, and has no way to change it.
-import ./units { Revolution }
+import ./position { Position }
+import ./units { CycleAngle, Revolution, full_turn }
 
 // What the cam showed. A pulse that changes nothing is just a `pulse`.
 pub type Sign = pulse | found | missed | lost
@@ -24,8 +25,26 @@ pub spec fn Cam.is_first(self, revolution: Int) -> Bool {
   @last_first is some(first) and (revolution - first) % 2 == 0
 }
 
+// Where in the cycle an angle is, if the phase is known.
+pub spec fn Cam.cycle_angle_of(self, angle: Int) -> Int {
+  angle.floor_mod(3600) + if @is_first(angle.floor_div(3600)) { 0 } else { 3600 }
+}
+
 pub spec fn Cam.has_phase_of(self, other: Cam) -> Bool {
   every revolution: Int { @is_first(revolution) == other.is_first(revolution) }
+}
+
+// Returns the first position past `from` that has the cycle angle.
+pub inline fn Cam.next_pass(self, from: Position, angle: CycleAngle) -> Position {
+  require @is_known()
+
+  claim from.angle() < result.angle() <= from.angle() + 7200
+  claim @cycle_angle_of(result.angle()) == angle
+
+  first = @last_first else panic("the phase is known")
+  pass = from.next_pass(angle % full_turn)
+  is_in_second = (pass.revolution - first) % 2 != 0
+  Position { ..pass, revolution: pass.revolution + Int(is_in_second != (angle >= full_turn)) }
 }
 
 // Takes a pulse that comes in the estimate's revolution, or with none while the angle is held.

@@ -17,3 +17,11 @@ test "a pulse is missed as each first revolution ends without one" {
   cam.miss_pulse()
   expect cam.missed_by() == 9 and cam.see_pulse(8) == :pulse and cam.missed_by() == 11
 }
+
+test "cycle angles count both ways from the revolution in which the phase was found" {
+  var cam = Cam()
+  _ = cam.see_pulse(each(1, 5, 99))
+  from = Position.of(5 * 3600 + 100)
+  expect [101, 3599, 3600, 7199, 0, 100].map(angle => cam.next_pass(from, u16(angle)).angle())
+    == [18_101, 21_599, 21_600, 25_199, 25_200, 25_300]
+}

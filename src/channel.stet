@@ -4,7 +4,7 @@ import ./cam { Cam }
 import ./position { Position }
 import ./program { Action }
 import ./ramp { Ramp }
-import ./units { Angle, DueTick, Tick, full_turn }
+import ./units { Angle, CycleAngle, DueTick, Tick, full_cycle, full_turn }
 
 pub data Instant { tick: Tick, angle: Int }
 
@@ -28,6 +28,9 @@ pub type Channel {
   // where it really happened.
   pub readonly mark_tick: DueTick = 0,
   pub readonly mark_angle: Angle,
+
+  // What a cycle match was armed for. The phase may change before it fires, but this doesn't.
+  pub readonly cycle_angle: CycleAngle? = none,
 }
   // Only firing disarms a match, and nothing else changes it or its pin.
   claim every method except [fire] {
@@ -39,6 +42,7 @@ pub spec fn Channel.is_armed(self) -> Bool { @comparator != :disarmed }
 spec fn Channel.has_match_of(self, other: Channel) -> Bool {
   (@comparator, @action, @is_high) == (other.comparator, other.action, other.is_high)
     and (@mark_tick, @mark_angle) == (other.mark_tick, other.mark_angle)
+    and @cycle_angle == other.cycle_angle
 }
 
 pub fn Channel.new(start: Address, start_angle: Angle) -> Channel {
@@ -103,32 +107,68 @@ pub inline fn Channel.may_fall_behind(self, estimate: Int) -> Bool {
   estimate > @mark_angle + full_turn
 }
 
-// The angle is taken within a revolution. Returns the target.
-pub inline fn Channel.arm_at_angle(edit self, action: Action, angle: i32) -> Position {
+// Arms the match that a block ends with, and returns its target. The angle is taken within a cycle
+// if the block asks for that and the phase is known, and else within a revolution.
+pub inline fn Channel.arm_at_angle(edit self, block: Block, angle: i32, cam: Cam) -> Position {
   require @comparator == :disarmed
   proved require not @is_armed()
 
   // The target is the next time that the crankshaft comes to the angle, from the last match.
-  claim @comparator == :at_angle and @action == action and @mark_angle == result.angle()
-  claim old @mark_angle < @mark_angle <= old @mark_angle + 3600
-  claim (@mark_angle - angle) % 3600 == 0
+  claim @is_armed_for(block, angle, cam) and @mark_angle == result.angle()
+  claim old @mark_angle < @mark_angle <= old @mark_angle + 3600 * @period()
 
-  target = Position.of(@mark_angle).next_pass((Int(angle) + many_turns) % full_turn)
-  (@comparator, @action, @mark_angle) = (:at_angle, action, target.angle())
+  from = Position.of(@mark_angle)
+  target = if block.is_by_cycle and cam.is_known() {
+    cycle_angle = u16((Int(angle) + many_cycles) % full_cycle)
+    @cycle_angle = cycle_angle
+    cam.next_pass(from, cycle_angle)
+  } else {
+    @cycle_angle = none
+    from.next_pass((Int(angle) + many_cycles) % full_turn)
+  }
+
+  (@comparator, @action, @mark_angle) = (:at_angle, block.action, target.angle())
   target
 }
 
-// Does the same, but skips the whole revolutions that the estimate is past the target by. Returns
-// how many.
-inline fn Channel.arm_skipping(edit self, action: Action, angle: i32, estimate: Int) -> Int {
+spec fn Channel.is_armed_for(self, block: Block, angle: Int, cam: Cam) -> Bool {
+  @comparator == :at_angle
+    and @action == block.action
+    and if block.is_by_cycle and cam.is_known() {
+      @cycle_angle is some(wanted)
+        and wanted == angle.floor_mod(7200)
+        and cam.cycle_angle_of(@mark_angle) == wanted
+    } else {
+      @cycle_angle is none and (@mark_angle - angle) % 3600 == 0
+    }
+}
+
+// The revolutions from one pass of the armed angle to the next.
+pub spec fn Channel.period(self) -> Int {
+  if @cycle_angle is none { 1 } else { 2 }
+}
+
+// Does what `arm_at_angle` does, but moves the target on by whole passes until it's less than a
+// revolution behind the estimate. Returns how many revolutions that skips.
+inline fn Channel.arm_skipping(
+  edit self,
+  block: Block,
+  angle: i32,
+  cam: Cam,
+  estimate: Int,
+) -> Int {
   proved require not @is_armed()
 
-  claim @comparator == :at_angle and @action == action and (@mark_angle - angle) % 3600 == 0
-  claim old @mark_angle < @mark_angle - 3600 * result <= old @mark_angle + 3600
-  claim estimate - @mark_angle < 3600 and (result == 0 or (result > 0 and @mark_angle <= estimate))
+  claim @is_armed_for(block, angle, cam)
+    and result >= 0
+    and (@cycle_angle is none or result % 2 == 0)
+  claim old @mark_angle < @mark_angle - 3600 * result <= old @mark_angle + 3600 * @period()
+  claim estimate - @mark_angle < 3600
+  claim if result > 0 { estimate - (@mark_angle - 3600 * @period()) >= 3600 }
 
-  target = @arm_at_angle(action, angle)
-  skipped = max(estimate - target.angle(), 0) / full_turn
+  target = @arm_at_angle(block, angle, cam)
+  behind = max(estimate - target.angle(), 0) / full_turn
+  skipped = if @cycle_angle is none { behind } else { behind.round_up(2) }
   @mark_angle += skipped * full_turn
   skipped
 }
@@ -155,7 +195,7 @@ pub inline fn Channel.execute(edit self, block: Block, rpm: i32, cam: Cam, estim
 
   operand = @compute(block, rpm, cam)
   match block.ending {
-    :at_angle => return @arm_skipping(block.action, operand, estimate)
+    :at_angle => return @arm_skipping(block, operand, cam, estimate)
     :after_ticks => _ = @arm_after(block.action, operand)
     :pin => @is_high = level_after(block.action, @is_high)
     :jump_if_below => if @a < operand { @next = block.branch }
@@ -165,8 +205,8 @@ pub inline fn Channel.execute(edit self, block: Block, rpm: i32, cam: Cam, estim
   0
 }
 
-// Adding these whole revolutions to any i32 makes it positive.
-const many_turns = full_turn << 20
+// Adding these whole cycles to any i32 makes it positive.
+const many_cycles = full_cycle << 19
 
 // The table has two bits for each action: the level that it leaves a low pin at, and a high one.
 inline fn level_after(action: Action, is_high: Bool) -> Bool {

@@ -74,13 +74,15 @@ pub fn random_coils(edit rng: Rng) -> List<Routine> {
   })
 }
 
-// Returns the routines with about half of their readings changed to those of the phase.
+// Returns the routines with about half of their loads and matches by angle changed to the cam's.
 pub fn with_cam_instructions(edit rng: Rng, take routines: List<Routine>) -> List<Routine> {
   for edit routine in routines {
     for edit instruction in routine.code {
       if rng.below(2) == 0 { continue }
       instruction = match instruction {
         :load_rpm | :load(_) => :load_phase
+        :at_angle(action, bearing) => :at_cycle_angle(action, u16(bearing + 3600 * rng.below(2)))
+        :at_angle_in_a(action) => :at_cycle_angle_in_a(action)
         else => instruction
       }
     }

@@ -1,6 +1,6 @@
 // What the machine reports as it runs. A long drive has millions of entries, so each is small and
 // flat, and a pin's change shares one with the service that nearly always follows at once.
-import ./units { Tick }
+import ./units { CycleAngle, Tick }
 
 // Stands for the angle while the processor is searching for the gap.
 pub const no_angle = -1
@@ -10,9 +10,10 @@ pub data Entry {
   angle: Int,
   kind: Kind,
   channel: u8 = 0,
-  number: Int = 0,              // This is a match's target, a delay, or the revolutions skipped.
-  is_high: Bool = false,        // This is the pin's new level.
+  number: Int = 0,  // This is a match's target, a delay, or the revolutions skipped.
+  is_high: Bool = false,  // This is the pin's new level.
   is_served_now: Bool = false,  // The channel whose match fired is served, with no delay.
+  cycle_angle: CycleAngle? = none,  // A `pin_at_angle` has this if a cycle match caused it.
 }
 
 pub type Kind =

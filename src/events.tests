@@ -7,7 +7,7 @@ import ./units { Tick }
 // There's no angle while the processor is searching for the gap.
 pub data Event { tick: Tick, angle: Int?, kind: Kind }
 
-pub type Target = angle(Int) | tick(Int)
+pub type Target = angle(Int) | cycle_angle(target: Int, in_cycle: Int) | tick(Int)
 
 pub type Kind =
   | pin(channel: Int, is_high: Bool, cause: Target?)  // There's no cause if an instruction set it.
@@ -33,7 +33,10 @@ pub fn of(entries: [Entry]) -> List<Event> {
 
 fn kind_of(entry: Entry) -> Kind {
   match entry.kind {
-    :pin_at_angle => :pin(entry.channel, entry.is_high, :angle(entry.number))
+    :pin_at_angle => match entry.cycle_angle {
+      none => :pin(entry.channel, entry.is_high, :angle(entry.number))
+      some(angle) => :pin(entry.channel, entry.is_high, :cycle_angle(entry.number, angle))
+    }
     :pin_at_tick => :pin(entry.channel, entry.is_high, :tick(entry.number))
     :pin_by_instruction => :pin(entry.channel, entry.is_high, none)
     :served => :served(entry.channel, entry.number)
@@ -69,6 +72,7 @@ fn describe(kind: Kind) -> Text {
       change = "ch{channel} pin {if is_high { "high" } else { "low" }}"
       match cause {
         some(:angle(angle)) => "{change}, armed for {degrees(angle)}"
+        some(:cycle_angle(_, angle)) => "{change}, armed for {angle / 10}.{angle % 10} of 720"
         some(:tick(tick)) => "{change}, armed for tick {tick}"
         none => change
       }

@@ -459,7 +459,7 @@ inline fn Machine.serve_lone_match(
   }
 
   claim @arbiter.owner == number and @arbiter.last_served[number] == tick
-  claim @is_key_for(number, stretch, result) and @is_fresh(number, stretch)
+  claim @is_key_for(number, stretch, result) and @is_fresh(number, stretch) and @is_in_phase(number)
   claim agenda.tick_of(result) > tick and agenda.channel_of(result) == number
   claim @is_sound() and not @is_unit_wanted() and @differs_only_in(number, old self)
   claim @has_reported(stretch, tick, old entries, entries)
@@ -480,7 +480,7 @@ inline fn Machine.serve_lone_match(
   edit channel = @channels[number]
   operand = channel.compute(block, stretch.ramps[ramp].rpm, @cam)
   due = if block.ending == :at_angle {
-    stretch.first_tick_at(channel.arm_at_angle(block.action, operand))
+    stretch.first_tick_at(channel.arm_at_angle(block, operand, @cam))
   } else {
     channel.arm_after(block.action, operand)
   }
@@ -521,8 +521,8 @@ inline fn Machine.run_block(
   claim @has_reported(stretch, now.tick, old entries, entries)
 
   // No match is armed for an angle that's a revolution or more behind the estimate, and every
-  // revolution that's skipped is reported.
-  claim @is_fresh(@arbiter.owner, stretch)
+  // revolution that's skipped is reported. A cycle match is for the right revolution of the cycle.
+  claim @is_fresh(@arbiter.owner, stretch) and @is_in_phase(@arbiter.owner)
   claim @are_skips_reported(
     (old @channels)[@arbiter.owner].mark_angle,
     stretch,
@@ -638,6 +638,7 @@ inline fn Machine.fire(
       and entries.last() is some(last)
       and last.kind == (if armed.comparator == :at_angle { :pin_at_angle } else { :pin_at_tick })
       and last.number == armed_for
+      and last.cycle_angle == armed.cycle_angle
       and last.channel == number
       and last.is_high == @channels[number].is_high
       and last.is_served_now == is_served_now
@@ -656,6 +657,7 @@ inline fn Machine.fire(
       number: target,
       is_high: not was_high,
       is_served_now,
+      cycle_angle: channel.cycle_angle,
     })
   } else if is_served_now {
     entries.push(Entry { tick: now.tick, angle: shown_angle, kind: :served, channel: u8(number) })

@@ -236,8 +236,13 @@ test "it agrees with the model when the cam's pulses come, fail and stray" (seed
   }
 
   pulses = drives.random_pulses(edit rng, wheel, teeth)
-  routines = drives.with_cam_instructions(edit rng, any_routines(edit rng))
   last_tick = ((teeth + pulses).max() else 0) + rng.below(2) * rng.below(200)
+  var routines = drives.with_cam_instructions(edit rng, any_routines(edit rng))
+  routines.truncate(max_channels - 1)
+  if rng.below(2) == 0 {
+    routines.push(drives.random_chore(edit rng, 1 + last_tick / 2))
+  }
+
   expected = model.run(wheel, routines, teeth, last_tick, pulses)
   expect run(wheel, routines, teeth, last_tick, pulses: pulses) == expected
   expect run(wheel, routines, teeth, last_tick, 1 + rng.below(8), 2 + rng.below(8), pulses)

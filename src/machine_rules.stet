@@ -42,9 +42,19 @@ spec fn Machine.is_fresh(self, number: ChannelNumber, stretch: Stretch) -> Bool 
   }
 }
 
-// If the unit's owner has armed a match more than a revolution on from its last one, the
-// revolutions between are reported, last on that instruction's tick, and the estimate has reached
-// the target. No other skip is reported.
+// If a channel has a cycle match armed, its target has that cycle angle by the phase as it is now.
+spec fn Machine.is_in_phase(self, number: ChannelNumber) -> Bool {
+  channel = @channels[number]
+  if channel.comparator == :at_angle and channel.cycle_angle is some(angle) {
+    @cam.is_known() and @cam.cycle_angle_of(channel.mark_angle) == angle
+  } else {
+    true
+  }
+}
+
+// If the unit's owner has armed a match past its angle's next pass from the last one, the
+// revolutions between are reported, last on that instruction's tick, and the pass before the target
+// is a revolution or more behind the estimate. No other skip is reported.
 spec fn Machine.are_skips_reported(
   self,
   last_match: Int,
@@ -54,7 +64,8 @@ spec fn Machine.are_skips_reported(
 ) -> Bool {
   channel = @channels[@arbiter.owner]
   skipped = if channel.comparator == :at_angle {
-    (channel.mark_angle - last_match - 1) / 3600
+    ahead = channel.mark_angle - last_match - 1
+    if channel.cycle_angle is none { ahead / 3600 } else { ahead / 7200 * 2 }
   } else {
     0
   }
@@ -66,7 +77,7 @@ spec fn Machine.are_skips_reported(
         and report.channel == @arbiter.owner
         and report.number == skipped
         and report.tick == @ran_until[@arbiter.owner] - 1
-        and channel.mark_angle <= stretch.angle_at(report.tick)
+        and stretch.angle_at(report.tick) - (channel.mark_angle - 3600 * channel.period()) >= 3600
     } else {
       report.kind != :fell_behind
     }

@@ -144,7 +144,7 @@ fn Model.compare(edit self, index: Int) {
   (target, action) = @channels[index].armed else return
   angle = @angle()
   (mark_tick, mark_angle) = match target {
-    :angle(wanted) => (Int(@tick), wanted)
+    :angle(wanted) | :cycle_angle(wanted, _) => (Int(@tick), wanted)
     :tick(wanted) => (wanted, angle)
   }
 
@@ -201,6 +201,8 @@ fn Model.execute(edit self, index: Int) {
     :at_angle_in_a(action) => @arm_angle(index, action, a)
     :after_ticks(action, ticks) => @arm(index, action, :tick(channel.mark_tick + ticks))
     :after_ticks_in_a(action) => @arm(index, action, :tick(channel.mark_tick + max(a, 0)))
+    :at_cycle_angle(action, angle) => @arm_cycle_angle(index, action, angle)
+    :at_cycle_angle_in_a(action) => @arm_cycle_angle(index, action, a.floor_mod(7200))
     :load(number) => channel.a = number
     :load_rpm => channel.a = i32(rpm)
     :load_phase => channel.a = if @is_first is none { 0 } else { 1 }
@@ -219,6 +221,17 @@ fn Model.arm_angle(edit self, index: Int, action: Action, bearing: Int) {
   while @angle() >= angle + 3600 { (angle, skipped) = (angle + 3600, skipped + 1) }
   if skipped > 0 { @report(:fell_behind(index, skipped)) }
   @arm(index, action, :angle(angle))
+}
+
+fn Model.arm_cycle_angle(edit self, index: Int, action: Action, wanted: Int) {
+  is_first = @is_first else return @arm_angle(index, action, wanted % 3600)
+  cycle_start = @angle() / 3600 * 3600 - if is_first { 0 } else { 3600 }
+  var angle = @channels[index].mark_angle + 1
+  while (angle - cycle_start - wanted) % 7200 != 0 { angle += 1 }
+  var skipped = 0
+  while @angle() >= angle + 3600 { (angle, skipped) = (angle + 7200, skipped + 2) }
+  if skipped > 0 { @report(:fell_behind(index, skipped)) }
+  @arm(index, action, :cycle_angle(angle, wanted))
 }
 
 fn Model.arm(edit self, index: Int, action: Action, target: Target) {

@@ -5,7 +5,7 @@
 // processor has no faults.
 must not panic
 
-import ./units { Bearing }
+import ./units { Bearing, CycleAngle }
 
 pub const max_channels = 16
 
@@ -31,6 +31,8 @@ pub type Instruction =
   | at_angle_in_a(Action)
   | after_ticks(Action, u16)
   | after_ticks_in_a(Action)
+  | at_cycle_angle(Action, CycleAngle)
+  | at_cycle_angle_in_a(Action)
   | load(i16)
   | load_rpm
   | load_phase
@@ -51,6 +53,7 @@ pub table Problem   | message: Str {
   bad_opcode        | "there's no such opcode"
   bad_action        | "a pin's action has to be from 00 to 03"
   bad_angle         | "an angle has to be below 0E10, which is 360 degrees"
+  bad_cycle_angle   | "a cycle angle has to be below 1C20, which is 720 degrees"
   zero_operand      | "this instruction's number can't be 0"
   unused_operand    | "a byte that this word doesn't use has to be 00"
   bad_jump          | "the jump goes past the channel's last instruction"
@@ -123,6 +126,8 @@ fn decode_word(opcode: u8, small: u8, number: u16) -> Instruction fails Problem 
     (0x11, _, 0) => :at_angle_in_a(action(small))
     (0x12, _, _) => :after_ticks(action(small), number)
     (0x13, _, 0) => :after_ticks_in_a(action(small))
+    (0x14, _, _) => :at_cycle_angle(action(small), cycle_angle(number))
+    (0x15, _, 0) => :at_cycle_angle_in_a(action(small))
     (0x20, 0, _) => :load(i16.wrap(number))
     (0x21, 0, 0) => :load_rpm
     (0x22, 0, _) => :add(i16.wrap(number))
@@ -131,12 +136,16 @@ fn decode_word(opcode: u8, small: u8, number: u16) -> Instruction fails Problem 
     (0x25, 0, 0) => :load_phase
     (0x30, _, 0) => :jump(small)
     (0x31, _, _) => :jump_if_below(small, i16.wrap(number))
-    (0x00..=0x02 | 0x11 | 0x13 | 0x20..=0x25 | 0x30, _, _) => fail Problem.unused_operand
+    (0x00..=0x02 | 0x11 | 0x13 | 0x15 | 0x20..=0x25 | 0x30, _, _) => fail Problem.unused_operand
     else => fail Problem.bad_opcode
   }
 }
 
 fn action(code: u8) -> Action fails Problem { Action.all.get(code) else fail Problem.bad_action }
+
+fn cycle_angle(number: u16) -> CycleAngle fails Problem {
+  CycleAngle.of(number) else fail Problem.bad_cycle_angle
+}
 
 fn positive(number: u16) -> Positive fails Problem {
   Positive.of(number) else fail Problem.zero_operand

@@ -16,6 +16,8 @@ test "every instruction is decoded" {
     (0x11_02_0000, :at_angle_in_a(:toggle)),
     (0x12_03_ffff, :after_ticks(:keep, 65535)),
     (0x13_00_0000, :after_ticks_in_a(:low)),
+    (0x14_01_1c1f, :at_cycle_angle(:high, 7199)),
+    (0x15_02_0000, :at_cycle_angle_in_a(:toggle)),
     (0x20_00_8000, :load(-32768)),
     (0x21_00_0000, :load_rpm),
     (0x22_00_ffff, :add(-1)),
@@ -42,9 +44,12 @@ test "a bad word is refused, with its offset" {
     (0x03_00_0000, :bad_opcode),
     (0x02_04_0000, :bad_action),
     (0x10_00_0e10, :bad_angle),
+    (0x14_00_1c20, :bad_cycle_angle),
+    (0x14_04_0000, :bad_action),
     (0x01_00_0000, :zero_operand),
     (0x24_00_0000, :zero_operand),
     (0x00_01_0000, :unused_operand),
+    (0x15_00_0001, :unused_operand),
     (0x25_00_0001, :unused_operand),
     (0x30_00_0001, :unused_operand),
     (0xc0_00_0001, :unused_operand),

@@ -2,7 +2,7 @@
 // tables, in whole words. A word may spill past its piece, and the next piece then overwrites that.
 import ./entry { Entry, Kind, no_angle }
 import ./program { max_channels }
-import ./units { Bearing, full_turn }
+import ./units { Bearing, CycleAngle, full_cycle, full_turn }
 
 pub const heading = "        tick      rev  angle  event\n"
 
@@ -38,7 +38,10 @@ inline fn write_entry(edit line: [u8], entry: Entry, edit shared: Shared) -> Siz
 
   at = write_phrase(edit line, columns, entry.kind, entry.is_high, entry.channel)
   end: Offset = match entry.kind {
-    :pin_at_angle => write_bearing(edit line, at, Int(u64(entry.number) % full_turn))
+    :pin_at_angle => match entry.cycle_angle {
+      none => write_bearing(edit line, at, Int(u64(entry.number) % full_turn))
+      some(angle) => write_cycle_angle(edit line, at, angle)
+    }
     :pin_at_tick => shared.write_tick(edit line, at, entry.number)
     :served | :still_waiting | :fell_behind => return write_last_number(edit line, at, entry.number)
     else => return at
@@ -150,6 +153,14 @@ inline fn write_bearing(edit line: [u8], at: Size, bearing: Bearing) -> Size {
   at + 8 - padding
 }
 
+// Ends a line with a cycle angle, as in "670.0 of 720".
+inline fn write_cycle_angle(edit line: [u8], at: Size, angle: CycleAngle) -> Size {
+  padding = 2 + Int(angle < 1000) + Int(angle < 100)
+  line.store_le64(at, degrees(angle) >> (8 * padding))
+  line[at + 7 - padding..at + 15 - padding].copy_from(" of 720\n")
+  at + 15 - padding
+}
+
 // Ends a line with a tick.
 inline fn Shared.write_tick(self, edit line: [u8], at: Size, tick: Int) -> Size {
   if not (0 <= tick - @first_tick < million) { return write_last_number(edit line, at, tick) }
@@ -192,11 +203,13 @@ const spaces: u64 = 0x2020_2020_2020_2020
 const zeros: u64 = 0x3030_3030_3030_3030
 
 const three_digits: List<u32> = List.filled_by(1000, n => "{n.zero_pad(3)} ".bytes.load_le32(0))
-const whole_degrees: List<u64> = List.filled_by(360, n => "{n}.0 ".pad_start(8).bytes.load_le64(0))
+const whole_degrees: List<u64> = List.filled_by(720, n => "{n}.0 ".pad_start(8).bytes.load_le64(0))
 
 // Returns the angle's column and the space after it, as in "  359.9 ".
-inline fn degrees(bearing: Bearing) -> u64 {
-  whole_degrees[u32(bearing) / 10] | (u64(u32(bearing) % 10) << 48)
+inline fn degrees(angle: Int) -> u64 {
+  require 0 <= angle < full_cycle
+
+  whole_degrees[u32(angle) / 10] | (u64(u32(angle) % 10) << 48)
 }
 
 const eight_digits = 100_000_000

@@ -53,6 +53,7 @@ test "entries are written as they would be the slow way" (seed: u64) {
       number: if rng.below(2) == 0 { random_number(edit rng) } else { max(tick - rng.below(3), 0) },
       is_high: rng.below(2) == 0,
       is_served_now: rng.below(2) == 0,
+      cycle_angle: if rng.below(2) == 0 { none } else { u16(rng.below(7200 >> rng.below(10))) },
     })
 
     tick = min(tick + rng.below(10.pow(rng.below(7))), max_tick)

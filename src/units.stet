@@ -20,6 +20,12 @@ pub type Revolution = Int where 0 <= it < max_tick
 // An angle within one revolution.
 pub type Bearing = Int where 0 <= it < full_turn
 
+// The four-stroke cycle takes two revolutions.
+pub const full_cycle = 2 * full_turn
+
+// An angle within one cycle.
+pub type CycleAngle = u16 where it < full_cycle
+
 // No run comes to this tick, and no match or instruction can be put off so far.
 pub const out_of_reach = 2 * max_tick
 
