@@ -377,6 +377,60 @@ test "however long a channel is kept waiting, it fires no stale sparks" (seed: u
   }
 }
 
+test "wherever the engine starts, a sound cam keeps every spark off the exhaust stroke" (
+  seed: u64,
+) {
+  var rng = random.new(seed)
+  wheel = drives.random_wheel(edit rng)
+  arrivals = drives.random_arrivals(edit rng, wheel)
+  teeth = arrivals.map(arrival => arrival.tick)
+
+  // The engine's real cycle begins with either revolution, and has a pulse in its first half.
+  (cycle_start, place) = (3600 * rng.below(2), wheel.angle_of(rng.below(wheel.teeth())))
+  pulses = arrivals
+    .filter(arrival => (arrival.angle - cycle_start).floor_mod(7200) == place)
+    .map(arrival => Tick(arrival.tick + rng.below(3)))
+  wanted = rng.below(7200)
+  coil = Routine { priority: 0, code: [:at_cycle_angle(:toggle, u16(wanted)), :jump(0)] }
+  seen = run(wheel, [coil], teeth, teeth[teeth.size - 1] + 2, 1 + rng.below(100), pulses: pulses)
+  found = seen.find_where(event => event.kind == :cam(:found)) else panic("the cam is sound")
+  expect not seen.any(event => event.kind is :cam(:missed | :lost))
+
+  // The first spark after that may have been armed before it.
+  sparks = seen[found..].filter(event => event.kind is :pin(_, _, _))[1..]
+  expect sparks.size >= 3
+  for spark in sparks {
+    :pin(_, _, some(:cycle_angle(target, _))) = spark.kind else panic("it's a wasted spark")
+    expect (target - cycle_start).floor_mod(7200) == wanted
+    behind = arrivals.find_last_where(arrival => arrival.angle <= target) else panic("it's later")
+    expect teeth[behind] <= spark.tick <= (teeth.get(behind + 1) else spark.tick)
+  }
+}
+
+test "whatever happens to the phase, a match fires once, for the target that it had" (seed: u64) {
+  var rng = random.new(seed)
+  wheel = drives.random_wheel(edit rng)
+  teeth = drives.random_teeth(edit rng, wheel, noise: 40)
+  pulses = drives.random_pulses(edit rng, wheel, teeth)
+  coil = Routine { priority: 0, code: [:at_cycle_angle(:toggle, u16(rng.below(7200))), :jump(0)] }
+  last_tick = (teeth + pulses).max() else 0
+  seen = run(wheel, [coil], teeth, last_tick, 1 + rng.below(100), pulses: pulses)
+
+  // Each match is armed within a tick of its service, so later pulses can make no difference to it.
+  for service in seen.filter(event => event.kind is :served(_, _)) {
+    earlier = pulses.filter(pulse => pulse <= service.tick + 1)
+    without = run(wheel, [coil], teeth, last_tick, pulses: earlier)
+    expect next_spark(seen, service.tick) == next_spark(without, service.tick)
+  }
+
+  expect seen.count(event => event.kind is :served(_, _))
+    == seen.count(event => event.kind is :pin(_, _, _)) + 1
+}
+
+fn next_spark(seen: [Event], after: Tick) -> Event? {
+  seen.first_where(event => event.tick > after and event.kind is :pin(_, _, _))
+}
+
 test "while a channel waits, no lesser one is served, and no equal twice" (seed: u64) {
   var rng = random.new(seed)
   wheel = drives.random_wheel(edit rng)
