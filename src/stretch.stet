@@ -82,7 +82,8 @@ pub fn Stretch.split(self, tick: Tick) -> (Stretch, Stretch) {
   claim result.1.is_part_of(self) and result.1.start == tick and result.1.end == @end
   claim result.1.is_on(0, tick)
 
-  index = @ramp_at(0, tick)
+  // Most stretches have no pulse in them, and aren't worth searching for their own end.
+  index = if tick == @end { @ramps.size - 1 } else { @ramp_at(0, tick) }
   (
     Stretch { ..self, ramps: @ramps[..index + 1], end: tick },
     Stretch { ..self, ramps: @ramps[index..], start: tick, first_tooth: @first_tooth + index },
