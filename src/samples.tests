@@ -1,4 +1,4 @@
-// These tests run examples/six_cylinders.hex, which trainees copy, through the real processor.
+// These tests run the programs in examples/, which trainees copy, through the real processor.
 import random
 import ./crank { Crank }
 import ./entry { Entry }
@@ -9,6 +9,7 @@ import ./units { Tick }
 import ./wheel { Wheel }
 
 const six_cylinders: [u8] = embed "../examples/six_cylinders.hex"
+const four_cylinders: [u8] = embed "../examples/four_cylinders.hex"
 
 // The angles at which a coil began to charge, and sparked.
 data Charge { from: Int, to: Int }
@@ -24,16 +25,19 @@ fn steady_teeth(wheel: Wheel, rpm: Int, first: Int) -> List<Tick> {
   teeth
 }
 
-// Returns the charges of each of the six coils.
-fn charges(wheel: Wheel, teeth: [Tick]) -> List<List<Charge>> {
-  var processor = Machine(wheel, program.decode(input.parse_hex(six_cylinders).bytes), 1000)
+fn run_sample(hex: [u8], wheel: Wheel, teeth: [Tick], pulses: [Tick]) -> List<Entry> {
+  var processor = Machine(wheel, program.decode(input.parse_hex(hex).bytes), 1000)
   var shaft = Crank(wheel), motion = crank.spare_motion(wheel, 0)
   var entries = List<Entry>(), flushed = List<Entry>()
   shaft.add_teeth(teeth, edit motion)
-  processor.follow(motion, [], edit entries, (edit full) => flushed.append(full.take()))
+  processor.follow(motion, pulses, edit entries, (edit full) => flushed.append(full.take()))
+  flushed + entries
+}
 
+// Returns the charges of each of the six coils.
+fn charges(wheel: Wheel, teeth: [Tick]) -> List<List<Charge>> {
   var coils = List.filled(6, List<Charge>()), since = [0; 6]
-  for change in flushed + entries {
+  for change in run_sample(six_cylinders, wheel, teeth, []) {
     if change.kind != :pin_at_angle or change.channel >= 6 { continue }
     if change.is_high {
       since[change.channel] = change.angle
@@ -54,10 +58,9 @@ test "at 3,000 rpm, each coil's first charge is less than half a revolution" {
 
 test "at any steady speed, each coil sparks on time, after at most half a revolution" (seed: u64) {
   var rng = random.new(seed)
-  (slots, missing) = [(36, 1), (60, 2), (12, 1), (6, 1)][rng.below(4)]
-  wheel = Wheel { slots, missing }
+  wheel = random_sample_wheel(edit rng)
   rpm = each(200, 7000, 200 + rng.below(6801))
-  for cylinder, coil in charges(wheel, steady_teeth(wheel, rpm, rng.below(slots))) {
+  for cylinder, coil in charges(wheel, steady_teeth(wheel, rpm, rng.below(wheel.slots))) {
     expect coil.size >= 7 and coil.all(charge => charge.to - charge.from <= 1800)
 
     // After the first, there's a spark in each revolution, within a degree of its angle.
@@ -66,5 +69,72 @@ test "at any steady speed, each coil sparks on time, after at most half a revolu
       expect (coil[index].to % 3600 - spark).abs() <= 10
       expect 1800 < coil[index].to - coil[index - 1].to < 5400
     }
+  }
+}
+
+// Returns each rise of a channel's pin, with the fall after it.
+fn highs(seen: [Entry], channel: Int) -> List<(Entry, Entry)> {
+  edges = seen.filter(edge => edge.channel == channel and edge.kind is :pin_at_angle | :pin_at_tick)
+  List.filled_by(edges.size / 2, index => (edges[2 * index], edges[2 * index + 1]))
+}
+
+fn random_sample_wheel(edit rng: random.Rng) -> Wheel {
+  (slots, missing) = [(36, 1), (60, 2), (12, 1), (6, 1)][rng.below(4)]
+  Wheel { slots, missing }
+}
+
+test "four cylinders fire 1-3-4-2 with a cam, and twice as often on half the fuel without" (
+  seed: u64,
+) {
+  var rng = random.new(seed)
+  wheel = random_sample_wheel(edit rng)
+  rpm = each(200, 7000, 200 + rng.below(6801))
+  teeth = steady_teeth(wheel, rpm, rng.below(wheel.slots))
+  has_cam = each(false, true)
+  pulses = if has_cam { teeth.chunks(2 * wheel.teeth()).map(cycle => cycle[0]) } else { [] }
+  seen = run_sample(four_cylinders, wheel, teeth, pulses)
+  found = seen.first_where(line => line.kind == :cam_found)
+  expect (found is not none) == has_cam
+
+  // The matches that were armed before the phase or the rpm was known are over by `settled`.
+  cycle_start = (found?.angle else 0) / 3600 * 3600
+  settled = cycle_start + 2 * 3600
+  (period, fuel) = if has_cam { (7200, 4000) } else { (3600, 2000) }
+  for place, cylinder in [1, 3, 4, 2] {
+    top = cycle_start + 1800 * place
+    sparks =
+      highs(seen, cylinder - 1).filter(high => high.0.angle >= settled).map(high => high.1.angle)
+    expect is_series(sparks, top - 50 - rpm / 20, period)
+    shots = highs(seen, cylinder + 3).filter(high => high.0.angle >= settled)
+    expect is_series(shots.map(shot => shot.0.angle), top + 3900, period)
+    expect shots.all(shot => shot.1.tick - shot.0.tick == fuel)
+  }
+}
+
+// Whether there's an angle within a degree of each of several passes of `wanted` in a row.
+fn is_series(angles: [Int], wanted: Int, period: Int) -> Bool {
+  for index in 1..angles.size {
+    if (angles[index] - angles[index - 1] - period).abs() > 20 { return false }
+  }
+
+  angles.size >= 2 and angles.all(angle => (angle - wanted + 10).floor_mod(period) <= 20)
+}
+
+test "as the phase is found and lost, none of the four coils charges for over 180 degrees" (
+  seed: u64,
+) {
+  var rng = random.new(seed)
+  wheel = random_sample_wheel(edit rng)
+  teeth = steady_teeth(wheel, each(200, 7000, 200 + rng.below(6801)), rng.below(wheel.slots))
+  var pulses = List.filled_by(1 + rng.below(20), _ => Tick(rng.below(teeth[teeth.size - 1])))
+  pulses.sort()
+  pulses.dedup()
+  seen = run_sample(four_cylinders, wheel, teeth, pulses)
+  for channel in 0..4 {
+    coil = highs(seen, channel)
+    expect coil.size >= 4 and coil.all(high => high.1.angle - high.0.angle <= 1800)
+
+    // No cycle goes without a spark.
+    for index in 1..coil.size { expect coil[index].1.angle - coil[index - 1].1.angle <= 7210 }
   }
 }
