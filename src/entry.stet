@@ -10,10 +10,12 @@ pub data Entry {
   angle: Int,
   kind: Kind,
   channel: u8 = 0,
-  number: Int = 0,  // This is a match's target, a delay, or the revolutions skipped.
-  is_high: Bool = false,  // This is the pin's new level.
+  number: Int = 0,              // This is a match's target, a delay, or the revolutions skipped.
+  is_high: Bool = false,        // This is the pin's new level.
   is_served_now: Bool = false,  // The channel whose match fired is served, with no delay.
-  cycle_angle: CycleAngle? = none,  // A `pin_at_angle` has this if a cycle match caused it.
+
+  // A `pin_at_angle` has this if a cycle match caused it.
+  cycle_angle: CycleAngle? = none,
 }
 
 pub type Kind =

@@ -110,8 +110,10 @@ pub fn Machine.follow<E>(
   proved require @is_ready()
 
   // Every tick before the last arrival's has been run, or was idle.
+  spec last_ramp = motion.ramps[motion.ramps.size - 1]
+  spec after_teeth = if motion.ramps.size > 1 { last_ramp.start_tick } else { old @clock }
   claim if succeeds {
-    @is_ready() and @clock >= motion.ramps[motion.ramps.size - 1].start_tick
+    @is_ready() and @clock == max(after_teeth, pulses.last() else 0)
   }
 
   claim if succeeds {
@@ -121,14 +123,14 @@ pub fn Machine.follow<E>(
   // The angles that it fires on and reports are the motion's own.
   claim never uses Machine.run_until_full except [Machine.run_with_cam]
   claim before Machine.run_with_cam(_, stretch) {
-    Stretch.between(motion) returned stretch
-      or stretch.ramps == [motion.ramps[motion.ramps.size - 1]]
+    Stretch.between(motion) returned stretch or stretch.ramps == [last_ramp]
   }
 
   var first = 0, rest = pulses
   for leg, (index, finding) in motion.findings {
     invariant first == motion.start_of(leg) and @is_searching == motion.is_held_in(leg)
     invariant @is_sound() and @clock == @last_arrival
+    invariant @clock == if leg == 0 { old @clock } else { motion.ramps[first].start_tick }
 
     stretch = Stretch.between(motion, first, index, @is_searching)
 
@@ -158,7 +160,7 @@ pub fn Machine.follow<E>(
 
   // The last tooth may show that a pulse was missed, and pulses may come after it.
   ramps = [@last_ramp]
-  end = rest.last() else @last_arrival
+  end = max(@last_arrival, pulses.last() else 0)
   @run_with_cam(Stretch(ramps, end, @wheel), rest, edit entries, flush)
 }
 
@@ -226,29 +228,55 @@ fn Machine.run_with_cam<E>(
   claim (@last_ramp, @is_searching) == old (@last_ramp, @is_searching)
 
   // A pulse never moves the estimate: every part that's run has the whole stretch's angles.
-  claim before Machine.run(_, piece) { piece.is_part_of(stretch) }
+  claim never uses Machine.run_until_full except [Machine.run_up_to]
+  claim before Machine.run_up_to(_, piece) { piece.is_part_of(stretch) }
 
   var rest = stretch.split(@last_arrival).1
   for pulse in pulses {
+    invariant @is_sound() and @clock == rest.start and rest.is_part_of(stretch)
+
     rest = @run_up_to(rest, pulse, edit entries, flush)
-    now = rest.instant(0, pulse)
-    sign = @cam.see_pulse(if @is_searching { none } else { now.angle / full_turn })
-    entries.push(@entry(now, kind_of_sign(sign)))
+    @see_pulse(stretch, rest.instant(0, pulse), edit entries)
   }
 
   @last_arrival = @run_up_to(rest, stretch.end, edit entries, flush).start
 }
 
+inline fn Machine.see_pulse(edit self, stretch: Stretch, now: Instant, edit entries: List<Entry>) {
+  // Every earlier tick has been run, and the pulse is placed by the estimate on its own.
+  proved require now.tick == @clock and now.angle == stretch.angle_at(now.tick)
+
+  sign = @cam.see_pulse(if @is_searching { none } else { now.angle / full_turn })
+  entries.push(@entry(now, kind_of_sign(sign)))
+}
+
 // Runs the ticks before `tick`, which have no pulse, and returns the rest of the stretch.
-inline fn Machine.run_up_to<E>(
+fn Machine.run_up_to<E>(
   edit self,
   stretch: Stretch,
   tick: Tick,
   edit entries: List<Entry>,
   flush: fn(edit List<Entry>) fails E,
 ) -> Stretch fails E {
+  proved require @is_sound() and @clock == stretch.start
+  proved require if @is_searching { stretch.ramps.size == 1 }
+
+  claim if succeeds {
+    @is_sound() and @clock == result.start == tick and result.end == stretch.end
+  }
+
+  claim if succeeds { result.is_part_of(stretch) and result.is_on(0, tick) }
+  claim (@last_ramp, @is_searching) == old (@last_ramp, @is_searching)
+
+  // With no pulse, the phase stays as it is.
+  claim @cam.has_phase_of(old @cam)
+  claim before Machine.run_until_full(_, piece) { piece.is_part_of(stretch) }
+
   var rest = stretch
   loop {
+    invariant @is_sound() and @clock == rest.start and rest.is_part_of(stretch)
+    invariant rest.end == stretch.end and @cam.has_phase_of(old @cam)
+
     // The estimate comes to the start of a revolution just as that one's tooth arrives.
     missed_at = match @cam.missed_by() {
       some(revolution) => max(rest.first_tick_at(Position { revolution, bearing: 0 }), rest.start)
@@ -460,6 +488,7 @@ inline fn Machine.serve_lone_match(
 
   claim @arbiter.owner == number and @arbiter.last_served[number] == tick
   claim @is_key_for(number, stretch, result) and @is_fresh(number, stretch) and @is_in_phase(number)
+  claim before Channel.arm_at_angle(_, _, _, phase) { phase == old @cam }
   claim agenda.tick_of(result) > tick and agenda.channel_of(result) == number
   claim @is_sound() and not @is_unit_wanted() and @differs_only_in(number, old self)
   claim @has_reported(stretch, tick, old entries, entries)
@@ -529,6 +558,9 @@ inline fn Machine.run_block(
     old entries,
     entries,
   )
+
+  // A match is armed by the phase as it is in this stretch, which has the arming tick.
+  claim before Channel.arm_at_angle(_, _, _, phase) { phase == old @cam }
 
   // A channel keeps the unit only for the rest of its turn, and then the arbiter gives a new one.
   spec had_left = (old @instructions_left) else 0
@@ -669,6 +701,7 @@ inline fn Machine.serve_next(edit self, stretch: Stretch, now: Instant, edit ent
   // The arbiter knows of every channel that needs the unit, including any that's due on this tick.
   proved require @is_now(stretch, now) and @is_none_due(stretch, now.tick)
   proved require @instructions_left is none and @are_waits_recorded()
+  proved require @arbiter.is_anyone_waiting()
 
   // The service is reported, with the time that the channel waited.
   claim entries.size == old entries.size + 1

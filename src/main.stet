@@ -15,8 +15,8 @@ data Options {
   program: cli.File,
   teeth: cli.File?,
   wheel: Wheel = Wheel { slots: 36, missing: 1 },  // the wheel's slots, and how many have no tooth
-  until: Tick?,  // end at this tick, and not at the last tooth or pulse
-  raw: Bool,  // PROGRAM is binary, and not hex text
+  until: Tick?,                                    // end at this tick, and not at the last arrival
+  raw: Bool,                                       // PROGRAM is binary, and not hex text
 }
 
 Options is cli.Cli {
