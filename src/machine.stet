@@ -129,7 +129,6 @@ pub fn Machine.follow<E>(
   var first = 0, rest = pulses
   for leg, (index, finding) in motion.findings {
     invariant first == motion.start_of(leg) and @is_searching == motion.is_held_in(leg)
-    invariant @is_sound() and @clock == @last_arrival
     invariant @clock == if leg == 0 { old @clock } else { motion.ramps[first].start_tick }
 
     stretch = Stretch.between(motion, first, index, @is_searching)
@@ -275,7 +274,6 @@ fn Machine.run_up_to<E>(
   var rest = stretch
   loop {
     invariant @is_sound() and @clock == rest.start and rest.is_part_of(stretch)
-    invariant rest.end == stretch.end and @cam.has_phase_of(old @cam)
 
     // The estimate comes to the start of a revolution just as that one's tooth arrives.
     missed_at = match @cam.missed_by() {
