@@ -1,9 +1,9 @@
 # sparks
 
 An emulator of an invented engine timing coprocessor, for seeing how an engine computer times its
-sparks. It takes a program's bytes and the arrival times of the teeth on a crankshaft wheel, and
-prints each pin change and service delay. It jumps over idle ticks, so a twelve-hour shift with the
-sample program takes under a second.
+sparks. It takes a program's bytes and the arrival times of the teeth on a crankshaft wheel, with
+any cam pulses, and prints each pin change and service delay. It jumps over idle ticks, so a
+twelve-hour shift with the sample program takes under a second.
 
     stet build -o tmp/sparks
     awk -v seconds=1 -f examples/drive.awk > tmp/teeth
@@ -23,16 +23,50 @@ earlier as the engine speeds up, look at just the ends of those pulses:
 
     tmp/sparks examples/engine.hex tmp/teeth | grep 'ch0 pin low'
 
+## Four cylinders, with and without the cam
+
+[examples/four_cylinders.hex](examples/four_cylinders.hex) has the coils of cylinders 1 to 4 on
+channels 0 to 3, and their injectors on channels 4 to 7. `-v cam=1` adds cam pulses to the drive.
+
+    awk -v seconds=1 -v cam=1 -f examples/drive.awk > tmp/teeth_and_cam
+    tmp/sparks examples/four_cylinders.hex tmp/teeth_and_cam | grep -E 'cam|ch[0-3] pin low'
+
+Once the matches that were armed before `cam found` have fired, the order is 1-3-4-2:
+
+          149851        1  350.8  ch0 pin low, armed for 350.8
+          167336        2   94.9  cam pulse
+          179637        2  171.0  ch2 pin low, armed for 171.0
+          207271        2  350.8  ch3 pin low, armed for 350.8
+          232960        3  170.5  ch1 pin low, armed for 170.5
+
+With no cam, the engine limps home. Cylinders 1 and 4 spark together on every revolution, as do 2
+and 3, and each injector opens on every revolution for 2,000 ticks in place of 4,000.
+
+    tmp/sparks examples/four_cylinders.hex tmp/teeth | grep 'ch[0-3] pin low'
+
+          149851        1  350.8  ch0 pin low, armed for 350.8
+          149851        1  350.8  ch3 pin low, armed for 350.8
+          179557        2  170.5  ch1 pin low, armed for 170.5
+          179557        2  170.5  ch2 pin low, armed for 170.5
+
+A sensor that dies while the engine runs is reported on each cycle, but the firing order is kept:
+
+    awk '$2 != "cam" || $1 < 100000' tmp/teeth_and_cam | tmp/sparks examples/four_cylinders.hex
+
+          208623        3    0.0  cam missed, still counting revolutions
+
 ## The command
 
     sparks PROGRAM [TEETH] [--wheel SLOTS-MISSING] [--until TICK] [--raw]
 
 - PROGRAM has the bytes in hex, or in binary with `--raw`.
-- TEETH, or else standard input, has one tooth's arrival tick on each line, each later than the
-  last. A tick is a microsecond, from 0 to 10^15. In both text files, lines end with LF or CR LF,
-  and `#` begins a comment.
+- TEETH, or else standard input, has one tooth's arrival tick on each line, or a cam pulse such as
+  `7400 cam`. Each is later than the last, but a pulse may share the tick of the tooth just before
+  it. A tick is a microsecond, from 0 to 10^15. In both text files, lines end with LF or CR LF, and
+  `#` begins a comment.
 - `--wheel 60-2` is a wheel of 60 slots, whose gap is two missing teeth. The default is 36-1.
-- The run ends at the last tooth, or at `--until`, which can be earlier, or later to show a stall.
+- The run ends at the last tooth or pulse, or at `--until`, which can be earlier, or later to show a
+  stall.
 
 It exits with 1 for a mistake in either file, and with 2 for a bad option, an unreadable file or a
 trace that can't be written.
@@ -55,6 +89,25 @@ interval, and waits a tenth of a degree short of the next tooth. An early tooth 
 If the gap isn't where the count puts it, that's reported. If that happens twice running, the angle
 is held until the gap is found again.
 
+## The phase
+
+A four-stroke cycle is two revolutions: a first, from 0 to 359.9 degrees, and a second, from 360 to
+719.9. The *phase* says which is which, and starts unknown. While it's known, revolutions are firsts
+and seconds by turns, counting either way. The trace's columns don't show it.
+
+| When | The trace says | The phase |
+|-|-|-|
+| A pulse comes while the angle is held | `cam pulse` | stays unknown |
+| Else, one comes while the phase is unknown | `cam found` | makes this revolution a first |
+| One comes in a first revolution | `cam pulse` | is kept |
+| One comes in a second | `cam lost` | is unknown |
+| A tooth ends a first revolution that had no pulse | `cam missed, still counting revolutions` | is kept |
+| The gap is lost while the phase is known | `cam lost`, after the gap's line | is unknown |
+
+One pulse is enough to set the phase, so a stray one can set a wrong phase, and cycle matches are
+then armed a revolution out. The next real pulse loses that phase, and the one after finds the right
+one. If the sensor gives no more pulses, the wrong phase lasts until the gap is lost.
+
 ## The processor
 
 There are up to 16 channels. Each has up to 256 instructions, a 32-bit register A that starts at 0
@@ -72,11 +125,14 @@ each number's high byte first. [examples/engine.hex](examples/engine.hex) is a c
 | `11 aa 0000` | The same at angle A, modulo 3600, so -50 is 355.0 degrees |
 | `12 aa nnnn` | Arm the comparator to do `aa` n ticks after the last match, and sleep until it fires |
 | `13 aa 0000` | The same after A ticks. A negative A counts as 0 |
+| `14 aa nnnn` | Like `10`, for cycle angle n, from 0 to 7199 |
+| `15 aa 0000` | The same at cycle angle A, modulo 7200 |
 | `20 00 ssss` | A = s, which is signed |
 | `21 00 0000` | A = the rpm between the last two teeth, or 0 while the angle isn't known |
 | `22 00 ssss` | A = A + s |
 | `23 00 ssss` | A = A * s |
 | `24 00 nnnn` | A = A / n, rounded toward 0. n is at least 1 |
+| `25 00 0000` | A = 1 if the phase is known, and else 0 |
 | `30 tt 0000` | Jump to the channel's instruction `tt`, counting from 0 |
 | `31 tt ssss` | Jump to `tt` if A < s |
 
@@ -94,11 +150,19 @@ by whole revolutions until it's less than 360 behind. The trace says so on that 
 fell behind, revolutions skipped 6`. The match is still late, so it fires on the next tick, and the
 next angle is measured from the moved target.
 
-On each tick, a tooth arrives if one is due, then comparators fire, and then the one execution unit
-runs an instruction. Each but `01` takes one tick. A channel waits for the unit at the start, and
-after its match fires. That wait is its *service delay*. The waiting channel of highest priority is
-served, and among equals, the one whose last turn was longest ago. It keeps the unit until it
-sleeps, halts or has run 64 instructions, after which it waits again.
+`14` and `15` are matches by angle. The phase on the tick that arms one settles its target, which it
+keeps whatever happens to the phase afterward.
+- If the phase is known, it's a *cycle match*, for that cycle angle's next pass from the last match.
+  Its pin's line ends as in `armed for 670.0 of 720`. A target that's 360 degrees or more behind
+  moves on by whole cycles until it isn't, even if that puts it ahead. The skip is still reported in
+  revolutions.
+- If it's unknown, they act and print as `10` does for the angle modulo 3600.
+
+On each tick, a tooth arrives if one is due, then any cam pulse, then comparators fire, and then the
+one execution unit runs an instruction. Each but `01` takes one tick. A channel waits for the unit
+at the start, and after its match fires. That wait is its *service delay*. The waiting channel of
+highest priority is served, and among equals, the one whose last turn was longest ago. It keeps the
+unit until it sleeps, halts or has run 64 instructions, after which it waits again.
 
 ## Speed
 
@@ -109,7 +173,9 @@ Two hours of the six-cylinder engine are 10 million teeth, and 16 million lines 
 
 On four cores that takes about 0.2 s, or 0.3 s to a file and 0.45 s into a pipe. On one core it
 takes about 0.5 s. It needs under 5 MB, however long the drive is. But a line of input is held
-whole, so a 400 MB line takes 400 MB.
+whole, so a 400 MB line takes 400 MB. A cam pulse in each cycle adds about 15% to the time, and
+under 1 MB. A sensor so noisy that it gives one with every tooth makes it about nine times as slow,
+in under 7 MB.
 
 One core reads teeth, one runs the processor, and two print (src/pipeline.stet). The processor's is
 the busiest. It works out each match's tick as the match is armed, from the teeth that have been
@@ -127,12 +193,23 @@ about a run that gets to its end: that none panics or hangs is only tested.
 - A pause is never taken for the gap, in the search or in a revolution's check.
 - Though the processor looks ahead, the angle that it reports with a pin's change or a service is
   the estimate on that tick, from the teeth that have arrived by then. That includes a stall.
+- A cam pulse never moves the estimate.
 
 "The next tooth" is the next by the processor's count. After a dropped or spurious tooth, or a
 hesitation that's taken for the gap, the count is off for up to two revolutions (NOTES.md). That the
 real gap is found is only tested, and so is that the count is otherwise the wheel's real position.
-So are how fast the estimate climbs, and the angles on the lines about the gap and the end of the
-run.
+So are how fast the estimate climbs, and the angles on the lines about the gap, the cam and the end
+of the run.
+
+**The phase** (src/cam.stet, src/channel.stet, src/machine.stet)
+- A pulse finds, keeps or loses the phase as the table above says, by the estimate on the tick that
+  the processor has come to. A missed pulse doesn't change the phase.
+- A cycle match that's armed while the phase is known is armed for the right revolution of the
+  cycle, by the phase that the processor has then. With no phase, it's armed as a plain angle is.
+
+It's only tested that every pulse is seen on its own tick, that a missed one is reported on the
+right tooth, that a lost gap loses the phase, and that `25` reads it. So it's also only tested that
+a sound sensor gives the engine's real phase.
 
 **Matches and idle ticks** (src/machine.stet, src/agenda.stet, src/channel.stet)
 - A match is armed for its angle's next pass that isn't skipped, or for its delay, measured from the
@@ -142,7 +219,7 @@ run.
 - Every armed match is on the agenda, once, for the first tick on which its target has been reached
   or passed, after the instruction that armed it. It fires on that tick, and on no other.
 - Firing sets the pin, reports any change with what it was armed for, and disarms the match. Nothing
-  else that a channel does disarms or changes a match.
+  else that a channel does disarms or changes a match, and the phase has no part in when it's due.
 - On a tick that's jumped over, no match is due, and the execution unit is busy or isn't wanted.
   That holds however many teeth are read at a time.
 
@@ -167,11 +244,13 @@ trace is what a visit to every tick would print.
 - Each batch of teeth that the processor is given takes up where the last one ended.
 - Outside the decoder and the parsers, overflow and indexes that aren't proved safe.
 
-**Only tested,** besides what's named above: decoding instructions, reading the digits of teeth,
+**Only tested,** besides what's named above: decoding instructions, reading teeth and pulses,
 working out the rpm, the hand-over between cores, and that all that's reported gets printed, and
 printed right. The processor is compared with a plain model that visits every tick, on random
 programs and rough drives, and the parser and the printer with slow versions. Random traces are also
 searched for a backward angle, an angle that reaches a tooth before it arrives, a lost, doubled or
 stale spark and unfair service. An hour's printed trace is checked against its teeth, and the cores
 are run in many simulated orders. The six-cylinder sample is run on steady drives from 200 to 7,000
-rpm, where no coil may charge for more than 180 degrees.
+rpm, where no coil may charge for more than 180 degrees. So is the four-cylinder one, as stray
+pulses find and lose the phase, and its firing order and injection times are checked with and
+without a cam.
