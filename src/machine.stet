@@ -245,6 +245,16 @@ inline fn Machine.see_pulse(edit self, stretch: Stretch, now: Instant, edit entr
   // Every earlier tick has been run, and the pulse is placed by the estimate on its own.
   proved require now.tick == @clock and now.angle == stretch.angle_at(now.tick)
 
+  // Unless the angle is held or the phase is lost, this revolution is now a first.
+  spec revolution = now.angle.floor_div(3600)
+  claim if @is_searching {
+    @cam == old @cam
+  } else if (old @cam).is_known() and not (old @cam).is_first(revolution) {
+    not @cam.is_known()
+  } else {
+    @cam.is_first(revolution)
+  }
+
   sign = @cam.see_pulse(if @is_searching { none } else { now.angle / full_turn })
   entries.push(@entry(now, kind_of_sign(sign)))
 }
