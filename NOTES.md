@@ -1,7 +1,11 @@
 # Notes
 
 ## Open questions about the spec
-There are none.
+- Is it right that the estimate waits after `--resync` takes a spurious tooth off the count? The
+  ticket has the angle go on from the corrected tooth as from any second tooth after the gap. But
+  the estimate is already past that tooth's angle, so it would run backward, against rule 1. The
+  rule is kept. The count, the rpm and the trace's line are as the ticket says, but the estimate
+  stays where it had come to until the climb from that tooth passes it, or the next tooth arrives.
 
 ## Rules that must always hold
 1. The estimated angle never runs backward.
@@ -19,12 +23,20 @@ There are none.
    cycle.
 10. A cam pulse never moves the estimated angle.
 11. An armed match keeps its target and fires exactly once, whatever happens to the phase.
+12. After a correction, teeth are counted from the gap that was seen.
+13. A correction never loses the phase.
+14. Without `--resync`, the count is never corrected, and the gap is looked for only on the tooth
+    that the count takes for the second after it.
 
 ## Other rules
 - A pin's pulse by time that ends past the channel's next angle puts that match off for a revolution
   or a cycle, with no warning. That includes one that ends there only because it was served late.
 - Every listed tooth is counted. After a dropped or a spurious one, the angle is off by the teeth
-  that were miscounted, until the gap has been missed twice running and is found again.
+  that were miscounted, until the gap has been missed twice running and is found again. With
+  `--resync`, a count that's out by one is corrected at the next gap that's seen.
+- A count that's one too high meets the usual check first, so `gap missed` comes a tooth before its
+  correction. If that's the second miss running, the gap and the phase are lost, and the next tooth
+  finds the gap with no correction.
 - A busy channel of high priority may starve a lower one. The end of the run lists the channels that
   were still waiting.
 - The angles of `10` and `11` repeat every 360 degrees, whatever the phase. Those of `14` and `15`
