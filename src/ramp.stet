@@ -16,6 +16,9 @@ pub data Ramp {
   span: Span,
   height: u16 where it < full_turn,
   rpm: i32,  // This is rounded down, and is 0 until the gap is found.
+
+  // How far past `start_angle` the estimate already is. It waits there for the climb to catch up.
+  lead: u16 = 0,
 }
 
 // The angle at which the estimate levels off.
@@ -25,9 +28,10 @@ pub fn Ramp.angle_at(self, tick: Tick) -> Int {
   require tick >= @start_tick
 
   claim @start_angle <= result <= @top()
-  claim if tick == @start_tick { result == @start_angle }
+  claim if tick == @start_tick { result == @start_angle + min(@lead, @height) }
 
-  @start_angle + min((tick - @start_tick) * Int(@span) / @interval, Int(@height))
+  climb = (tick - @start_tick) * Int(@span) / @interval
+  @start_angle + min(max(climb, Int(@lead)), Int(@height))
 }
 
 pub proof fn never_falls(ramp: Ramp, earlier: Tick, later: Tick) {
@@ -51,5 +55,6 @@ pub fn Ramp.first_tick_at(self, angle: Int) -> Int? {
 // Returns the first tick at which the estimate would be `climb` past its start, if it didn't level
 // off.
 pub inline fn Ramp.first_tick_past(self, climb: Bearing) -> Int {
+  if climb <= @lead { return @start_tick }
   @start_tick + (climb * @interval + @span - 1) / Int(@span)
 }
