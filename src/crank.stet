@@ -1,6 +1,8 @@
 // Works out the crankshaft's angle from the arrival times of teeth. It finds the gap, and from then
-// on counts teeth, and checks once in each revolution that the gap is where the count puts it.
-import ./motion { Finding, Motion, leads_to }
+// on counts teeth, and checks once in each revolution that the gap is where the count puts it. If
+// it resyncs, it also looks a tooth to each side of that, and corrects the count if the gap is
+// there.
+import ./motion { Finding, Motion, is_corrected_to, leads_to }
 import ./ramp { Interval, Ramp, Span }
 import ./units { Angle, Tick, full_turn, max_tick, ticks_per_minute }
 import ./wheel { Wheel }
@@ -47,6 +49,7 @@ inline fn Tooth.ramp(self, turn_start: Angle, tick: Tick, interval: Interval) ->
 
 pub type Crank {
   pub readonly wheel: Wheel,
+  pub readonly resyncs: Bool,
   teeth: List<Tooth>,
   pub readonly sync: Sync = :searching,
   pub readonly revolution: Size = 0,
@@ -75,11 +78,12 @@ pub type Crank {
     @ramp.top() + 1 == @revolution * full_turn + @wheel.angle_of(@tooth + 1)
   }
 
-pub fn Crank.new(wheel: Wheel) -> Crank {
-  claim result.sync == :searching and result.teeth_counted() == 1
+pub fn Crank.new(wheel: Wheel, resyncs: Bool = false) -> Crank {
+  claim result.sync == :searching and result.teeth_counted() == 1 and result.resyncs == resyncs
 
   Crank {
     wheel,
+    resyncs,
     teeth: List.filled_by(wheel.teeth(), number => Tooth.of(wheel, number)),
     ramp: ramp_at_rest(wheel),
   }
@@ -107,16 +111,26 @@ pub fn Crank.add_teeth(edit self, ticks: [Tick], edit motion: Motion) {
   claim motion.ramps.size == ticks.size + 1 and motion.ramps[0] == old @ramp and @is_end_of(motion)
   claim every index, tick in ticks { motion.ramps[index + 1].start_tick == tick }
   claim motion.starts_held == (old @sync == :searching) and @wheel == old @wheel
+  claim @resyncs == old @resyncs and (@resyncs or motion.corrections_by(ticks.size) == 0)
 
-  // No ramp starts below the top of the one before it.
-  claim every index in 0..ticks.size {
-    motion.ramps[index].top() <= motion.ramps[index + 1].start_angle
+  // The estimate doesn't fall as a tooth arrives. Only after a correction can a ramp start below
+  // the top of the one before it.
+  claim every index, tick in ticks {
+    motion.ramps[index].angle_at(tick) <= motion.ramps[index + 1].angle_at(tick)
   }
 
-  // No ramp reaches a tooth that hasn't arrived by its start.
-  claim @teeth_counted() <= (old self).teeth_counted() + ticks.size
+  claim every index in 0..ticks.size {
+    motion.ramps[index].top() <= motion.ramps[index + 1].start_angle
+      or (@resyncs and motion.findings.has((index + 1, :corrected)))
+  }
+
+  // No ramp reaches a tooth that hasn't arrived by its start. A correction may count one that was
+  // dropped.
+  claim @teeth_counted()
+    <= (old self).teeth_counted() + ticks.size + motion.corrections_by(ticks.size)
   claim every arrived, ramp in motion.ramps {
-    @wheel.tooth_at(ramp.top()) <= (old self).teeth_counted() + arrived
+    @wheel.tooth_at(ramp.top())
+      <= (old self).teeth_counted() + arrived + motion.corrections_by(arrived)
   }
 
   proof ramp_is_at_last_tooth(self)
@@ -124,13 +138,13 @@ pub fn Crank.add_teeth(edit self, ticks: [Tick], edit motion: Motion) {
   var added: Size = 0
   while ticks.get(added) is some(tick) {
     invariant added <= ticks.size and motion.ramps.size == added + 1 and @is_end_of(motion)
-    invariant @teeth_counted() <= (old self).teeth_counted() + added
+    invariant @teeth_counted() <= (old self).teeth_counted() + added + motion.corrections_by(added)
 
     finding = @add_tooth(tick)
     proof ramp_is_at_last_tooth(self)
     motion.add(@ramp, finding)
     added += 1
-    if @sync != :searching and @tooth >= sync_tooth {
+    if @sync != :searching and @tooth >= @last_checked_tooth() {
       ordinary = ticks[added..].first_items(@teeth.size - 1 - @tooth)
       @add_ordinary_teeth(ordinary, edit motion)
       added += ordinary.size
@@ -138,11 +152,14 @@ pub fn Crank.add_teeth(edit self, ticks: [Tick], edit motion: Motion) {
   }
 }
 
-// Does what `add_tooth` does, for teeth from the check of the gap up to the end of that revolution,
-// which only have to be counted.
+// The last tooth of a revolution on which the gap is looked for.
+inline fn Crank.last_checked_tooth(self) -> Size { sync_tooth + Int(@resyncs) }
+
+// Does what `add_tooth` does, for teeth from the last look for the gap up to the end of that
+// revolution, which only have to be counted.
 fn Crank.add_ordinary_teeth(edit self, ticks: [Tick], edit motion: Motion) {
   require @sync != :searching, @tooth + ticks.size < @teeth.size
-  proved require @is_end_of(motion) and @tooth >= sync_tooth
+  proved require @is_end_of(motion) and @tooth >= @last_checked_tooth()
 
   spec before = old motion.ramps
   claim @is_end_of(motion) and @wheel == old @wheel and motion.starts_held == old motion.starts_held
@@ -198,10 +215,16 @@ inline fn Crank.add_tooth(edit self, tick: Tick) -> Finding? {
   claim @ramp.start_tick == tick
   claim @ramp.angle_at(tick) >= (old @ramp).angle_at(tick)
 
-  // Each tooth that arrives is counted once, except during a search.
-  claim @teeth_counted() == (old self).teeth_counted() + if old @sync == :searching { 0 } else { 1 }
-  claim @wheel == old @wheel
-  claim leads_to(@wheel, old @ramp, @ramp, old @sync == :searching) by {
+  // Each tooth that arrives is counted once, except during a search. A correction then moves the
+  // count by one.
+  spec counted = (old self).teeth_counted() + if old @sync == :searching { 0 } else { 1 }
+  claim (@teeth_counted() - counted).abs() == Int(result == :corrected)
+  claim @wheel == old @wheel and @resyncs == old @resyncs
+  claim if result == :corrected {
+    @resyncs and old @sync != :searching and is_corrected_to(@wheel, old @ramp, @ramp)
+  } else {
+    leads_to(@wheel, old @ramp, @ramp, old @sync == :searching)
+  } by {
     ramp_is_at_last_tooth(old self)
     ramp_is_at_last_tooth(self)
   }
@@ -210,7 +233,7 @@ inline fn Crank.add_tooth(edit self, tick: Tick) -> Finding? {
   claim (@sync == :searching)
     == if result is none { old @sync == :searching } else { result == :lost }
 
-  // A pause is never taken for the gap, in a search or in a revolution's check.
+  // A pause is never taken for the gap, in a search, a revolution's check or a correction.
   claim if result == :found or (@tooth == sync_tooth and @sync == :locked) {
     @older_interval <= 4 * (@wheel.missing + 1) * max(old @older_interval, @ramp.interval)
   }
@@ -225,12 +248,21 @@ inline fn Crank.add_tooth(edit self, tick: Tick) -> Finding? {
     if @tooth == @teeth.size { (@revolution, @tooth) = (@revolution + 1, 0) }
   }
 
+  saw_gap = @wheel.is_gap(@older_interval, @ramp.interval, interval)
   var finding: Finding? = none
   if @tooth == sync_tooth {
-    (@sync, finding) = after_check(@sync, @wheel.is_gap(@older_interval, @ramp.interval, interval))
+    (@sync, finding) = after_check(@sync, saw_gap)
+  } else if @resyncs and saw_gap and @tooth <= @last_checked_tooth() {
+    (@sync, @tooth, finding) = (:locked, sync_tooth, :corrected)
   }
 
-  ramp = @teeth[@tooth].ramp(@revolution * full_turn, tick, interval)
+  var ramp = @teeth[@tooth].ramp(@revolution * full_turn, tick, interval)
+
+  // A count that was too high has taken the estimate past this tooth, and it mustn't run backward.
+  if finding == :corrected {
+    ramp.lead = u16(max(@ramp.angle_at(tick) - ramp.start_angle, 0))
+  }
+
   @has_turned = true
   @older_interval = @ramp.interval
   @ramp = if @sync == :searching { Ramp { ..ramp, height: 0, rpm: 0 } } else { ramp }

@@ -15,8 +15,8 @@ fn Crank.turn(edit self, intervals: [Int]) -> List<Finding> {
 }
 
 // Returns a crank that has just found the gap, at tick 500 and 60 degrees.
-fn locked_crank() -> Crank {
-  var crank = Crank(six_less_one)
+fn locked_crank(resyncs: Bool = false) -> Crank {
+  var crank = Crank(six_less_one, resyncs)
   expect crank.turn([100, 100, 200, 100]) == [:found]
   crank
 }
@@ -76,6 +76,36 @@ test "after a spurious tooth, the angle waits for the wheel to catch up" {
   expect crank.ramp.start_angle == 2 * 3600 + 600
 }
 
+test "after a dropped tooth, a correction moves the angle on to the gap that was seen" {
+  var crank = locked_crank(resyncs: true)
+  expect crank.turn([200, 100, 200]) == [] and crank.ramp.angle_at(1100) == 2700
+  expect crank.turn([100]) == [:corrected] and crank.ramp.rpm == 100_000
+  expect [1100, 1150, 1200].map(tick => crank.ramp.angle_at(tick)) == [4200, 4500, 4799]
+  expect crank.turn([100, 100, 100, 200, 100]) == [] and crank.ramp.start_angle == 2 * 3600 + 600
+}
+
+test "after a spurious tooth, a correction leaves the angle waiting for the climb" {
+  var crank = locked_crank(resyncs: true)
+  expect crank.turn([50, 50, 100, 100, 200]) == [:missed] and crank.ramp.angle_at(1100) == 4500
+  expect crank.turn([100]) == [:corrected] and crank.ramp.rpm == 100_000
+  expect [1100, 1150, 1151, 1200].map(tick => crank.ramp.angle_at(tick)) == [4500, 4500, 4506, 4799]
+  expect crank.turn([100, 100, 100, 200, 100]) == [] and crank.ramp.start_angle == 2 * 3600 + 600
+}
+
+test "a correction forgets a miss, but comes too late for a gap that has just been lost" {
+  var crank = locked_crank(resyncs: true)
+  expect crank.turn([50, 50, 100, 100, 200, 100]) == [:missed, :corrected]
+  expect crank.turn([100, 100, 100, 100, 100]) == [:missed]
+  expect crank.turn([50, 50, 100, 100, 200, 100]) == [:lost, :found]
+}
+
+test "a hesitation on either side of the gap passes for it, up to the length of a pause" {
+  (hesitation, is_taken) = each((300, false), (301, true), (1600, true), (1601, false))
+  var crank = locked_crank(resyncs: true)
+  intervals = each([100, 100, hesitation, 200, 100, 100], [100, 100, 100, 200, hesitation, 100])
+  expect crank.turn(intervals).has(:corrected) == is_taken
+}
+
 test "a wheel of two teeth is followed" {
   var crank = Crank(Wheel { slots: 3, missing: 1 })
   expect crank.turn([100, 100, 200, 100, 200, 100]) == [:found]
@@ -120,7 +150,10 @@ test "wherever the engine pauses, the count of teeth is the wheel's own" (seed: 
 test "many teeth at once show what they do one at a time" (seed: u64) {
   var rng = random.new(seed)
   wheel = drives.random_wheel(edit rng)
-  var together = Crank(wheel), singly = Crank(wheel), motion = spare_motion(wheel, 0)
+  resyncs = each(false, true)
+  var together = Crank(wheel, resyncs)
+  var singly = Crank(wheel, resyncs)
+  var motion = spare_motion(wheel, 0)
   for ticks in drives.random_teeth(edit rng, wheel, noise: 20).chunks(1 + rng.below(30)) {
     var ramps: List<Ramp> = [singly.ramp], findings = List<(Size, Finding)>()
     for index, tick in ticks {

@@ -28,6 +28,7 @@ pub type Kind =
   | gap_found
   | gap_missed
   | gap_lost
+  | gap_corrected
   | cam_pulse
   | cam_found
   | cam_missed

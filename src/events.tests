@@ -45,6 +45,7 @@ fn kind_of(entry: Entry) -> Kind {
     :gap_found => :gap(:found)
     :gap_missed => :gap(:missed)
     :gap_lost => :gap(:lost)
+    :gap_corrected => :gap(:corrected)
     :cam_pulse => :cam(:pulse)
     :cam_found => :cam(:found)
     :cam_missed => :cam(:missed)
@@ -83,6 +84,7 @@ fn describe(kind: Kind) -> Text {
     :gap(:found) => "gap found"
     :gap(:missed) => "gap missed, still counting teeth"
     :gap(:lost) => "gap lost, angle held"
+    :gap(:corrected) => "gap found, count corrected"
     :cam(:missed) => "cam missed, still counting revolutions"
     :cam(sign) => "cam {sign.name}"
     :end => "end"

@@ -192,9 +192,10 @@ pub fn Machine.finish<E>(
 }
 
 table kind_of(finding: Finding) -> Kind {
-  :found  => :gap_found
-  :missed => :gap_missed
-  :lost   => :gap_lost
+  :found     => :gap_found
+  :missed    => :gap_missed
+  :lost      => :gap_lost
+  :corrected => :gap_corrected
 }
 
 table kind_of_sign(sign: Sign) -> Kind {

@@ -3,8 +3,8 @@
 import ./ramp { Ramp }
 import ./wheel { Wheel }
 
-// What a tooth showed about the gap.
-pub type Finding = found | missed | lost
+// What a tooth showed about the gap. It's `corrected` if the gap was a tooth away from the count.
+pub type Finding = found | missed | lost | corrected
 
 // The first ramp is the one that it was on before the teeth, and each finding has the index of its
 // tooth's ramp. The findings cut the ramps into legs, and the angle is held for all of a leg or for
@@ -18,7 +18,11 @@ pub type Motion {
   claim every leg in 0..=@findings.size { 0 <= @start_of(leg) < @end_of(leg) <= @ramps.size }
   claim every leg in 0..=@findings.size {
     every index in @start_of(leg)..min(@end_of(leg), @ramps.size - 1) {
-      leads_to(@wheel, @ramps[index], @ramps[index + 1], @is_held_in(leg))
+      if leg < @findings.size and @findings[leg] == (index + 1, :corrected) {
+        is_corrected_to(@wheel, @ramps[index], @ramps[index + 1]) and not @is_held_in(leg)
+      } else {
+        leads_to(@wheel, @ramps[index], @ramps[index + 1], @is_held_in(leg))
+      }
     }
   }
 
@@ -36,10 +40,16 @@ pub spec fn Motion.is_held_in(self, leg: Int) -> Bool {
 
 pub spec fn Motion.ends_held(self) -> Bool { @is_held_in(@findings.size) }
 
+// How many of the ramps up to `index` began with a correction.
+pub spec fn Motion.corrections_by(self, index: Int) -> Int {
+  @findings.count(finding => finding.0 <= index and finding.1 == :corrected)
+}
+
 // A ramp that's held is flat, and the next one starts at the same angle. Any other stops just short
 // of the next tooth, where the next ramp starts.
 pub spec fn leads_to(wheel: Wheel, ramp: Ramp, next: Ramp, is_held: Bool) -> Bool {
   ramp.start_tick <= next.start_tick
+    and next.lead == 0
     and if is_held {
       ramp.height == 0 and ramp.rpm == 0 and next.start_angle == ramp.start_angle
     } else {
@@ -47,6 +57,14 @@ pub spec fn leads_to(wheel: Wheel, ramp: Ramp, next: Ramp, is_held: Bool) -> Boo
         and wheel.tooth_at(ramp.top()) == wheel.tooth_at(ramp.start_angle)
         and wheel.tooth_at(next.start_angle) == wheel.tooth_at(ramp.start_angle) + 1
     }
+}
+
+// A correction starts a ramp one tooth before the next, or one after it. The estimate is at that
+// tooth's angle, unless that would take it backward, and then it stays where it is.
+pub spec fn is_corrected_to(wheel: Wheel, ramp: Ramp, next: Ramp) -> Bool {
+  ramp.start_tick <= next.start_tick
+    and (wheel.tooth_at(next.start_angle) - (wheel.tooth_at(ramp.start_angle) + 1)).abs() == 1
+    and next.angle_at(next.start_tick) == max(next.start_angle, ramp.angle_at(next.start_tick))
 }
 
 // Returns a motion with no teeth, and room for `teeth` of them.
@@ -68,7 +86,11 @@ pub fn Motion.restart(edit self, wheel: Wheel, ramp: Ramp, is_held: Bool) {
 
 // Adds the ramp that a tooth starts, and what that tooth showed.
 pub inline fn Motion.add(edit self, ramp: Ramp, finding: Finding?) {
-  proved require leads_to(@wheel, @ramps[@ramps.size - 1], ramp, @ends_held())
+  proved require if finding == :corrected {
+    is_corrected_to(@wheel, @ramps[@ramps.size - 1], ramp) and not @ends_held()
+  } else {
+    leads_to(@wheel, @ramps[@ramps.size - 1], ramp, @ends_held())
+  }
 
   claim @ramps == old @ramps + [ramp] and (@wheel, @starts_held) == old (@wheel, @starts_held)
   claim @ends_held() == if finding is none { (old self).ends_held() } else { finding == :lost }

@@ -1,7 +1,8 @@
-// A stretch of time whose teeth have all been read, and in which the gap isn't found or lost.
-// Within one, the tick on which an angle will be reached can be worked out as soon as it's armed.
+// A stretch of time whose teeth have all been read, and in which the gap isn't found or lost, nor
+// the count corrected. Within one, the tick on which an angle will be reached can be worked out as
+// soon as it's armed.
 import ./channel { Instant }
-import ./motion { Motion, leads_to }
+import ./motion { Motion, is_corrected_to, leads_to }
 import ./position { Position }
 import ./ramp { Ramp }
 import ./units { Angle, DueTick, Tick, max_tick, out_of_reach }
@@ -37,6 +38,9 @@ pub fn Stretch.between(motion: Motion, first: Size, last: Size, is_held: Bool) -
   proved require first < last < motion.ramps.size
   proved require every index in first..last {
     leads_to(motion.wheel, motion.ramps[index], motion.ramps[index + 1], is_held)
+      or (index + 1 == last
+        and not is_held
+        and is_corrected_to(motion.wheel, motion.ramps[index], motion.ramps[last]))
   }
 
   claim result.start == motion.ramps[first].start_tick

@@ -131,6 +131,7 @@ fn words_for(kind: Kind, level: Str, channel: Int) -> Text {
     :gap_found => "gap found\n"
     :gap_missed => "gap missed, still counting teeth\n"
     :gap_lost => "gap lost, angle held\n"
+    :gap_corrected => "gap found, count corrected\n"
     :cam_pulse => "cam pulse\n"
     :cam_found => "cam found\n"
     :cam_missed => "cam missed, still counting revolutions\n"
