@@ -9,6 +9,12 @@ pub fn random_wheel(edit rng: Rng) -> Wheel {
   Wheel { slots: missing + 2 + rng.below(10), missing }
 }
 
+// It takes three teeth to resync.
+pub fn random_resync_wheel(edit rng: Rng) -> Wheel {
+  wheel = random_wheel(edit rng)
+  Wheel { ..wheel, slots: wheel.slots + 1 }
+}
+
 // Returns the teeth of about five revolutions. The speed now and then jumps to anything from 1 to
 // 40 ticks a slot, and one slot in `noise` has a tooth that it shouldn't, or lacks one. As many
 // end with a hesitation, which may be long enough to be a pause.
@@ -23,6 +29,28 @@ pub fn random_teeth(edit rng: Rng, wheel: Wheel, noise: Int) -> List<Tick> {
   }
 
   teeth
+}
+
+// Returns ten revolutions at a steady speed, from just before the gap. Each of the `faulty` ones,
+// counting from 0, lacks a tooth or has an extra one, clear of the teeth that show the gap.
+pub fn miscounted_teeth(edit rng: Rng, wheel: Wheel, pace: Int, faulty: [Int]) -> List<Tick> {
+  require wheel.teeth() >= 6, pace >= 2
+
+  var teeth = List<Tick>()
+  for slot in wheel.teeth() - 2..=11 * wheel.slots {
+    if slot % wheel.slots < wheel.teeth() { teeth.push(slot * pace) }
+  }
+
+  for revolution in faulty {
+    tick = ((revolution + 1) * wheel.slots + 3 + rng.below(wheel.teeth() - 5)) * pace
+    if rng.below(2) == 0 {
+      teeth.retain(other => other != tick)
+    } else {
+      teeth.push(tick + 1 + rng.below(pace - 1))
+    }
+  }
+
+  teeth.sorted()
 }
 
 // A tooth, and where the crankshaft really was as it arrived.

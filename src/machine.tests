@@ -21,9 +21,10 @@ fn run(
   teeth_at_once: Size = 1000,
   batch_size: Size = 1000,
   pulses: [Tick] = [],
+  resyncs: Bool = false,
 ) -> List<Event> {
   var machine = Machine(wheel, routines, batch_size)
-  var shaft = Crank(wheel)
+  var shaft = Crank(wheel, resyncs)
   var motion = crank.spare_motion(wheel, 0)
   var entries = List<Entry>(), flushed = List<Entry>()
   arrivals = (teeth.map(tick => (tick, false)) + pulses.map(tick => (tick, true))).sorted()
@@ -249,6 +250,24 @@ test "it agrees with the model when the cam's pulses come, fail and stray" (seed
     == expected
 }
 
+test "it agrees with the model when it corrects the count" (seed: u64) {
+  var rng = random.new(seed)
+  wheel = drives.random_resync_wheel(edit rng)
+  teeth = if wheel.teeth() >= 6 and rng.below(2) == 0 {
+    drives.miscounted_teeth(edit rng, wheel, 2 + rng.below(20), faulty: [0, 1, 3, 4, 5, 8])
+  } else {
+    drives.random_teeth(edit rng, wheel, noise: 15)
+  }
+
+  pulses = drives.random_pulses(edit rng, wheel, teeth)
+  last_tick = ((teeth + pulses).max() else 0) + rng.below(2) * rng.below(200)
+  routines = drives.with_cam_instructions(edit rng, any_routines(edit rng))
+  expected = model.run(wheel, routines, teeth, last_tick, pulses, resyncs: true)
+  (teeth_at_once, batch_size) = each((1000, 1000), (1 + rng.below(8), 2 + rng.below(8)))
+  expect run(wheel, routines, teeth, last_tick, teeth_at_once, batch_size, pulses, resyncs: true)
+    == expected
+}
+
 // The model is too slow for these. Given one tooth at a time, the machine can't look ahead.
 test "looking ahead changes nothing, even with hours between teeth" (seed: u64) {
   var rng = random.new(seed)
@@ -268,7 +287,8 @@ test "the angle in a trace never runs backward, even with noisy teeth" (seed: u6
   wheel = drives.random_wheel(edit rng)
   teeth = drives.random_teeth(edit rng, wheel, noise: 15)
   every_other_tick = Routine { priority: 0, code: [:pin(:toggle), :jump(0)] }
-  seen = run(wheel, [every_other_tick], teeth, (teeth.last() else 0) + 100)
+  resyncs = each(false, true)
+  seen = run(wheel, [every_other_tick], teeth, (teeth.last() else 0) + 100, resyncs: resyncs)
   expect seen.filter_map(event => event.angle).is_sorted()
 }
 
@@ -405,6 +425,45 @@ test "wherever the engine starts, a sound cam keeps every spark off the exhaust 
     behind = arrivals.find_last_where(arrival => arrival.angle <= target) else panic("it's later")
     expect teeth[behind] <= spark.tick <= (teeth.get(behind + 1) else spark.tick)
   }
+}
+
+test "with resync, a miscounted tooth costs no spark, nor the phase, nor a later revolution" (
+  seed: u64,
+) {
+  var rng = random.new(seed)
+  missing = 1 + rng.below(3)
+  wheel = Wheel { slots: [10, 12, 36, 60][rng.below(4)], missing }
+
+  // The wheel turns a tenth of a degree on each tick, and revolution 0 begins at tick 3600.
+  faulty = [0, 1, 2, 3, 4, 5, 6, 7].filter(_ => rng.below(2) == 0)
+  teeth = drives.miscounted_teeth(edit rng, wheel, 3600 / wheel.slots, faulty)
+  pulses = [0, 2, 4, 6, 8].map(revolution => Tick(3600 * (revolution + 1) + 1500))
+  bearing = wheel.angle_of(1) + 1 + rng.below(3000)
+  coil = Routine { priority: 0, code: [:at_angle(:toggle, bearing), :jump(0)] }
+  last_tick = teeth[teeth.size - 1]
+  seen = run(wheel, [coil], teeth, last_tick, 1 + rng.below(100), pulses: pulses, resyncs: true)
+  expect not seen.any(event => event.kind is :gap(:lost) | :cam(:lost | :missed))
+  expect seen.filter_map(event => event.angle).is_sorted()
+  expect seen.filter(event => event.kind == :gap(:corrected)).map(event => event.tick)
+    == faulty.map(revolution => Tick(3600 * (revolution + 2) + wheel.angle_of(1)))
+
+  // Only a revolution with a fault has its spark out of place, or the first teeth after it.
+  sparks = seen.filter(event => event.kind is :pin(_, _, _))
+  expect sparks.size == 10
+  for revolution, spark in sparks {
+    is_miscounted =
+      faulty.has(revolution) or (faulty.has(revolution - 1) and bearing < wheel.angle_of(2))
+    if not is_miscounted { expect spark.tick == 3600 * (revolution + 1) + bearing }
+  }
+}
+
+test "resync changes nothing while every tooth is in its place" (seed: u64) {
+  var rng = random.new(seed)
+  wheel = Wheel { slots: 9 + rng.below(30), missing: 1 + rng.below(3) }
+  teeth = drives.miscounted_teeth(edit rng, wheel, 2 + rng.below(9), faulty: [])
+  (routines, last_tick) = (any_routines(edit rng), teeth[teeth.size - 1])
+  expect run(wheel, routines, teeth, last_tick, resyncs: true)
+    == run(wheel, routines, teeth, last_tick)
 }
 
 test "whatever happens to the phase, a match fires once, for the target that it had" (seed: u64) {

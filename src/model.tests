@@ -18,6 +18,7 @@ data ModelChannel {
 
 data Model {
   wheel: Wheel,
+  resyncs: Bool,
   channels: List<ModelChannel> = [],
   turn_order: List<Int> = [],  // A channel goes to the back when it's served.
   arrivals: List<Int> = [],
@@ -25,6 +26,7 @@ data Model {
   misses: Int = 2,         // Two gaps missed in a row mean that the angle isn't known.
   is_first: Bool? = none,  // Whether this revolution is a cycle's first, if the phase is known.
   has_had_pulse: Bool = false,
+  least_angle: Int = 0,  // Where the estimate had come to as the last tooth arrived.
   tick: Tick = 0,
   running: Int? = none,
   instructions_run: Int = 0,
@@ -38,8 +40,9 @@ pub fn run(
   teeth: [Tick],
   last_tick: Tick,
   pulses: [Tick] = [],
+  resyncs: Bool = false,
 ) -> List<Event> {
-  var model = Model { wheel }
+  var model = Model { wheel, resyncs }
   for index, routine in routines {
     model.channels.push(ModelChannel { routine, mark_angle: model.angle() })
     model.turn_order.push(index)
@@ -90,7 +93,7 @@ fn Model.angle(self) -> Int {
   if @misses == 2 { return here }
   elapsed = @tick - @arrivals[@arrivals.size - 1]
   guess = here + elapsed * (here - @tooth_angle(@count - 1)) / @interval(1)
-  min(guess, @tooth_angle(@count + 1) - 1)
+  max(min(guess, @tooth_angle(@count + 1) - 1), @least_angle)
 }
 
 fn Model.rpm(self) -> Int {
@@ -99,16 +102,20 @@ fn Model.rpm(self) -> Int {
 }
 
 fn Model.see_tooth(edit self) {
+  @least_angle = @angle()
   @arrivals.push(@tick)
   if @misses < 2 { @count += 1 }
-  if @slot_of(@count) % @wheel.slots == 0 { @begin_revolution() }
-  if @slot_of(@count) % @wheel.slots != 1 or @arrivals.size < 4 { return }
+  slot = @slot_of(@count) % @wheel.slots
+  if @resyncs and @misses < 2 and slot is 0 | 2 and @sees_gap() {
+    (@count, @misses) = (@count - slot + 1, 0)
+    @report(:gap(:corrected))
+  }
 
-  threshold = (1.0 + F64(@wheel.missing + 1)) / 2.0
-  is_long = [1, 3].all(side => F64(@interval(2)) / F64(@interval(side)) > threshold)
-  is_pause = [1, 3].all(side => @interval(2) > 4 * (@wheel.missing + 1) * @interval(side))
+  if slot == 0 { @begin_revolution() }
+  if slot != 1 or @arrivals.size < 4 { return }
+
   misses = @misses
-  if is_long and not is_pause {
+  if @sees_gap() {
     @misses = 0
     if misses > 0 { @report(:gap(:found)) }
   } else if misses < 2 {
@@ -116,6 +123,13 @@ fn Model.see_tooth(edit self) {
     @report(:gap(if @misses == 2 { :lost } else { :missed }))
     if @misses == 2 and @is_first.take() is not none { @report(:cam(:lost)) }
   }
+}
+
+fn Model.sees_gap(self) -> Bool {
+  threshold = (1.0 + F64(@wheel.missing + 1)) / 2.0
+  is_long = [1, 3].all(side => F64(@interval(2)) / F64(@interval(side)) > threshold)
+  is_pause = [1, 3].all(side => @interval(2) > 4 * (@wheel.missing + 1) * @interval(side))
+  is_long and not is_pause
 }
 
 fn Model.begin_revolution(edit self) {
