@@ -17,7 +17,8 @@ data Options {
   wheel: Wheel = Wheel { slots: 36, missing: 1 },  // the wheel's slots, and how many have no tooth
   until: Tick?,                                    // end at this tick, and not at the last arrival
   raw: Bool,                                       // PROGRAM is binary, and not hex text
-}
+  resync: Bool,                                    // correct the count of teeth at the gap
+} where not resync or wheel.teeth() > 2, "--resync needs a wheel with more than two teeth"
 
 Options is cli.Cli {
   program as "PROGRAM", teeth as "TEETH", wheel as "--wheel SLOTS-MISSING", until as "--until TICK"
@@ -53,6 +54,7 @@ fn run(options: Options) {
     routines,
     teeth: options.teeth?.path(),
     until: options.until,
+    resyncs: options.resync,
   }
 
   pipeline.run(drive) catch BadTooth(bad) { fail bad_line(bad.file, bad.line) }

@@ -28,6 +28,7 @@ pub data Drive {
   routines: List<Routine>,
   teeth: Path?,
   until: Tick?,
+  resyncs: Bool = false,
   sizes: Sizes = Sizes {},
 }
 
@@ -143,7 +144,7 @@ fn run_reader(drive: Drive) {
 fn read_drive(drive: Drive) {
   reader = io.reader_or_stdin(drive.teeth)
   print(trace.heading)
-  var crank = Crank(drive.wheel)
+  var crank = Crank(drive.wheel, drive.resyncs)
   last_arrival = read_teeth(reader, drive.until else max_tick, (ticks, pulses) => {
     var rest = pulses
     for some_ticks in ticks.chunks(drive.sizes.teeth) {
