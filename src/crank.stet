@@ -116,7 +116,8 @@ pub fn Crank.add_teeth(edit self, ticks: [Tick], edit motion: Motion) {
   // The estimate doesn't fall as a tooth arrives. Only after a correction can a ramp start below
   // the top of the one before it.
   claim every index, tick in ticks {
-    motion.ramps[index].angle_at(tick) <= motion.ramps[index + 1].angle_at(tick)
+    motion.ramps[index].start_tick <= tick
+      and motion.ramps[index].angle_at(tick) <= motion.ramps[index + 1].angle_at(tick)
   }
 
   claim every index in 0..ticks.size {
@@ -139,6 +140,20 @@ pub fn Crank.add_teeth(edit self, ticks: [Tick], edit motion: Motion) {
   while ticks.get(added) is some(tick) {
     invariant added <= ticks.size and motion.ramps.size == added + 1 and @is_end_of(motion)
     invariant @teeth_counted() <= (old self).teeth_counted() + added + motion.corrections_by(added)
+    invariant every index in added..=ticks.size {
+      motion.corrections_by(index) == motion.corrections_by(added)
+    }
+
+    invariant every index in 0..added {
+      motion.ramps[index].start_tick <= ticks[index] == motion.ramps[index + 1].start_tick
+        and motion.ramps[index].angle_at(ticks[index])
+          <= motion.ramps[index + 1].angle_at(ticks[index])
+    }
+
+    invariant every arrived, ramp in motion.ramps {
+      @wheel.tooth_at(ramp.top())
+        <= (old self).teeth_counted() + arrived + motion.corrections_by(arrived)
+    }
 
     finding = @add_tooth(tick)
     proof ramp_is_at_last_tooth(self)
@@ -163,7 +178,7 @@ fn Crank.add_ordinary_teeth(edit self, ticks: [Tick], edit motion: Motion) {
 
   spec before = old motion.ramps
   claim @is_end_of(motion) and @wheel == old @wheel and motion.starts_held == old motion.starts_held
-  claim motion.ramps.size == before.size + ticks.size
+  claim motion.ramps.size == before.size + ticks.size and motion.findings == old motion.findings
   claim every index in 0..before.size { motion.ramps[index] == before[index] }
 
   // Each tooth is counted once, and its ramp starts above the top of the one before.
@@ -229,6 +244,19 @@ inline fn Crank.add_tooth(edit self, tick: Tick) -> Finding? {
     ramp_is_at_last_tooth(self)
   }
 
+  // The count is corrected just when the gap is seen a tooth to either side of the usual check.
+  // This tooth is then the second after the gap, in the revolution that it was counted in, and no
+  // miss is remembered.
+  spec ends_revolution = old (@tooth + 1 == @wheel.teeth())
+  claim (result == :corrected)
+    == (@resyncs
+      and old @sync != :searching
+      and (ends_revolution or old @tooth == 1)
+      and @wheel.is_gap(old @older_interval, (old @ramp).interval, @ramp.interval))
+  claim if result == :corrected {
+    @tooth == 1 and @sync == :locked and @revolution == old @revolution + Int(ends_revolution)
+  }
+
   // The angle is held from the tooth that loses the gap until the one that finds it.
   claim (@sync == :searching)
     == if result is none { old @sync == :searching } else { result == :lost }
@@ -252,7 +280,7 @@ inline fn Crank.add_tooth(edit self, tick: Tick) -> Finding? {
   var finding: Finding? = none
   if @tooth == sync_tooth {
     (@sync, finding) = after_check(@sync, saw_gap)
-  } else if @resyncs and saw_gap and @tooth <= @last_checked_tooth() {
+  } else if @resyncs and saw_gap and @tooth <= sync_tooth + 1 {
     (@sync, @tooth, finding) = (:locked, sync_tooth, :corrected)
   }
 

@@ -120,6 +120,11 @@ pub fn Machine.follow<E>(
     motion.ramps.last() == @last_ramp and @is_searching == motion.ends_held()
   }
 
+  // Only a pulse or a lost gap can change the phase, so a correction never does.
+  claim if pulses.is_empty() and not motion.findings.any(finding => finding.1 == :lost) {
+    @cam.has_phase_of(old @cam)
+  }
+
   // The angles that it fires on and reports are the motion's own.
   claim never uses Machine.run_until_full except [Machine.run_with_cam]
   claim before Machine.run_with_cam(_, stretch) {
@@ -226,6 +231,8 @@ fn Machine.run_with_cam<E>(
 
   claim if succeeds { @is_sound() and @clock == @last_arrival == stretch.end }
   claim (@last_ramp, @is_searching) == old (@last_ramp, @is_searching)
+
+  claim if pulses.is_empty() { @cam.has_phase_of(old @cam) }
 
   // A pulse never moves the estimate: every part that's run has the whole stretch's angles.
   claim never uses Machine.run_until_full except [Machine.run_up_to]

@@ -93,6 +93,13 @@ pub inline fn Motion.add(edit self, ramp: Ramp, finding: Finding?) {
   }
 
   claim @ramps == old @ramps + [ramp] and (@wheel, @starts_held) == old (@wheel, @starts_held)
+  claim @findings
+    == old @findings + if finding is some(shown) { [(old @ramps.size, shown)] } else { [] }
+  claim every index: Int {
+    @corrections_by(index)
+      == (old self).corrections_by(index) + Int(finding == :corrected and index >= old @ramps.size)
+  }
+
   claim @ends_held() == if finding is none { (old self).ends_held() } else { finding == :lost }
 
   if finding is some(shown) { @findings.push((@ramps.size, shown)) }
