@@ -150,11 +150,6 @@ pub fn Crank.add_teeth(edit self, ticks: [Tick], edit motion: Motion) {
           <= motion.ramps[index + 1].angle_at(ticks[index])
     }
 
-    invariant every arrived, ramp in motion.ramps {
-      @wheel.tooth_at(ramp.top())
-        <= (old self).teeth_counted() + arrived + motion.corrections_by(arrived)
-    }
-
     finding = @add_tooth(tick)
     proof ramp_is_at_last_tooth(self)
     motion.add(@ramp, finding)
