@@ -37,6 +37,9 @@
 - A count that's one too high meets the usual check first, so `gap missed` comes a tooth before its
   correction. If that's the second miss running, the gap and the phase are lost, and the next tooth
   finds the gap with no correction.
+- Until a count is corrected, the rpm and the cam's pulses go by the wrong count. So a spurious
+  tooth still gives a false rpm, and a pulse that the count puts in a second revolution loses the
+  phase.
 - A busy channel of high priority may starve a lower one. The end of the run lists the channels that
   were still waiting.
 - The angles of `10` and `11` repeat every 360 degrees, whatever the phase. Those of `14` and `15`

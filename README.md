@@ -55,9 +55,38 @@ A sensor that dies while the engine runs is reported on each cycle, but the firi
 
           208623        3    0.0  cam missed, still counting revolutions
 
+## A dropped tooth, with and without --resync
+
+Take one tooth out of revolution 2 of that drive. Three sparks come late, the gap and the phase are
+lost, and the spark that was due on tick 279404 doesn't come until the gap has been found again.
+
+    sed 100d tmp/teeth_and_cam > tmp/dropped
+    tmp/sparks examples/four_cylinders.hex tmp/dropped | grep -E 'gap|cam|ch[0-3] pin low'
+
+          210096        3    0.0  ch3 pin low, armed for 350.8
+          211564        3   10.0  gap missed, still counting teeth
+          234337        3  170.5  ch1 pin low, armed for 170.5
+          259489        4    0.0  ch0 pin low, armed for 350.2
+          260768        -      -  gap lost, angle held
+          260768        -      -  cam lost
+          270218        -      -  cam pulse
+          302868        4   10.0  gap found
+          320561        4  169.8  ch2 pin low, armed for 169.8
+
+With `--resync`, the count is put right at the next gap, and only the first of those sparks is late.
+
+    tmp/sparks examples/four_cylinders.hex tmp/dropped --resync | grep -E 'gap|cam|ch[0-3] pin low'
+
+          210096        3   10.0  gap found, count corrected
+          210096        3   10.0  ch3 pin low, armed for 350.8
+          232960        3  170.5  ch1 pin low, armed for 170.5
+          256947        3  350.2  ch0 pin low, armed for 350.2
+          270218        4   94.9  cam pulse
+          279404        4  169.8  ch2 pin low, armed for 169.8
+
 ## The command
 
-    sparks PROGRAM [TEETH] [--wheel SLOTS-MISSING] [--until TICK] [--raw]
+    sparks PROGRAM [TEETH] [--wheel SLOTS-MISSING] [--until TICK] [--raw] [--resync]
 
 - PROGRAM has the bytes in hex, or in binary with `--raw`.
 - TEETH, or else standard input, has one tooth's arrival tick on each line, or a cam pulse such as
@@ -67,6 +96,8 @@ A sensor that dies while the engine runs is reported on each cycle, but the firi
 - `--wheel 60-2` is a wheel of 60 slots, whose gap is two missing teeth. The default is 36-1.
 - The run ends at the last tooth or pulse, or at `--until`, which can be earlier, or later to show a
   stall.
+- `--resync` corrects a count of teeth that's out by one at the gap. It's a bad option on a wheel
+  with only two teeth.
 
 It exits with 1 for a mistake in either file, and with 2 for a bad option, an unreadable file or a
 trace that can't be written.
@@ -88,6 +119,20 @@ From then on the processor counts teeth. Between them, the angle climbs at the s
 interval, and waits a tenth of a degree short of the next tooth. An early tooth makes it jump ahead.
 If the gap isn't where the count puts it, that's reported. If that happens twice running, the angle
 is held until the gap is found again.
+
+That check is on the tooth that the count takes for the second after the gap. With `--resync`, and
+while the angle isn't held, the same test is also made one tooth before it and one tooth after. If
+the gap isn't seen there, nothing is printed, and it isn't a miss. If it is:
+- The tooth that has just arrived is the second after the gap, in the revolution that the count gave
+  it. Its first line is `gap found, count corrected`.
+- The angle and the rpm go on from that tooth. But the angle never runs backward, so if a spurious
+  tooth has already taken it further, it waits there until the climb from that tooth passes it.
+- An earlier miss is forgotten, and a known phase is kept.
+
+A count that's out by two or more is still missed and then lost. And `--resync` has a limit of its
+own: a hesitation right beside the gap can pass for it, and set a wrong count. On a 36-1 wheel,
+that's one of more than 3 and up to 16 ordinary intervals, just before the gap or just after it.
+Sparks are then a tooth out until the next gap corrects the count again.
 
 ## The phase
 
@@ -188,9 +233,14 @@ These are proved for every program, wheel and drive, of the code that the comman
 about a run that gets to its end: that none panics or hangs is only tested.
 
 **The angle** (src/crank.stet, src/motion.stet, src/stretch.stet)
-- The estimate never falls, between teeth or as one arrives.
-- It stays short of the next tooth's angle, and each arrival is counted as at most one tooth.
-- A pause is never taken for the gap, in the search or in a revolution's check.
+- The estimate never falls, between teeth or as one arrives, even if that one corrects the count.
+- It stays short of the next tooth's angle, and each arrival is counted as at most one tooth. A
+  correction then moves the count by one.
+- With `--resync`, a tooth beside the usual check corrects the count just when it shows the gap. It
+  becomes the second after the gap, in the revolution that it was counted in, and any miss is
+  forgotten. No other tooth corrects it, and none does while the angle is held or without the
+  option.
+- A pause is never taken for the gap, in the search, a revolution's check or a correction.
 - Though the processor looks ahead, the angle that it reports with a pin's change or a service is
   the estimate on that tick, from the teeth that have arrived by then. That includes a stall.
 - A cam pulse never moves the estimate.
@@ -198,18 +248,20 @@ about a run that gets to its end: that none panics or hangs is only tested.
 "The next tooth" is the next by the processor's count. After a dropped or spurious tooth, or a
 hesitation that's taken for the gap, the count is off for up to two revolutions (NOTES.md). That the
 real gap is found is only tested, and so is that the count is otherwise the wheel's real position.
-So are how fast the estimate climbs, and the angles on the lines about the gap, the cam and the end
-of the run.
+So are how fast the estimate climbs, the angles on the lines about the gap, the cam and the end of
+the run, that `--resync` reaches the code that counts, and that traces without it are what they were
+before it was added.
 
 **The phase** (src/cam.stet, src/channel.stet, src/machine.stet)
 - A pulse finds, keeps or loses the phase as the table above says, by the estimate on the tick that
   the processor has come to. A missed pulse doesn't change the phase.
+- Teeth with no pulse among them keep the phase unless they lose the gap, so a correction keeps it.
 - A cycle match that's armed while the phase is known is armed for the right revolution of the
   cycle, by the phase that the processor has then. With no phase, it's armed as a plain angle is.
 
 It's only tested that every pulse is seen on its own tick, that a missed one is reported on the
 right tooth, that a lost gap loses the phase, and that `25` reads it. So it's also only tested that
-a sound sensor gives the engine's real phase.
+a sound sensor gives the engine's real phase, and that a correction keeps it with pulses close by.
 
 **Matches and idle ticks** (src/machine.stet, src/agenda.stet, src/channel.stet)
 - A match is armed for its angle's next pass that isn't skipped, or for its delay, measured from the
@@ -253,4 +305,5 @@ stale spark and unfair service. An hour's printed trace is checked against its t
 are run in many simulated orders. The six-cylinder sample is run on steady drives from 200 to 7,000
 rpm, where no coil may charge for more than 180 degrees. So is the four-cylinder one, as stray
 pulses find and lose the phase, and its firing order and injection times are checked with and
-without a cam.
+without a cam. With `--resync`, it's run for twenty minutes with a dropped or a spurious tooth in
+every third revolution, and each has to be corrected at the next gap.
