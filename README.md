@@ -236,32 +236,39 @@ about a run that gets to its end: that none panics or hangs is only tested.
 - The estimate never falls, between teeth or as one arrives, even if that one corrects the count.
 - It stays short of the next tooth's angle, and each arrival is counted as at most one tooth. A
   correction then moves the count by one.
-- With `--resync`, a tooth beside the usual check corrects the count just when it shows the gap. It
-  becomes the second after the gap, in the revolution that it was counted in, and any miss is
-  forgotten. No other tooth corrects it, and none does while the angle is held or without the
-  option.
+- The count is corrected only with `--resync`, only by a tooth beside the usual check that shows the
+  gap, and never while the angle is held. That tooth becomes the second after the gap, in the
+  revolution that it was counted in, and any miss is forgotten.
 - A pause is never taken for the gap, in the search, a revolution's check or a correction.
 - Though the processor looks ahead, the angle that it reports with a pin's change or a service is
   the estimate on that tick, from the teeth that have arrived by then. That includes a stall.
 - A cam pulse never moves the estimate.
 
 "The next tooth" is the next by the processor's count. After a dropped or spurious tooth, or a
-hesitation that's taken for the gap, the count is off for up to two revolutions (NOTES.md). That the
-real gap is found is only tested, and so is that the count is otherwise the wheel's real position.
-So are how fast the estimate climbs, the angles on the lines about the gap, the cam and the end of
-the run, that `--resync` reaches the code that counts, and that traces without it are what they were
-before it was added.
+hesitation that's taken for the gap, the count is off for up to two revolutions (NOTES.md). A tooth
+that's missing in every revolution can be taken for the gap, and `--resync` then keeps to it for
+good.
+
+These are only tested:
+- that the real gap is found, and that the count is otherwise the wheel's real position
+- that `--resync` makes every correction that it should, and that traces without it are what they
+  were before it was added
+- how fast the estimate climbs
+- the angles on the lines about the gap, the cam and the end of the run
 
 **The phase** (src/cam.stet, src/channel.stet, src/machine.stet)
 - A pulse finds, keeps or loses the phase as the table above says, by the estimate on the tick that
   the processor has come to. A missed pulse doesn't change the phase.
-- Teeth with no pulse among them keep the phase unless they lose the gap, so a correction keeps it.
+- In a batch of teeth with no pulse among them, only a lost gap can change the phase.
 - A cycle match that's armed while the phase is known is armed for the right revolution of the
   cycle, by the phase that the processor has then. With no phase, it's armed as a plain angle is.
 
-It's only tested that every pulse is seen on its own tick, that a missed one is reported on the
-right tooth, that a lost gap loses the phase, and that `25` reads it. So it's also only tested that
-a sound sensor gives the engine's real phase, and that a correction keeps it with pulses close by.
+A correction never loses the phase, but with a working cam that's only tested. Teeth are read in
+batches of up to 3,072, so nearly every batch then has a pulse.
+
+It's also only tested that every pulse is seen on its own tick, that a missed one is reported on the
+right tooth, that a lost gap loses the phase, and that `25` reads it. So it isn't proved that a
+sound sensor gives the engine's real phase.
 
 **Matches and idle ticks** (src/machine.stet, src/agenda.stet, src/channel.stet)
 - A match is armed for its angle's next pass that isn't skipped, or for its delay, measured from the
@@ -306,4 +313,6 @@ are run in many simulated orders. The six-cylinder sample is run on steady drive
 rpm, where no coil may charge for more than 180 degrees. So is the four-cylinder one, as stray
 pulses find and lose the phase, and its firing order and injection times are checked with and
 without a cam. With `--resync`, it's run for twenty minutes with a dropped or a spurious tooth in
-every third revolution, and each has to be corrected at the next gap.
+every third revolution, away from the gap, and each has to be corrected at the next gap. The
+samples' charge times aren't checked with spurious teeth, and one can keep a coil charging for a
+revolution.
