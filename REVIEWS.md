@@ -68,3 +68,50 @@ below was made in a scratch copy, and the claims of the file or function that it
 - "So a correction keeps" the phase: `Machine.follow` can lose the phase at every correction in a
   batch that has a pulse. A batch is up to 3,072 teeth, so with a working cam that's nearly all of
   them.
+
+## 2027-01-07, a second look
+
+**No bug found.** This review didn't go through what README.md calls proved.
+
+### What was tried
+- Long runs against another new model of README.md and NOTES.md, which runs one instruction at a
+  time: 2,500 random programs and drives, and 32 million lines, all the same. The drives had 3,071
+  to 20,000 arrivals, so most cross batches. The programs had up to 16 channels of 256 instructions,
+  with sums that wrap and turns that run out, in hex or raw. Ticks crossed 10^8, 10^12 and 10^14,
+  with leading zeros, CR LF and comments, on one core and on four.
+- The three samples against the engine's real angle, on 4,000 drives on six wheels: uneven cranking,
+  hard revving, steady running, and nearly stalling. Then with a dropped tooth at every place at six
+  speeds, and with a hesitation or a five-second stop at every place.
+- A run past revolution 100,000,000, where the column grows. The wrong `--wheel` for a drive.
+- Teeth typed at a terminal, non-blocking pipes, a reader that waits 70 seconds, stopping and
+  continuing the process, odd file names, UTF-16, and odd spellings of the options.
+- README.md's times and memory for twelve hours, two hours, one core and a noisy cam, which hold.
+  Ten million teeth a tick apart, under programs that keep the unit busy, took under half a second.
+
+### For the owner to decide
+These follow the written rules too. `tmp/steady` is the drive of the review above, whose seven
+points are still open.
+
+1. **A match whose angle follows the rpm fires twice in a revolution while the engine slows.** Run
+   `C0000000 21000000 24000014 2300FFFF 11020000 30000000`, which toggles at -rpm/20, on
+   examples/drive.awk with `seconds=2`. It fires twice in 36 of the 80 revolutions, as at 352.9 and
+   353.8 in revolution 75, since the new angle's next pass is just after the last one. The samples
+   escape this by having two matches in each loop. Should README.md warn of it?
+2. **Waiting for the phase gives a first pulse at a wrong angle.** Run
+   `C0000000 25000000 31000001 1401012C 12000BB8 30020000` on tmp/steady. It loops until the phase
+   is known, and then arms 30.0 of 720. That fires at once, at 95.0, since a first match is measured
+   from the gap however long ago that was. Should it be measured from where it's armed?
+3. **six_cylinders.hex can charge a coil for a revolution with no spurious tooth,** which is the only
+   cause that README.md names.
+   - One dropped tooth does it without `--resync`, at every place, at each speed tried from 2,500
+     rpm up. Halve tmp/steady's ticks, and drop 48000. Channel 1 charges from 75500 to 94085, while
+     the gap is lost, where 2,445 ticks is usual. Should a lost gap end a charge?
+   - So does a hesitation at high speed, with no line about the gap. Divide tmp/steady's ticks by 3,
+     rounding down, and add 3000 to those from 27000. Channel 1 sparks at 30000, and charges again
+     from 30333 to 42000. The other two samples can give a second spark after such a hesitation.
+4. **The rpm never falls in a stall, so it can't tell a program of one.** Run
+   `C0000000 1203C350 21000000 31050064 02010000 30000000 02000000 30000000`, a fuel pump that's
+   switched off below 100 rpm, with no teeth after 74000. It's still on at `--until 60000000`.
+5. **A wrong `--wheel` gets no plain warning.** tmp/steady with `--wheel 60-2` never finds the gap,
+   and exits with 0. With `--wheel 35-1 --resync`, it's missed and corrected in every revolution,
+   and never lost.
