@@ -8,6 +8,7 @@ import ./program
 import ./units { Tick }
 import ./wheel { Wheel }
 
+const one_cylinder: [u8] = embed "../examples/engine.hex"
 const six_cylinders: [u8] = embed "../examples/six_cylinders.hex"
 const four_cylinders: [u8] = embed "../examples/four_cylinders.hex"
 
@@ -25,9 +26,15 @@ fn steady_teeth(wheel: Wheel, rpm: Int, first: Int) -> List<Tick> {
   teeth
 }
 
-fn run_sample(hex: [u8], wheel: Wheel, teeth: [Tick], pulses: [Tick]) -> List<Entry> {
+fn run_sample(
+  hex: [u8],
+  wheel: Wheel,
+  teeth: [Tick],
+  pulses: [Tick],
+  resyncs: Bool = false,
+) -> List<Entry> {
   var processor = Machine(wheel, program.decode(input.parse_hex(hex).bytes), 1000)
-  var shaft = Crank(wheel), motion = crank.spare_motion(wheel, 0)
+  var shaft = Crank(wheel, resyncs), motion = crank.spare_motion(wheel, 0)
   var entries = List<Entry>(), flushed = List<Entry>()
   shaft.add_teeth(teeth, edit motion)
   processor.follow(motion, pulses, edit entries, (edit full) => flushed.append(full.take()))
@@ -137,4 +144,47 @@ test "as the phase is found and lost, none of the four coils charges for over 18
     // No cycle goes without a spark.
     for index in 1..coil.size { expect coil[index].1.angle - coil[index - 1].1.angle <= 7210 }
   }
+}
+
+// A sample, and the top of each coil's cylinder. The coils are its first channels.
+data Sample { hex: List<u8>, tops: List<Int> }
+
+const one_coil = Sample { hex: one_cylinder, tops: [0] }
+const four_coils = Sample { hex: four_cylinders, tops: [0, 5400, 1800, 3600] }
+const six_coils = Sample { hex: six_cylinders, tops: [0, 600, 1200, 1800, 2400, 3000] }
+
+// Expects every spark to be armed for at most 180 degrees after its charge and 45 before its top.
+fn expect_safe_sparks(sample: Sample, seen: [Entry]) {
+  for channel, top in sample.tops {
+    for (charge, spark) in highs(seen, channel) {
+      length = spark.number - charge.number
+      expect 0 < length <= 1800
+      advance = match charge.cycle_angle {
+        some(start) => (top - start - length).floor_mod(7200)
+        none => (top - spark.number).floor_mod(3600)
+      }
+
+      expect advance <= 450
+    }
+  }
+}
+
+const usual_wheel = Wheel { slots: 36, missing: 1 }
+
+// Returns the teeth of a 36-1 wheel that turns a slot in 1,000 ticks, from five before the gap.
+fn slow_teeth() -> List<Tick> {
+  List.filled_by(301, slot => Tick(1000 * slot)).filter(tick => tick % 36000 != 5000)
+}
+
+test "an extra tooth doesn't charge a coil for a revolution" {
+  (sample, extra) = each((four_coils, 184020), (six_coils, 156020), (one_coil, 182900))
+  teeth = (slow_teeth() + [Tick(extra)]).sorted()
+  pulses = List.filled_by(4, cycle => Tick(15500 + 72000 * cycle))
+  expect_safe_sparks(sample, run_sample(sample.hex, usual_wheel, teeth, pulses, each(true, false)))
+}
+
+test "nor does a dropped tooth or a hesitation, at high speed" {
+  dropped = slow_teeth().map(tick => Tick(tick / 2)).filter(tick => tick != 48000)
+  hesitant = slow_teeth().map(tick => Tick(tick / 3 + if tick / 3 >= 27000 { 3000 } else { 0 }))
+  expect_safe_sparks(six_coils, run_sample(six_cylinders, usual_wheel, each(dropped, hesitant), []))
 }
