@@ -188,3 +188,114 @@ test "nor does a dropped tooth or a hesitation, at high speed" {
   hesitant = slow_teeth().map(tick => Tick(tick / 3 + if tick / 3 >= 27000 { 3000 } else { 0 }))
   expect_safe_sparks(six_coils, run_sample(six_cylinders, usual_wheel, each(dropped, hesitant), []))
 }
+
+type Fault = dropped | extra | hesitation
+
+// Returns the teeth with one fault, in the first half of the drive. An extra tooth is often very
+// near a real one, and a hesitation may be long enough to be a stall.
+fn with_fault(edit rng: random.Rng, take teeth: List<Tick>, fault: Fault) -> List<Tick> {
+  at = 1 + rng.below(teeth.size / 2)
+  interval = teeth[at] - teeth[at - 1]
+  match fault {
+    :dropped => _ = teeth.remove(at)
+    :extra => {
+      offset = 1 + (rng.below(interval - 1) >> rng.below(8))
+      teeth.insert(at, if rng.below(2) == 0 { teeth[at - 1] + offset } else { teeth[at] - offset })
+    }
+    :hesitation => {
+      delay = 1 + rng.below(interval << rng.below(8))
+      for edit tick in teeth[at..] { tick += delay }
+    }
+  }
+
+  teeth
+}
+
+// Returns a pulse in every other revolution of a sound drive, or none at all.
+fn sound_pulses(edit rng: random.Rng, wheel: Wheel, teeth: [Tick]) -> List<Tick> {
+  if rng.below(3) == 0 { return [] }
+  cycle = 2 * wheel.teeth()
+  teeth[rng.below(cycle)..].chunks(cycle).map(rest => rest[0])
+}
+
+test "after any one bad tooth, each top has at most one spark, near it and soon after its charge" (
+  seed: u64,
+) {
+  var rng = random.new(seed)
+  wheel = random_sample_wheel(edit rng)
+  sound = steady_teeth(wheel, each(200, 7000, 200 + rng.below(6801)), rng.below(wheel.slots))
+  pulses = sound_pulses(edit rng, wheel, sound)
+  for fault in Fault.all {
+    teeth = with_fault(edit rng, sound, fault)
+    for sample in [one_coil, four_coils, six_coils] {
+      for resyncs in [false, true] {
+        seen = run_sample(sample.hex, wheel, teeth, pulses, resyncs)
+        expect_safe_sparks(sample, seen)
+        expect_one_spark_a_top(sample, seen)
+        expect_no_flooding(seen)
+      }
+    }
+  }
+}
+
+// Expects each coil to go on sparking, once in every revolution or cycle.
+fn expect_one_spark_a_top(sample: Sample, seen: [Entry]) {
+  for channel, top in sample.tops {
+    coil = highs(seen, channel)
+    expect coil.size >= 3
+    for index in 1..coil.size {
+      laps = [index - 1, index].map(at => (coil[at].1.number - top).ceil_div(3600))
+      expect 1 <= laps[1] - laps[0] <= if coil[index].0.cycle_angle is none { 1 } else { 2 }
+    }
+  }
+}
+
+// Expects no injector to be open for over 6,000 ticks. At 7,000 rpm, the longest pulse is 5,500.
+fn expect_no_flooding(seen: [Entry]) {
+  for channel in 0..program.max_channels {
+    for (open, close) in highs(seen, channel) {
+      if close.kind == :pin_at_tick { expect close.number - open.tick <= 6000 }
+    }
+  }
+}
+
+// Expects a channel's pin to be armed to rise within a degree of a bearing, and to fall within a
+// degree of another. Its first pulse may be from before the rpm was known.
+fn expect_bearings(seen: [Entry], channel: Int, rise: Int, fall: Int?) {
+  pulses = highs(seen, channel)
+  expect pulses.size >= 4
+  for (high, low) in pulses[1..] {
+    expect (high.number - rise + 10).floor_mod(3600) <= 20
+    if fall is some(bearing) { expect (low.number - bearing + 10).floor_mod(3600) <= 20 }
+  }
+}
+
+test "on a sound, steady drive, each pin is armed for its usual angle" (seed: u64) {
+  var rng = random.new(seed)
+  wheel = random_sample_wheel(edit rng)
+
+  // A slot takes a whole number of ticks, so that every tooth gives the same rpm.
+  pace = 60_000_000 / wheel.slots / each(200, 7000, 200 + rng.below(6801))
+  rpm = 60_000_000 / wheel.slots / pace
+  teeth = List
+    .filled_by(12 * wheel.slots, slot => Tick(slot * pace))
+    .filter(tick => tick / pace % wheel.slots < wheel.teeth())
+  pulses = sound_pulses(edit rng, wheel, teeth)
+  advance = 50 + rpm / 20
+  one = run_sample(one_cylinder, wheel, teeth, pulses)
+  expect_bearings(one, 0, -250 - rpm / 4, -advance)
+  expect_bearings(one, 1, 900, none)
+  four = run_sample(four_cylinders, wheel, teeth, pulses)
+  for cylinder, top in four_coils.tops {
+    expect_bearings(four, cylinder, top - 200 - rpm / 5, top - advance)
+    expect_bearings(four, cylinder + 4, top + 3900, none)
+  }
+
+  six = run_sample(six_cylinders, wheel, teeth, pulses)
+  for cylinder, top in six_coils.tops {
+    expect_bearings(six, cylinder, top - 150 - rpm / 6, top - advance)
+    expect_bearings(six, cylinder + 6, top + 900, none)
+    shots = highs(six, cylinder + 6)
+    expect shots.all(shot => shot.1.number - shot.0.tick == 2000 + rpm / 2)
+  }
+}
