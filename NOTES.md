@@ -27,6 +27,8 @@
 13. A correction never loses the phase.
 14. Without `--resync`, the count is never corrected, and the gap is looked for only on the tooth
     that the count takes for the second after it.
+15. No sample arms a spark for more than 180 degrees after its charge. Only rule 8 outranks this,
+    for a coil that's kept waiting a whole revolution, as a chore can make it at over 30,000 rpm.
 
 ## Other rules
 - A pin's pulse by time that ends past the channel's next angle puts that match off for a revolution

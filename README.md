@@ -84,6 +84,13 @@ With `--resync`, the count is put right at the next gap, and only the first of t
           270218        4   94.9  cam pulse
           279404        4  169.8  ch2 pin low, armed for 169.8
 
+## Writing a coil's loop
+
+One bad tooth can make the rpm read as anything. So every coil in the samples takes it as 8,000 at
+most, times its charge and its spark from one reading, and sleeps until its top after the spark.
+After a dropped tooth, an extra one or a hesitation, a top still has only one spark, which is armed
+for at most 45 degrees before it, and at most 180 after its charge.
+
 ## The command
 
     sparks PROGRAM [TEETH] [--wheel SLOTS-MISSING] [--until TICK] [--raw] [--resync]
@@ -313,6 +320,7 @@ are run in many simulated orders. The six-cylinder sample is run on steady drive
 rpm, where no coil may charge for more than 180 degrees. So is the four-cylinder one, as stray
 pulses find and lose the phase, and its firing order and injection times are checked with and
 without a cam. With `--resync`, it's run for twenty minutes with a dropped or a spurious tooth in
-every third revolution, away from the gap, and each has to be corrected at the next gap. The
-samples' charge times aren't checked with spurious teeth, and one can keep a coil charging for a
-revolution.
+every third revolution, away from the gap, and each has to be corrected at the next gap. All three
+samples are run from 200 to 7,000 rpm on four wheels. On a sound drive, each pin has to be armed
+within a degree of its angle. With one random dropped tooth, extra tooth or hesitation, with and
+without `--resync`, each spark has to keep the limits that "Writing a coil's loop" gives.

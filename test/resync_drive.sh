@@ -25,9 +25,10 @@ awk '
   END { if (!failed && corrections != 15967) fail("corrections are missing") }
 ' trace
 
-# The count ends where the sound drive's does, and each revolution's match fires once. The sample
-# can't show that, since it times its sparks by the rpm, which a spurious tooth throws out.
+# The count ends where the sound drive's does, no spark is lost or added, and each revolution's
+# match fires once.
 test "$(tail -n 1 trace)" = "$(tail -n 1 expected)"
+test "$(grep -c 'ch[0-3] pin low' trace)" = "$(grep -c 'ch[0-3] pin low' expected)"
 echo 'C0 00 0000  10 02 0DAC  30 00 0000' > toggle
 test "$("$PROGRAM" toggle faulty --resync | grep -c 'ch0 pin')" = 47999
 
