@@ -753,3 +753,70 @@ test "--resync is a bad option on a wheel of two teeth, but not on one of three"
     expect run_command("pulse teeth {each("--wheel 4-1 --resync", "--wheel 3-1")}").exit_code == 0
   })
 }
+
+test "a first match that waited for the phase waits for its angle too" with scenarios {
+  program = "C0 00 0000  25 00 0000  31 00 0001  14 01 0258  12 00 0028  30 02 0000"
+  drive = """
+    0, 60, 180, 240, 300, 360, 370 cam, 420, 480, 540, 600, 660, 720, 780, 900, 960, 1020, 1080,
+    1140, 1200, 1260, 1320, 1380, 1440, 1500, 1620, 1680, 1740, 1800
+    """
+  expect_drive_trace(program, "--wheel 12-1", drive, """
+               0        -      -  ch0 served, delay 0
+              64        -      -  ch0 served, delay 0
+             128        -      -  ch0 served, delay 0
+             192        -      -  ch0 served, delay 0
+             240        0   30.0  gap found
+             256        0   38.0  ch0 served, delay 0
+             320        0   70.0  ch0 served, delay 0
+             370        0   95.0  cam found
+            1740        2   60.0  ch0 pin high, armed for 60.0 of 720
+            1740        2   60.0  ch0 served, delay 0
+            1780        2   80.0  ch0 pin low, armed for tick 1780
+            1780        2   80.0  ch0 served, delay 0
+            1800        2   90.0  end
+
+    """)
+}
+
+test "a first match has passed the angle that it's armed on, but one by time is still late"
+    with scenarios {
+  program = "C0 03 0000  01 00 0708  10 01 0384  C0 02 0000  10 01 0386  C0 01 0000  12 01 0064"
+  drive = """
+    0, 300, 900, 1200, 1500, 1800, 2100, 2400, 2700, 3000, 3300, 3600, 3900, 4500, 4800, 5100, 5400,
+    5700
+    """
+  expect_drive_trace(program, "--wheel 12-1", drive, """
+               0        -      -  ch0 served, delay 0
+            1200        0   30.0  gap found
+            1801        0   90.1  ch1 served, delay 1801
+            1802        0   90.2  ch1 pin high, armed for 90.2
+            1802        0   90.2  ch1 served, delay 0
+            1803        0   90.3  ch2 served, delay 1803
+            1804        0   90.4  ch2 pin high, armed for tick 100
+            1804        0   90.4  ch2 served, delay 0
+            5400        1   90.0  ch0 pin high, armed for 90.0
+            5400        1   90.0  ch0 served, delay 0
+            5700        1  120.0  end
+
+    """)
+}
+
+test "a first match is measured from an estimate that's held" with scenarios {
+  program = "C0 00 0000  01 00 251C  10 01 0258"
+  drive = """
+    0, 300, 900, 1200, 1500, 1800, 2100, 2400, 2700, 3000, 3300, 3600, 3900, 4200, 4500, 4800, 5100,
+    5400, 5700, 6000, 6300, 6600, 6900, 7200, 7500, 7800, 8100, 8400, 8700, 9000, 9300, 9600, 10200,
+    10500, 10800, 11100
+    """
+  expect_drive_trace(program, "--wheel 12-1", drive, """
+               0        -      -  ch0 served, delay 0
+            1200        0   30.0  gap found
+            4500        1   30.0  gap missed, still counting teeth
+            7800        -      -  gap lost, angle held
+           10500        2   30.0  gap found
+           10800        2   60.0  ch0 pin high, armed for 60.0
+           10800        2   60.0  ch0 served, delay 0
+           11100        2   90.0  end
+
+    """)
+}
