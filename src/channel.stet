@@ -21,6 +21,7 @@ pub type Channel {
   action: Action = :keep,
   pub readonly next: Address,
   a: i32 = 0,
+  pub readonly has_fired: Bool = false,  // Its first match is over.
 
   // Where the last match was meant to happen. The next one is measured from here, and not from the
   // moment that it's armed, so a late service can't make a series of angles skip a revolution, or
@@ -37,6 +38,8 @@ pub type Channel {
     if (old self).is_armed() { @has_match_of(old self) }
   }
 
+  claim every method except [fire] { @has_fired == old @has_fired }
+
 pub spec fn Channel.is_armed(self) -> Bool { @comparator != :disarmed }
 
 spec fn Channel.has_match_of(self, other: Channel) -> Bool {
@@ -46,7 +49,7 @@ spec fn Channel.has_match_of(self, other: Channel) -> Bool {
 }
 
 pub fn Channel.new(start: Address, start_angle: Angle) -> Channel {
-  claim not result.is_armed()
+  claim not result.is_armed() and not result.has_fired
 
   Channel { next: start, mark_angle: start_angle }
 }
@@ -74,6 +77,7 @@ pub inline fn Channel.fire(edit self, now: Instant) -> Int {
 
   // Once it has fired it's no longer armed, so it can't fire again.
   claim @comparator == :disarmed and @is_high == level_after(old @action, old @is_high)
+  claim @has_fired
   claim if old @comparator == :at_angle {
     result == old @mark_angle and @mark_angle == result and @mark_tick == now.tick
   } else {
@@ -81,7 +85,7 @@ pub inline fn Channel.fire(edit self, now: Instant) -> Int {
   }
 
   is_by_angle = @comparator == :at_angle
-  @comparator = :disarmed
+  (@comparator, @has_fired) = (:disarmed, true)
   @is_high = level_after(@action, @is_high)
   if is_by_angle {
     @mark_tick = now.tick

@@ -66,7 +66,7 @@ pub type Machine {
 pub fn Machine.new(wheel: Wheel, routines: [Routine], batch_size: Size) -> Machine {
   require routines.size <= max_channels, batch_size >= 2
 
-  claim result.is_ready()
+  claim result.is_ready() and every channel in result.channels { not channel.has_fired }
   claim every number, routine in routines {
     result.arbiter.is_waiting(number) and result.arbiter.priorities[number] == routine.priority
   }
@@ -504,6 +504,7 @@ inline fn Machine.serve_lone_match(
 
   claim @arbiter.owner == number and @arbiter.last_served[number] == tick
   claim @is_key_for(number, stretch, result) and @is_fresh(number, stretch) and @is_in_phase(number)
+  claim @is_ahead_if_first(number, stretch)
   claim before Channel.arm_at_angle(_, _, _, phase) { phase == old @cam }
   claim agenda.tick_of(result) > tick and agenda.channel_of(result) == number
   claim @is_sound() and not @is_unit_wanted() and @differs_only_in(number, old self)
@@ -574,6 +575,9 @@ inline fn Machine.run_block(
     old entries,
     entries,
   )
+
+  // A first match is never armed for an angle that the estimate has already reached.
+  claim @is_ahead_if_first(@arbiter.owner, stretch)
 
   // A match is armed by the phase as it is in this stretch, which has the arming tick.
   claim before Channel.arm_at_angle(_, _, _, phase) { phase == old @cam }

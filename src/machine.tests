@@ -397,6 +397,35 @@ test "however long a channel is kept waiting, it fires no stale sparks" (seed: u
   }
 }
 
+test "however late a first match is armed, it fires as the estimate next comes to its angle" (
+  seed: u64,
+) {
+  var rng = random.new(seed)
+  wheel = drives.random_wheel(edit rng)
+  teeth = drives.random_teeth(edit rng, wheel, noise: 40)
+  last_tick = teeth.last() else 0
+  armed_at = Tick(1 + rng.below(1 + last_tick / 2))
+  angle_at = estimates(wheel, teeth, last_tick + 1)
+
+  // The angle is often the estimate's own, or next to it.
+  bearing = (angle_at[armed_at] + each(-1, 0, 1, rng.below(3600))).floor_mod(3600)
+  code: List<Instruction> = [:busy(u16(armed_at)), :at_angle(:high, bearing)]
+  seen = run(wheel, [Routine { priority: 0, code }], teeth, last_tick + 1, 1 + rng.below(100))
+  expect not seen.any(event => event.kind is :fell_behind(_, _))
+  passes = angle_at.map(angle => (angle - bearing).floor_div(3600))
+  expect seen.first_where(event => event.kind is :pin(_, _, _))?.tick
+    == passes.find_where(pass => pass > passes[armed_at])
+}
+
+// Returns the estimate on each tick, held or not.
+fn estimates(wheel: Wheel, teeth: [Tick], last_tick: Tick) -> List<Int> {
+  var shaft = Crank(wheel), motion = crank.spare_motion(wheel, 0)
+  shaft.add_teeth(teeth, edit motion)
+  List.filled_by(last_tick + 1, tick => {
+    motion.ramps[teeth.partition_point(tooth => tooth <= tick)].angle_at(tick)
+  })
+}
+
 test "wherever the engine starts, a sound cam keeps every spark off the exhaust stroke" (
   seed: u64,
 ) {

@@ -42,6 +42,18 @@ spec fn Machine.is_fresh(self, number: ChannelNumber, stretch: Stretch) -> Bool 
   }
 }
 
+// If a channel's last instruction armed its first match, by angle, the target is that angle's next
+// pass from the estimate on that instruction's tick.
+spec fn Machine.is_ahead_if_first(self, number: ChannelNumber, stretch: Stretch) -> Bool {
+  channel = @channels[number]
+  if channel.comparator != :at_angle or channel.has_fired { return true }
+  every tick: Tick {
+    if tick == @ran_until[number] - 1 {
+      0 < channel.mark_angle - stretch.angle_at(tick) <= 3600 * channel.period()
+    }
+  }
+}
+
 // If a channel has a cycle match armed, its target has that cycle angle by the phase as it is now.
 spec fn Machine.is_in_phase(self, number: ChannelNumber) -> Bool {
   channel = @channels[number]
