@@ -29,6 +29,7 @@
     that the count takes for the second after it.
 15. No sample arms a spark for more than 180 degrees after its charge. Only rule 8 outranks this,
     for a coil that's kept waiting a whole revolution, as a chore can make it at over 30,000 rpm.
+16. A channel's first match is never armed for an angle that the estimate has already reached.
 
 ## Other rules
 - A pin's pulse by time that ends past the channel's next angle puts that match off for a revolution

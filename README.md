@@ -194,7 +194,9 @@ crankshaft comes to it from there.
   So a match that's armed too late fires on the next tick, and matches by time catch up.
 - If not, it's measured from where the last one really fired. So a pulse that begins late keeps its
   length. But if it ends past the channel's next angle, that match waits for the next revolution.
-- A channel's first match is measured from tick 0, or from the second tooth after the gap.
+- A channel's first match, if it's by time, is measured from tick 0. If it's by angle, it's measured
+  from the estimate, held or not, on the tick that arms it, so it's never late and skips nothing. An
+  angle that the estimate is exactly on has passed.
 
 A channel doesn't fire the sparks of revolutions that it has missed. If the estimate, held or not,
 is 360 degrees or more past the target on the tick that arms a match by angle, the target moves on
@@ -280,6 +282,8 @@ sound sensor gives the engine's real phase.
 **Matches and idle ticks** (src/machine.stet, src/agenda.stet, src/channel.stet)
 - A match is armed for its angle's next pass that isn't skipped, or for its delay, measured from the
   last match.
+- A channel's first match, if by angle, is for that angle's next pass from the estimate on the tick that
+  arms it, so never for one that the estimate has reached.
 - No match is armed for an angle that's a revolution or more behind the estimate. No more
   revolutions are skipped than that takes, and they're all reported, on the tick that arms it.
 - Every armed match is on the agenda, once, for the first tick on which its target has been reached

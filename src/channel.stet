@@ -26,9 +26,9 @@ pub type Channel {
   // Where the last match was meant to happen. The next one is measured from here, and not from the
   // moment that it's armed, so a late service can't make a series of angles skip a revolution, or
   // one of times drift. Arming sets one of the two to the target, and firing sets the other to
-  // where it really happened.
+  // where it really happened. A first match is measured from tick 0, or from the estimate.
   pub readonly mark_tick: DueTick = 0,
-  pub readonly mark_angle: Angle,
+  pub readonly mark_angle: Angle = 0,
 
   // What a cycle match was armed for. The phase may change before it fires, but this doesn't.
   pub readonly cycle_angle: CycleAngle? = none,
@@ -48,10 +48,10 @@ spec fn Channel.has_match_of(self, other: Channel) -> Bool {
     and @cycle_angle == other.cycle_angle
 }
 
-pub fn Channel.new(start: Address, start_angle: Angle) -> Channel {
+pub fn Channel.new(start: Address) -> Channel {
   claim not result.is_armed() and not result.has_fired
 
-  Channel { next: start, mark_angle: start_angle }
+  Channel { next: start }
 }
 
 // Whether a match is armed, and its angle or its time has been reached or passed.
@@ -106,6 +106,11 @@ pub inline fn Channel.compute(edit self, block: Block, rpm: i32, cam: Cam) -> i3
   block.operand else a
 }
 
+// Returns the angle that a match is measured from, if it's armed at this estimate.
+pub inline fn Channel.origin(self, estimate: Int) -> Int {
+  if @has_fired { @mark_angle } else { estimate }
+}
+
 // Whether the channel's next angle could be a revolution or more behind the estimate.
 pub inline fn Channel.may_fall_behind(self, estimate: Int) -> Bool {
   estimate > @mark_angle + full_turn
@@ -152,8 +157,8 @@ pub spec fn Channel.period(self) -> Int {
   if @cycle_angle is none { 1 } else { 2 }
 }
 
-// Does what `arm_at_angle` does, but moves the target on by whole passes until it's less than a
-// revolution behind the estimate. Returns how many revolutions that skips.
+// Does what `arm_at_angle` does, but measures a first match from the estimate, and moves a later
+// one on by whole passes until it's less than a revolution behind. Returns the revolutions skipped.
 inline fn Channel.arm_skipping(
   edit self,
   block: Block,
@@ -166,10 +171,11 @@ inline fn Channel.arm_skipping(
   claim @is_armed_for(block, angle, cam)
     and result >= 0
     and (@cycle_angle is none or result % 2 == 0)
-  claim old @mark_angle < @mark_angle - 3600 * result <= old @mark_angle + 3600 * @period()
+  claim 0 < @mark_angle - 3600 * result - (old self).origin(estimate) <= 3600 * @period()
   claim estimate - @mark_angle < 3600
   claim if result > 0 { estimate - (@mark_angle - 3600 * @period()) >= 3600 }
 
+  @mark_angle = @origin(estimate)
   target = @arm_at_angle(block, angle, cam)
   behind = max(estimate - target.angle(), 0) / full_turn
   skipped = if @cycle_angle is none { behind } else { behind.round_up(2) }

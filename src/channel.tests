@@ -4,15 +4,15 @@ import ./program { Instruction }
 // A channel with its code.
 data Rig { channel: Channel, code: List<Instruction> }
 
-// Returns a channel that starts at 10 degrees.
-fn rig_of(code: List<Instruction>) -> Rig { Rig { channel: Channel(0, 100), code } }
+fn rig_of(code: List<Instruction>) -> Rig { Rig { channel: Channel(0), code } }
 
 // Serves the channel until it sleeps or halts, at 3,000 rpm, and returns the ticks that it took.
+// The estimate is 10 degrees until the first match, and is then where the last one was.
 fn Rig.serve(edit self) -> Int {
   var ticks = 0
   loop {
     block = Block.of(@code, @channel.next, 64)
-    _ = @channel.execute(block, 3000, Cam(), estimate: @channel.mark_angle)
+    _ = @channel.execute(block, 3000, Cam(), estimate: max(@channel.mark_angle, 100))
     ticks += block.ticks
     if block.ending == :halt or @channel.comparator != :disarmed { return ticks }
   }

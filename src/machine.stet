@@ -29,7 +29,8 @@ import ./units { DueTick, Tick, full_turn, out_of_reach }
 import ./wheel { Wheel }
 
 // The two blocks that begin at an instruction. The single one is for when the longest would outlast
-// the channel's turn, would look past the end of the stretch, or might skip a revolution.
+// the channel's turn, would look past the end of the stretch, might skip a revolution, or would arm
+// the channel's first match by angle.
 type Blocks { longest: Block, single: Block }
   claim @longest.read_delay < @longest.ticks and @single.ticks >= 1
   claim @single.read_delay == 0 and @single.last_read() == 0
@@ -71,20 +72,19 @@ pub fn Machine.new(wheel: Wheel, routines: [Routine], batch_size: Size) -> Machi
     result.arbiter.is_waiting(number) and result.arbiter.priorities[number] == routine.priority
   }
 
-  at_rest = crank.ramp_at_rest(wheel)
   var machine = Machine {
-    channels: [Channel(0, at_rest.start_angle); max_channels],
+    channels: [Channel(0); max_channels],
     agenda: Agenda(),
     arbiter: Arbiter(routines.map(routine => routine.priority)),
     wheel,
-    last_ramp: at_rest,
+    last_ramp: crank.ramp_at_rest(wheel),
     cam: Cam(),
     batch_size,
   }
 
   for number, routine in routines {
     base = u16(machine.code.size)
-    machine.channels[number] = Channel(base, at_rest.start_angle)
+    machine.channels[number] = Channel(base)
     machine.has_halted[number] = proof_only(false)
     for start in 0..=routine.code.size {
       machine.code.push(Blocks {
@@ -570,7 +570,7 @@ inline fn Machine.run_block(
   // revolution that's skipped is reported. A cycle match is for the right revolution of the cycle.
   claim @is_fresh(@arbiter.owner, stretch) and @is_in_phase(@arbiter.owner)
   claim @are_skips_reported(
-    (old @channels)[@arbiter.owner].mark_angle,
+    (old @channels)[@arbiter.owner].origin(now.angle),
     stretch,
     old entries,
     entries,
@@ -629,7 +629,8 @@ inline fn Machine.run_block(
 }
 
 // Whether all of a block of the unit's owner can be run on its first tick. One that skips a
-// revolution can't, since that's reported on its last, after any match that fires before then.
+// revolution can't, since that's reported on its last, after any match that fires before then. Nor
+// can one that arms a first match by angle, which is measured from the estimate on its last.
 inline fn Machine.can_run_ahead(
   self,
   block: Block,
@@ -643,7 +644,8 @@ inline fn Machine.can_run_ahead(
   if last_read >= stretch.end { return false }
   if block.ending != :at_angle { return true }
   then = stretch.instant(stretch.ramp_at(ramp, last_read), last_read)
-  not @channels[@arbiter.owner].may_fall_behind(then.angle)
+  channel = @channels[@arbiter.owner]
+  channel.has_fired and not channel.may_fall_behind(then.angle)
 }
 
 // Moves the clock on to `tick`.

@@ -106,7 +106,7 @@ test "a channel's own slow instructions can leave it behind, unless the run ends
 }
 
 test "a channel falls behind an angle that's held, too" {
-  code: List<Instruction> = [:busy(2000), :at_angle(:high, 900)]
+  code: List<Instruction> = [:after_ticks(:keep, 10), :busy(1990), :at_angle(:high, 900)]
   with_no_gap = List.filled_by(12, index => Tick(600 + 100 * index))
   expect after_cranking(code, with_no_gap, 2001)[1..4] == [
     Event { tick: 1500, angle: none, kind: :gap(:lost) },

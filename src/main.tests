@@ -199,7 +199,8 @@ test "a match that's exactly a revolution late is moved on, and one just short o
     """)
 }
 
-test "matches by time still catch up, and a skip is reported on the tick that arms" with scenarios {
+test "matches by time still catch up, and a late first match by angle skips nothing"
+    with scenarios {
   program = """
     C0 09 0000  01 00 4844
     C0 02 0000  12 02 1770  30 00 0000
@@ -217,10 +218,7 @@ test "matches by time still catch up, and a skip is reported on the tick that ar
            18506        2  210.3  ch1 pin high, armed for tick 18000
            18506        2  210.3  ch1 served, delay 0
            18508        2  210.4  ch2 served, delay 18508
-           18509        2  210.5  ch2 fell behind, revolutions skipped 1
-           18510        2  210.6  ch2 pin high, armed for 240.0
-           18510        2  210.6  ch2 served, delay 0
-           19000        2  240.0  ch2 pin low, armed for 240.0
+           19000        2  240.0  ch2 pin high, armed for 240.0
            19000        2  240.0  ch2 served, delay 0
            22000        3   60.0  end
 

@@ -13,7 +13,7 @@ data ModelChannel {
   armed: (Target, Action)? = none,
   waiting_since: Int? = 0,
   mark_tick: Int = 0,
-  mark_angle: Int,
+  mark_angle: Int? = none,  // There's none until a match has fired.
 }
 
 data Model {
@@ -44,7 +44,7 @@ pub fn run(
 ) -> List<Event> {
   var model = Model { wheel, resyncs }
   for index, routine in routines {
-    model.channels.push(ModelChannel { routine, mark_angle: model.angle() })
+    model.channels.push(ModelChannel { routine })
     model.turn_order.push(index)
   }
 
@@ -229,7 +229,7 @@ fn Model.execute(edit self, index: Int) {
 }
 
 fn Model.arm_angle(edit self, index: Int, action: Action, bearing: Int) {
-  var angle = @channels[index].mark_angle + 1
+  var angle = (@channels[index].mark_angle else @angle()) + 1
   while (angle - bearing) % 3600 != 0 { angle += 1 }
   var skipped = 0
   while @angle() >= angle + 3600 { (angle, skipped) = (angle + 3600, skipped + 1) }
@@ -240,7 +240,7 @@ fn Model.arm_angle(edit self, index: Int, action: Action, bearing: Int) {
 fn Model.arm_cycle_angle(edit self, index: Int, action: Action, wanted: Int) {
   is_first = @is_first else return @arm_angle(index, action, wanted % 3600)
   cycle_start = @angle() / 3600 * 3600 - if is_first { 0 } else { 3600 }
-  var angle = @channels[index].mark_angle + 1
+  var angle = (@channels[index].mark_angle else @angle()) + 1
   while (angle - cycle_start - wanted) % 7200 != 0 { angle += 1 }
   var skipped = 0
   while @angle() >= angle + 3600 { (angle, skipped) = (angle + 7200, skipped + 2) }
