@@ -506,6 +506,7 @@ inline fn Machine.serve_lone_match(
   claim @is_key_for(number, stretch, result) and @is_fresh(number, stretch) and @is_in_phase(number)
   claim @is_ahead_if_first(number, stretch)
   claim before Channel.arm_at_angle(_, _, _, phase) { phase == old @cam }
+  claim before Channel.compute(_, ran, read) { read == stretch.rpm_on(tick + ran.read_delay) }
   claim agenda.tick_of(result) > tick and agenda.channel_of(result) == number
   claim @is_sound() and not @is_unit_wanted() and @differs_only_in(number, old self)
   claim @has_reported(stretch, tick, old entries, entries)
@@ -581,6 +582,9 @@ inline fn Machine.run_block(
 
   // A match is armed by the phase as it is in this stretch, which has the arming tick.
   claim before Channel.arm_at_angle(_, _, _, phase) { phase == old @cam }
+
+  // A block is given the rpm of the tick that it reads it on, which is 0 in a stall.
+  claim before Channel.compute(_, ran, read) { read == stretch.rpm_on(now.tick + ran.read_delay) }
 
   // A channel keeps the unit only for the rest of its turn, and then the arbiter gives a new one.
   spec had_left = (old @instructions_left) else 0

@@ -426,6 +426,48 @@ fn estimates(wheel: Wheel, teeth: [Tick], last_tick: Tick) -> List<Int> {
   })
 }
 
+// Runs a channel that reads the rpm on tick `read_at`, and returns what it read. A match on the
+// tick `woken_at` comes before that, and the one after it is put off by the reading.
+fn rpm_read(wheel: Wheel, teeth: [Tick], woken_at: u16, read_at: u16) -> Int {
+  code: List<Instruction> = [
+    :after_ticks(:keep, woken_at),
+    :busy(read_at - woken_at),
+    :load_rpm,
+    :after_ticks_in_a(:high),
+  ]
+  for event in run(wheel, [Routine { priority: 0, code }], teeth, 100_000_000) {
+    if event.kind is :pin(_, _, some(:tick(target))) { return target - woken_at }
+  }
+
+  panic("no rpm is over 60 million")
+}
+
+test "wherever the teeth stop, the rpm is 0 from the stall until the next one" (seed: u64) {
+  var rng = random.new(seed)
+  wheel = drives.random_wheel(edit rng)
+  arrivals = drives.random_arrivals(edit rng, wheel).map(arrival => Tick(arrival.tick / 3))
+  before = arrivals[..4 + rng.below(12)]
+  (last, interval) = (before[before.size - 1], before[before.size - 1] - before[before.size - 2])
+  stalled_at = last + 4 * (wheel.missing + 1) * interval + 1
+  restart = stalled_at + 1 + rng.below(1000)
+  teeth = before + List.filled_by(each(0, 8), index => Tick(restart + 50 * index))
+  running = rpm_read(wheel, teeth, u16(last - 1), u16(last))
+  expect running > 0
+  for tick in [stalled_at - 1, stalled_at, restart - 1, restart] {
+    is_stalled = tick >= stalled_at and not teeth.has(tick)
+    read = rpm_read(wheel, teeth, u16(last + rng.below(tick - last)), u16(tick))
+    expect (read == 0) == is_stalled and (tick >= stalled_at or read == running)
+  }
+}
+
+test "the longest interval of the widest gap doesn't overflow the time to a stall" {
+  wheel = Wheel { slots: 3600, missing: 3598 }
+  last = 900_000_000_000_000
+  code: List<Instruction> = [:at_angle(:keep, 0), :load_rpm, :after_ticks_in_a(:high)]
+  seen = run(wheel, [Routine { priority: 0, code }], [0, 1, 3600, 3601, last], last + 9)
+  expect seen.any(event => event.kind == :pin(0, true, :tick(last)))
+}
+
 test "wherever the engine starts, a sound cam keeps every spark off the exhaust stroke" (
   seed: u64,
 ) {

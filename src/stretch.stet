@@ -52,7 +52,7 @@ pub fn Stretch.between(motion: Motion, first: Size, last: Size, is_held: Bool) -
     every tick: Tick {
       if motion.ramps[index].start_tick <= tick < motion.ramps[index + 1].start_tick {
         result.angle_at(tick) == motion.ramps[index].angle_at(tick)
-          and result.ramp_on(tick).rpm == motion.ramps[index].rpm
+          and result.rpm_on(tick) == reading(motion.wheel, motion.ramps[index], tick)
       }
     }
   }
@@ -99,6 +99,7 @@ pub spec fn Stretch.is_part_of(self, whole: Stretch) -> Bool {
   whole.start <= @start
     and @end <= whole.end
     and @ramps.size <= whole.ramps.size
+    and @wheel == whole.wheel
     and every tick: Tick {
       if @start <= tick <= @end {
         @angle_at(tick) == whole.angle_at(tick) and @ramp_on(tick) == whole.ramp_on(tick)
@@ -114,6 +115,18 @@ pub spec fn Stretch.angle_at(self, tick: Tick) -> Int {
 
   ramp = @ramp_on(tick)
   ramp.angle_at(max(tick, ramp.start_tick))
+}
+
+// What instruction 21 reads on a tick of the stretch.
+pub spec fn Stretch.rpm_on(self, tick: Int) -> Int {
+  opaque
+
+  reading(@wheel, @ramp_on(tick), tick)
+}
+
+// The rpm is the last tooth's, until so long has passed since that one that the engine has stalled.
+pub spec fn reading(wheel: Wheel, last: Ramp, tick: Int) -> Int {
+  if tick - last.start_tick > 4 * (wheel.missing + 1) * last.interval { 0 } else { last.rpm }
 }
 
 pub spec fn Stretch.ramp_on(self, tick: Int) -> Ramp { @ramps[@index_on(tick)] }
@@ -176,7 +189,7 @@ pub inline fn Stretch.rpm_at(self, from: Size, tick: Int) -> i32 {
   // Past the stretch, the answer would depend on how many teeth had been read.
   proved require @has_begun(from, tick) and @has(tick)
 
-  claim result == @ramp_on(tick).rpm
+  claim result == @rpm_on(tick)
 
   @ramps[@ramp_at(from, tick)].rpm
 }
