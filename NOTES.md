@@ -30,6 +30,7 @@
 15. No sample arms a spark for more than 180 degrees after its charge. Only rule 8 outranks this,
     for a coil that's kept waiting a whole revolution, as a chore can make it at over 30,000 rpm.
 16. A channel's first match is never armed for an angle that the estimate has already reached.
+17. A stalled engine reads 0 rpm.
 
 ## Other rules
 - A pin's pulse by time that ends past the channel's next angle puts that match off for a revolution
@@ -40,6 +41,8 @@
 - A count that's one too high meets the usual check first, so `gap missed` comes a tooth before its
   correction. If that's the second miss running, the gap and the phase are lost, and the next tooth
   finds the gap with no correction.
+- A stall is timed by the last interval, whatever that was. So one takes longer to show just after
+  the gap, and a spurious tooth close behind a real one can make the rpm read 0 until the next.
 - Until a count is corrected, the rpm and the cam's pulses go by the wrong count. So a spurious
   tooth still gives a false rpm, and a pulse that the count puts in a second revolution loses the
   phase.

@@ -180,13 +180,17 @@ each number's high byte first. [examples/engine.hex](examples/engine.hex) is a c
 | `14 aa nnnn` | Like `10`, for cycle angle n, from 0 to 7199 |
 | `15 aa 0000` | The same at cycle angle A, modulo 7200 |
 | `20 00 ssss` | A = s, which is signed |
-| `21 00 0000` | A = the rpm between the last two teeth, or 0 while the angle isn't known |
+| `21 00 0000` | A = the rpm between the last two teeth, or 0 in a stall or while the angle isn't known |
 | `22 00 ssss` | A = A + s |
 | `23 00 ssss` | A = A * s |
 | `24 00 nnnn` | A = A / n, rounded toward 0. n is at least 1 |
 | `25 00 0000` | A = 1 if the phase is known, and else 0 |
 | `30 tt 0000` | Jump to the channel's instruction `tt`, counting from 0 |
 | `31 tt ssss` | Jump to `tt` if A < s |
+
+The engine has *stalled* once the time since the last tooth is more than 4 × (MISSING + 1) times the
+interval between the last two. The next tooth ends the stall. It prints nothing, and changes no
+angle, phase or pin, so a program that has a pump to switch off has to read the rpm.
 
 A match is measured from the channel's last one, and an angle means the next time that the
 crankshaft comes to it from there.
@@ -252,6 +256,9 @@ about a run that gets to its end: that none panics or hangs is only tested.
 - Though the processor looks ahead, the angle that it reports with a pin's change or a service is
   the estimate on that tick, from the teeth that have arrived by then. That includes a stall.
 - A cam pulse never moves the estimate.
+- The rpm that a program is given is 0 in a stall, and otherwise the one that was worked out for the
+  last tooth that has arrived. Working that out is only tested, as is timing the stall by the right
+  wheel and interval.
 
 "The next tooth" is the next by the processor's count. After a dropped or spurious tooth, or a
 hesitation that's taken for the gap, the count is off for up to two revolutions (NOTES.md). A tooth

@@ -525,7 +525,7 @@ inline fn Machine.serve_lone_match(
   @arbiter.serve_at_once(number, tick)
   @occupy_unit(block, stretch, tick)
   edit channel = @channels[number]
-  operand = channel.compute(block, stretch.ramps[ramp].rpm, @cam)
+  operand = channel.compute(block, stretch.rpm(ramp, tick + block.read_delay), @cam)
   due = if block.ending == :at_angle {
     stretch.first_tick_at(channel.arm_at_angle(block, operand, @cam))
   } else {

@@ -445,7 +445,7 @@ fn rpm_read(wheel: Wheel, teeth: [Tick], woken_at: u16, read_at: u16) -> Int {
 test "wherever the teeth stop, the rpm is 0 from the stall until the next one" (seed: u64) {
   var rng = random.new(seed)
   wheel = drives.random_wheel(edit rng)
-  arrivals = drives.random_arrivals(edit rng, wheel).map(arrival => Tick(arrival.tick / 3))
+  arrivals = drives.random_arrivals(edit rng, wheel).map(arrival => arrival.tick)
   before = arrivals[..4 + rng.below(12)]
   (last, interval) = (before[before.size - 1], before[before.size - 1] - before[before.size - 2])
   stalled_at = last + 4 * (wheel.missing + 1) * interval + 1

@@ -98,6 +98,7 @@ fn Model.angle(self) -> Int {
 
 fn Model.rpm(self) -> Int {
   if @misses == 2 { return 0 }
+  if @tick - @arrivals[@arrivals.size - 1] > 4 * (@wheel.missing + 1) * @interval(1) { return 0 }
   (@slot_of(@count) - @slot_of(@count - 1)) * 60_000_000 / @wheel.slots / @interval(1)
 }
 

@@ -15,7 +15,7 @@ pub data Ramp {
   interval: Interval,
   span: Span,
   height: u16 where it < full_turn,
-  rpm: i32,  // This is rounded down, and is 0 until the gap is found.
+  rpm: i32,  // This is rounded down, and is 0 until the gap is found. A stall doesn't change it.
 
   // How far past `start_angle` the estimate already is. It waits there for the climb to catch up.
   lead: u16 = 0,

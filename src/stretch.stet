@@ -191,7 +191,17 @@ pub inline fn Stretch.rpm_at(self, from: Size, tick: Int) -> i32 {
 
   claim result == @rpm_on(tick)
 
-  @ramps[@ramp_at(from, tick)].rpm
+  @rpm(@ramp_at(from, tick), tick)
+}
+
+// Does the same, given the ramp that the tick is on.
+pub inline fn Stretch.rpm(self, index: Size, tick: Int) -> i32 {
+  proved require @is_on(index, tick) and @has(tick)
+
+  claim result == @rpm_on(tick)
+
+  ramp = @ramps[index]
+  if @wheel.is_pause(tick - ramp.start_tick, ramp.interval) { 0 } else { ramp.rpm }
 }
 
 // Another core wrote the ramps, so they're fetched well before a match is armed on one.

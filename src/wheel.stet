@@ -75,11 +75,19 @@ pub fn Wheel.span_after(self, tooth: Int) -> Int {
 // An interval of more than this many times the gap's length is a pause.
 const max_gap_lengths = 4
 
+// Whether a time with no tooth is a pause, on a wheel whose teeth were an interval apart.
+pub inline fn Wheel.is_pause(self, time: Tick, interval: Tick) -> Bool {
+  claim result == (time > 4 * (@missing + 1) * interval)
+
+  // The product in the claim may not fit in an Int.
+  time.ceil_div(max_gap_lengths) > (@missing + 1) * interval
+}
+
 // Whether the middle one of three intervals between teeth looks like the gap, by being nearer to
 // the gap's length than to an ordinary interval's, and not a pause. It's compared with both of its
 // neighbors, so that an engine that suddenly slows down or speeds up doesn't pass for one.
 pub fn Wheel.is_gap(self, before: Tick, middle: Tick, after: Tick) -> Bool {
   ordinary = max(before, after)
   gap = (@missing + 1) * ordinary
-  2 * middle > ordinary + gap and middle <= max_gap_lengths * gap
+  2 * middle > ordinary + gap and not @is_pause(middle, ordinary)
 }
