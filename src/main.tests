@@ -882,3 +882,15 @@ test "a stall is timed by the last interval, even the gap's, and the next tooth 
 
     """)
 }
+
+test "a mistyped cam pulse is shown both forms of a line" with scenarios {
+  with_tool(() => {
+    write_file("program", "C0 00 0000\n")
+    message = "expected a tooth, such as \"7400\", or a cam pulse, such as \"7400 cam\""
+    expect run_command("program", input: "0\n5 CAM\n") == CommandResult {
+      exit_code: 1,
+      stdout: trace.heading,
+      stderr: "sparks: standard input, line 2: {message}\n",
+    }
+  })
+}
