@@ -45,6 +45,21 @@ test "a pulse is a tick, spaces or tabs, and the word cam" {
   expect parse_arrival("1000000000000001 cam", none) fails :not_a_tick
 }
 
+test "a line with a good tick and a mistyped word is shown a pulse's form" (tick: Tick, typo: u8) {
+  var word = copy " cam".bytes
+  at = each(0..4)
+  match each("drop", "change", "add") {
+    "drop" => _ = word.remove(at)
+    "change" => word[at] = typo
+    else => word.insert(at + 1, typo)
+  }
+
+  line = concat(["{tick}", if each(false, true) { word.upper_ascii() } else { word }])
+  _ = parse_arrival(line, none) catch problem {
+    expect problem == :lone_return or problem.message.contains("7400 cam")
+  }
+}
+
 test "only a pulse shares a tick, and only with the tooth before it" {
   expect parse_arrival("4 cam", tooth(5)) fails :pulse_order
   expect parse_arrival(each("4", "5", "4 cam", "5 cam"), pulse(5)) fails :pulse_order
