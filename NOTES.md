@@ -55,6 +55,8 @@
 - A pin's line names the angle as it was armed, with or without `of 720`, even if the phase has been
   found or lost since.
 - A cam pulse's line is a tick, spaces or tabs, and `cam` in lower case. It may have a comment.
+- A bad line is shown both forms, a tooth's and a pulse's, if anything but `cam` follows its first
+  word, or if that word has `cam` in it, in either case. Otherwise a bad number is blamed as a tick.
 - A pin action that leaves the level as it was prints no line, but the service after it does.
 - Every pin keeps its level through a stall or a lost gap, unless a match on time changes it.
 - Of equals that have never been served, the lowest-numbered channel goes first.

@@ -8,6 +8,7 @@ import ./units { Tick }
 pub table Problem | message: Str {
   not_hex         | "expected bytes, each as two hex digits"
   not_a_tick      | "expected a tick: a whole number from 0 to 1,000,000,000,000,000"
+  not_an_arrival  | "expected a tooth, such as \"7400\", or a cam pulse, such as \"7400 cam\""
   out_of_order    | "each tooth has to arrive later than the one before"
   pulse_order     | "each tooth or cam pulse has to be later than the last, except a pulse on a tooth's tick"
   lone_return     | "a line has to end with LF or CR LF, and not CR alone"
@@ -51,8 +52,12 @@ pub fn parse_arrival(line: [u8], previous: Arrival?) -> Arrival? fails Problem {
     if words.is_empty() { return none }
     end = words.find_in(blanks) else words.size
     is_pulse = end < words.size
-    if is_pulse and words[words.skip(end, blanks)..] != "cam".bytes { fail Problem.not_a_tick }
-    words[..end].parse_digits(10) else fail Problem.not_a_tick
+    if is_pulse and words[words.skip(end, blanks)..] != "cam".bytes { fail Problem.not_an_arrival }
+    words[..end].parse_digits(10) else {
+      // A pulse may have lost its tick, or the space after it.
+      is_meant_as_pulse = words[..end].lower_ascii().contains("cam")
+      fail if is_meant_as_pulse { Problem.not_an_arrival } else { Problem.not_a_tick }
+    }
   }
 
   tick = Tick.of(number) else fail Problem.not_a_tick

@@ -28,7 +28,7 @@ test parse_arrival {
 }
 
 test "a tooth's time is a tick, and later than the last" {
-  for line in ["-1", "1.5", "1 2", "1e3", "1000000000000001", "99999999999999999999"] {
+  for line in ["-1", "1.5", "1e3", "1000000000000001", "99999999999999999999"] {
     expect parse_arrival(line, none) fails :not_a_tick
   }
 
@@ -36,13 +36,11 @@ test "a tooth's time is a tick, and later than the last" {
 }
 
 test "a pulse is a tick, spaces or tabs, and the word cam" {
-  for line in [
-    "cam", "5cam", "5 CAM", "5 cams", "5 cam cam", "5 6 cam", "cam 5", "5\rcam", "-5 cam",
-  ] {
-    expect parse_arrival(line, none) fails :not_a_tick
+  for line in ["cam", "5cam", "5 CAM", "5 cams", "5 cam cam", "5 6 cam", "cam 5", "5\rcam", "1 2"] {
+    expect parse_arrival(line, none) fails :not_an_arrival
   }
 
-  expect parse_arrival("1000000000000001 cam", none) fails :not_a_tick
+  expect parse_arrival(each("-5 cam", "1000000000000001 cam"), none) fails :not_a_tick
 }
 
 test "a line with a good tick and a mistyped word is shown a pulse's form" (tick: Tick, typo: u8) {
