@@ -91,6 +91,17 @@ most, times its charge and its spark from one reading, and sleeps until its top 
 After a dropped tooth, an extra one or a hesitation, a top still has only one spark, which is armed
 for at most 45 degrees before it, and at most 180 after its charge.
 
+**A loop with only one match can fire twice in a revolution,** if its angle follows the rpm. This one
+toggles its pin at -rpm / 20:
+
+    C0000000 21000000 24000014 2300FFFF 11020000 30000000
+
+As the engine slows, it fires at 352.9, works out 353.8, and fires again, because that angle's next
+pass is only 0.9 degrees on. The processor can't know that this wasn't meant. To fire once, also
+sleep until an angle that's well away from it, as `10030708` does here until 180 degrees:
+
+    C0000000 10030708 21000000 24000014 2300FFFF 11020000 30000000
+
 ## The command
 
     sparks PROGRAM [TEETH] [--wheel SLOTS-MISSING] [--until TICK] [--raw] [--resync]

@@ -299,3 +299,17 @@ test "on a sound, steady drive, each pin is armed for its usual angle" (seed: u6
     expect shots.all(shot => shot.1.number - shot.0.tick == 2000 + rpm / 2)
   }
 }
+
+test "as the engine slows, README.md's lone match fires twice a revolution, and its mend once" {
+  (hex, times) = each(
+    ("C0000000 21000000 24000014 2300FFFF 11020000 30000000", 2),
+    ("C0000000 10030708 21000000 24000014 2300FFFF 11020000 30000000", 1),
+  )
+
+  // Each slot takes a tick longer than the one before.
+  slots = List.filled_by(10 * 36, slot => slot).filter(slot => slot % 36 != 35)
+  teeth = slots.map(slot => Tick(500 * slot + slot * (slot + 1) / 2))
+  toggles = run_sample(hex, usual_wheel, teeth, []).filter(line => line.kind == :pin_at_angle)
+  counts = [2, 3, 4, 5, 6, 7].map(turn => toggles.count(line => line.angle / 3600 == turn))
+  expect not counts.has(0) and counts.max() == times
+}
