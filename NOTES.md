@@ -1,11 +1,7 @@
 # Notes
 
 ## Open questions about the spec
-- Is it right that the estimate waits after `--resync` takes a spurious tooth off the count? The
-  ticket has the angle go on from the corrected tooth as from any second tooth after the gap. But
-  the estimate is already past that tooth's angle, so it would run backward, against rule 1. The
-  rule is kept. The count, the rpm and the trace's line are as the ticket says, but the estimate
-  stays where it had come to until the climb from that tooth passes it, or the next tooth arrives.
+None.
 
 ## Rules that must always hold
 1. The estimated angle never runs backward.
@@ -31,6 +27,8 @@
     for a coil that's kept waiting a whole revolution, as a chore can make it at over 30,000 rpm.
 16. A channel's first match is never armed for an angle that the estimate has already reached.
 17. A stalled engine reads 0 rpm.
+18. After `--resync` takes a spurious tooth off the count, the estimate waits where it had come to,
+    until the climb from the corrected tooth passes it or the next tooth arrives.
 
 ## Other rules
 - A pin's pulse by time that ends past the channel's next angle puts that match off for a revolution

@@ -233,6 +233,18 @@ at the start, and after its match fires. That wait is its *service delay*. The w
 highest priority is served, and among equals, the one whose last turn was longest ago. It keeps the
 unit until it sleeps, halts or has run 64 instructions, after which it waits again.
 
+## Limits
+
+- A coil that's charging when the gap is lost goes on charging until its angle comes, which is after
+  the gap has been found again. So a charge that's armed for a few degrees can last a revolution or
+  more.
+- An extra tooth inside the gap can lose the gap, even with `--resync`. It hides that gap, so the
+  wrong count's miss at the next one is the second.
+- With a cam pulse near 0 degrees, one dropped tooth can lose the phase or set a wrong one, since
+  the count then puts the pulse in the revolution before.
+- A wrong `--wheel` shows only as a gap that's never found, or is missed or corrected again and
+  again.
+
 ## Speed
 
 Two hours of the six-cylinder engine are 10 million teeth, and 16 million lines or 900 MB of trace.
