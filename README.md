@@ -247,21 +247,22 @@ unit until it sleeps, halts or has run 64 instructions, after which it waits aga
 
 ## Speed
 
-Two hours of the six-cylinder engine are 10 million teeth, and 16 million lines or 900 MB of trace.
+Two hours of the six-cylinder engine are 10 million teeth, and 18 million lines or 1 GB of trace.
 
     awk -v seconds=7200 -f examples/drive.awk > tmp/teeth
     tmp/sparks examples/six_cylinders.hex tmp/teeth > /dev/null
 
-On four cores that takes about 0.2 s, or 0.3 s to a file and 0.45 s into a pipe. On one core it
-takes about 0.5 s. It needs under 5 MB, however long the drive is. But a line of input is held
-whole, so a 400 MB line takes 400 MB. A cam pulse in each cycle adds about 15% to the time, and
-under 1 MB. A sensor so noisy that it gives one with every tooth makes it about nine times as slow,
+On four cores that takes about 0.4 s, or 0.5 s into a pipe and up to 1 s to a file. On one core it
+takes about 0.8 s. It needs under 5 MB, however long the drive is. But a line of input is held
+whole, so a 400 MB line takes 400 MB. A cam pulse in each cycle adds up to 15% to the time, and
+under 1 MB. A sensor so noisy that it gives one with every tooth makes it about six times as slow,
 in under 7 MB.
 
 One core reads teeth, one runs the processor, and two print (src/pipeline.stet). The processor's is
 the busiest. It works out each match's tick as the match is armed, from the teeth that have been
 read, and runs a whole series of instructions in one step (src/machine.stet). None of that changes
-the trace, which keeps up with teeth that arrive slowly through a pipe.
+the trace, which keeps up with teeth that arrive slowly through a pipe. A `31` ends such a series,
+so the sample's limits on the rpm account for much of its time.
 
 ## What's proved, and what's tested
 
