@@ -88,11 +88,11 @@ With `--resync`, the count is put right at the next gap, and only the first of t
 
 One bad tooth can make the rpm read as anything. So every coil in the samples takes it as 8,000 at
 most, times its charge and its spark from one reading, and sleeps until its top after the spark.
-After a dropped tooth, an extra one or a hesitation, a top still has only one spark, which is armed
+After a dropped tooth, an extra one or a hesitation, no top gets a second spark, and each is armed
 for at most 45 degrees before it, and at most 180 after its charge.
 
-**A loop with only one match can fire twice in a revolution,** if its angle follows the rpm. This one
-toggles its pin at -rpm / 20:
+**A loop with only one match can fire twice in a revolution,** if its angle follows the rpm. This
+one toggles its pin at -rpm / 20:
 
     C0000000 21000000 24000014 2300FFFF 11020000 30000000
 
@@ -200,8 +200,8 @@ each number's high byte first. [examples/engine.hex](examples/engine.hex) is a c
 | `31 tt ssss` | Jump to `tt` if A < s |
 
 The engine has *stalled* once the time since the last tooth is more than 4 × (MISSING + 1) times the
-interval between the last two. The next tooth ends the stall. It prints nothing, and changes no
-angle, phase or pin, so a program that has a pump to switch off has to read the rpm.
+interval between the last two. That lasts until the next tooth. A stall prints nothing, and changes
+no angle, phase or pin, so a program that has a pump to switch off has to read the rpm.
 
 A match is measured from the channel's last one, and an angle means the next time that the
 crankshaft comes to it from there.
@@ -280,9 +280,9 @@ about a run that gets to its end: that none panics or hangs is only tested.
 - Though the processor looks ahead, the angle that it reports with a pin's change or a service is
   the estimate on that tick, from the teeth that have arrived by then. That includes a stall.
 - A cam pulse never moves the estimate.
-- The rpm that a program is given is 0 in a stall, and otherwise the one that was worked out for the
-  last tooth that has arrived. Working that out is only tested, as is timing the stall by the right
-  wheel and interval.
+- The rpm that a block of instructions is given is 0 in a stall, and otherwise the one that was
+  worked out for the last tooth that has arrived. Working that out is only tested, as is passing on
+  the right wheel and interval to time the stall by.
 
 "The next tooth" is the next by the processor's count. After a dropped or spurious tooth, or a
 hesitation that's taken for the gap, the count is off for up to two revolutions (NOTES.md). A tooth
@@ -313,8 +313,8 @@ sound sensor gives the engine's real phase.
 **Matches and idle ticks** (src/machine.stet, src/agenda.stet, src/channel.stet)
 - A match is armed for its angle's next pass that isn't skipped, or for its delay, measured from the
   last match.
-- A channel's first match, if by angle, is for that angle's next pass from the estimate on the tick that
-  arms it, so never for one that the estimate has reached.
+- A channel's first match, if by angle, is for that angle's next pass from the estimate on the tick
+  that arms it, so never for one that the estimate has reached.
 - No match is armed for an angle that's a revolution or more behind the estimate. No more
   revolutions are skipped than that takes, and they're all reported, on the tick that arms it.
 - Every armed match is on the agenda, once, for the first tick on which its target has been reached
