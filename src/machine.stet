@@ -642,7 +642,13 @@ inline fn Machine.can_run_ahead(
   ramp: Size,
   tick: Tick,
 ) -> Bool {
-  proved require stretch.has_begun(ramp, tick) and block.ticks >= 1
+  proved require stretch.has_begun(ramp, tick) and stretch.start <= tick and block.ticks >= 1
+
+  // Its match is then measured from the last one, and the estimate has no say in the target.
+  claim if result and block.ending == :at_angle {
+    @channels[@arbiter.owner].has_fired
+      and not @channels[@arbiter.owner].may_fall_behind(stretch.angle_at(tick))
+  }
 
   last_read = tick + block.last_read()
   if last_read >= stretch.end { return false }
