@@ -4,31 +4,28 @@
 None.
 
 ## Rules that must always hold
-1. The estimated angle never runs backward.
-2. The estimated angle never reaches a tooth that hasn't arrived.
-3. An armed match fires exactly once, on the first tick at which its angle or time has been reached,
-   even when sudden acceleration jumps over its angle.
-4. No channel is given the unit while one of higher priority is waiting.
-5. Equals take turns: no channel is served twice while another of its priority is kept waiting.
-6. Jumping over idle ticks changes nothing that's printed. Nor does the number of teeth that are
-   read at a time, or the timing of the cores.
-7. A pause of more than four times the gap's length is never taken for the gap.
-8. No match is armed for an angle that's a revolution or more behind the estimate, and every skipped
-   revolution is reported.
-9. A cycle match that's armed while the phase is known is armed for the right revolution of the
+1. The estimated angle never runs backward, and never reaches a tooth that hasn't arrived. A cam
+   pulse never moves it.
+2. A pause of more than four times the gap's length is never taken for the gap.
+3. Only `--resync` corrects the count of teeth. Without it, the gap is looked for only on the tooth
+   that the count takes for the second after it. After a correction, teeth are counted from the gap
+   that was seen, and the phase is kept. If a spurious tooth had taken the estimate further, it
+   waits there until the climb from the corrected tooth passes it or the next tooth arrives.
+4. A stalled engine reads 0 rpm.
+5. An armed match keeps its target and fires exactly once, on the first tick at which its angle or
+   time has been reached. That holds even when sudden acceleration jumps over its angle, and
+   whatever happens to the phase.
+6. No match is armed for an angle that's a revolution or more behind the estimate, and every skipped
+   revolution is reported. A channel's first match is never armed for an angle that the estimate has
+   already reached.
+7. A cycle match that's armed while the phase is known is armed for the right revolution of the
    cycle.
-10. A cam pulse never moves the estimated angle.
-11. An armed match keeps its target and fires exactly once, whatever happens to the phase.
-12. After a correction, teeth are counted from the gap that was seen.
-13. A correction never loses the phase.
-14. Without `--resync`, the count is never corrected, and the gap is looked for only on the tooth
-    that the count takes for the second after it.
-15. No sample arms a spark for more than 180 degrees after its charge. Only rule 8 outranks this,
+8. No channel is given the unit while one of higher priority is waiting. Equals take turns: no
+   channel is served twice while another of its priority is kept waiting.
+9. Jumping over idle ticks changes nothing that's printed. Nor does the number of teeth that are
+   read at a time, or the timing of the cores.
+10. No sample arms a spark for more than 180 degrees after its charge. Only rule 6 outranks this,
     for a coil that's kept waiting a whole revolution, as a chore can make it at over 30,000 rpm.
-16. A channel's first match is never armed for an angle that the estimate has already reached.
-17. A stalled engine reads 0 rpm.
-18. After `--resync` takes a spurious tooth off the count, the estimate waits where it had come to,
-    until the climb from the corrected tooth passes it or the next tooth arrives.
 
 ## Other rules
 - A pin's pulse by time that ends past the channel's next angle puts that match off for a revolution
@@ -39,19 +36,13 @@ None.
 - A count that's one too high meets the usual check first, so `gap missed` comes a tooth before its
   correction. If that's the second miss running, the gap and the phase are lost, and the next tooth
   finds the gap with no correction.
-- A stall is timed by the last interval, whatever that was. So one takes longer to show just after
-  the gap, and a spurious tooth close behind a real one can make the rpm read 0 until the next.
+- A stall takes longer to show just after the gap, whose interval then times it. A spurious tooth
+  close behind a real one can make the rpm read 0 until the next.
 - Until a count is corrected, the rpm and the cam's pulses go by the wrong count. So a spurious
   tooth still gives a false rpm, and a pulse that the count puts in a second revolution loses the
   phase.
 - A busy channel of high priority may starve a lower one. The end of the run lists the channels that
   were still waiting.
-- The angles of `10` and `11` repeat every 360 degrees, whatever the phase. Those of `14` and `15`
-  repeat every 720 if the phase is known on the tick that arms them, and else every 360.
-- A cam pulse finds an unknown phase, unless the angle is held. Only a pulse in a second revolution
-  or a lost gap loses it, so it outlasts any number of missed pulses, each of which is reported.
-- A pin's line names the angle as it was armed, with or without `of 720`, even if the phase has been
-  found or lost since.
 - A cam pulse's line is a tick, spaces or tabs, and `cam` in lower case. It may have a comment.
 - A bad line is shown both forms, a tooth's and a pulse's, if anything but `cam` follows its first
   word, or if that word has `cam` in it, in either case. Otherwise a bad number is blamed as a tick.
