@@ -3,7 +3,8 @@ import random { Rng }
 import server/scenarios { CommandResult, run_command, start_command, write_file }
 import ./trace
 
-const pulse = """
+// This is the file "blip" of every test. Its pin goes high once, for a moment.
+const blip = """
   C0 01 0000  # a channel of priority 1
   10 01 0384  # pin high at 90 degrees
   12 00 0014  # pin low 20 ticks later
@@ -12,7 +13,7 @@ const pulse = """
 // On a 6-1 wheel, these show the gap, and then reach 120 degrees.
 const arrivals = "# cranking\n100\n200\n400\n500\n\n600\n"
 
-const until_the_pulse = """
+const until_the_rise = """
           tick      rev  angle  event
              0        -      -  ch0 served, delay 0
            500        0   60.0  gap found
@@ -21,7 +22,7 @@ const until_the_pulse = """
 
   """
 
-const whole_trace = until_the_pulse + """
+const whole_trace = until_the_rise + """
            570        0  102.0  ch0 pin low, armed for tick 570
            570        0  102.0  ch0 served, delay 0
            600        0  120.0  end
@@ -29,15 +30,15 @@ const whole_trace = until_the_pulse + """
   """
 
 fn with_tool(scene: fn()) {
-  scenarios.run(main, autostart: false, files: [("pulse", pulse), ("teeth", arrivals)], scene)
+  scenarios.run(main, autostart: false, files: [("blip", blip), ("teeth", arrivals)], scene)
 }
 
 test "the trace is the same for teeth from a file or a pipe, and for hex or raw bytes"
     with scenarios {
   with_tool(() => {
     expected = CommandResult { stdout: whole_trace }
-    expect run_command("pulse teeth --wheel 6-1") == expected
-    expect run_command("pulse --wheel 6-1", input: arrivals) == expected
+    expect run_command("blip teeth --wheel 6-1") == expected
+    expect run_command("blip --wheel 6-1", input: arrivals) == expected
     write_file("raw", [0xc0, 1, 0, 0, 0x10, 1, 0x03, 0x84, 0x12, 0, 0, 0x14])
     expect run_command("raw teeth --raw --wheel 6-1") == expected
   })
@@ -46,17 +47,17 @@ test "the trace is the same for teeth from a file or a pipe, and for hex or raw 
 test "--until ends the run before the last tooth, on it, or after the engine stalls"
     with scenarios {
   with_tool(() => {
-    expect run_command("pulse teeth --wheel 6-1 --until 550")
-      == CommandResult { stdout: until_the_pulse + "         550        0   90.0  end\n" }
-    expect run_command("pulse teeth --wheel 6-1 --until 600").stdout == whole_trace
-    expect run_command("pulse teeth --wheel 6-1 --until 5000").stdout
+    expect run_command("blip teeth --wheel 6-1 --until 550")
+      == CommandResult { stdout: until_the_rise + "         550        0   90.0  end\n" }
+    expect run_command("blip teeth --wheel 6-1 --until 600").stdout == whole_trace
+    expect run_command("blip teeth --wheel 6-1 --until 5000").stdout
       .ends_with("        5000        0  179.9  end\n")
   })
 }
 
 test "with no teeth, only tick 0 runs" with scenarios {
   with_tool(() => {
-    expect run_command("pulse", input: each("", "0\n")).stdout.lines()[1..]
+    expect run_command("blip", input: each("", "0\n")).stdout.lines()[1..]
       == ["           0        -      -  ch0 served, delay 0", "           0        -      -  end"]
   })
 }
@@ -69,17 +70,21 @@ const coil = """
 
   """
 
-fn expect_trace(program: Str, wheel: Str, teeth: [Int], lines: Str) {
+// Expects a run to succeed, and to print these lines under the heading. The drive is the lines of
+// standard input, with commas between them.
+fn expect_trace(program: Str, options: Str, drive: Str, lines: Str) {
   with_tool(() => {
     write_file("program", program)
-    expect run_command("program --wheel {wheel}", input: teeth.map(tick => "{tick}\n").join(""))
+    expect run_command("program {options}", input: one_to_a_line(drive))
       == CommandResult { stdout: trace.heading + lines }
   })
 }
 
+fn one_to_a_line(drive: Str) -> Text { drive.split(',').map(line => "{line.trim()}\n").join("") }
+
 test "a pause in cranking isn't taken for the gap" with scenarios {
-  teeth = [0, 1000, 1002000, 1003000, 1005000, 1006000, 1007000, 1008000, 1009000]
-  expect_trace(coil, "6-1", teeth, """
+  drive = "0, 1000, 1002000, 1003000, 1005000, 1006000, 1007000, 1008000, 1009000"
+  expect_trace(coil, "--wheel 6-1", drive, """
                0        -      -  ch0 served, delay 0
          1006000        0   60.0  gap found
          1007500        0  150.0  ch0 pin high, armed for 150.0
@@ -92,8 +97,8 @@ test "a pause in cranking isn't taken for the gap" with scenarios {
 }
 
 test "four times the gap's length still passes for it" with scenarios {
-  teeth = [0, 1000, 15400, 16600, 17800, 19000, 20200]
-  expect_trace(coil, "8-2", teeth, """
+  drive = "0, 1000, 15400, 16600, 17800, 19000, 20200"
+  expect_trace(coil, "--wheel 8-2", drive, """
                0        -      -  ch0 served, delay 0
            16600        0   45.0  gap found
            19400        0  150.0  ch0 pin high, armed for 150.0
@@ -104,8 +109,8 @@ test "four times the gap's length still passes for it" with scenarios {
 }
 
 test "one tick more than four times the gap's length is a pause" with scenarios {
-  teeth = [0, 1200, 15601, 16601, 17601, 20601, 21601, 22601, 23601, 24601, 25601]
-  expect_trace(coil, "8-2", teeth, """
+  drive = "0, 1200, 15601, 16601, 17601, 20601, 21601, 22601, 23601, 24601, 25601"
+  expect_trace(coil, "--wheel 8-2", drive, """
                0        -      -  ch0 served, delay 0
            21601        0   45.0  gap found
            23935        0  150.0  ch0 pin high, armed for 150.0
@@ -118,11 +123,11 @@ test "one tick more than four times the gap's length is a pause" with scenarios 
 }
 
 test "a pause inside the real gap counts as a missed gap" with scenarios {
-  teeth = [
+  drive = """
     0, 1000, 3000, 4000, 5000, 6000, 7000, 59000, 60000, 61000, 62000, 63000, 65000, 66000, 67000,
-    68000,
-  ]
-  expect_trace(coil, "6-1", teeth, """
+    68000
+    """
+  expect_trace(coil, "--wheel 6-1", drive, """
                0        -      -  ch0 served, delay 0
             4000        0   60.0  gap found
             5500        0  150.0  ch0 pin high, armed for 150.0
@@ -142,15 +147,15 @@ test "a pause inside the real gap counts as a missed gap" with scenarios {
     """)
 }
 
-// Returns the teeth of a 6-1 wheel that turns a slot in 1,000 ticks, from just before the gap.
-fn steady_teeth(last: Int) -> List<Int> {
-  List.filled_by(last / 1000 + 1, slot => slot * 1000).filter(tick => tick % 6000 != 2000)
-}
-
 test "a channel that was kept waiting ends its pulse, and skips the rest" with scenarios {
   chore = "C0 01 0000  12 03 1388  01 00 9858"
-  teeth = steady_teeth(57000)
-  expect_trace(coil + chore, "6-1", teeth, """
+  drive = """
+    0, 1000, 3000, 4000, 5000, 6000, 7000, 9000, 10000, 11000, 12000, 13000, 15000, 16000, 17000,
+    18000, 19000, 21000, 22000, 23000, 24000, 25000, 27000, 28000, 29000, 30000, 31000, 33000,
+    34000, 35000, 36000, 37000, 39000, 40000, 41000, 42000, 43000, 45000, 46000, 47000, 48000,
+    49000, 51000, 52000, 53000, 54000, 55000, 57000
+    """
+  expect_trace(coil + chore, "--wheel 6-1", drive, """
                0        -      -  ch0 served, delay 0
                1        -      -  ch1 served, delay 1
             4000        0   60.0  gap found
@@ -180,8 +185,8 @@ test "a match that's exactly a revolution late is moved on, and one just short o
     C0 03 0000  12 03 13BA  20 00 05DE  11 01 0000
     C0 01 0000  12 03 1388  01 00 1964
     """
-  teeth = steady_teeth(13000)
-  expect_trace(program, "6-1", teeth, """
+  drive = "0, 1000, 3000, 4000, 5000, 6000, 7000, 9000, 10000, 11000, 12000, 13000"
+  expect_trace(program, "--wheel 6-1", drive, """
                0        -      -  ch0 served, delay 0
                1        -      -  ch1 served, delay 1
                2        -      -  ch2 served, delay 2
@@ -206,8 +211,11 @@ test "matches by time still catch up, and a late first match by angle skips noth
     C0 02 0000  12 02 1770  30 00 0000
     C0 01 0000  20 00 FB50  11 02 0000  30 01 0000
     """
-  teeth = steady_teeth(22000)
-  expect_trace(program, "6-1", teeth, """
+  drive = """
+    0, 1000, 3000, 4000, 5000, 6000, 7000, 9000, 10000, 11000, 12000, 13000, 15000, 16000, 17000,
+    18000, 19000, 21000, 22000
+    """
+  expect_trace(program, "--wheel 6-1", drive, """
                0        -      -  ch0 served, delay 0
             4000        0   60.0  gap found
            18501        2  210.0  ch1 served, delay 18501
@@ -250,7 +258,7 @@ test "a mistake in the program is reported with its place, and nothing runs" wit
 test "a bad tooth ends the trace where it is" with scenarios {
   with_tool(() => {
     write_file("bad", "5\n# again\n5\n")
-    expect run_command("pulse bad") == CommandResult {
+    expect run_command("blip bad") == CommandResult {
       exit_code: 1,
       stdout: trace.heading + "           0        -      -  ch0 served, delay 0\n",
       stderr: "sparks: bad, line 3: each tooth has to arrive later than the one before\n",
@@ -261,10 +269,10 @@ test "a bad tooth ends the trace where it is" with scenarios {
 test "a comment doesn't hide the rest of a file whose lines end with CR alone" with scenarios {
   with_tool(() => {
     message = "sparks: bad, line 1: a line has to end with LF or CR LF, and not CR alone\n"
-    write_file("bad", pulse.replace("\n", "\r"))
+    write_file("bad", blip.replace("\n", "\r"))
     expect run_command("bad teeth") == CommandResult { exit_code: 1, stderr: message }
     write_file("bad", arrivals.replace("\n", "\r"))
-    expect run_command("pulse bad")
+    expect run_command("blip bad")
       == CommandResult { exit_code: 1, stdout: trace.heading, stderr: message }
   })
 }
@@ -287,12 +295,12 @@ test "however its lines end, a file is read whole or refused" (seed: u64) with s
   // Only the last of these has no LF, so a file without it has to be accepted.
   endings: List<Str> = ["\n", "\r\n", "\r\r\n", "\n\r", "\r"]
   count = each(4, 5)
-  program_text = retyped(edit rng, pulse, endings[..count])
+  program_text = retyped(edit rng, blip, endings[..count])
   teeth_text = retyped(edit rng, arrivals, endings[..count])
   with_tool(() => {
     write_file("program", program_text)
     write_file("drive", teeth_text)
-    outcome = run_command(each("program teeth --wheel 6-1", "pulse drive --wheel 6-1"))
+    outcome = run_command(each("program teeth --wheel 6-1", "blip drive --wheel 6-1"))
     if count == 5 and outcome.exit_code == 1 {
       expect whole_trace.starts_with(outcome.stdout) and outcome.stdout != whole_trace
     } else {
@@ -303,9 +311,9 @@ test "however its lines end, a file is read whole or refused" (seed: u64) with s
 
 test "a bad option or a missing file exits with 2" with scenarios {
   with_tool(() => {
-    expect run_command(each("x teeth", "pulse x"))
+    expect run_command(each("x teeth", "blip x"))
       == CommandResult { exit_code: 2, stderr: "sparks: \"x\": no such file or folder\n" }
-    for arguments in ["", "pulse --wheel 36-0", "pulse --until -1"] {
+    for arguments in ["", "blip --wheel 36-0", "blip --until -1"] {
       expect run_command(arguments).exit_code == 2
     }
 
@@ -315,7 +323,7 @@ test "a bad option or a missing file exits with 2" with scenarios {
 
 test "a reader that goes away ends the tool with 141" with scenarios {
   with_tool(() => {
-    process = start_command("pulse teeth")
+    process = start_command("blip teeth")
     process.close_output()
     expect process.wait_for_exit(1m) == 141
   })
@@ -338,39 +346,28 @@ test "a pulse that's earlier than the tooth before it is a bad line" with scenar
 test "the run ends at the last pulse, unless --until is earlier" with scenarios {
   with_tool(() => {
     write_file("drive", "100\n200\n400\n500\n560 cam\n")
-    expect run_command("pulse drive --wheel 6-1").stdout == until_the_pulse + """
+    expect run_command("blip drive --wheel 6-1").stdout == until_the_rise + """
                560        0   96.0  cam found
                560        0   96.0  end
 
       """
-    expect run_command("pulse drive --wheel 6-1 --until 559").stdout
-      == until_the_pulse + "         559        0   95.4  end\n"
+    expect run_command("blip drive --wheel 6-1 --until 559").stdout
+      == until_the_rise + "         559        0   95.4  end\n"
   })
 }
 
 test "a bad line doesn't cut off the lines of the last tooth or pulse" with scenarios {
+  drive = """
+    0, 1000, 3000, 4000, 5000, 5000 cam, 6000, 7000, 9000, 10000, 11000, 12000, 13000, 15000, 16000,
+    17000, 18000, 19000, 21000
+    """
   with_tool(() => {
-    good = steady_teeth(21000)
-      .map(tick => if tick == 5000 { "5000\n5000 cam\n" } else { "{tick}\n" })
-      .join("")
+    good = one_to_a_line(drive)
     missed = "       21000        3    0.0  cam missed, still counting revolutions\n"
-    expect run_command("pulse --wheel 6-1", input: good + "soon\n").stdout.ends_with(missed)
-    expect run_command("pulse --wheel 6-1", input: good + "21500 cam\nsoon\n").stdout
+    expect run_command("blip --wheel 6-1", input: good + "soon\n").stdout.ends_with(missed)
+    expect run_command("blip --wheel 6-1", input: good + "21500 cam\nsoon\n").stdout
       .ends_with(missed + "       21500        3   30.0  cam lost\n")
   })
-}
-
-// The drive has commas between its lines.
-fn expect_drive_trace(program: Str, options: Str, drive: Str, lines: Str) {
-  with_tool(() => {
-    write_file("program", program)
-    expect run_command("program {options}", input: drive.replace(",", "\n"))
-      == CommandResult { stdout: trace.heading + lines }
-  })
-}
-
-fn expect_cam_trace(program: Str, drive: Str, lines: Str) {
-  expect_drive_trace(program, "--wheel 6-1", drive, lines)
 }
 
 const coil_and_injector = """
@@ -385,7 +382,7 @@ test "cycle matches act as plain ones until the cam is found, and then come once
     10800, 11400, 12600, 13200, 13800, 14400, 14600 cam, 15000, 16200, 16800, 17400, 18000, 18600,
     19800
     """
-  expect_cam_trace(coil_and_injector, drive, """
+  expect_trace(coil_and_injector, "--wheel 6-1", drive, """
                0        -      -  ch0 served, delay 0
                1        -      -  ch1 served, delay 1
             2400        0   60.0  gap found
@@ -429,10 +426,8 @@ test "cycle matches act as plain ones until the cam is found, and then come once
 }
 
 test "with no cam, the same program limps home on wasted sparks" with scenarios {
-  drive = """
-    0, 600, 1800, 2400, 3000, 3600, 4200, 5400, 6000, 6600, 7200, 7800, 9000, 9600
-    """
-  expect_cam_trace(coil_and_injector, drive, """
+  drive = "0, 600, 1800, 2400, 3000, 3600, 4200, 5400, 6000, 6600, 7200, 7800, 9000, 9600"
+  expect_trace(coil_and_injector, "--wheel 6-1", drive, """
                0        -      -  ch0 served, delay 0
                1        -      -  ch1 served, delay 1
             2400        0   60.0  gap found
@@ -465,7 +460,7 @@ test "a missed pulse keeps the phase, and a match outlasts the pulse that loses 
     18000, 18600, 19800, 20400, 21000, 21600, 21800 cam, 22200, 23400, 24000, 24600, 25200, 25800,
     27000, 27600, 28200, 28800, 29000 cam, 29400, 30600
     """
-  expect_cam_trace(program, drive, """
+  expect_trace(program, "--wheel 6-1", drive, """
                0        -      -  ch0 served, delay 0
             2400        0   60.0  gap found
             3800        0  200.0  cam found
@@ -498,7 +493,7 @@ test "losing the gap loses the phase, and a pulse does nothing while the angle i
     17400, 18000, 18600, 19800, 20400, 20400 cam, 21000, 21600, 22200, 23400, 24000, 24600, 25200,
     25800, 27000
     """
-  expect_cam_trace(program, drive, """
+  expect_trace(program, "--wheel 6-1", drive, """
                0        -      -  ch0 served, delay 0
              300        -      -  cam pulse
             2400        0   60.0  gap found
@@ -532,7 +527,7 @@ test "a cycle match that's left behind moves on by whole cycles, even to ahead o
     17400, 18000, 18600, 19800, 20400, 21000, 21600, 22200, 23400, 24000, 24400 cam, 24600, 25200,
     25800, 27000, 27600, 28200, 28800, 29400, 30600, 31200, 31600 cam, 31800, 32400, 33000, 34200
     """
-  expect_cam_trace(program, drive, """
+  expect_trace(program, "--wheel 6-1", drive, """
                0        -      -  ch0 served, delay 0
             2400        0   60.0  gap found
             2800        0  100.0  cam found
@@ -562,7 +557,7 @@ test "on one tick the tooth's lines come first, then the pulse, and then the com
     10800, 11400, 12600, 12600 cam, 13200, 13800, 14400, 15000, 16200, 16800, 17400, 18000, 18600,
     19800, 20400, 21000, 21600, 22200, 23400, 23400 cam, 23650 cam
     """
-  expect_cam_trace(program, drive, """
+  expect_trace(program, "--wheel 6-1", drive, """
                0        -      -  ch0 served, delay 0
             2400        0   60.0  gap found
             5400        1    0.0  cam found
@@ -591,7 +586,7 @@ test "a dropped tooth is put right at the next gap with --resync, and loses the 
     6000, 6300, 6600, 6900, 7200, 7500, 8100, 8400, 8700, 9000, 9300, 9600, 9900, 10200, 10500,
     10800, 11100, 11700, 12000, 12300
     """
-  expect_drive_trace(program, "--wheel 12-1 --resync", drive, """
+  expect_trace(program, "--wheel 12-1 --resync", drive, """
                0        -      -  ch0 served, delay 0
             1200        0   30.0  gap found
             4800        1   30.0  gap found, count corrected
@@ -605,7 +600,7 @@ test "a dropped tooth is put right at the next gap with --resync, and loses the 
 
     """)
 
-  expect_drive_trace(program, "--wheel 12-1", drive, """
+  expect_trace(program, "--wheel 12-1", drive, """
                0        -      -  ch0 served, delay 0
             1200        0   30.0  gap found
             4800        1    0.0  ch0 pin high, armed for 350.0
@@ -627,7 +622,7 @@ test "the angle and the rpm go on from a corrected tooth as from any second afte
     0, 300, 900, 1200, 1500, 1800, 2100, 2700, 3000, 3300, 3600, 3900, 4500, 4800, 5100, 5400, 5700,
     6300, 6600, 6900, 7200, 7500, 8100, 8400, 8700, 9000
     """
-  expect_drive_trace(program, "--wheel 12-1 --resync", drive, """
+  expect_trace(program, "--wheel 12-1 --resync", drive, """
                0        -      -  ch0 served, delay 0
             1200        0   30.0  gap found
             4800        1   30.0  gap found, count corrected
@@ -653,7 +648,7 @@ test "a correction keeps the phase, and its line comes before a missed pulse's" 
     10500, 10800, 11100, 11700, 12000, 12300, 12600, 12900, 13200, 13500, 13800, 14100, 14400,
     14700, 15300, 15600, 15900
     """
-  expect_drive_trace(program, "--wheel 12-1 --resync", drive, """
+  expect_trace(program, "--wheel 12-1 --resync", drive, """
                0        -      -  ch0 served, delay 0
             1200        0   30.0  gap found
             1500        0   60.0  cam found
@@ -676,7 +671,7 @@ test "a correction forgets an earlier miss" with scenarios {
     6000, 6300, 6600, 6900, 7200, 7500, 8100, 8400, 8700, 9000, 9300, 9600, 9900, 10200, 10500,
     11100, 11700, 12000, 12300, 12600, 12900, 13200, 13500, 13800, 14100, 14400, 14700, 15300, 15600
     """
-  expect_drive_trace(program, "--wheel 12-1 --resync", drive, """
+  expect_trace(program, "--wheel 12-1 --resync", drive, """
                0        -      -  ch0 served, delay 0
             1200        0   30.0  gap found
             5100        1   30.0  gap missed, still counting teeth
@@ -695,7 +690,7 @@ test "a count that's out by two is still missed and then lost" with scenarios {
     6600, 6900, 7200, 7500, 8400, 8700, 9000, 9300, 9600, 9900, 10200, 10500, 10800, 11100, 12000,
     12300, 12600
     """
-  expect_drive_trace(program, "--wheel 12-2 --resync", drive, """
+  expect_trace(program, "--wheel 12-2 --resync", drive, """
                0        -      -  ch0 served, delay 0
             1500        0   30.0  gap found
             5700        1   30.0  gap missed, still counting teeth
@@ -711,7 +706,7 @@ test "a pause beside the gap corrects nothing" with scenarios {
   drive = """
     0, 300, 900, 1200, 1500, 1800, 2100, 2400, 2700, 3000, 3300, 3600, 8401, 9001, 9301, 9601
     """
-  expect_drive_trace(program, "--wheel 12-1 --resync", drive, """
+  expect_trace(program, "--wheel 12-1 --resync", drive, """
                0        -      -  ch0 served, delay 0
             1200        0   30.0  gap found
             9301        1   30.0  gap missed, still counting teeth
@@ -726,7 +721,7 @@ test "a spurious tooth is taken off the count, and the angle waits and doesn't r
   drive = """
     0, 300, 900, 1200, 1500, 1800, 1950, 2100, 2400, 2700, 3000, 3300, 3600, 3900, 4500, 4800, 5100
     """
-  expect_drive_trace(program, "--wheel 12-1 --resync", drive, """
+  expect_trace(program, "--wheel 12-1 --resync", drive, """
                0        -      -  ch0 served, delay 0
             1200        0   30.0  gap found
             1350        0   45.0  ch0 pin high, armed for 45.0
@@ -746,9 +741,9 @@ test "a spurious tooth is taken off the count, and the angle waits and doesn't r
 
 test "--resync is a bad option on a wheel of two teeth, but not on one of three" with scenarios {
   with_tool(() => {
-    refused = run_command("pulse --wheel {each("3-1", "60-58")} --resync", input: "0\n100\n")
+    refused = run_command("blip --wheel {each("3-1", "60-58")} --resync", input: "0\n100\n")
     expect refused.exit_code == 2 and refused.stdout == "" and refused.stderr.contains("--resync")
-    expect run_command("pulse teeth {each("--wheel 4-1 --resync", "--wheel 3-1")}").exit_code == 0
+    expect run_command("blip teeth {each("--wheel 4-1 --resync", "--wheel 3-1")}").exit_code == 0
   })
 }
 
@@ -758,7 +753,7 @@ test "a first match that waited for the phase waits for its angle too" with scen
     0, 60, 180, 240, 300, 360, 370 cam, 420, 480, 540, 600, 660, 720, 780, 900, 960, 1020, 1080,
     1140, 1200, 1260, 1320, 1380, 1440, 1500, 1620, 1680, 1740, 1800
     """
-  expect_drive_trace(program, "--wheel 12-1", drive, """
+  expect_trace(program, "--wheel 12-1", drive, """
                0        -      -  ch0 served, delay 0
               64        -      -  ch0 served, delay 0
              128        -      -  ch0 served, delay 0
@@ -783,7 +778,7 @@ test "a first match has passed the angle that it's armed on, but one by time is 
     0, 300, 900, 1200, 1500, 1800, 2100, 2400, 2700, 3000, 3300, 3600, 3900, 4500, 4800, 5100, 5400,
     5700
     """
-  expect_drive_trace(program, "--wheel 12-1", drive, """
+  expect_trace(program, "--wheel 12-1", drive, """
                0        -      -  ch0 served, delay 0
             1200        0   30.0  gap found
             1801        0   90.1  ch1 served, delay 1801
@@ -806,7 +801,7 @@ test "a first match is measured from an estimate that's held" with scenarios {
     5400, 5700, 6000, 6300, 6600, 6900, 7200, 7500, 7800, 8100, 8400, 8700, 9000, 9300, 9600, 10200,
     10500, 10800, 11100
     """
-  expect_drive_trace(program, "--wheel 12-1", drive, """
+  expect_trace(program, "--wheel 12-1", drive, """
                0        -      -  ch0 served, delay 0
             1200        0   30.0  gap found
             4500        1   30.0  gap missed, still counting teeth
@@ -823,10 +818,8 @@ test "a fuel pump is switched off once the teeth have stopped" with scenarios {
   program = """
     C0 00 0000  12 03 08CA  21 00 0000  31 05 0064  02 01 0000  30 00 0000  02 00 0000  30 00 0000
     """
-  drive = """
-    0, 300, 900, 1200, 1500, 1800, 2100
-    """
-  expect_drive_trace(program, "--wheel 12-1 --until 7000", drive, """
+  drive = "0, 300, 900, 1200, 1500, 1800, 2100"
+  expect_trace(program, "--wheel 12-1 --until 7000", drive, """
                0        -      -  ch0 served, delay 0
             1200        0   30.0  gap found
             2250        0  135.0  ch0 served, delay 0
@@ -843,10 +836,8 @@ test "the rpm reads as 0 one tick after four times the gap's length" with scenar
   program = """
     C0 00 0000  12 03 1195  21 00 0000  31 05 0064  02 01 0000  30 00 0000  02 00 0000  30 00 0000
     """
-  drive = """
-    0, 300, 900, 1200, 1500, 1800, 2100
-    """
-  expect_drive_trace(program, "--wheel 12-1 --until 7000", drive, """
+  drive = "0, 300, 900, 1200, 1500, 1800, 2100"
+  expect_trace(program, "--wheel 12-1 --until 7000", drive, """
                0        -      -  ch0 served, delay 0
             1200        0   30.0  gap found
             4501        0  149.9  ch0 served, delay 0
@@ -864,7 +855,7 @@ test "a stall is timed by the last interval, even the gap's, and the next tooth 
     0, 300, 1200, 1500, 1800, 2100, 2400, 2700, 3000, 3300, 3600, 3900, 4800, 19000, 19300, 19600,
     19900, 20200, 20500, 20800, 21100
     """
-  expect_drive_trace(program, "--wheel 12-2", drive, """
+  expect_trace(program, "--wheel 12-2", drive, """
                0        -      -  ch0 served, delay 0
             1500        0   30.0  gap found
             3000        0  180.0  ch0 served, delay 0
