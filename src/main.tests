@@ -68,6 +68,30 @@ test "the trace is the same for teeth from a file or a pipe, and for hex or raw 
   })
 }
 
+test "both files may have comments, blank lines, odd spacing and no last line ending"
+    with scenarios {
+  with_tool(() => {
+    write_file("program", "# a coil\r\nc0000000\r\n\r\n10 01\t0404  # high\r\n10000809")
+    write_file(
+      "drive",
+      "# cranking\r\n0\r\n0070\r\n\r\n  280\r\n350 # the gap\r\n420\r\n420\tcam# a pulse\r\n490\r\n560",
+    )
+    lines = """
+                 0        -      -  ch0 served, delay 0
+               350        0   51.4  gap found
+               420        0  102.8  cam found
+               420        0  102.8  ch0 pin high, armed for 102.8
+               420        0  102.8  ch0 served, delay 0
+               560        0  205.7  ch0 pin low, armed for 205.7
+               560        0  205.7  ch0 served, delay 0
+               560        0  205.7  end
+
+      """
+    expect run_command("program drive --wheel 7-2")
+      == CommandResult { stdout: trace.heading + lines }
+  })
+}
+
 test "--until ends the run before the last tooth, on it, or after the engine stalls"
     with scenarios {
   with_tool(() => {
@@ -77,6 +101,19 @@ test "--until ends the run before the last tooth, on it, or after the engine sta
     expect run_command("blip teeth --wheel 6-1 --until 5000").stdout
       .ends_with("        5000        0  179.9  end\n")
   })
+}
+
+test "a bad line after the first tooth past --until isn't reported" with scenarios {
+  program = "C0 00 0000  10 01 0384"
+  drive = "100, 200, 400, 500, 600, soon"
+  expect_trace(program, "--wheel 6-1 --until 550", drive, """
+               0        -      -  ch0 served, delay 0
+             500        0   60.0  gap found
+             550        0   90.0  ch0 pin high, armed for 90.0
+             550        0   90.0  ch0 served, delay 0
+             550        0   90.0  end
+
+    """)
 }
 
 test "the run ends at the last pulse, unless --until is earlier" with scenarios {
@@ -110,6 +147,11 @@ test "a mistake in the program is reported with its place, and nothing runs" wit
       "C0 00 0000\n14 01 1C1F\n14 00 1C20\n",
       "",
       "line 3: a cycle angle has to be below 1C20, which is 720 degrees",
+    ),
+    (
+      "C0 00 0000\n02 02 0000\n30 02 0000\nC0 00 0000\n00 00 0000\n",
+      "",
+      "line 3: the jump goes past the channel's last instruction",
     ),
     ("12345", " --raw", "byte 4: the program ends partway through a four-byte word"),
   ]

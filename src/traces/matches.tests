@@ -4,6 +4,38 @@ import ../main { coil, expect_trace }
 
 with scenarios
 
+test "a register that has wrapped gives an angle modulo 3600, and a negative delay is 0" {
+  program = "C0 00 0000  20 00 8000  23 00 8000  23 00 0002  24 00 FFFF  11 01 0000  13 00 0000"
+  drive = "100, 200, 400, 500, 600, 700, 800, 1000"
+  expect_trace(program, "--wheel 6-1", drive, """
+               0        -      -  ch0 served, delay 0
+             500        0   60.0  gap found
+             939        0  323.4  ch0 pin high, armed for 323.2
+             939        0  323.4  ch0 served, delay 0
+             940        0  324.0  ch0 pin low, armed for tick 939
+             940        0  324.0  ch0 served, delay 0
+            1000        1    0.0  end
+
+    """)
+}
+
+test "a pulse by time that ends past the next angle puts that match off for a revolution" {
+  program = "C0 00 0000  10 01 0384  12 00 0028  10 01 044C"
+  drive = "100, 200, 400, 500, 600, 700, 800, 1000, 1100, 1200"
+  expect_trace(program, "--wheel 6-1", drive, """
+               0        -      -  ch0 served, delay 0
+             500        0   60.0  gap found
+             550        0   90.0  ch0 pin high, armed for 90.0
+             550        0   90.0  ch0 served, delay 0
+             590        0  114.0  ch0 pin low, armed for tick 590
+             590        0  114.0  ch0 served, delay 0
+            1184        1  110.4  ch0 pin high, armed for 110.0
+            1184        1  110.4  ch0 served, delay 0
+            1200        1  120.0  end
+
+    """)
+}
+
 test "a channel that was kept waiting ends its pulse, and skips the rest" {
   chore = "C0 01 0000  12 03 1388  01 00 9858"
   drive = """

@@ -1,8 +1,21 @@
-// Whole traces that show what a program reads when the teeth stop.
+// Whole traces that show what the angle and the rpm do when the teeth stop.
 import server/scenarios
 import ../main { expect_trace }
 
 with scenarios
+
+test "until the last tick that there is, the estimate stays just short of the next tooth" {
+  program = "C0 00 0000  10 01 04AF  10 00 04B0"
+  drive = "100, 200, 400, 500"
+  expect_trace(program, "--wheel 6-1 --until 1000000000000000", drive, """
+               0        -      -  ch0 served, delay 0
+             500        0   60.0  gap found
+             600        0  119.9  ch0 pin high, armed for 119.9
+             600        0  119.9  ch0 served, delay 0
+    1000000000000000        0  119.9  end
+
+    """)
+}
 
 test "a fuel pump is switched off once the teeth have stopped" {
   program = """
