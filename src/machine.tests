@@ -2,6 +2,7 @@ import random
 import ./crank { Crank }
 import ./drives
 import ./events { Event }
+import ./harness { Batches, run }
 import ./model
 import ./program { Instruction }
 
@@ -10,33 +11,6 @@ const six_less_one = Wheel { slots: 6, missing: 1 }
 
 // These teeth show the gap, so the angle is known to be 60 degrees at tick 500.
 const cranking: List<Tick> = [100, 200, 400, 500]
-
-// Hands the machine `teeth_at_once` teeth or pulses at a time, and takes its entries `batch_size`
-// at a time.
-fn run(
-  wheel: Wheel,
-  routines: [Routine],
-  teeth: [Tick],
-  last_tick: Tick,
-  teeth_at_once: Size = 1000,
-  batch_size: Size = 1000,
-  pulses: [Tick] = [],
-  resyncs: Bool = false,
-) -> List<Event> {
-  var machine = Machine(wheel, routines, batch_size)
-  var shaft = Crank(wheel, resyncs)
-  var motion = crank.spare_motion(wheel, 0)
-  var entries = List<Entry>(), flushed = List<Entry>()
-  arrivals = (teeth.map(tick => (tick, false)) + pulses.map(tick => (tick, true))).sorted()
-  for batch in arrivals.chunks(teeth_at_once) {
-    shaft.add_teeth(batch.filter(arrival => not arrival.1).map(arrival => arrival.0), edit motion)
-    some_pulses = batch.filter(arrival => arrival.1).map(arrival => arrival.0)
-    machine.follow(motion, some_pulses, edit entries, (edit full) => flushed.append(full.take()))
-  }
-
-  machine.finish(last_tick, edit entries, (edit full) => flushed.append(full.take()))
-  events.of(flushed + entries)
-}
 
 // Runs one channel, and returns the tick of each change of its pin, and its new level.
 fn pin_changes(code: List<Instruction>, teeth: [Tick], last_tick: Tick) -> List<(Int, Bool)> {
@@ -88,7 +62,7 @@ test "an angle after a late match by time is measured from where that one fired"
 // Runs one channel, with more teeth after the cranking, and returns what happens from then on.
 fn after_cranking(code: List<Instruction>, teeth: [Tick], last_tick: Tick) -> List<Event> {
   routines = [Routine { priority: 0, code }]
-  run(six_less_one, routines, cranking + teeth, last_tick, teeth_at_once: each(1, 1000))
+  run(six_less_one, routines, cranking + teeth, last_tick, Batches { arrivals: each(1, 1000) })
     .filter(event => event.tick > 500)
 }
 
@@ -180,7 +154,8 @@ test "the machine agrees with a model that visits every tick" (seed: u64) {
   last_tick = (teeth.last() else 0) + rng.below(2) * rng.below(200)
   expected = model.run(wheel, routines, teeth, last_tick)
   expect run(wheel, routines, teeth, last_tick) == expected
-  expect run(wheel, routines, teeth, last_tick, 1 + rng.below(8), 2 + rng.below(8)) == expected
+  batches = Batches { arrivals: 1 + rng.below(8), entries: 2 + rng.below(8) }
+  expect run(wheel, routines, teeth, last_tick, batches) == expected
 }
 
 test "it agrees with the model on all 16 channels, when some of them never sleep" (seed: u64) {
@@ -198,7 +173,8 @@ test "it agrees with the model on all 16 channels, when some of them never sleep
 
   routines.truncate(max_channels)
   last_tick = teeth.last() else 0
-  expect run(wheel, routines, teeth, last_tick, 1 + rng.below(40))
+  batches = Batches { arrivals: 1 + rng.below(40) }
+  expect run(wheel, routines, teeth, last_tick, batches)
     == model.run(wheel, routines, teeth, last_tick)
 }
 
@@ -208,7 +184,8 @@ test "it agrees with the model on an engine, whose matches are mostly alone" (se
   teeth = drives.random_arrivals(edit rng, wheel).first_items(30).map(arrival => arrival.tick)
   routines = drives.random_coils(edit rng)
   last_tick = teeth.last() else 0
-  expect run(wheel, routines, teeth, last_tick, 1 + rng.below(40), 2 + rng.below(40))
+  batches = Batches { arrivals: 1 + rng.below(40), entries: 2 + rng.below(40) }
+  expect run(wheel, routines, teeth, last_tick, batches)
     == model.run(wheel, routines, teeth, last_tick)
 }
 
@@ -223,7 +200,8 @@ test "it agrees with the model when a chore leaves channels revolutions behind" 
   busy = u16(1 + rng.below(1 + last_tick / 2))
   slow: List<Instruction> = [:at_angle(:toggle, rng.below(3600)), :busy(busy), :jump(0)]
   routines.push(each(Routine { priority: 1, code: slow }, drives.random_chore(edit rng, busy)))
-  expect run(wheel, routines, teeth, last_tick, 1 + rng.below(100), 2 + rng.below(8))
+  batches = Batches { arrivals: 1 + rng.below(100), entries: 2 + rng.below(8) }
+  expect run(wheel, routines, teeth, last_tick, batches)
     == model.run(wheel, routines, teeth, last_tick)
 }
 
@@ -246,8 +224,8 @@ test "it agrees with the model when the cam's pulses come, fail and stray" (seed
 
   expected = model.run(wheel, routines, teeth, last_tick, pulses)
   expect run(wheel, routines, teeth, last_tick, pulses: pulses) == expected
-  expect run(wheel, routines, teeth, last_tick, 1 + rng.below(8), 2 + rng.below(8), pulses)
-    == expected
+  batches = Batches { arrivals: 1 + rng.below(8), entries: 2 + rng.below(8) }
+  expect run(wheel, routines, teeth, last_tick, batches, pulses) == expected
 }
 
 test "it agrees with the model when it corrects the count" (seed: u64) {
@@ -263,8 +241,8 @@ test "it agrees with the model when it corrects the count" (seed: u64) {
   last_tick = ((teeth + pulses).max() else 0) + rng.below(2) * rng.below(200)
   routines = drives.with_cam_instructions(edit rng, any_routines(edit rng))
   expected = model.run(wheel, routines, teeth, last_tick, pulses, resyncs: true)
-  (teeth_at_once, batch_size) = each((1000, 1000), (1 + rng.below(8), 2 + rng.below(8)))
-  expect run(wheel, routines, teeth, last_tick, teeth_at_once, batch_size, pulses, resyncs: true)
+  tiny = Batches { arrivals: 1 + rng.below(8), entries: 2 + rng.below(8) }
+  expect run(wheel, routines, teeth, last_tick, each(Batches {}, tiny), pulses, resyncs: true)
     == expected
 }
 
@@ -277,7 +255,8 @@ test "looking ahead changes nothing, even with hours between teeth" (seed: u64) 
   for edit tick in teeth { tick *= scale }
   routines = drives.random_coils(edit rng)
   last_tick = teeth.last() else 0
-  expect run(wheel, routines, teeth, last_tick) == run(wheel, routines, teeth, last_tick, 1)
+  expect run(wheel, routines, teeth, last_tick)
+    == run(wheel, routines, teeth, last_tick, Batches { arrivals: 1 })
 }
 
 // The tests below read only the trace, and look for harm without knowing how the machine works.
@@ -309,7 +288,8 @@ test "every angle is from the last tooth that has arrived, and short of the next
   // The engine stalls before the last of them.
   teeth = arrivals[..arrivals.size - 1].map(arrival => arrival.tick)
   last_tick = teeth[teeth.size - 1] + 1000
-  for event in run(wheel, any_routines(edit rng), teeth, last_tick, 1 + rng.below(100)) {
+  batches = Batches { arrivals: 1 + rng.below(100) }
+  for event in run(wheel, any_routines(edit rng), teeth, last_tick, batches) {
     arrived = teeth.partition_point(tick => tick <= event.tick)
     expect (event.angle is none) == (arrived < 4)
     angle = event.angle else continue
@@ -325,7 +305,8 @@ test "with noisy teeth, no angle is ahead of those that arrived while it wasn't 
 
   // The count starts at tooth 1, where the gap is found.
   var next_tooth = 2, arrived = 0, is_held = true
-  for event in run(wheel, any_routines(edit rng), teeth, last_tick, 1 + rng.below(100)) {
+  batches = Batches { arrivals: 1 + rng.below(100) }
+  for event in run(wheel, any_routines(edit rng), teeth, last_tick, batches) {
     while teeth.get(arrived) is some(tick) and tick <= event.tick {
       arrived += 1
       if not is_held { next_tooth += 1 }
@@ -345,7 +326,8 @@ test "cam pulses move no angle, and change nothing for a program that ignores th
   pulses = drives.random_pulses(edit rng, wheel, teeth)
   routines = any_routines(edit rng)
   last_tick = (teeth + pulses).max() else 0
-  seen = run(wheel, routines, teeth, last_tick, 1 + rng.below(100), pulses: pulses)
+  batches = Batches { arrivals: 1 + rng.below(100) }
+  seen = run(wheel, routines, teeth, last_tick, batches, pulses)
   expect seen.filter(event => event.kind is not :cam(_)) == run(wheel, routines, teeth, last_tick)
   expect seen.filter_map(event => event.angle).is_sorted()
 }
@@ -384,7 +366,8 @@ test "however long a channel is kept waiting, it fires no stale sparks" (seed: u
   // Each revolution's spark is either fired, once, or reported as skipped.
   start = wheel.angle_of(1)
   var served_at = 0, next = if bearing > start { bearing } else { bearing + 3600 }
-  for event in run(wheel, routines, teeth, last_tick, 1 + rng.below(100)) {
+  batches = Batches { arrivals: 1 + rng.below(100) }
+  for event in run(wheel, routines, teeth, last_tick, batches) {
     match event.kind {
       :served(0, _) => served_at = event.angle else served_at
       :fell_behind(0, skipped) => next += 3600 * skipped
@@ -410,7 +393,8 @@ test "however late a first match is armed, it fires as the estimate next comes t
   // The angle is often the estimate's own, or next to it.
   bearing = (angle_at[armed_at] + each(-1, 0, 1, rng.below(3600))).floor_mod(3600)
   code: List<Instruction> = [:busy(u16(armed_at)), :at_angle(:high, bearing)]
-  seen = run(wheel, [Routine { priority: 0, code }], teeth, last_tick + 1, 1 + rng.below(100))
+  batches = Batches { arrivals: 1 + rng.below(100) }
+  seen = run(wheel, [Routine { priority: 0, code }], teeth, last_tick + 1, batches)
   expect not seen.any(event => event.kind is :fell_behind(_, _))
   passes = angle_at.map(angle => (angle - bearing).floor_div(3600))
   expect seen.first_where(event => event.kind is :pin(_, _, _))?.tick
@@ -483,7 +467,8 @@ test "wherever the engine starts, a sound cam keeps every spark off the exhaust 
     .map(arrival => Tick(arrival.tick + rng.below(3)))
   wanted = rng.below(7200)
   coil = Routine { priority: 0, code: [:at_cycle_angle(:toggle, u16(wanted)), :jump(0)] }
-  seen = run(wheel, [coil], teeth, teeth[teeth.size - 1] + 2, 1 + rng.below(100), pulses: pulses)
+  batches = Batches { arrivals: 1 + rng.below(100) }
+  seen = run(wheel, [coil], teeth, teeth[teeth.size - 1] + 2, batches, pulses)
   found = seen.find_where(event => event.kind == :cam(:found)) else panic("the cam is sound")
   expect not seen.any(event => event.kind is :cam(:missed | :lost))
 
@@ -512,7 +497,8 @@ test "with resync, a miscounted tooth costs no spark, nor the phase, nor a later
   bearing = wheel.angle_of(1) + 1 + rng.below(3000)
   coil = Routine { priority: 0, code: [:at_angle(:toggle, bearing), :jump(0)] }
   last_tick = teeth[teeth.size - 1]
-  seen = run(wheel, [coil], teeth, last_tick, 1 + rng.below(100), pulses: pulses, resyncs: true)
+  batches = Batches { arrivals: 1 + rng.below(100) }
+  seen = run(wheel, [coil], teeth, last_tick, batches, pulses, resyncs: true)
   expect not seen.any(event => event.kind is :gap(:lost) | :cam(:lost | :missed))
   expect seen.filter_map(event => event.angle).is_sorted()
   expect seen.filter(event => event.kind == :gap(:corrected)).map(event => event.tick)
@@ -544,7 +530,8 @@ test "whatever happens to the phase, a match fires once, for the target that it 
   pulses = drives.random_pulses(edit rng, wheel, teeth)
   coil = Routine { priority: 0, code: [:at_cycle_angle(:toggle, u16(rng.below(7200))), :jump(0)] }
   last_tick = (teeth + pulses).max() else 0
-  seen = run(wheel, [coil], teeth, last_tick, 1 + rng.below(100), pulses: pulses)
+  batches = Batches { arrivals: 1 + rng.below(100) }
+  seen = run(wheel, [coil], teeth, last_tick, batches, pulses)
 
   // Each match is armed within a tick of its service, so later pulses can make no difference to it.
   for service in seen.filter(event => event.kind is :served(_, _)) {

@@ -1,9 +1,8 @@
 // These tests run the programs in examples/, which trainees copy, through the real processor.
 import random
-import ./crank { Crank }
 import ./entry { Entry }
+import ./harness
 import ./input
-import ./machine { Machine }
 import ./program
 import ./units { Tick }
 import ./wheel { Wheel }
@@ -33,12 +32,9 @@ fn run_sample(
   pulses: [Tick],
   resyncs: Bool = false,
 ) -> List<Entry> {
-  var processor = Machine(wheel, program.decode(input.parse_hex(hex).bytes), 1000)
-  var shaft = Crank(wheel, resyncs), motion = crank.spare_motion(wheel, 0)
-  var entries = List<Entry>(), flushed = List<Entry>()
-  shaft.add_teeth(teeth, edit motion)
-  processor.follow(motion, pulses, edit entries, (edit full) => flushed.append(full.take()))
-  flushed + entries
+  routines = program.decode(input.parse_hex(hex).bytes)
+  last_tick = (teeth + pulses).max() else 0
+  harness.run_for_entries(wheel, routines, teeth, last_tick, pulses: pulses, resyncs: resyncs)
 }
 
 // Returns the charges of each of the six coils.
