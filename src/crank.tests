@@ -1,8 +1,5 @@
 import random
-import ./drives
-
-// This wheel has teeth at 0, 60, 120, 180 and 240 degrees.
-const six_less_one = Wheel { slots: 6, missing: 1 }
+import ./drives { six_less_one }
 
 // Adds a tooth after each interval, and returns what they showed about the gap.
 fn Crank.turn(edit self, intervals: [Int]) -> List<Finding> {

@@ -1,8 +1,29 @@
-// Random wheels, drives and programs, which are far rougher than a real engine's.
+// Wheels, drives and programs for tests. The random ones are far rougher than a real engine's.
 import random { Rng }
 import ./program { Action, Instruction, Routine }
 import ./units { Tick }
 import ./wheel { Wheel }
+
+// This wheel has teeth at 0, 60, 120, 180 and 240 degrees.
+pub const six_less_one = Wheel { slots: 6, missing: 1 }
+
+pub type Speed = rpm(Int) | ticks_a_slot(Int)
+
+// Returns the teeth of a wheel that's at the slot `first` on tick 0, and keeps to one speed until
+// the slot `end`. Slots are numbered on from one revolution to the next.
+pub fn steady_teeth(wheel: Wheel, speed: Speed, first: Int, end: Int) -> List<Tick> {
+  var teeth = List<Tick>()
+  for slot in first..end {
+    tick = match speed {
+      :rpm(rpm) => (slot - first) * 60_000_000 / (wheel.slots * rpm)
+      :ticks_a_slot(pace) => (slot - first) * pace
+    }
+
+    if slot % wheel.slots < wheel.teeth() { teeth.push(tick) }
+  }
+
+  teeth
+}
 
 pub fn random_wheel(edit rng: Rng) -> Wheel {
   missing = 1 + rng.below(3)
@@ -36,11 +57,8 @@ pub fn random_teeth(edit rng: Rng, wheel: Wheel, noise: Int) -> List<Tick> {
 pub fn miscounted_teeth(edit rng: Rng, wheel: Wheel, pace: Int, faulty: [Int]) -> List<Tick> {
   require wheel.teeth() >= 6, pace >= 2
 
-  var teeth = List<Tick>()
-  for slot in wheel.teeth() - 2..=11 * wheel.slots {
-    if slot % wheel.slots < wheel.teeth() { teeth.push(slot * pace) }
-  }
-
+  var teeth = steady_teeth(wheel, :ticks_a_slot(pace), first: 0, end: 11 * wheel.slots + 1)
+  teeth.remove_range(0, wheel.teeth() - 2)
   for revolution in faulty {
     tick = ((revolution + 1) * wheel.slots + 3 + rng.below(wheel.teeth() - 5)) * pace
     if rng.below(2) == 0 {

@@ -1,13 +1,10 @@
 import random
 import ./crank { Crank }
-import ./drives
+import ./drives { six_less_one }
 import ./events { Event }
 import ./harness { Batches, run }
 import ./model
 import ./program { Instruction }
-
-// This wheel has teeth at 0, 60, 120, 180 and 240 degrees.
-const six_less_one = Wheel { slots: 6, missing: 1 }
 
 // These teeth show the gap, so the angle is known to be 60 degrees at tick 500.
 const cranking: List<Tick> = [100, 200, 400, 500]
@@ -158,7 +155,9 @@ test "the machine agrees with a model that visits every tick" (seed: u64) {
   expect run(wheel, routines, teeth, last_tick, batches) == expected
 }
 
-test "it agrees with the model on all 16 channels, when some of them never sleep" (seed: u64) {
+test "the machine agrees with the model on all 16 channels, when some of them never sleep" (
+  seed: u64,
+) {
   var rng = random.new(seed), routines = List<Routine>()
   wheel = drives.random_wheel(edit rng)
   teeth = drives.random_teeth(edit rng, wheel, noise: 40)
@@ -178,7 +177,7 @@ test "it agrees with the model on all 16 channels, when some of them never sleep
     == model.run(wheel, routines, teeth, last_tick)
 }
 
-test "it agrees with the model on an engine, whose matches are mostly alone" (seed: u64) {
+test "the machine agrees with the model on an engine, whose matches are mostly alone" (seed: u64) {
   var rng = random.new(seed)
   wheel = drives.random_wheel(edit rng)
   teeth = drives.random_arrivals(edit rng, wheel).first_items(30).map(arrival => arrival.tick)
@@ -189,7 +188,9 @@ test "it agrees with the model on an engine, whose matches are mostly alone" (se
     == model.run(wheel, routines, teeth, last_tick)
 }
 
-test "it agrees with the model when a chore leaves channels revolutions behind" (seed: u64) {
+test "the machine agrees with the model when a chore leaves channels revolutions behind" (
+  seed: u64,
+) {
   var rng = random.new(seed)
   wheel = drives.random_wheel(edit rng)
   teeth = drives.random_teeth(edit rng, wheel, noise: 40)
@@ -205,7 +206,7 @@ test "it agrees with the model when a chore leaves channels revolutions behind" 
     == model.run(wheel, routines, teeth, last_tick)
 }
 
-test "it agrees with the model when the cam's pulses come, fail and stray" (seed: u64) {
+test "the machine agrees with the model when the cam's pulses come, fail and stray" (seed: u64) {
   var rng = random.new(seed)
   wheel = drives.random_wheel(edit rng)
   teeth = if rng.below(2) == 0 {
@@ -228,7 +229,7 @@ test "it agrees with the model when the cam's pulses come, fail and stray" (seed
   expect run(wheel, routines, teeth, last_tick, batches, pulses) == expected
 }
 
-test "it agrees with the model when it corrects the count" (seed: u64) {
+test "the machine agrees with the model when it corrects the count" (seed: u64) {
   var rng = random.new(seed)
   wheel = drives.random_resync_wheel(edit rng)
   teeth = if wheel.teeth() >= 6 and rng.below(2) == 0 {

@@ -2,11 +2,9 @@
 // in. The batches are tiny, so that even a short drive keeps all of them busy.
 import random
 import server/scenarios { CommandResult, run_command }
-import ./drives
+import ./drives { six_less_one }
 import ./events
 import ./model
-
-const six_less_one = Wheel { slots: 6, missing: 1 }
 
 const two_channels: List<Routine> = [
   Routine { priority: 1, code: [:at_angle(:high, 900), :after_ticks(:low, 20), :jump(0)] },

@@ -1,5 +1,6 @@
 // These tests run the programs in examples/, which trainees copy, through the real processor.
 import random
+import ./drives
 import ./entry { Entry }
 import ./harness
 import ./input
@@ -7,22 +8,37 @@ import ./program
 import ./units { Tick }
 import ./wheel { Wheel }
 
-const one_cylinder: [u8] = embed "../examples/engine.hex"
-const six_cylinders: [u8] = embed "../examples/six_cylinders.hex"
-const four_cylinders: [u8] = embed "../examples/four_cylinders.hex"
+const examples = embed "../examples/"
 
-// The angles at which a coil began to charge, and sparked.
-data Charge { from: Int, to: Int }
+fn example(name: Str) -> List<u8> {
+  (_, bytes) = examples.first_where(file => file.0 == name) else panic("there's no such example")
+  copy bytes
+}
 
-// Returns the teeth of a steady drive, which begins `first` slots into a revolution.
-fn steady_teeth(wheel: Wheel, rpm: Int, first: Int) -> List<Tick> {
-  var teeth = List<Tick>()
-  for slot in first..12 * wheel.slots {
-    tick = (slot - first) * 60_000_000 / (wheel.slots * rpm)
-    if slot % wheel.slots < wheel.teeth() { teeth.push(tick) }
-  }
+// A sample, and the top of each coil's cylinder. The coils are its first channels.
+data Sample { hex: List<u8>, tops: List<Int> }
 
-  teeth
+const one_cylinder = Sample { hex: example("engine.hex"), tops: [0] }
+const four_cylinders = Sample { hex: example("four_cylinders.hex"), tops: [0, 5400, 1800, 3600] }
+
+const six_cylinders = Sample {
+  hex: example("six_cylinders.hex"),
+  tops: [0, 600, 1200, 1800, 2400, 3000],
+}
+
+const usual_wheel = Wheel { slots: 36, missing: 1 }
+
+fn random_sample_wheel(edit rng: random.Rng) -> Wheel {
+  (slots, missing) = [(36, 1), (60, 2), (12, 1), (6, 1)][rng.below(4)]
+  Wheel { slots, missing }
+}
+
+// Returns one of the two ends of the samples' range, or any speed between.
+fn random_rpm(edit rng: random.Rng) -> Int { each(200, 7000, 200 + rng.below(6801)) }
+
+// Returns about twelve steady revolutions, from anywhere in the first.
+fn random_steady_drive(edit rng: random.Rng, wheel: Wheel, rpm: Int) -> List<Tick> {
+  drives.steady_teeth(wheel, :rpm(rpm), first: rng.below(wheel.slots), end: 12 * wheel.slots)
 }
 
 fn run_sample(
@@ -37,53 +53,37 @@ fn run_sample(
   harness.run_for_entries(wheel, routines, teeth, last_tick, pulses: pulses, resyncs: resyncs)
 }
 
-// Returns the charges of each of the six coils.
-fn charges(wheel: Wheel, teeth: [Tick]) -> List<List<Charge>> {
-  var coils = List.filled(6, List<Charge>()), since = [0; 6]
-  for change in run_sample(six_cylinders, wheel, teeth, []) {
-    if change.kind != :pin_at_angle or change.channel >= 6 { continue }
-    if change.is_high {
-      since[change.channel] = change.angle
-    } else {
-      coils[change.channel].push(Charge { from: since[change.channel], to: change.angle })
-    }
-  }
-
-  coils
-}
-
-test "at 3,000 rpm, each coil's first charge is less than half a revolution" {
-  wheel = Wheel { slots: 36, missing: 1 }
-  for coil in charges(wheel, steady_teeth(wheel, 3000, 30)) {
-    expect coil[0].to - coil[0].from <= 1800
-  }
-}
-
-test "at any steady speed, each coil sparks on time, after at most half a revolution" (seed: u64) {
-  var rng = random.new(seed)
-  wheel = random_sample_wheel(edit rng)
-  rpm = each(200, 7000, 200 + rng.below(6801))
-  for cylinder, coil in charges(wheel, steady_teeth(wheel, rpm, rng.below(wheel.slots))) {
-    expect coil.size >= 7 and coil.all(charge => charge.to - charge.from <= 1800)
-
-    // After the first, there's a spark in each revolution, within a degree of its angle.
-    spark = (600 * cylinder - 50 - rpm / 20).floor_mod(3600)
-    for index in 1..coil.size {
-      expect (coil[index].to % 3600 - spark).abs() <= 10
-      expect 1800 < coil[index].to - coil[index - 1].to < 5400
-    }
-  }
-}
-
 // Returns each rise of a channel's pin, with the fall after it.
 fn highs(seen: [Entry], channel: Int) -> List<(Entry, Entry)> {
   edges = seen.filter(edge => edge.channel == channel and edge.kind is :pin_at_angle | :pin_at_tick)
   List.filled_by(edges.size / 2, index => (edges[2 * index], edges[2 * index + 1]))
 }
 
-fn random_sample_wheel(edit rng: random.Rng) -> Wheel {
-  (slots, missing) = [(36, 1), (60, 2), (12, 1), (6, 1)][rng.below(4)]
-  Wheel { slots, missing }
+test "at 3,000 rpm, each coil's first charge is less than half a revolution" {
+  teeth = drives.steady_teeth(usual_wheel, :rpm(3000), first: 30, end: 12 * 36)
+  seen = run_sample(six_cylinders.hex, usual_wheel, teeth, [])
+  for channel in 0..6 {
+    (charge, spark) = highs(seen, channel)[0]
+    expect spark.angle - charge.angle <= 1800
+  }
+}
+
+test "at any steady speed, each coil sparks on time, after at most half a revolution" (seed: u64) {
+  var rng = random.new(seed)
+  wheel = random_sample_wheel(edit rng)
+  rpm = random_rpm(edit rng)
+  seen = run_sample(six_cylinders.hex, wheel, random_steady_drive(edit rng, wheel, rpm), [])
+  for channel, top in six_cylinders.tops {
+    coil = highs(seen, channel)
+    expect coil.size >= 7 and coil.all(high => high.1.angle - high.0.angle <= 1800)
+
+    // After the first, there's a spark in each revolution, within a degree of its angle.
+    spark = (top - 50 - rpm / 20).floor_mod(3600)
+    for index in 1..coil.size {
+      expect (coil[index].1.angle % 3600 - spark).abs() <= 10
+      expect 1800 < coil[index].1.angle - coil[index - 1].1.angle < 5400
+    }
+  }
 }
 
 test "four cylinders fire 1-3-4-2 with a cam, and twice as often on half the fuel without" (
@@ -91,11 +91,11 @@ test "four cylinders fire 1-3-4-2 with a cam, and twice as often on half the fue
 ) {
   var rng = random.new(seed)
   wheel = random_sample_wheel(edit rng)
-  rpm = each(200, 7000, 200 + rng.below(6801))
-  teeth = steady_teeth(wheel, rpm, rng.below(wheel.slots))
+  rpm = random_rpm(edit rng)
+  teeth = random_steady_drive(edit rng, wheel, rpm)
   has_cam = each(false, true)
   pulses = if has_cam { teeth.chunks(2 * wheel.teeth()).map(cycle => cycle[0]) } else { [] }
-  seen = run_sample(four_cylinders, wheel, teeth, pulses)
+  seen = run_sample(four_cylinders.hex, wheel, teeth, pulses)
   found = seen.first_where(line => line.kind == :cam_found)
   expect (found is not none) == has_cam
 
@@ -128,11 +128,12 @@ test "as the phase is found and lost, none of the four coils charges for over 18
 ) {
   var rng = random.new(seed)
   wheel = random_sample_wheel(edit rng)
-  teeth = steady_teeth(wheel, each(200, 7000, 200 + rng.below(6801)), rng.below(wheel.slots))
+  rpm = random_rpm(edit rng)
+  teeth = random_steady_drive(edit rng, wheel, rpm)
   var pulses = List.filled_by(1 + rng.below(20), _ => Tick(rng.below(teeth[teeth.size - 1])))
   pulses.sort()
   pulses.dedup()
-  seen = run_sample(four_cylinders, wheel, teeth, pulses)
+  seen = run_sample(four_cylinders.hex, wheel, teeth, pulses)
   for channel in 0..4 {
     coil = highs(seen, channel)
     expect coil.size >= 4 and coil.all(high => high.1.angle - high.0.angle <= 1800)
@@ -141,13 +142,6 @@ test "as the phase is found and lost, none of the four coils charges for over 18
     for index in 1..coil.size { expect coil[index].1.angle - coil[index - 1].1.angle <= 7210 }
   }
 }
-
-// A sample, and the top of each coil's cylinder. The coils are its first channels.
-data Sample { hex: List<u8>, tops: List<Int> }
-
-const one_coil = Sample { hex: one_cylinder, tops: [0] }
-const four_coils = Sample { hex: four_cylinders, tops: [0, 5400, 1800, 3600] }
-const six_coils = Sample { hex: six_cylinders, tops: [0, 600, 1200, 1800, 2400, 3000] }
 
 // Expects every spark to be armed for at most 180 degrees after its charge and 45 before its top.
 fn expect_safe_sparks(sample: Sample, seen: [Entry]) {
@@ -165,24 +159,23 @@ fn expect_safe_sparks(sample: Sample, seen: [Entry]) {
   }
 }
 
-const usual_wheel = Wheel { slots: 36, missing: 1 }
-
-// Returns the teeth of a 36-1 wheel that turns a slot in 1,000 ticks, from five before the gap.
-fn slow_teeth() -> List<Tick> {
-  List.filled_by(301, slot => Tick(1000 * slot)).filter(tick => tick % 36000 != 5000)
-}
+// This begins five teeth before the gap.
+const slow_drive = drives.steady_teeth(usual_wheel, :ticks_a_slot(1000), first: 30, end: 331)
 
 test "an extra tooth doesn't charge a coil for a revolution" {
-  (sample, extra) = each((four_coils, 184020), (six_coils, 156020), (one_coil, 182900))
-  teeth = (slow_teeth() + [Tick(extra)]).sorted()
+  (sample, extra) = each((four_cylinders, 184020), (six_cylinders, 156020), (one_cylinder, 182900))
+  teeth = (slow_drive + [Tick(extra)]).sorted()
   pulses = List.filled_by(4, cycle => Tick(15500 + 72000 * cycle))
   expect_safe_sparks(sample, run_sample(sample.hex, usual_wheel, teeth, pulses, each(true, false)))
 }
 
-test "nor does a dropped tooth or a hesitation, at high speed" {
-  dropped = slow_teeth().map(tick => Tick(tick / 2)).filter(tick => tick != 48000)
-  hesitant = slow_teeth().map(tick => Tick(tick / 3 + if tick / 3 >= 27000 { 3000 } else { 0 }))
-  expect_safe_sparks(six_coils, run_sample(six_cylinders, usual_wheel, each(dropped, hesitant), []))
+test "at high speed, a dropped tooth or a hesitation doesn't charge a coil for a revolution" {
+  dropped = slow_drive.map(tick => Tick(tick / 2)).filter(tick => tick != 48000)
+  hesitant = slow_drive.map(tick => Tick(tick / 3 + if tick / 3 >= 27000 { 3000 } else { 0 }))
+  expect_safe_sparks(
+    six_cylinders,
+    run_sample(six_cylinders.hex, usual_wheel, each(dropped, hesitant), []),
+  )
 }
 
 type Fault = dropped | extra | hesitation
@@ -219,11 +212,12 @@ test "after any one bad tooth, each top has at most one spark, near it and soon 
 ) {
   var rng = random.new(seed)
   wheel = random_sample_wheel(edit rng)
-  sound = steady_teeth(wheel, each(200, 7000, 200 + rng.below(6801)), rng.below(wheel.slots))
+  rpm = random_rpm(edit rng)
+  sound = random_steady_drive(edit rng, wheel, rpm)
   pulses = sound_pulses(edit rng, wheel, sound)
   for fault in Fault.all {
     teeth = with_fault(edit rng, sound, fault)
-    for sample in [one_coil, four_coils, six_coils] {
+    for sample in [one_cylinder, four_cylinders, six_cylinders] {
       for resyncs in [false, true] {
         seen = run_sample(sample.hex, wheel, teeth, pulses, resyncs)
         expect_safe_sparks(sample, seen)
@@ -271,24 +265,22 @@ test "on a sound, steady drive, each pin is armed for its usual angle" (seed: u6
   wheel = random_sample_wheel(edit rng)
 
   // A slot takes a whole number of ticks, so that every tooth gives the same rpm.
-  pace = 60_000_000 / wheel.slots / each(200, 7000, 200 + rng.below(6801))
+  pace = 60_000_000 / wheel.slots / random_rpm(edit rng)
   rpm = 60_000_000 / wheel.slots / pace
-  teeth = List
-    .filled_by(12 * wheel.slots, slot => Tick(slot * pace))
-    .filter(tick => tick / pace % wheel.slots < wheel.teeth())
+  teeth = drives.steady_teeth(wheel, :ticks_a_slot(pace), first: 0, end: 12 * wheel.slots)
   pulses = sound_pulses(edit rng, wheel, teeth)
   advance = 50 + rpm / 20
-  one = run_sample(one_cylinder, wheel, teeth, pulses)
+  one = run_sample(one_cylinder.hex, wheel, teeth, pulses)
   expect_bearings(one, 0, -250 - rpm / 4, -advance)
   expect_bearings(one, 1, 900, none)
-  four = run_sample(four_cylinders, wheel, teeth, pulses)
-  for cylinder, top in four_coils.tops {
+  four = run_sample(four_cylinders.hex, wheel, teeth, pulses)
+  for cylinder, top in four_cylinders.tops {
     expect_bearings(four, cylinder, top - 200 - rpm / 5, top - advance)
     expect_bearings(four, cylinder + 4, top + 3900, none)
   }
 
-  six = run_sample(six_cylinders, wheel, teeth, pulses)
-  for cylinder, top in six_coils.tops {
+  six = run_sample(six_cylinders.hex, wheel, teeth, pulses)
+  for cylinder, top in six_cylinders.tops {
     expect_bearings(six, cylinder, top - 150 - rpm / 6, top - advance)
     expect_bearings(six, cylinder + 6, top + 900, none)
     shots = highs(six, cylinder + 6)

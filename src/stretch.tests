@@ -1,6 +1,6 @@
 import random
 import ./crank { Crank }
-import ./drives
+import ./drives { six_less_one }
 
 test "between findings, the crank's ramps follow the wheel" (seed: u64) {
   var rng = random.new(seed)
@@ -16,7 +16,7 @@ test "between findings, the crank's ramps follow the wheel" (seed: u64) {
 }
 
 test "a stretch that's split on any tick has the same angles on both sides" {
-  wheel = Wheel { slots: 6, missing: 1 }
+  wheel = six_less_one
   var shaft = Crank(wheel), motion = crank.spare_motion(wheel, 0)
   shaft.add_teeth([10, 20, 40, 50, 60, 63, 90, 110], edit motion)
   whole = Stretch(motion.ramps[4..], 130, wheel)

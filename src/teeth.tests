@@ -78,6 +78,6 @@ test "no line is looked at after a tooth that's past the end" {
   expect parse_in_pieces("5\n6\n7\nsoon\n", 6, each(1, 4)) == ([5, 6], [], none)
 }
 
-test "nor after a pulse that's past it" {
+test "no line is looked at after a pulse that's past the end" {
   expect parse_in_pieces("5\n5 cam\n7 cam\nsoon\n", 6, each(1, 4)) == ([5], [5], none)
 }
