@@ -9,15 +9,18 @@
 // It goes straight from one match or block of instructions to the next. To know when those are, it
 // looks ahead at teeth, but what it reports is the same however many it's given at a time.
 //
-// This file cuts a motion into stretches, and each part takes the work one level further down:
+// Time is cut into ever smaller spans, and each function here calls the one below it:
 //
-//   machine_cam.stet        cuts a stretch into pieces, wherever a pulse comes or is missed
-//   machine_loop.stet       runs a piece, from one match or block to the next
-//   machine_fast_loop.stet  does the same more quickly, for matches that are alone
-//   machine_steps.stet      has the four steps that the loops are made of
+//   follow                a motion, or one batch of teeth     machine.stet
+//   run_leg               the teeth up to the next finding    machine.stet
+//   run_stretch           a stretch, with its cam pulses      machine_cam.stet
+//   run_stretch_until     the ticks up to the next pulse      machine_cam.stet
+//   run_piece             ticks on which the cam is silent    machine_loop.stet
+//   run_piece_until_full  one batch of entries                machine_loop.stet
+//   serve_lone_matches    a series of matches that are alone  machine_fast_loop.stet
 //
-// The rules are the conditions on those steps, which each caller proves. machine_rules.stet defines
-// their terms.
+// The last two are made of the four steps in machine_steps.stet. The rules are the conditions on
+// those steps, which each caller proves. machine_rules.stet defines their terms.
 part machine_cam, machine_loop, machine_fast_loop, machine_steps, machine_rules
 
 import ./agenda { Agenda, Key, no_match }
@@ -133,8 +136,8 @@ pub fn Machine.follow<E>(
   }
 
   // The angles that it fires on and reports are the motion's own.
-  claim never uses Machine.run_until_full except [Machine.run_with_cam]
-  claim before Machine.run_with_cam(_, stretch) {
+  claim never uses Machine.run_piece_until_full except [Machine.run_stretch]
+  claim before Machine.run_stretch(_, stretch) {
     Stretch.between(motion) returned stretch or stretch.ramps == [last_ramp]
   }
 
@@ -147,7 +150,7 @@ pub fn Machine.follow<E>(
 
     // A pulse on a tooth's tick comes after that tooth's lines.
     count = rest.partition_point(pulse => pulse < stretch.end)
-    @run_with_cam(stretch, rest[..count], edit entries, flush)
+    @run_stretch(stretch, rest[..count], edit entries, flush)
     rest = rest[count..]
     first = index
     @last_ramp = motion.ramps[index]
@@ -165,14 +168,14 @@ pub fn Machine.follow<E>(
   if first < last {
     stretch = Stretch.between(motion, first, last, @is_searching)
     count = rest.partition_point(pulse => pulse < stretch.end)
-    @run_with_cam(stretch, rest[..count], edit entries, flush)
+    @run_stretch(stretch, rest[..count], edit entries, flush)
     rest = rest[count..]
   }
 
   // The last tooth may show that a pulse was missed, and pulses may come after it.
   ramps = [@last_ramp]
   end = max(@last_arrival, pulses.last() else 0)
-  @run_with_cam(Stretch(ramps, end, @wheel), rest, edit entries, flush)
+  @run_stretch(Stretch(ramps, end, @wheel), rest, edit entries, flush)
 }
 
 // Runs to the end of `last_tick`, with no more teeth or pulses.
@@ -188,10 +191,10 @@ pub fn Machine.finish<E>(
   claim if succeeds { @clock == last_tick + 1 }
 
   // The estimate stays on the last tooth's ramp, so it neither falls nor comes to another tooth.
-  claim before Machine.run_until_full(_, stretch) { stretch.ramps == [old @last_ramp] }
+  claim before Machine.run_piece_until_full(_, stretch) { stretch.ramps == [old @last_ramp] }
 
   ramps = [@last_ramp]
-  @run(Stretch(ramps, last_tick + 1, @wheel).split(@last_arrival).1, edit entries, flush)
+  @run_piece(Stretch(ramps, last_tick + 1, @wheel).split(@last_arrival).1, edit entries, flush)
   now = Instant.on(@last_ramp, last_tick)
   for number in 0..max_channels {
     if @arbiter.is_waiting(number) {

@@ -2,7 +2,7 @@
 part of machine
 
 // Runs what's left of a stretch, stopping for each of the pulses.
-fn Machine.run_with_cam<E>(
+fn Machine.run_stretch<E>(
   edit self,
   stretch: Stretch,
   pulses: [Tick],
@@ -18,18 +18,18 @@ fn Machine.run_with_cam<E>(
   claim if pulses.is_empty() { @cam.has_phase_of(old @cam) }
 
   // A pulse never moves the estimate: every part that's run has the whole stretch's angles.
-  claim never uses Machine.run_until_full except [Machine.run_up_to]
-  claim before Machine.run_up_to(_, piece) { piece.is_part_of(stretch) }
+  claim never uses Machine.run_piece_until_full except [Machine.run_stretch_until]
+  claim before Machine.run_stretch_until(_, piece) { piece.is_part_of(stretch) }
 
   var rest = stretch.split(@last_arrival).1
   for pulse in pulses {
     invariant @is_sound() and @clock == rest.start and rest.is_part_of(stretch)
 
-    rest = @run_up_to(rest, pulse, edit entries, flush)
+    rest = @run_stretch_until(rest, pulse, edit entries, flush)
     @see_pulse(stretch, rest.instant(0, pulse), edit entries)
   }
 
-  @last_arrival = @run_up_to(rest, stretch.end, edit entries, flush).start
+  @last_arrival = @run_stretch_until(rest, stretch.end, edit entries, flush).start
 }
 
 inline fn Machine.see_pulse(edit self, stretch: Stretch, now: Instant, edit entries: List<Entry>) {
@@ -51,7 +51,7 @@ inline fn Machine.see_pulse(edit self, stretch: Stretch, now: Instant, edit entr
 }
 
 // Runs the ticks before `tick`, which have no pulse, and returns the rest of the stretch.
-fn Machine.run_up_to<E>(
+fn Machine.run_stretch_until<E>(
   edit self,
   stretch: Stretch,
   tick: Tick,
@@ -70,7 +70,7 @@ fn Machine.run_up_to<E>(
 
   // With no pulse, the phase stays as it is.
   claim @cam.has_phase_of(old @cam)
-  claim before Machine.run_until_full(_, piece) { piece.is_part_of(stretch) }
+  claim before Machine.run_piece_until_full(_, piece) { piece.is_part_of(stretch) }
 
   var rest = stretch
   loop {
@@ -83,7 +83,7 @@ fn Machine.run_up_to<E>(
     }
 
     (piece, after) = rest.split(min(missed_at, tick))
-    @run(piece, edit entries, flush)
+    @run_piece(piece, edit entries, flush)
     rest = after
     if missed_at > tick { return rest }
     @cam.miss_pulse()

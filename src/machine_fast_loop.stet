@@ -12,7 +12,7 @@ inline fn Machine.serve_lone_matches(
 ) -> Size {
   proved require @is_running(stretch, from) and not @is_unit_wanted()
 
-  claim @is_running(stretch, result) and not @is_unit_wanted() and @has_angle_of(old self)
+  claim @is_running(stretch, result) and not @is_unit_wanted() and @has_angle_and_cam_of(old self)
   claim @has_reported(stretch, old @clock, old entries, entries)
 
   var ramp = from, upcoming = @agenda
@@ -21,7 +21,7 @@ inline fn Machine.serve_lone_matches(
   while entries.size < @batch_size and ramp + 4 < ramps.size {
     invariant first == upcoming.first() and second == upcoming.second()
     invariant @is_sound() and @is_at(stretch, ramp) and @are_all_on(upcoming, stretch)
-    invariant not @is_unit_wanted() and @has_angle_of(old self)
+    invariant not @is_unit_wanted() and @has_angle_and_cam_of(old self)
 
     (tick, number) = (agenda.tick_of(first), agenda.channel_of(first))
     if tick < @unit_free_at or agenda.tick_of(second) == tick { break }

@@ -2,7 +2,7 @@
 part of machine
 
 // Runs a stretch in which the phase doesn't change.
-fn Machine.run<E>(
+fn Machine.run_piece<E>(
   edit self,
   stretch: Stretch,
   edit entries: List<Entry>,
@@ -11,7 +11,7 @@ fn Machine.run<E>(
   proved require @is_sound() and @clock == stretch.start and @is_at(stretch, 0)
 
   claim if succeeds { @is_sound() and @clock == stretch.end }
-  claim @has_angle_of(old self)
+  claim @has_angle_and_cam_of(old self)
 
   // Nothing goes around the rules on arming and firing a match, and on giving out the unit.
   claim never uses Channel.arm_at_angle except [Machine.run_block, Machine.serve_lone_match]
@@ -23,7 +23,7 @@ fn Machine.run<E>(
   @make_agenda(stretch)
   var ramp: Size = 0
   loop {
-    ramp = @run_until_full(stretch, ramp, edit entries) else return
+    ramp = @run_piece_until_full(stretch, ramp, edit entries) else return
     flush(edit entries)
   }
 }
@@ -75,7 +75,7 @@ inline fn Machine.add_to_agenda(
 }
 
 // Returns the index of the ramp that it had come to if the entries are full, or none at the end.
-simd fn Machine.run_until_full(
+simd fn Machine.run_piece_until_full(
   edit self,
   stretch: Stretch,
   from: Size,
@@ -89,11 +89,11 @@ simd fn Machine.run_until_full(
     @is_sound() and @clock == stretch.end
   }
 
-  claim @has_angle_of(old self) and @has_reported(stretch, old @clock, old entries, entries)
+  claim @has_angle_and_cam_of(old self) and @has_reported(stretch, old @clock, old entries, entries)
 
   var ramp = from
   loop {
-    invariant @is_running(stretch, ramp) and @has_angle_of(old self)
+    invariant @is_running(stretch, ramp) and @has_angle_and_cam_of(old self)
 
     is_unit_wanted = @is_unit_wanted()
     if not is_unit_wanted { ramp = @serve_lone_matches(stretch, ramp, edit entries) }

@@ -156,12 +156,12 @@ spec fn Machine.are_waits_recorded(self) -> Bool {
   }
 }
 
-spec fn Machine.has_angle_of(self, before: Machine) -> Bool {
+spec fn Machine.has_angle_and_cam_of(self, before: Machine) -> Bool {
   @last_ramp == before.last_ramp and @is_searching == before.is_searching and @cam == before.cam
 }
 
 spec fn Machine.differs_only_in(self, number: ChannelNumber, before: Machine) -> Bool {
-  @clock == before.clock and @has_angle_of(before) and every other: ChannelNumber {
+  @clock == before.clock and @has_angle_and_cam_of(before) and every other: ChannelNumber {
     if other != number {
       @channels[other] == before.channels[other] and @ran_until[other] == before.ran_until[other]
     }
