@@ -130,7 +130,8 @@ pub fn Machine.follow<E>(
     motion.ramps.last() == @last_ramp and @is_searching == motion.ends_held()
   }
 
-  // Only a pulse or a lost gap can change the phase, so a correction never does.
+  // In a batch with no pulse, only a lost gap can change the phase, and so a correction can't. For
+  // a batch that has a pulse, that's only tested.
   claim if pulses.is_empty() and not motion.findings.any(finding => finding.1 == :lost) {
     @cam.has_phase_of(old @cam)
   }
@@ -145,37 +146,53 @@ pub fn Machine.follow<E>(
   for leg, (index, finding) in motion.findings {
     invariant first == motion.start_of(leg) and @is_searching == motion.is_held_in(leg)
     invariant @clock == if leg == 0 { old @clock } else { motion.ramps[first].start_tick }
+    invariant @last_ramp == motion.ramps[first]
 
-    stretch = Stretch.between(motion, first, index, @is_searching)
-
-    // A pulse on a tooth's tick comes after that tooth's lines.
-    count = rest.partition_point(pulse => pulse < stretch.end)
-    @run_stretch(stretch, rest[..count], edit entries, flush)
-    rest = rest[count..]
+    rest = @run_leg(motion, first, index, rest, edit entries, flush)
+    @see_finding(finding, edit entries)
     first = index
-    @last_ramp = motion.ramps[index]
-    @is_searching = finding == :lost
-    now = Instant.on(@last_ramp, @last_ramp.start_tick)
-    entries.push(@entry(now, kind_of(finding)))
-    if finding == :lost and @cam.is_known() {
-      @cam = Cam()
-      entries.push(@entry(now, :cam_lost))
-    }
   }
 
   last = motion.ramps.size - 1
-  @last_ramp = motion.ramps[last]
   if first < last {
-    stretch = Stretch.between(motion, first, last, @is_searching)
-    count = rest.partition_point(pulse => pulse < stretch.end)
-    @run_stretch(stretch, rest[..count], edit entries, flush)
-    rest = rest[count..]
+    rest = @run_leg(motion, first, last, rest, edit entries, flush)
   }
 
   // The last tooth may show that a pulse was missed, and pulses may come after it.
   ramps = [@last_ramp]
   end = max(@last_arrival, pulses.last() else 0)
   @run_stretch(Stretch(ramps, end, @wheel), rest, edit entries, flush)
+}
+
+// Runs from the start of the motion's ramp `first` until the tooth that starts its ramp `last`, and
+// returns the pulses that are still to come.
+inline fn Machine.run_leg<E>(
+  edit self,
+  motion: Motion,
+  first: Size,
+  last: Size,
+  pulses: [Tick],
+  edit entries: List<Entry>,
+  flush: fn(edit List<Entry>) fails E,
+) -> [Tick] fails E {
+  stretch = Stretch.between(motion, first, last, @is_searching)
+
+  // A pulse on a tooth's tick comes after that tooth's lines.
+  count = pulses.partition_point(pulse => pulse < stretch.end)
+  @run_stretch(stretch, pulses[..count], edit entries, flush)
+  @last_ramp = motion.ramps[last]
+  pulses[count..]
+}
+
+// Reports what the last tooth showed about the gap. Losing that loses the phase too.
+inline fn Machine.see_finding(edit self, finding: Finding, edit entries: List<Entry>) {
+  @is_searching = finding == :lost
+  now = Instant.on(@last_ramp, @last_ramp.start_tick)
+  entries.push(@entry(now, kind_of(finding)))
+  if finding == :lost and @cam.is_known() {
+    @cam = Cam()
+    entries.push(@entry(now, :cam_lost))
+  }
 }
 
 // Runs to the end of `last_tick`, with no more teeth or pulses.
