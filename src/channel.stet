@@ -12,8 +12,8 @@ pub inline fn Instant.on(ramp: Ramp, tick: Tick) -> Instant {
   Instant { tick, angle: ramp.angle_at(tick) }
 }
 
-// A channel sleeps while its comparator is armed, so no instruction can overwrite a match.
-pub type Comparator = disarmed | at_angle | at_tick
+// A channel sleeps while its comparator is armed, so no instruction can overwrite a match's target.
+pub type Comparator = disarmed | at_angle(Angle) | at_tick(DueTick)
 
 pub type Channel {
   pub readonly comparator: Comparator = :disarmed,
@@ -21,14 +21,12 @@ pub type Channel {
   action: Action = :keep,
   pub readonly next: Address,
   a: i32 = 0,
-  pub readonly has_fired: Bool = false,  // Its first match is over.
 
-  // Where the last match was meant to happen. The next one is measured from here, and not from the
-  // moment that it's armed, so a late service can't make a series of angles skip a revolution, or
-  // one of times drift. Arming sets one of the two to the target, and firing sets the other to
-  // where it really happened. A first match is measured from tick 0, or from the estimate.
-  pub readonly mark_tick: DueTick = 0,
-  pub readonly mark_angle: Angle = 0,
+  // Where the last match was meant to happen, or in the other unit, where it really did. The next
+  // one is measured from here, and not from the moment that it's armed, so a late service can't
+  // make a series of angles skip a revolution, or one of times drift.
+  pub readonly last_tick: DueTick = 0,
+  pub readonly last_angle: Angle? = none,  // There's none until a match has fired.
 
   // What a cycle match was armed for. The phase may change before it fires, but this doesn't.
   pub readonly cycle_angle: CycleAngle? = none,
@@ -38,34 +36,34 @@ pub type Channel {
     if (old self).is_armed() { @has_match_of(old self) }
   }
 
-  claim every method except [fire] { @has_fired == old @has_fired }
+  claim every method except [fire] { (@last_tick, @last_angle) == old (@last_tick, @last_angle) }
 
 pub spec fn Channel.is_armed(self) -> Bool { @comparator != :disarmed }
 
 spec fn Channel.has_match_of(self, other: Channel) -> Bool {
   (@comparator, @action, @is_high) == (other.comparator, other.action, other.is_high)
-    and (@mark_tick, @mark_angle) == (other.mark_tick, other.mark_angle)
+    and (@last_tick, @last_angle) == (other.last_tick, other.last_angle)
     and @cycle_angle == other.cycle_angle
 }
 
 pub fn Channel.new(start: Address) -> Channel {
-  claim not result.is_armed() and not result.has_fired
+  claim not result.is_armed() and result.last_angle is none
 
   Channel { next: start }
 }
 
 // Whether a match is armed, and its angle or its time has been reached or passed.
 pub spec fn Channel.is_reached(self, tick: Int, angle: Int) -> Bool {
-  (@comparator == :at_angle and angle >= @mark_angle)
-    or (@comparator == :at_tick and tick >= @mark_tick)
+  (@comparator is :at_angle(target) and angle >= target)
+    or (@comparator is :at_tick(target) and tick >= target)
 }
 
 pub inline fn Channel.is_due(self, now: Instant) -> Bool {
   claim result == @is_reached(now.tick, now.angle)
 
   match @comparator {
-    :at_angle => now.angle >= @mark_angle
-    :at_tick => now.tick >= @mark_tick
+    :at_angle(target) => now.angle >= target
+    :at_tick(target) => now.tick >= target
     :disarmed => false
   }
 }
@@ -77,22 +75,23 @@ pub inline fn Channel.fire(edit self, now: Instant) -> Int {
 
   // Once it has fired it's no longer armed, so it can't fire again.
   claim @comparator == :disarmed and @is_high == level_after(old @action, old @is_high)
-  claim @has_fired
-  claim if old @comparator == :at_angle {
-    result == old @mark_angle and @mark_angle == result and @mark_tick == now.tick
-  } else {
-    result == old @mark_tick and @mark_tick == result and @mark_angle == now.angle
+  claim match old @comparator {
+    :at_angle(target) => result == target and @last_angle == target and @last_tick == now.tick
+    :at_tick(target) => result == target and @last_tick == target and @last_angle == now.angle
+    :disarmed => false
   }
 
-  is_by_angle = @comparator == :at_angle
-  (@comparator, @has_fired) = (:disarmed, true)
   @is_high = level_after(@action, @is_high)
-  if is_by_angle {
-    @mark_tick = now.tick
-    @mark_angle
-  } else {
-    @mark_angle = now.angle
-    @mark_tick
+  match replace(edit @comparator, :disarmed) {
+    :at_angle(target) => {
+      (@last_tick, @last_angle) = (now.tick, target)
+      target
+    }
+    :at_tick(target) => {
+      (@last_tick, @last_angle) = (target, Angle(now.angle))
+      target
+    }
+    :disarmed => panic("it's due")
   }
 }
 
@@ -107,26 +106,37 @@ pub inline fn Channel.compute(edit self, block: Block, rpm: i32, cam: Cam) -> i3
 }
 
 // Returns the angle that a match is measured from, if it's armed at this estimate.
-pub inline fn Channel.origin(self, estimate: Int) -> Int {
-  if @has_fired { @mark_angle } else { estimate }
+pub inline fn Channel.origin(self, estimate: Int) -> Int { @last_angle else estimate }
+
+// Whether a match by angle gets the same target from any estimate up to this one. A first match
+// doesn't, as it's measured from the estimate, and nor does one that may have a revolution to skip.
+pub inline fn Channel.can_arm_early(self, estimate: Int) -> Bool {
+  @last_angle is some(last) and estimate <= last + full_turn
 }
 
-// Whether the channel's next angle could be a revolution or more behind the estimate.
-pub inline fn Channel.may_fall_behind(self, estimate: Int) -> Bool {
-  estimate > @mark_angle + full_turn
+// Whether the armed match is so far behind the estimate that the next may have a revolution to
+// skip.
+pub inline fn Channel.is_left_behind(self, estimate: Int) -> Bool {
+  @comparator is :at_angle(target) and estimate > target + full_turn
 }
 
 // Arms the match that a block ends with, and returns its target. The angle is taken within a cycle
 // if the block asks for that and the phase is known, and else within a revolution.
-pub inline fn Channel.arm_at_angle(edit self, block: Block, angle: i32, cam: Cam) -> Position {
+pub inline fn Channel.arm_at_angle(
+  edit self,
+  block: Block,
+  angle: i32,
+  cam: Cam,
+  estimate: Int,
+) -> Position {
   require @comparator == :disarmed
   proved require not @is_armed()
 
-  // The target is the next time that the crankshaft comes to the angle, from the last match.
-  claim @is_armed_for(block, angle, cam) and @mark_angle == result.angle()
-  claim old @mark_angle < @mark_angle <= old @mark_angle + 3600 * @period()
+  // The target is the next time that the crankshaft comes to the angle, from the origin.
+  claim @is_armed_for(block, angle, cam) and @comparator == :at_angle(result.angle())
+  claim 0 < result.angle() - (old self).origin(estimate) <= 3600 * @period()
 
-  from = Position.of(@mark_angle)
+  from = Position.of(@origin(estimate))
   target = if block.is_by_cycle and cam.is_known() {
     cycle_angle = u16((Int(angle) + many_cycles) % full_cycle)
     @cycle_angle = cycle_angle
@@ -136,19 +146,19 @@ pub inline fn Channel.arm_at_angle(edit self, block: Block, angle: i32, cam: Cam
     from.next_pass((Int(angle) + many_cycles) % full_turn)
   }
 
-  (@comparator, @action, @mark_angle) = (:at_angle, block.action, target.angle())
+  (@comparator, @action) = (:at_angle(target.angle()), block.action)
   target
 }
 
 spec fn Channel.is_armed_for(self, block: Block, angle: Int, cam: Cam) -> Bool {
-  @comparator == :at_angle
+  @comparator is :at_angle(target)
     and @action == block.action
     and if block.is_by_cycle and cam.is_known() {
       @cycle_angle is some(wanted)
         and wanted == angle.floor_mod(7200)
-        and cam.cycle_angle_of(@mark_angle) == wanted
+        and cam.cycle_angle_of(target) == wanted
     } else {
-      @cycle_angle is none and (@mark_angle - angle) % 3600 == 0
+      @cycle_angle is none and (target - angle) % 3600 == 0
     }
 }
 
@@ -157,8 +167,8 @@ pub spec fn Channel.period(self) -> Int {
   if @cycle_angle is none { 1 } else { 2 }
 }
 
-// Does what `arm_at_angle` does, but measures a first match from the estimate, and moves a later
-// one on by whole passes until it's less than a revolution behind. Returns the revolutions skipped.
+// Does what `arm_at_angle` does, and then moves the target on by whole passes until it's less than
+// a revolution behind the estimate. Returns the revolutions skipped.
 inline fn Channel.arm_skipping(
   edit self,
   block: Block,
@@ -171,15 +181,15 @@ inline fn Channel.arm_skipping(
   claim @is_armed_for(block, angle, cam)
     and result >= 0
     and (@cycle_angle is none or result % 2 == 0)
-  claim 0 < @mark_angle - 3600 * result - (old self).origin(estimate) <= 3600 * @period()
-  claim estimate - @mark_angle < 3600
-  claim if result > 0 { estimate - (@mark_angle - 3600 * @period()) >= 3600 }
+  claim @comparator is :at_angle(target)
+    and 0 < target - 3600 * result - (old self).origin(estimate) <= 3600 * @period()
+    and estimate - target < 3600
+    and if result > 0 { estimate - (target - 3600 * @period()) >= 3600 }
 
-  @mark_angle = @origin(estimate)
-  target = @arm_at_angle(block, angle, cam)
-  behind = max(estimate - target.angle(), 0) / full_turn
+  next_pass = @arm_at_angle(block, angle, cam, estimate).angle()
+  behind = max(estimate - next_pass, 0) / full_turn
   skipped = if @cycle_angle is none { behind } else { behind.round_up(2) }
-  @mark_angle += skipped * full_turn
+  @comparator = :at_angle(next_pass + skipped * full_turn)
   skipped
 }
 
@@ -188,11 +198,11 @@ pub inline fn Channel.arm_after(edit self, action: Action, ticks: i32) -> DueTic
   require @comparator == :disarmed
   proved require not @is_armed()
 
-  claim @comparator == :at_tick and @action == action and @mark_tick == result
-  claim result == old @mark_tick + if ticks < 0 { 0 } else { ticks }
+  claim @comparator == :at_tick(result) and @action == action
+  claim result == old @last_tick + if ticks < 0 { 0 } else { ticks }
 
-  target = @mark_tick + max(Int(ticks), 0)
-  (@comparator, @action, @mark_tick) = (:at_tick, action, target)
+  target = @last_tick + max(Int(ticks), 0)
+  (@comparator, @action) = (:at_tick(target), action)
   target
 }
 

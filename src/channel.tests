@@ -12,7 +12,7 @@ fn Rig.serve(edit self) -> Int {
   var ticks = 0
   loop {
     block = Block.of(@code, @channel.next, 64)
-    _ = @channel.execute(block, 3000, Cam(), estimate: max(@channel.mark_angle, 100))
+    _ = @channel.execute(block, 3000, Cam(), estimate: @channel.last_angle else 100)
     ticks += block.ticks
     if block.ending == :halt or @channel.comparator != :disarmed { return ticks }
   }
@@ -20,8 +20,8 @@ fn Rig.serve(edit self) -> Int {
 
 fn Rig.target(self) -> Target? {
   match @channel.comparator {
-    :at_angle => :angle(@channel.mark_angle)
-    :at_tick => :tick(@channel.mark_tick)
+    :at_angle(target) => :angle(target)
+    :at_tick(target) => :tick(target)
     :disarmed => none
   }
 }

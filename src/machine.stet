@@ -77,7 +77,7 @@ pub type Machine {
 pub fn Machine.new(wheel: Wheel, routines: [Routine], batch_size: Size) -> Machine {
   require routines.size <= max_channels, batch_size >= 2
 
-  claim result.is_ready() and every channel in result.channels { not channel.has_fired }
+  claim result.is_ready() and every channel in result.channels { channel.last_angle is none }
   claim every number, routine in routines {
     result.arbiter.is_waiting(number) and result.arbiter.priorities[number] == routine.priority
   }

@@ -38,7 +38,7 @@ inline fn Machine.serve_lone_matches(
     }
 
     next_tooth = ramps[index + 1].start_angle
-    if @channels[number].may_fall_behind(next_tooth) and block.ending == :at_angle { break }
+    if @channels[number].is_left_behind(next_tooth) and block.ending == :at_angle { break }
     ramp = index
     @skip_to(stretch, proof_only(tick))
     key = @serve_lone_match(number, block, stretch, ramp, tick, edit entries)
@@ -73,21 +73,20 @@ inline fn Machine.serve_lone_match(
   proved require stretch.has(tick + block.last_read())
   proved require stretch.is_on(ramp, tick + block.last_read())
   proved require if block.ending == :at_angle {
-    not @channels[number].may_fall_behind(stretch.ramps[ramp].top())
+    not @channels[number].is_left_behind(stretch.ramps[ramp].top())
   }
 
   claim @arbiter.owner == number and @arbiter.last_served[number] == tick
   claim @is_key_for(number, stretch, result) and @is_fresh(number, stretch) and @is_in_phase(number)
   claim @is_ahead_if_first(number, stretch)
-  claim before Channel.arm_at_angle(_, _, _, phase) { phase == old @cam }
+  claim before Channel.arm_at_angle(_, _, _, phase, _) { phase == old @cam }
   claim before Channel.compute(_, ran, read) { read == stretch.rpm_on(tick + ran.read_delay) }
   claim agenda.tick_of(result) > tick and agenda.channel_of(result) == number
   claim @is_sound() and not @is_unit_wanted() and @differs_only_in(number, old self)
   claim @has_reported(stretch, tick, old entries, entries)
 
-  spec fired = old @channels[number]
-  spec last_match = if fired.comparator == :at_angle {
-    fired.mark_angle
+  spec last_match = if old @channels[number].comparator is :at_angle(target) {
+    target
   } else {
     stretch.angle_at(tick)
   }
@@ -101,7 +100,7 @@ inline fn Machine.serve_lone_match(
   edit channel = @channels[number]
   operand = channel.compute(block, stretch.rpm(ramp, tick + block.read_delay), @cam)
   due = if block.ending == :at_angle {
-    stretch.first_tick_at(channel.arm_at_angle(block, operand, @cam))
+    stretch.first_tick_at(channel.arm_at_angle(block, operand, @cam, now.angle))
   } else {
     channel.arm_after(block.action, operand)
   }

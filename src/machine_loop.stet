@@ -66,8 +66,8 @@ inline fn Machine.add_to_agenda(
   claim identical(self, Machine { ..old self, agenda: @agenda })
 
   due = match @channels[number].comparator {
-    :at_angle => stretch.first_tick_at(Position.of(@channels[number].mark_angle))
-    :at_tick => @channels[number].mark_tick
+    :at_angle(target) => stretch.first_tick_at(Position.of(target))
+    :at_tick(target) => target
     :disarmed => return
   }
 
@@ -166,7 +166,7 @@ inline fn Machine.run_block(
   claim @is_ahead_if_first(@arbiter.owner, stretch)
 
   // A match is armed by the phase as it is in this stretch, which has the arming tick.
-  claim before Channel.arm_at_angle(_, _, _, phase) { phase == old @cam }
+  claim before Channel.arm_at_angle(_, _, _, phase, _) { phase == old @cam }
 
   // A block is given the rpm of the tick that it reads it on, which is 0 in a stall.
   claim before Channel.compute(_, ran, read) { read == stretch.rpm_on(now.tick + ran.read_delay) }
@@ -217,9 +217,8 @@ inline fn Machine.run_block(
   }
 }
 
-// Whether all of a block of the unit's owner can be run on its first tick. One that skips a
-// revolution can't, since that's reported on its last, after any match that fires before then. Nor
-// can one that arms a first match by angle, which is measured from the estimate on its last.
+// Whether all of a block of the unit's owner can be run on its first tick. One whose target depends
+// on the estimate on its last can't, and a skip has to be reported after any match before then.
 inline fn Machine.can_run_ahead(
   self,
   block: Block,
@@ -231,14 +230,12 @@ inline fn Machine.can_run_ahead(
 
   // Its match is then measured from the last one, and the estimate has no say in the target.
   claim if result and block.ending == :at_angle {
-    @channels[@arbiter.owner].has_fired
-      and not @channels[@arbiter.owner].may_fall_behind(stretch.angle_at(tick))
+    @channels[@arbiter.owner].last_angle is some(last) and stretch.angle_at(tick) <= last + 3600
   }
 
   last_read = tick + block.last_read()
   if last_read >= stretch.end { return false }
   if block.ending != :at_angle { return true }
   then = stretch.instant(stretch.ramp_at(ramp, last_read), last_read)
-  channel = @channels[@arbiter.owner]
-  channel.has_fired and not channel.may_fall_behind(then.angle)
+  @channels[@arbiter.owner].can_arm_early(then.angle)
 }

@@ -34,11 +34,9 @@ spec fn Machine.is_key_for(self, number: ChannelNumber, stretch: Stretch, key: K
 // If a channel's last instruction armed a match by angle, the estimate on that instruction's tick
 // was less than a revolution past the target.
 spec fn Machine.is_fresh(self, number: ChannelNumber, stretch: Stretch) -> Bool {
-  if @channels[number].comparator != :at_angle { return true }
+  :at_angle(target) = @channels[number].comparator else return true
   stretch.has(@ran_until[number] - 1) and every tick: Tick {
-    if tick == @ran_until[number] - 1 {
-      stretch.angle_at(tick) - @channels[number].mark_angle < 3600
-    }
+    if tick == @ran_until[number] - 1 { stretch.angle_at(tick) - target < 3600 }
   }
 }
 
@@ -46,10 +44,11 @@ spec fn Machine.is_fresh(self, number: ChannelNumber, stretch: Stretch) -> Bool 
 // pass from the estimate on that instruction's tick.
 spec fn Machine.is_ahead_if_first(self, number: ChannelNumber, stretch: Stretch) -> Bool {
   channel = @channels[number]
-  if channel.comparator != :at_angle or channel.has_fired { return true }
+  :at_angle(target) = channel.comparator else return true
+  if channel.last_angle is not none { return true }
   every tick: Tick {
     if tick == @ran_until[number] - 1 {
-      0 < channel.mark_angle - stretch.angle_at(tick) <= 3600 * channel.period()
+      0 < target - stretch.angle_at(tick) <= 3600 * channel.period()
     }
   }
 }
@@ -57,8 +56,8 @@ spec fn Machine.is_ahead_if_first(self, number: ChannelNumber, stretch: Stretch)
 // If a channel has a cycle match armed, its target has that cycle angle by the phase as it is now.
 spec fn Machine.is_in_phase(self, number: ChannelNumber) -> Bool {
   channel = @channels[number]
-  if channel.comparator == :at_angle and channel.cycle_angle is some(angle) {
-    @cam.is_known() and @cam.cycle_angle_of(channel.mark_angle) == angle
+  if channel.comparator is :at_angle(target) and channel.cycle_angle is some(angle) {
+    @cam.is_known() and @cam.cycle_angle_of(target) == angle
   } else {
     true
   }
@@ -75,8 +74,8 @@ spec fn Machine.are_skips_reported(
   entries: [Entry],
 ) -> Bool {
   channel = @channels[@arbiter.owner]
-  skipped = if channel.comparator == :at_angle {
-    ahead = channel.mark_angle - last_match - 1
+  skipped = if channel.comparator is :at_angle(target) {
+    ahead = target - last_match - 1
     if channel.cycle_angle is none { ahead / 3600 } else { ahead / 7200 * 2 }
   } else {
     0
@@ -89,7 +88,8 @@ spec fn Machine.are_skips_reported(
         and report.channel == @arbiter.owner
         and report.number == skipped
         and report.tick == @ran_until[@arbiter.owner] - 1
-        and stretch.angle_at(report.tick) - (channel.mark_angle - 3600 * channel.period()) >= 3600
+        and channel.comparator is :at_angle(target)
+        and stretch.angle_at(report.tick) - (target - 3600 * channel.period()) >= 3600
     } else {
       report.kind != :fell_behind
     }

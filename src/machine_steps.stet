@@ -29,9 +29,15 @@ inline fn Machine.fire(
 
   // The next match is measured from this one's target, or from now if it's of the other kind.
   spec armed = old @channels[number]
-  spec armed_for = if armed.comparator == :at_angle { armed.mark_angle } else { armed.mark_tick }
-  claim (@channels[number].mark_tick, @channels[number].mark_angle)
-    == if armed.comparator == :at_angle { (now.tick, armed_for) } else { (armed_for, now.angle) }
+  spec is_by_angle = armed.comparator is :at_angle(_)
+  spec armed_for = match armed.comparator {
+    :at_angle(angle) => Int(angle)
+    :at_tick(tick) => tick
+    :disarmed => 0
+  }
+
+  claim @channels[number].last_tick == if is_by_angle { now.tick } else { armed_for }
+  claim @channels[number].last_angle == if is_by_angle { armed_for } else { now.angle }
 
   // If that changes the pin, it's reported once, with its target. So is a service with no delay.
   claim if @channels[number].is_high == armed.is_high {
@@ -43,7 +49,7 @@ inline fn Machine.fire(
   } else {
     entries.size == old entries.size + 1
       and entries.last() is some(last)
-      and last.kind == (if armed.comparator == :at_angle { :pin_at_angle } else { :pin_at_tick })
+      and last.kind == (if is_by_angle { :pin_at_angle } else { :pin_at_tick })
       and last.number == armed_for
       and last.cycle_angle == armed.cycle_angle
       and last.channel == number
@@ -53,7 +59,7 @@ inline fn Machine.fire(
 
   edit channel = @channels[number]
   was_high = channel.is_high
-  kind: Kind = if channel.comparator == :at_angle { :pin_at_angle } else { :pin_at_tick }
+  kind: Kind = if channel.comparator is :at_angle(_) { :pin_at_angle } else { :pin_at_tick }
   target = channel.fire(now)
   if channel.is_high != was_high {
     entries.push(Entry {
