@@ -230,6 +230,7 @@ table kind_of(finding: Finding) -> Kind {
   :corrected => :gap_corrected
 }
 
+// Returns the angle that the trace shows for an estimate.
 inline fn Machine.shown(self, angle: Int) -> Int {
   if @is_searching { no_angle } else { angle }
 }

@@ -15,6 +15,8 @@ inline fn Machine.skip_to(edit self, stretch: Stretch, tick: ProofOnly<Int>) {
   @clock = tick
 }
 
+// Fires a channel's match, and reports it. The caller works out the angle to show, because the fast
+// loop knows that the angle isn't held, and so saves a test on every match.
 inline fn Machine.fire(
   edit self,
   number: ChannelNumber,
@@ -24,6 +26,8 @@ inline fn Machine.fire(
   is_served_now: Bool,
   edit entries: List<Entry>,
 ) {
+  proved require shown_angle == @shown(now.angle)
+
   // A match fires on the first tick that it's due.
   proved require @is_now(stretch, now) and @is_first_due_on(number, stretch, now.tick)
 
