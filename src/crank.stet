@@ -7,12 +7,12 @@ import ./ramp { Interval, Ramp, Span }
 import ./units { Angle, Tick, full_turn, max_tick, ticks_per_minute }
 import ./wheel { Wheel }
 
-// How sure the count of teeth is. It's `doubtful` after the gap has been missed once, which a
-// sudden change of speed can also cause.
-pub type Sync = searching | locked | doubtful
+// How sure the count of teeth is. The count and the angle are `held` until the gap is found. It's
+// `doubtful` after the gap has been missed once, which a sudden change of speed can also cause.
+pub type Sync = held | locked | doubtful
 
 // The gap is recognized only at tooth 1, once there's an interval on each side of it. So the count
-// rests at tooth 1 during a search, and takes up from there without a jump in either direction.
+// is held at tooth 1, and takes up from there without a jump in either direction.
 const sync_tooth = 1
 
 // What's the same each time that a tooth comes around, worked out once.
@@ -51,7 +51,7 @@ pub type Crank {
   pub readonly wheel: Wheel,
   pub readonly resyncs: Bool,
   teeth: List<Tooth>,
-  pub readonly sync: Sync = :searching,
+  pub readonly sync: Sync = :held,
   pub readonly revolution: Size = 0,
   pub readonly tooth: Size = sync_tooth,
   pub readonly ramp: Ramp,
@@ -72,14 +72,14 @@ pub type Crank {
   claim @ramp.top() < @revolution * full_turn + @wheel.angle_of(@tooth + 1)
 
   // Nothing moves until the gap is found.
-  claim if @sync == :searching {
+  claim if @sync == :held {
     @tooth == sync_tooth and @ramp.height == 0 and @ramp.rpm == 0
   } else {
     @ramp.top() + 1 == @revolution * full_turn + @wheel.angle_of(@tooth + 1)
   }
 
 pub fn Crank.new(wheel: Wheel, resyncs: Bool = false) -> Crank {
-  claim result.sync == :searching and result.teeth_counted() == 1 and result.resyncs == resyncs
+  claim result.sync == :held and result.teeth_counted() == 1 and result.resyncs == resyncs
 
   Crank {
     wheel,
@@ -110,7 +110,7 @@ pub fn Crank.add_teeth(edit self, ticks: [Tick], edit motion: Motion) {
   // The motion goes from the old ramp to the new one, and each tooth starts a ramp as it arrives.
   claim motion.ramps.size == ticks.size + 1 and motion.ramps[0] == old @ramp and @is_end_of(motion)
   claim every index, tick in ticks { motion.ramps[index + 1].start_tick == tick }
-  claim motion.starts_held == (old @sync == :searching) and @wheel == old @wheel
+  claim motion.starts_held == (old @sync == :held) and @wheel == old @wheel
   claim @resyncs == old @resyncs and (@resyncs or motion.corrections_by(ticks.size) == 0)
 
   // The estimate doesn't fall as a tooth arrives. Only after a correction can a ramp start below
@@ -135,7 +135,7 @@ pub fn Crank.add_teeth(edit self, ticks: [Tick], edit motion: Motion) {
   }
 
   proof ramp_is_at_last_tooth(self)
-  motion.restart(@wheel, @ramp, @sync == :searching)
+  motion.restart(@wheel, @ramp, @sync == :held)
   var added: Size = 0
   while ticks.get(added) is some(tick) {
     invariant added <= ticks.size and motion.ramps.size == added + 1 and @is_end_of(motion)
@@ -154,7 +154,7 @@ pub fn Crank.add_teeth(edit self, ticks: [Tick], edit motion: Motion) {
     proof ramp_is_at_last_tooth(self)
     motion.add(@ramp, finding)
     added += 1
-    if @sync != :searching and @tooth >= @last_checked_tooth() {
+    if @sync != :held and @tooth >= @last_checked_tooth() {
       ordinary = ticks[added..].first_items(@teeth.size - 1 - @tooth)
       @add_ordinary_teeth(ordinary, edit motion)
       added += ordinary.size
@@ -168,7 +168,7 @@ inline fn Crank.last_checked_tooth(self) -> Size { sync_tooth + Int(@resyncs) }
 // Does what `add_tooth` does, for teeth from the last look for the gap up to the end of that
 // revolution, which only have to be counted.
 fn Crank.add_ordinary_teeth(edit self, ticks: [Tick], edit motion: Motion) {
-  require @sync != :searching, @tooth + ticks.size < @teeth.size
+  require @sync != :held, @tooth + ticks.size < @teeth.size
   proved require @is_end_of(motion) and @tooth >= @last_checked_tooth()
 
   spec before = old motion.ramps
@@ -225,15 +225,15 @@ inline fn Crank.add_tooth(edit self, tick: Tick) -> Finding? {
   claim @ramp.start_tick == tick
   claim @ramp.angle_at(tick) >= (old @ramp).angle_at(tick)
 
-  // Each tooth that arrives is counted once, except during a search. A correction then moves the
+  // Each tooth that arrives is counted once, unless the angle is held. A correction then moves the
   // count by one.
-  spec counted = (old self).teeth_counted() + if old @sync == :searching { 0 } else { 1 }
+  spec counted = (old self).teeth_counted() + if old @sync == :held { 0 } else { 1 }
   claim (@teeth_counted() - counted).abs() == Int(result == :corrected)
   claim @wheel == old @wheel and @resyncs == old @resyncs
   claim if result == :corrected {
-    @resyncs and old @sync != :searching and is_corrected_to(@wheel, old @ramp, @ramp)
+    @resyncs and old @sync != :held and is_corrected_to(@wheel, old @ramp, @ramp)
   } else {
-    leads_to(@wheel, old @ramp, @ramp, old @sync == :searching)
+    leads_to(@wheel, old @ramp, @ramp, old @sync == :held)
   } by {
     ramp_is_at_last_tooth(old self)
     ramp_is_at_last_tooth(self)
@@ -245,7 +245,7 @@ inline fn Crank.add_tooth(edit self, tick: Tick) -> Finding? {
   spec ends_revolution = old (@tooth + 1 == @wheel.teeth())
   claim (result == :corrected)
     == (@resyncs
-      and old @sync != :searching
+      and old @sync != :held
       and (ends_revolution or old @tooth == 1)
       and @wheel.is_gap(old @older_interval, (old @ramp).interval, @ramp.interval))
   claim if result == :corrected {
@@ -253,10 +253,9 @@ inline fn Crank.add_tooth(edit self, tick: Tick) -> Finding? {
   }
 
   // The angle is held from the tooth that loses the gap until the one that finds it.
-  claim (@sync == :searching)
-    == if result is none { old @sync == :searching } else { result == :lost }
+  claim (@sync == :held) == if result is none { old @sync == :held } else { result == :lost }
 
-  // A pause is never taken for the gap, in a search, a revolution's check or a correction.
+  // A pause is never taken for the gap, while the angle is held, in the usual check or beside it.
   claim if result == :found or (@tooth == sync_tooth and @sync == :locked) {
     @older_interval <= 4 * (@wheel.missing + 1) * max(old @older_interval, @ramp.interval)
   }
@@ -266,7 +265,7 @@ inline fn Crank.add_tooth(edit self, tick: Tick) -> Finding? {
   claim if old @has_turned { @ramp.interval == tick - (old @ramp).start_tick }
 
   interval: Interval = if @has_turned { tick - @ramp.start_tick } else { max_tick }
-  if @sync != :searching {
+  if @sync != :held {
     @tooth += 1
     if @tooth == @teeth.size { (@revolution, @tooth) = (@revolution + 1, 0) }
   }
@@ -288,25 +287,23 @@ inline fn Crank.add_tooth(edit self, tick: Tick) -> Finding? {
 
   @has_turned = true
   @older_interval = @ramp.interval
-  @ramp = if @sync == :searching { Ramp { ..ramp, height: 0, rpm: 0 } } else { ramp }
+  @ramp = if @sync == :held { Ramp { ..ramp, height: 0, rpm: 0 } } else { ramp }
   finding
 }
 
 table after_check(sync: Sync, saw_gap: Bool) -> (Sync, Finding?) {
-  :searching | true  => (:locked, :found)
-  :searching | false => (:searching, none)
-  :locked    | true  => (:locked, none)
-  :locked    | false => (:doubtful, :missed)
-  :doubtful  | true  => (:locked, :found)
-  :doubtful  | false => (:searching, :lost)
+  :held     | true  => (:locked, :found)
+  :held     | false => (:held, none)
+  :locked   | true  => (:locked, none)
+  :locked   | false => (:doubtful, :missed)
+  :doubtful | true  => (:locked, :found)
+  :doubtful | false => (:held, :lost)
 }
 
 spec fn Crank.teeth_counted(self) -> Int { @revolution * @wheel.teeth() + @tooth }
 
 spec fn Crank.is_end_of(self, motion: Motion) -> Bool {
-  motion.wheel == @wheel
-    and motion.ramps.last() == @ramp
-    and motion.ends_held() == (@sync == :searching)
+  motion.wheel == @wheel and motion.ramps.last() == @ramp and motion.ends_held() == (@sync == :held)
 }
 
 proof fn ramp_is_at_last_tooth(shaft: Crank) {

@@ -135,7 +135,7 @@ test "wherever the engine pauses, the count of teeth is the wheel's own" (seed: 
   for index, interval in intervals {
     _ = crank.turn([interval])
     tooth = (first + index) % wheel.teeth()
-    expect crank.sync == :searching or crank.tooth == tooth
+    expect crank.sync == :held or crank.tooth == tooth
 
     // The real gap is seen unless a pause is in it or beside it.
     if tooth == 1 and index >= 3 {

@@ -2,7 +2,7 @@
 // flat, and a pin's change shares one with the service that nearly always follows at once.
 import ./units { CycleAngle, Tick }
 
-// Stands for the angle while the processor is searching for the gap.
+// Stands for the angle while it's held.
 pub const no_angle = -1
 
 pub data Entry {

@@ -4,7 +4,7 @@ import ./entry { Entry, no_angle }
 import ./motion { Finding }
 import ./units { Tick }
 
-// There's no angle while the processor is searching for the gap.
+// There's no angle while it's held.
 pub data Event { tick: Tick, angle: Int?, kind: Kind }
 
 pub type Target = angle(Int) | cycle_angle(target: Int, in_cycle: Int) | tick(Int)

@@ -53,7 +53,7 @@ pub type Machine {
   arbiter: Arbiter,
   wheel: Wheel,
   last_ramp: Ramp,
-  is_searching: Bool = true,
+  is_held: Bool = true,  // The angle is held until the gap is found.
   cam: Cam,
   last_arrival: Tick = 0,  // This is the tick of the last tooth or cam pulse.
   batch_size: Size,
@@ -116,7 +116,7 @@ pub fn Machine.follow<E>(
   flush: fn(edit List<Entry>) fails E,
 ) fails E {
   // Each motion takes up where the one before it ended.
-  require motion.ramps.first() == @last_ramp, motion.starts_held == @is_searching
+  require motion.ramps.first() == @last_ramp, motion.starts_held == @is_held
   proved require @is_ready()
 
   // Every tick before the last arrival's has been run, or was idle.
@@ -127,7 +127,7 @@ pub fn Machine.follow<E>(
   }
 
   claim if succeeds {
-    motion.ramps.last() == @last_ramp and @is_searching == motion.ends_held()
+    motion.ramps.last() == @last_ramp and @is_held == motion.ends_held()
   }
 
   // In a batch with no pulse, only a lost gap can change the phase, and so a correction can't. For
@@ -144,7 +144,7 @@ pub fn Machine.follow<E>(
 
   var first = 0, rest = pulses
   for leg, (index, finding) in motion.findings {
-    invariant first == motion.start_of(leg) and @is_searching == motion.is_held_in(leg)
+    invariant first == motion.start_of(leg) and @is_held == motion.is_held_in(leg)
     invariant @clock == if leg == 0 { old @clock } else { motion.ramps[first].start_tick }
     invariant @last_ramp == motion.ramps[first]
 
@@ -175,7 +175,7 @@ inline fn Machine.run_leg<E>(
   edit entries: List<Entry>,
   flush: fn(edit List<Entry>) fails E,
 ) -> [Tick] fails E {
-  stretch = Stretch.between(motion, first, last, @is_searching)
+  stretch = Stretch.between(motion, first, last, @is_held)
 
   // A pulse on a tooth's tick comes after that tooth's lines.
   count = pulses.partition_point(pulse => pulse < stretch.end)
@@ -186,7 +186,7 @@ inline fn Machine.run_leg<E>(
 
 // Reports what the last tooth showed about the gap. Losing that loses the phase too.
 inline fn Machine.see_finding(edit self, finding: Finding, edit entries: List<Entry>) {
-  @is_searching = finding == :lost
+  @is_held = finding == :lost
   now = Instant.on(@last_ramp, @last_ramp.start_tick)
   entries.push(@entry(now, kind_of(finding)))
   if finding == :lost and @cam.is_known() {
@@ -232,7 +232,7 @@ table kind_of(finding: Finding) -> Kind {
 
 // Returns the angle that the trace shows for an estimate.
 inline fn Machine.shown(self, angle: Int) -> Int {
-  if @is_searching { no_angle } else { angle }
+  if @is_held { no_angle } else { angle }
 }
 
 inline fn Machine.entry(self, now: Instant, kind: Kind, channel: ChannelNumber = 0) -> Entry {

@@ -10,10 +10,10 @@ fn Machine.run_stretch<E>(
   flush: fn(edit List<Entry>) fails E,
 ) fails E {
   proved require @is_sound() and @clock == @last_arrival
-  proved require if @is_searching { stretch.ramps.size == 1 }
+  proved require if @is_held { stretch.ramps.size == 1 }
 
   claim if succeeds { @is_sound() and @clock == @last_arrival == stretch.end }
-  claim (@last_ramp, @is_searching) == old (@last_ramp, @is_searching)
+  claim (@last_ramp, @is_held) == old (@last_ramp, @is_held)
 
   claim if pulses.is_empty() { @cam.has_phase_of(old @cam) }
 
@@ -38,7 +38,7 @@ inline fn Machine.see_pulse(edit self, stretch: Stretch, now: Instant, edit entr
 
   // Unless the angle is held or the phase is lost, this revolution is now a first.
   spec revolution = now.angle.floor_div(3600)
-  claim if @is_searching {
+  claim if @is_held {
     @cam == old @cam
   } else if (old @cam).is_known() and not (old @cam).is_first(revolution) {
     not @cam.is_known()
@@ -46,7 +46,7 @@ inline fn Machine.see_pulse(edit self, stretch: Stretch, now: Instant, edit entr
     @cam.is_first(revolution)
   }
 
-  sign = @cam.see_pulse(if @is_searching { none } else { now.angle / full_turn })
+  sign = @cam.see_pulse(if @is_held { none } else { now.angle / full_turn })
   entries.push(@entry(now, kind_of_sign(sign)))
 }
 
@@ -59,14 +59,14 @@ fn Machine.run_stretch_until<E>(
   flush: fn(edit List<Entry>) fails E,
 ) -> Stretch fails E {
   proved require @is_sound() and @clock == stretch.start
-  proved require if @is_searching { stretch.ramps.size == 1 }
+  proved require if @is_held { stretch.ramps.size == 1 }
 
   claim if succeeds {
     @is_sound() and @clock == result.start == tick and result.end == stretch.end
   }
 
   claim if succeeds { result.is_part_of(stretch) and result.is_on(0, tick) }
-  claim (@last_ramp, @is_searching) == old (@last_ramp, @is_searching)
+  claim (@last_ramp, @is_held) == old (@last_ramp, @is_held)
 
   // With no pulse, the phase stays as it is.
   claim @cam.has_phase_of(old @cam)

@@ -3,7 +3,7 @@ part of machine
 
 // Most matches find the unit free, are alone on their tick, and are followed by one block that arms
 // the next. This runs those until it comes to any other, and returns the index of its last ramp.
-// It leaves alone a stretch's last few ramps, and so all of a search, whose stretch has only one.
+// It leaves alone a stretch's last few ramps, and so all of a held one, which has only one ramp.
 inline fn Machine.serve_lone_matches(
   edit self,
   stretch: Stretch,
@@ -64,7 +64,7 @@ inline fn Machine.serve_lone_match(
   edit entries: List<Entry>,
 ) -> Key {
   proved require @is_sound() and not @is_unit_wanted() and @unit_free_at <= tick
-  proved require tick == @clock and stretch.is_on(ramp, tick) and not @is_searching
+  proved require tick == @clock and stretch.is_on(ramp, tick) and not @is_held
   proved require @is_first_due_on(number, stretch, tick)
   proved require every other: ChannelNumber { other == number or not @is_due(other, stretch, tick) }
   proved require block.read_delay < block.ticks and block.ending is :at_angle | :after_ticks

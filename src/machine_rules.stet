@@ -110,7 +110,7 @@ spec fn Machine.has_reported(
     stretch.has(tick)
       and from <= tick <= @clock
       and (index == before.size or entries[index - 1].tick <= tick)
-      and entries[index].angle == if @is_searching { no_angle } else { stretch.angle_at(tick) }
+      and entries[index].angle == if @is_held { no_angle } else { stretch.angle_at(tick) }
   }
 }
 
@@ -127,7 +127,7 @@ spec fn Machine.is_running(self, stretch: Stretch, ramp: Int) -> Bool {
 spec fn Machine.is_at(self, stretch: Stretch, ramp: Int) -> Bool {
   stretch.has_begun(ramp, @clock)
     and stretch.start <= @clock <= stretch.end
-    and if @is_searching { stretch.ramps.size == 1 }
+    and if @is_held { stretch.ramps.size == 1 }
 }
 
 spec fn Machine.is_now(self, stretch: Stretch, now: Instant) -> Bool {
@@ -157,7 +157,7 @@ spec fn Machine.are_waits_recorded(self) -> Bool {
 }
 
 spec fn Machine.has_angle_and_cam_of(self, before: Machine) -> Bool {
-  @last_ramp == before.last_ramp and @is_searching == before.is_searching and @cam == before.cam
+  @last_ramp == before.last_ramp and @is_held == before.is_held and @cam == before.cam
 }
 
 spec fn Machine.differs_only_in(self, number: ChannelNumber, before: Machine) -> Bool {

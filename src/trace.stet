@@ -65,7 +65,8 @@ type Shared {
 
 const million = 1_000_000
 
-// It covers nothing in the first second, during a search, or once a number outgrows its column.
+// It covers nothing in the first second, while the angle is held, or once a number outgrows its
+// column.
 fn Shared.of(entry: Entry) -> Shared {
   (seconds, revolution) = (entry.tick / million, entry.angle / full_turn)
   if not (1 <= seconds < million) or entry.angle == no_angle or revolution >= eight_digits {
