@@ -15,6 +15,9 @@ pub type Sync = held | locked | doubtful
 // is held at tooth 1, and takes up from there without a jump in either direction.
 const sync_tooth = 1
 
+// The usual check for the gap is on tooth 1. A crank that resyncs also makes one to each side.
+type Check = usual | beside | skipped
+
 // What's the same each time that a tooth comes around, worked out once.
 type Tooth {
   bearing: u16,
@@ -36,7 +39,13 @@ fn Tooth.of(wheel: Wheel, number: Size) -> Tooth {
 }
 
 // Returns the ramp that the tooth starts, in the revolution that begins at the angle `turn_start`.
-inline fn Tooth.ramp(self, turn_start: Angle, tick: Tick, interval: Interval) -> Ramp {
+inline fn Tooth.ramp(
+  self,
+  turn_start: Angle,
+  tick: Tick,
+  interval: Interval,
+  lead: u16 = 0,
+) -> Ramp {
   Ramp {
     start_tick: tick,
     start_angle: turn_start + @bearing,
@@ -44,7 +53,25 @@ inline fn Tooth.ramp(self, turn_start: Angle, tick: Tick, interval: Interval) ->
     span: @behind,
     height: @ahead - 1,
     rpm: if interval > ticks_per_minute { 0 } else { i32(@rpm_ticks / u32(interval)) },
+    lead,
   }
+}
+
+// Does the same for a tooth that corrects the count. A count that was too high may have taken the
+// estimate past this tooth, and the ramp then waits there, so as not to run backward.
+inline fn Tooth.corrected_ramp(
+  self,
+  turn_start: Angle,
+  tick: Tick,
+  interval: Interval,
+  estimate: Int,
+) -> Ramp {
+  @ramp(turn_start, tick, interval, lead: u16(max(estimate - (turn_start + @bearing), 0)))
+}
+
+// Does the same while the angle is held.
+inline fn Tooth.held_ramp(self, turn_start: Angle, tick: Tick, interval: Interval) -> Ramp {
+  Ramp { ..@ramp(turn_start, tick, interval), height: 0, rpm: 0 }
 }
 
 pub type Crank {
@@ -154,7 +181,7 @@ pub fn Crank.add_teeth(edit self, ticks: [Tick], edit motion: Motion) {
     proof ramp_is_at_last_tooth(self)
     motion.add(@ramp, finding)
     added += 1
-    if @sync != :held and @tooth >= @last_checked_tooth() {
+    if @sync != :held and check_on(@tooth + 1, @resyncs) == :skipped {
       ordinary = ticks[added..].first_items(@teeth.size - 1 - @tooth)
       @add_ordinary_teeth(ordinary, edit motion)
       added += ordinary.size
@@ -162,14 +189,12 @@ pub fn Crank.add_teeth(edit self, ticks: [Tick], edit motion: Motion) {
   }
 }
 
-// The last tooth of a revolution on which the gap is looked for.
-inline fn Crank.last_checked_tooth(self) -> Size { sync_tooth + Int(@resyncs) }
-
-// Does what `add_tooth` does, for teeth from the last look for the gap up to the end of that
+// Does what `add_tooth` does, for teeth from the last check for the gap up to the end of that
 // revolution, which only have to be counted.
 fn Crank.add_ordinary_teeth(edit self, ticks: [Tick], edit motion: Motion) {
   require @sync != :held, @tooth + ticks.size < @teeth.size
-  proved require @is_end_of(motion) and @tooth >= @last_checked_tooth()
+  proved require @is_end_of(motion)
+  proved require every tooth in @tooth + 1..@teeth.size { check_on(tooth, @resyncs) == :skipped }
 
   spec before = old motion.ramps
   claim @is_end_of(motion) and @wheel == old @wheel and motion.starts_held == old motion.starts_held
@@ -218,6 +243,7 @@ fn Crank.add_ordinary_teeth(edit self, ticks: [Tick], edit motion: Motion) {
   (@tooth, @ramp) = (@tooth + ticks.size, motion.ramps[motion.ramps.size - 1])
 }
 
+// Counts a tooth, checks for the gap, and starts the tooth's ramp. Returns what it showed.
 inline fn Crank.add_tooth(edit self, tick: Tick) -> Finding? {
   require tick > @ramp.start_tick or (tick == @ramp.start_tick and not @has_turned)
 
@@ -265,39 +291,43 @@ inline fn Crank.add_tooth(edit self, tick: Tick) -> Finding? {
   claim if old @has_turned { @ramp.interval == tick - (old @ramp).start_tick }
 
   interval: Interval = if @has_turned { tick - @ramp.start_tick } else { max_tick }
-  if @sync != :held {
-    @tooth += 1
-    if @tooth == @teeth.size { (@revolution, @tooth) = (@revolution + 1, 0) }
-  }
-
+  (@revolution, @tooth) = @next_count()
   saw_gap = @wheel.is_gap(@older_interval, @ramp.interval, interval)
-  var finding: Finding? = none
-  if @tooth == sync_tooth {
-    (@sync, finding) = after_check(@sync, saw_gap)
-  } else if @resyncs and saw_gap and @tooth <= sync_tooth + 1 {
-    (@sync, @tooth, finding) = (:locked, sync_tooth, :corrected)
+  (sync, finding) = after_check(check_on(@tooth, @resyncs), saw_gap, @sync)
+  turn_start: Angle = @revolution * full_turn
+  ramp = if finding == :corrected {
+    @tooth = sync_tooth
+    @teeth[@tooth].corrected_ramp(turn_start, tick, interval, @ramp.angle_at(tick))
+  } else if sync == :held {
+    @teeth[@tooth].held_ramp(turn_start, tick, interval)
+  } else {
+    @teeth[@tooth].ramp(turn_start, tick, interval)
   }
 
-  var ramp = @teeth[@tooth].ramp(@revolution * full_turn, tick, interval)
-
-  // A count that was too high has taken the estimate past this tooth, and it mustn't run backward.
-  if finding == :corrected {
-    ramp.lead = u16(max(@ramp.angle_at(tick) - ramp.start_angle, 0))
-  }
-
-  @has_turned = true
-  @older_interval = @ramp.interval
-  @ramp = if @sync == :held { Ramp { ..ramp, height: 0, rpm: 0 } } else { ramp }
+  (@sync, @has_turned, @older_interval, @ramp) = (sync, true, @ramp.interval, ramp)
   finding
 }
 
-table after_check(sync: Sync, saw_gap: Bool) -> (Sync, Finding?) {
-  :held     | true  => (:locked, :found)
-  :held     | false => (:held, none)
-  :locked   | true  => (:locked, none)
-  :locked   | false => (:doubtful, :missed)
-  :doubtful | true  => (:locked, :found)
-  :doubtful | false => (:held, :lost)
+// Returns the revolution and the tooth that the next arrival is counted as, before any correction.
+inline fn Crank.next_count(self) -> (Size, Size) {
+  if @sync == :held { return (@revolution, @tooth) }
+  if @tooth + 1 == @teeth.size { (@revolution + 1, 0) } else { (@revolution, @tooth + 1) }
+}
+
+// Returns the check for the gap that's made on a tooth. Only teeth 0 and 2 are beside tooth 1.
+inline fn check_on(tooth: Size, resyncs: Bool) -> Check {
+  if tooth == sync_tooth { return :usual }
+  if resyncs and tooth <= sync_tooth + 1 { :beside } else { :skipped }
+}
+
+// A check beside the usual one corrects the count if it sees the gap, and is no miss if it doesn't.
+// It never meets a count that's held, which rests at tooth 1 and so only gets the usual check.
+table after_check(check: Check, saw_gap: Bool, sync: Sync) -> (Sync, Finding?) {
+  :usual  | true  | :held or :doubtful   => (:locked, :found)
+  :usual  | false | :locked              => (:doubtful, :missed)
+  :usual  | false | :doubtful            => (:held, :lost)
+  :beside | true  | :locked or :doubtful => (:locked, :corrected)
+  _       | _     | _                    => (sync, none)
 }
 
 spec fn Crank.teeth_counted(self) -> Int { @revolution * @wheel.teeth() + @tooth }
