@@ -52,7 +52,7 @@ inline fn Tooth.ramp(
     interval,
     span: @behind,
     height: @ahead - 1,
-    rpm: if interval > ticks_per_minute { 0 } else { i32(@rpm_ticks / u32(interval)) },
+    measured_rpm: if interval > ticks_per_minute { 0 } else { i32(@rpm_ticks / u32(interval)) },
     lead,
   }
 }
@@ -71,7 +71,7 @@ inline fn Tooth.corrected_ramp(
 
 // Does the same while the angle is held.
 inline fn Tooth.held_ramp(self, turn_start: Angle, tick: Tick, interval: Interval) -> Ramp {
-  Ramp { ..@ramp(turn_start, tick, interval), height: 0, rpm: 0 }
+  Ramp { ..@ramp(turn_start, tick, interval), height: 0, measured_rpm: 0 }
 }
 
 pub type Crank {
@@ -100,7 +100,7 @@ pub type Crank {
 
   // Nothing moves until the gap is found.
   claim if @sync == :held {
-    @tooth == sync_tooth and @ramp.height == 0 and @ramp.rpm == 0
+    @tooth == sync_tooth and @ramp.height == 0 and @ramp.measured_rpm == 0
   } else {
     @ramp.top() + 1 == @revolution * full_turn + @wheel.angle_of(@tooth + 1)
   }
@@ -128,7 +128,7 @@ pub fn ramp_at_rest(wheel: Wheel) -> Ramp {
     interval: max_tick,
     span: 1,
     height: 0,
-    rpm: 0,
+    measured_rpm: 0,
   }
 }
 

@@ -21,9 +21,9 @@ fn locked_crank(resyncs: Bool = false) -> Crank {
 test "the angle stands still until the gap is found" {
   var crank = Crank(six_less_one)
   expect crank.turn([100, 100, 100, 200]) == []
-  expect crank.ramp.angle_at(9999) == 600 and crank.ramp.rpm == 0
+  expect crank.ramp.angle_at(9999) == 600 and crank.ramp.measured_rpm == 0
   expect crank.turn([100]) == [:found]
-  expect crank.ramp.angle_at(600) == 600 and crank.ramp.rpm == 100_000
+  expect crank.ramp.angle_at(600) == 600 and crank.ramp.measured_rpm == 100_000
 }
 
 test "the time before the first tooth isn't an interval" {
@@ -47,7 +47,7 @@ test "the estimate and the speed allow for the width of the gap" {
   _ = crank.turn([100, 100, 100])
   expect crank.ramp.angle_at(950) == 3300 and crank.ramp.angle_at(2000) == 3599
   _ = crank.turn([200])
-  expect crank.ramp.angle_at(1050) == 3900 and crank.ramp.rpm == 100_000
+  expect crank.ramp.angle_at(1050) == 3900 and crank.ramp.measured_rpm == 100_000
 }
 
 test "an early tooth makes the angle jump forward" {
@@ -76,7 +76,7 @@ test "after a spurious tooth, the angle waits for the wheel to catch up" {
 test "after a dropped tooth, a correction moves the angle on to the gap that was seen" {
   var crank = locked_crank(resyncs: true)
   expect crank.turn([200, 100, 200]) == [] and crank.ramp.angle_at(1100) == 2700
-  expect crank.turn([100]) == [:corrected] and crank.ramp.rpm == 100_000
+  expect crank.turn([100]) == [:corrected] and crank.ramp.measured_rpm == 100_000
   expect [1100, 1150, 1200].map(tick => crank.ramp.angle_at(tick)) == [4200, 4500, 4799]
   expect crank.turn([100, 100, 100, 200, 100]) == [] and crank.ramp.start_angle == 2 * 3600 + 600
 }
@@ -84,7 +84,7 @@ test "after a dropped tooth, a correction moves the angle on to the gap that was
 test "after a spurious tooth, a correction leaves the angle waiting for the climb" {
   var crank = locked_crank(resyncs: true)
   expect crank.turn([50, 50, 100, 100, 200]) == [:missed] and crank.ramp.angle_at(1100) == 4500
-  expect crank.turn([100]) == [:corrected] and crank.ramp.rpm == 100_000
+  expect crank.turn([100]) == [:corrected] and crank.ramp.measured_rpm == 100_000
   expect [1100, 1150, 1151, 1200].map(tick => crank.ramp.angle_at(tick)) == [4500, 4500, 4506, 4799]
   expect crank.turn([100, 100, 100, 200, 100]) == [] and crank.ramp.start_angle == 2 * 3600 + 600
 }
@@ -112,7 +112,7 @@ test "a wheel of two teeth is followed" {
 test "the longest intervals don't overflow" {
   var crank = Crank(Wheel { slots: 3600, missing: 3598 })
   expect crank.turn([0, 1, 3599, 1]) == [:found]
-  expect crank.turn([max_tick - 3601]) == [] and crank.ramp.rpm == 0
+  expect crank.turn([max_tick - 3601]) == [] and crank.ramp.measured_rpm == 0
 }
 
 test "wherever the engine pauses, the count of teeth is the wheel's own" (seed: u64) {

@@ -80,7 +80,10 @@ inline fn Machine.serve_lone_match(
   claim @is_key_for(number, stretch, result) and @is_fresh(number, stretch) and @is_in_phase(number)
   claim @is_ahead_if_first(number, stretch)
   claim before Channel.arm_at_angle(_, _, _, phase, _) { phase == old @cam }
-  claim before Channel.compute(_, ran, read) { read == stretch.rpm_on(tick + ran.read_delay) }
+  claim before Channel.compute(_, ran, read) {
+    read == stretch.specified_rpm(tick + ran.read_delay)
+  }
+
   claim agenda.tick_of(result) > tick and agenda.channel_of(result) == number
   claim @is_sound() and not @is_unit_wanted() and @differs_only_in(number, old self)
   claim @has_reported(stretch, tick, old entries, entries)
@@ -98,7 +101,7 @@ inline fn Machine.serve_lone_match(
   @arbiter.serve_at_once(number, tick)
   @occupy_unit(block, stretch, tick)
   edit channel = @channels[number]
-  operand = channel.compute(block, stretch.rpm(ramp, tick + block.read_delay), @cam)
+  operand = channel.compute(block, stretch.read_rpm(ramp, tick + block.read_delay), @cam)
   due = if block.ending == :at_angle {
     stretch.first_tick_at(channel.arm_at_angle(block, operand, @cam, now.angle))
   } else {

@@ -169,7 +169,9 @@ inline fn Machine.run_block(
   claim before Channel.arm_at_angle(_, _, _, phase, _) { phase == old @cam }
 
   // A block is given the rpm of the tick that it reads it on, which is 0 in a stall.
-  claim before Channel.compute(_, ran, read) { read == stretch.rpm_on(now.tick + ran.read_delay) }
+  claim before Channel.compute(_, ran, read) {
+    read == stretch.specified_rpm(now.tick + ran.read_delay)
+  }
 
   // A channel keeps the unit only for the rest of its turn, and then the arbiter gives a new one.
   spec had_left = (old @instructions_left) else 0
@@ -201,7 +203,8 @@ inline fn Machine.run_block(
   @occupy_unit(block, stretch, now.tick)
   edit channel = @channels[owner]
   was_high = channel.is_high
-  rpm = stretch.rpm_at(ramp, now.tick + block.read_delay)
+  read_at = now.tick + block.read_delay
+  rpm = stretch.read_rpm(stretch.ramp_at(ramp, read_at), read_at)
   skipped = channel.execute(block, rpm, @cam, now.angle)
   if block.ending is :at_angle | :after_ticks | :halt {
     @instructions_left = none

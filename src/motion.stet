@@ -51,7 +51,7 @@ pub spec fn leads_to(wheel: Wheel, ramp: Ramp, next: Ramp, is_held: Bool) -> Boo
   ramp.start_tick <= next.start_tick
     and next.lead == 0
     and if is_held {
-      ramp.height == 0 and ramp.rpm == 0 and next.start_angle == ramp.start_angle
+      ramp.height == 0 and ramp.measured_rpm == 0 and next.start_angle == ramp.start_angle
     } else {
       next.start_angle == ramp.top() + 1
         and wheel.tooth_at(ramp.top()) == wheel.tooth_at(ramp.start_angle)

@@ -15,7 +15,10 @@ pub data Ramp {
   interval: Interval,
   span: Span,
   height: u16 where it < full_turn,
-  rpm: i32,  // This is rounded down, and is 0 until the gap is found. A stall doesn't change it.
+
+  // The speed over `interval`, rounded down, or 0 while the angle is held. A stall doesn't change
+  // it, so what a program reads comes from `Stretch.read_rpm`.
+  measured_rpm: i32,
 
   // How far past `start_angle` the estimate already is. It waits there for the climb to catch up.
   lead: u16 = 0,

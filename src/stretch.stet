@@ -52,7 +52,8 @@ pub fn Stretch.between(motion: Motion, first: Size, last: Size, is_held: Bool) -
     every tick: Tick {
       if motion.ramps[index].start_tick <= tick < motion.ramps[index + 1].start_tick {
         result.angle_at(tick) == motion.ramps[index].angle_at(tick)
-          and result.rpm_on(tick) == reading(motion.wheel, motion.ramps[index], tick)
+          and result.specified_rpm(tick)
+            == specified_rpm_after(motion.wheel, motion.ramps[index], tick)
       }
     }
   }
@@ -117,18 +118,6 @@ pub spec fn Stretch.angle_at(self, tick: Tick) -> Int {
   ramp.angle_at(max(tick, ramp.start_tick))
 }
 
-// What instruction 21 reads on a tick of the stretch.
-pub spec fn Stretch.rpm_on(self, tick: Int) -> Int {
-  opaque
-
-  reading(@wheel, @ramp_on(tick), tick)
-}
-
-// The rpm is the last tooth's, until so long has passed since that one that the engine has stalled.
-pub spec fn reading(wheel: Wheel, last: Ramp, tick: Int) -> Int {
-  if tick - last.start_tick > 4 * (wheel.missing + 1) * last.interval { 0 } else { last.rpm }
-}
-
 pub spec fn Stretch.ramp_on(self, tick: Int) -> Ramp { @ramps[@index_on(tick)] }
 
 pub spec fn Stretch.index_on(self, tick: Int) -> Int {
@@ -184,24 +173,31 @@ pub inline fn Stretch.instant(self, index: Size, tick: Tick) -> Instant {
   Instant.on(@ramps[index], tick)
 }
 
-// Returns the rpm on `tick`, which is on the ramp `from` or a later one.
-pub inline fn Stretch.rpm_at(self, from: Size, tick: Int) -> i32 {
+// Returns what instruction 21 reads on a tick, given the ramp that it's on.
+pub inline fn Stretch.read_rpm(self, index: Size, tick: Int) -> i32 {
   // Past the stretch, the answer would depend on how many teeth had been read.
-  proved require @has_begun(from, tick) and @has(tick)
-
-  claim result == @rpm_on(tick)
-
-  @rpm(@ramp_at(from, tick), tick)
-}
-
-// Does the same, given the ramp that the tick is on.
-pub inline fn Stretch.rpm(self, index: Size, tick: Int) -> i32 {
   proved require @is_on(index, tick) and @has(tick)
 
-  claim result == @rpm_on(tick)
+  claim result == @specified_rpm(tick)
 
   ramp = @ramps[index]
-  if @wheel.is_pause(tick - ramp.start_tick, ramp.interval) { 0 } else { ramp.rpm }
+  if @wheel.has_stalled(tick - ramp.start_tick, ramp.interval) { 0 } else { ramp.measured_rpm }
+}
+
+// What instruction 21 has to read on a tick of the stretch.
+pub spec fn Stretch.specified_rpm(self, tick: Int) -> Int {
+  opaque
+
+  specified_rpm_after(@wheel, @ramp_on(tick), tick)
+}
+
+// The rpm is the last tooth's, until so long has passed since that one that the engine has stalled.
+spec fn specified_rpm_after(wheel: Wheel, last: Ramp, tick: Int) -> Int {
+  if tick - last.start_tick > 4 * (wheel.missing + 1) * last.interval {
+    0
+  } else {
+    last.measured_rpm
+  }
 }
 
 // Another core wrote the ramps, so they're fetched well before a match is armed on one.

@@ -72,15 +72,21 @@ pub fn Wheel.span_after(self, tooth: Int) -> Int {
   @angle_of(tooth + 1) - @angle_of(tooth)
 }
 
-// An interval of more than this many times the gap's length is a pause.
+// An interval of more than this many times the gap's length is a pause, and a wait of that long for
+// the next tooth is a stall.
 const max_gap_lengths = 4
 
 // Whether a time with no tooth is a pause, on a wheel whose teeth were an interval apart.
-pub inline fn Wheel.is_pause(self, time: Tick, interval: Tick) -> Bool {
+inline fn Wheel.is_pause(self, time: Tick, interval: Tick) -> Bool {
   claim result == (time > 4 * (@missing + 1) * interval)
 
   // The product in the claim may not fit in an Int.
   time.ceil_div(max_gap_lengths) > (@missing + 1) * interval
+}
+
+// Whether the engine has stalled. A stall is as long as a pause, by the last interval.
+pub inline fn Wheel.has_stalled(self, since_last_tooth: Tick, last_interval: Tick) -> Bool {
+  @is_pause(since_last_tooth, last_interval)
 }
 
 // Whether the middle one of three intervals between teeth looks like the gap, by being nearer to
