@@ -72,21 +72,21 @@ pub fn miscounted_teeth(edit rng: Rng, wheel: Wheel, pace: Int, faulty: [Int]) -
 }
 
 // A tooth, and where the crankshaft really was as it arrived.
-pub data Arrival { tick: Tick, angle: Int }
+pub data SoundTooth { tick: Tick, angle: Int }
 
 // Returns ten revolutions with no tooth out of place, from just before the gap. The speed changes
 // by up to a hundredfold, at any tooth but the three that show the gap.
-pub fn random_arrivals(edit rng: Rng, wheel: Wheel) -> List<Arrival> {
-  var arrivals = List<Arrival>(), tick = 0, pace = 3 + rng.below(300)
+pub fn random_sound_teeth(edit rng: Rng, wheel: Wheel) -> List<SoundTooth> {
+  var teeth = List<SoundTooth>(), tick = 0, pace = 3 + rng.below(300)
   for slot in wheel.teeth() - 2..=11 * wheel.slots {
     place = slot % wheel.slots
     if 2 <= place < wheel.teeth() { pace = 3 + rng.below(300) }
     tick += pace
     angle = slot * 3600 / wheel.slots - 3600
-    if place < wheel.teeth() { arrivals.push(Arrival { tick, angle }) }
+    if place < wheel.teeth() { teeth.push(SoundTooth { tick, angle }) }
   }
 
-  arrivals
+  teeth
 }
 
 // Returns the pulses of a cam sensor that may be dead, sound or noisy. Many share a tooth's tick or

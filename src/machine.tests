@@ -180,7 +180,7 @@ test "the machine agrees with the model on all 16 channels, when some of them ne
 test "the machine agrees with the model on an engine, whose matches are mostly alone" (seed: u64) {
   var rng = random.new(seed)
   wheel = drives.random_wheel(edit rng)
-  teeth = drives.random_arrivals(edit rng, wheel).first_items(30).map(arrival => arrival.tick)
+  teeth = drives.random_sound_teeth(edit rng, wheel).first_items(30).map(tooth => tooth.tick)
   routines = drives.random_coils(edit rng)
   last_tick = teeth.last() else 0
   batches = Batches { arrivals: 1 + rng.below(40), entries: 2 + rng.below(40) }
@@ -212,7 +212,7 @@ test "the machine agrees with the model when the cam's pulses come, fail and str
   teeth = if rng.below(2) == 0 {
     drives.random_teeth(edit rng, wheel, noise: 25)
   } else {
-    drives.random_arrivals(edit rng, wheel).map(arrival => Tick(arrival.tick / 3)).first_items(40)
+    drives.random_sound_teeth(edit rng, wheel).map(tooth => Tick(tooth.tick / 3)).first_items(40)
   }
 
   pulses = drives.random_pulses(edit rng, wheel, teeth)
@@ -284,17 +284,17 @@ fn any_routines(edit rng: random.Rng) -> List<Routine> {
 test "every angle is from the last tooth that has arrived, and short of the next" (seed: u64) {
   var rng = random.new(seed)
   wheel = drives.random_wheel(edit rng)
-  arrivals = drives.random_arrivals(edit rng, wheel)
+  sound = drives.random_sound_teeth(edit rng, wheel)
 
   // The engine stalls before the last of them.
-  teeth = arrivals[..arrivals.size - 1].map(arrival => arrival.tick)
+  teeth = sound[..sound.size - 1].map(tooth => tooth.tick)
   last_tick = teeth[teeth.size - 1] + 1000
   batches = Batches { arrivals: 1 + rng.below(100) }
   for event in run(wheel, any_routines(edit rng), teeth, last_tick, batches) {
     arrived = teeth.partition_point(tick => tick <= event.tick)
     expect (event.angle is none) == (arrived < 4)
     angle = event.angle else continue
-    expect arrivals[arrived - 1].angle <= angle < arrivals[arrived].angle
+    expect sound[arrived - 1].angle <= angle < sound[arrived].angle
   }
 }
 
@@ -430,8 +430,8 @@ fn rpm_read(wheel: Wheel, teeth: [Tick], woken_at: u16, read_at: u16) -> Int {
 test "wherever the teeth stop, the rpm is 0 from the stall until the next one" (seed: u64) {
   var rng = random.new(seed)
   wheel = drives.random_wheel(edit rng)
-  arrivals = drives.random_arrivals(edit rng, wheel).map(arrival => arrival.tick)
-  before = arrivals[..4 + rng.below(12)]
+  ticks = drives.random_sound_teeth(edit rng, wheel).map(tooth => tooth.tick)
+  before = ticks[..4 + rng.below(12)]
   (last, interval) = (before[before.size - 1], before[before.size - 1] - before[before.size - 2])
   stalled_at = last + 4 * (wheel.missing + 1) * interval + 1
   restart = stalled_at + 1 + rng.below(1000)
@@ -458,14 +458,14 @@ test "wherever the engine starts, a sound cam keeps every spark off the exhaust 
 ) {
   var rng = random.new(seed)
   wheel = drives.random_wheel(edit rng)
-  arrivals = drives.random_arrivals(edit rng, wheel)
-  teeth = arrivals.map(arrival => arrival.tick)
+  sound = drives.random_sound_teeth(edit rng, wheel)
+  teeth = sound.map(tooth => tooth.tick)
 
   // The engine's real cycle begins with either revolution, and has a pulse in its first half.
   (cycle_start, place) = (3600 * rng.below(2), wheel.angle_of(rng.below(wheel.teeth())))
-  pulses = arrivals
-    .filter(arrival => (arrival.angle - cycle_start).floor_mod(7200) == place)
-    .map(arrival => Tick(arrival.tick + rng.below(3)))
+  pulses = sound
+    .filter(tooth => (tooth.angle - cycle_start).floor_mod(7200) == place)
+    .map(tooth => Tick(tooth.tick + rng.below(3)))
   wanted = rng.below(7200)
   coil = Routine { priority: 0, code: [:at_cycle_angle(:toggle, u16(wanted)), :jump(0)] }
   batches = Batches { arrivals: 1 + rng.below(100) }
@@ -479,7 +479,7 @@ test "wherever the engine starts, a sound cam keeps every spark off the exhaust 
   for spark in sparks {
     :pin(_, _, some(:cycle_angle(target, _))) = spark.kind else panic("it's a wasted spark")
     expect (target - cycle_start).floor_mod(7200) == wanted
-    behind = arrivals.find_last_where(arrival => arrival.angle <= target) else panic("it's later")
+    behind = sound.find_last_where(tooth => tooth.angle <= target) else panic("it's later")
     expect teeth[behind] <= spark.tick <= (teeth.get(behind + 1) else spark.tick)
   }
 }

@@ -3,7 +3,7 @@ import cli
 import io
 import system
 import ./input { BadLine }
-import ./pipeline { BadTooth, Drive }
+import ./pipeline { BadArrival, Drive }
 import ./program { Routine }
 import ./units { Tick }
 import ./wheel { Wheel }
@@ -52,12 +52,12 @@ fn run(options: Options) {
   drive = Drive {
     wheel: options.wheel,
     routines,
-    teeth: options.teeth?.path(),
+    arrivals: options.teeth?.path(),
     until: options.until,
     resyncs: options.resync,
   }
 
-  pipeline.run(drive) catch BadTooth(bad) { fail bad_line(bad.file, bad.line) }
+  pipeline.run(drive) catch BadArrival(bad) { fail bad_line(bad.file, bad.line) }
 }
 
 fn main() -> u8 {

@@ -16,17 +16,17 @@ import ./input { BadLine }
 import ./machine { Machine }
 import ./motion { Motion }
 import ./program { Routine }
-import ./teeth { Parser }
+import ./arrivals { Parser }
 import ./trace
 import ./units { Tick, max_tick }
 import ./wheel { Wheel }
 
-// There's no path for standard input. Without `until`, the run ends at the last tooth or
-// pulse.
+// `arrivals` is the file of teeth and pulses, or none for standard input. Without `until`, the run
+// ends at the last arrival.
 pub data Drive {
   wheel: Wheel,
   routines: List<Routine>,
-  teeth: Path?,
+  arrivals: Path?,
   until: Tick?,
   resyncs: Bool = false,
   sizes: Sizes = Sizes {},
@@ -39,9 +39,9 @@ const motion_batches = 3
 const entry_batches = 3
 const printers = 2
 
-pub data BadTooth { file: Text, line: BadLine }
+pub data BadArrival { file: Text, line: BadLine }
 
-type ReadFailure = bad_tooth(BadTooth) | unreadable(io.Error)
+type ReadFailure = bad_arrival(BadArrival) | unreadable(io.Error)
 type News = motion(Motion, pulses: List<Tick>) | end(last_tick: Tick)
 data Batch { number: Size, entries: List<Entry> }
 
@@ -76,9 +76,9 @@ fn Ledger.end_turn(edit self, number: Size) {
 fn Ledger.put_failure(edit self, take failure: ReadFailure) { @failure = failure }
 fn Ledger.take_failure(edit self) -> ReadFailure? { @failure.take() }
 
-// Prints the drive's trace. If the teeth can't all be read, it fails once the trace of those before
-// has been printed.
-pub fn run(drive: Drive) fails BadTooth | io.Error {
+// Prints the drive's trace. If the arrivals can't all be read, it fails once the trace of those
+// before has been printed.
+pub fn run(drive: Drive) fails BadArrival | io.Error {
   with Motions = Queue<News>.new(motion_batches + 1),
       SpareMotions = Queue<Motion>.new(motion_batches),
       Batches = Queue<Batch>.new(entry_batches),
@@ -98,7 +98,7 @@ pub fn run(drive: Drive) fails BadTooth | io.Error {
     }
 
     match Progress.take_failure() else return {
-      :bad_tooth(bad) => fail bad
+      :bad_arrival(bad) => fail bad
       :unreadable(error) => fail error
     }
   }
@@ -129,10 +129,10 @@ fn receive<T: Owned>(from: fn(take Request<T>) -> Response<T>) -> T? {
 }
 
 fn run_reader(drive: Drive) {
-  // Failing here would cancel the printing of the teeth that were good.
+  // Failing here would cancel the printing of the arrivals that were good.
   read_drive(drive) catch failure {
     match failure {
-      BadTooth(bad) => Progress.put_failure(:bad_tooth(bad))
+      BadArrival(bad) => Progress.put_failure(:bad_arrival(bad))
       io.Error(error) => Progress.put_failure(:unreadable(error))
       Canceled(canceled) => fail canceled
     }
@@ -142,10 +142,10 @@ fn run_reader(drive: Drive) {
 }
 
 fn read_drive(drive: Drive) {
-  reader = io.reader_or_stdin(drive.teeth)
+  reader = io.reader_or_stdin(drive.arrivals)
   print(trace.heading)
   var crank = Crank(drive.wheel, drive.resyncs)
-  last_arrival = read_teeth(reader, drive.until else max_tick, (ticks, pulses) => {
+  last_arrival = read_arrivals(reader, drive.until else max_tick, (ticks, pulses) => {
     var rest = pulses
     for some_ticks in ticks.chunks(drive.sizes.teeth) {
       count = rest.partition_point(pulse => pulse < some_ticks[some_ticks.size - 1])
@@ -167,7 +167,11 @@ fn send_motion(edit shaft: Crank, ticks: [Tick], pulses: [Tick]) {
 
 // Calls `visit` with the teeth and the pulses up to `until` as they're read, and returns the last
 // of either.
-fn read_teeth<E>(take reader: io.Reader, until: Tick, visit: fn([Tick], [Tick]) fails E) -> Tick? {
+fn read_arrivals<E>(
+  take reader: io.Reader,
+  until: Tick,
+  visit: fn([Tick], [Tick]) fails E,
+) -> Tick? {
   var parser = Parser(until), ticks = List<Tick>(), pulses = List<Tick>(), is_open = true
   while is_open and not parser.is_past_the_end {
     unfinished = reader.buffered().size
@@ -183,7 +187,7 @@ fn read_teeth<E>(take reader: io.Reader, until: Tick, visit: fn([Tick], [Tick]) 
     pulses.clear()
     parser.parse(text[..whole], edit ticks, edit pulses) catch line {
       visit(ticks, pulses)
-      fail BadTooth { file: reader.name, line }
+      fail BadArrival { file: reader.name, line }
     }
 
     visit(ticks, pulses)
@@ -203,7 +207,7 @@ fn run_machine(drive: Drive) {
     news = if take queue.try_pop(motions) is :ok(ready) {
       ready
     } else {
-      // The next tooth may be a long time coming, so the trace is brought up to date first.
+      // The next arrival may be a long time coming, so the trace is brought up to date first.
       hand_over(edit entries, edit sent)
       receive(motions) else break
     }

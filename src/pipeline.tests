@@ -16,7 +16,7 @@ fn tiny_batches() -> u8 {
   run(Drive {
     wheel: six_less_one,
     routines: two_channels,
-    teeth: none,
+    arrivals: none,
     until: none,
     sizes,
   }) catch _ {
