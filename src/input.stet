@@ -36,6 +36,11 @@ pub fn parse_hex(text: [u8]) -> Listing fails BadLine {
 // A tooth, or a cam pulse.
 pub data Arrival { tick: Tick, is_pulse: Bool = false }
 
+// Each arrival is later than the last, but a pulse may share the tick of the tooth just before it.
+inline fn Arrival.may_follow(self, before: Arrival) -> Bool {
+  if @is_pulse and not before.is_pulse { @tick >= before.tick } else { @tick > before.tick }
+}
+
 const blanks = ascii_set(" \t")
 
 // Returns none if the line has no tooth or pulse on it.
@@ -45,27 +50,36 @@ pub fn parse_arrival(line: [u8], previous: Arrival?) -> Arrival? fails Problem {
     next.tick > before.tick or (next.tick == before.tick and next.is_pulse and not before.is_pulse)
   }
 
+  arrival = try parse_line(line)
+  if previous is some(before) and not arrival.may_follow(before) {
+    is_about_a_pulse = arrival.is_pulse or before.is_pulse
+    fail if is_about_a_pulse { Problem.pulse_order } else { Problem.out_of_order }
+  }
+
+  arrival
+}
+
+inline fn parse_line(line: [u8]) -> Arrival? fails Problem {
   // Nearly every line is just a number, so that's tried first.
-  var is_pulse = false
-  number = line.parse_digits(10) else {
-    words = without_comment(line).trim()
-    if words.is_empty() { return none }
-    end = words.find_in(blanks) else words.size
-    is_pulse = end < words.size
-    if is_pulse and words[words.skip(end, blanks)..] != "cam".bytes { fail Problem.not_an_arrival }
-    words[..end].parse_digits(10) else {
-      // A pulse may have lost its tick, or the space after it.
-      is_meant_as_pulse = words[..end].lower_ascii().contains("cam")
-      fail if is_meant_as_pulse { Problem.not_an_arrival } else { Problem.not_a_tick }
-    }
-  }
+  if line.parse_digits(10) is some(number) { return Arrival { tick: tick_of(number) } }
 
-  tick = Tick.of(number) else fail Problem.not_a_tick
-  if previous is some(before) and tick < before.tick + Int(before.is_pulse or not is_pulse) {
-    fail if is_pulse or before.is_pulse { Problem.pulse_order } else { Problem.out_of_order }
-  }
+  words = without_comment(line).trim()
+  if words.is_empty() { return none }
+  end = words.find_in(blanks) else words.size
+  is_pulse = end < words.size
+  if is_pulse and words[words.skip(end, blanks)..] != "cam".bytes { fail Problem.not_an_arrival }
+  number = words[..end].parse_digits(10) else fail problem_with_first_word(words[..end])
+  Arrival { tick: tick_of(number), is_pulse }
+}
 
-  Arrival { tick, is_pulse }
+inline fn tick_of(number: Int) -> Tick fails Problem {
+  Tick.of(number) else fail Problem.not_a_tick
+}
+
+// Guesses what was meant by a first word that isn't a number. A pulse may have lost its tick, or
+// the space after it.
+fn problem_with_first_word(word: [u8]) -> Problem {
+  if word.lower_ascii().contains("cam") { :not_an_arrival } else { :not_a_tick }
 }
 
 fn without_comment(line: [u8]) -> [u8] fails Problem {
