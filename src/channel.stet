@@ -22,9 +22,9 @@ pub type Channel {
   pub readonly next: Address,
   a: i32 = 0,
 
-  // Where the last match was meant to happen, or in the other unit, where it really did. The next
-  // one is measured from here, and not from the moment that it's armed, so a late service can't
-  // make a series of angles skip a revolution, or one of times drift.
+  // Where the last match was: one of these is its target, and the other is where it really fired.
+  // The next one is measured from here, and not from the moment that it's armed, so a late service
+  // can't make a series of angles skip a revolution, or one of times drift.
   pub readonly last_tick: DueTick = 0,
   pub readonly last_angle: Angle? = none,  // There's none until a match has fired.
 
@@ -114,8 +114,7 @@ pub inline fn Channel.can_arm_early(self, estimate: Int) -> Bool {
   @last_angle is some(last) and estimate <= last + full_turn
 }
 
-// Whether the armed match is so far behind the estimate that the next may have a revolution to
-// skip.
+// Whether the armed match is so far behind the estimate that the next may skip a revolution.
 pub inline fn Channel.is_left_behind(self, estimate: Int) -> Bool {
   @comparator is :at_angle(target) and estimate > target + full_turn
 }

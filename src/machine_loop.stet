@@ -220,8 +220,9 @@ inline fn Machine.run_block(
   }
 }
 
-// Whether all of a block of the unit's owner can be run on its first tick. One whose target depends
-// on the estimate on its last can't, and a skip has to be reported after any match before then.
+// Whether all of a block of the unit's owner can be run on its first tick. It can't if the estimate
+// on its last tick has a say in its target. That includes a skip, which is reported on that tick,
+// after any match that fires before then.
 inline fn Machine.can_run_ahead(
   self,
   block: Block,
