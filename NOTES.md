@@ -28,11 +28,6 @@ None.
     for a coil that's kept waiting a whole revolution, as a chore can make it at over 30,000 rpm.
 
 ## Other rules
-- A pin's pulse by time that ends past the channel's next angle puts that match off for a revolution
-  or a cycle, with no warning. That includes one that ends there only because it was served late.
-- Every listed tooth is counted. After a dropped or a spurious one, the angle is off by the teeth
-  that were miscounted, until the gap has been missed twice running and is found again. With
-  `--resync`, a count that's out by one is corrected at the next gap that's seen.
 - A count that's one too high meets the usual check first, so `gap missed` comes a tooth before its
   correction. If that's the second miss running, the gap and the phase are lost, and the next tooth
   finds the gap with no correction.
@@ -41,13 +36,10 @@ None.
 - Until a count is corrected, the rpm and the cam's pulses go by the wrong count. So a spurious
   tooth still gives a false rpm, and a pulse that the count puts in a second revolution loses the
   phase.
-- A busy channel of high priority may starve a lower one. The end of the run lists the channels that
-  were still waiting.
 - A cam pulse's line is a tick, spaces or tabs, and `cam` in lower case. It may have a comment.
 - A bad line is shown both forms, a tooth's and a pulse's, if anything but `cam` follows its first
   word, or if that word has `cam` in it, in either case. Otherwise a bad number is blamed as a tick.
 - A pin action that leaves the level as it was prints no line, but the service after it does.
-- Every pin keeps its level through a stall or a lost gap, unless a match on time changes it.
 - Of equals that have never been served, the lowest-numbered channel goes first.
 - Revolution 0 is the one in which the gap is first found. Revolutions that pass while the angle is
   held aren't counted.
@@ -59,5 +51,5 @@ None.
 - A comment with more text after a CR is refused, since that text may be meant as the next line.
 - The trace is printed up to the last tooth or cam pulse that has arrived, with that one's own
   lines, without waiting for the next.
-- If the trace can't be written and there's also a bad tooth, the failure to write is reported.
+- If the trace can't be written and there's also a bad line, the failure to write is reported.
 - With no teeth, no cam pulses and no `--until`, only tick 0 runs.
