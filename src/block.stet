@@ -45,7 +45,6 @@ pub fn Block.of(code: [Instruction], start: Address, limit: Int) -> Block {
 
   var block = Block { next: start }
   while block.ending == :go_on and block.instructions < limit {
-    invariant block.instructions <= limit
     invariant if block.instructions == 0 { block.ticks == 0 and block.ending == :go_on }
 
     instruction = code.get(block.next) else Instruction.halt

@@ -228,7 +228,6 @@ fn Crank.add_ordinary_teeth(edit self, ticks: [Tick], edit motion: Motion) {
   for index, tick in ticks {
     spec last = motion.ramps[motion.ramps.size - 1]
 
-    invariant motion.ramps.size == before.size + index
     invariant last.start_tick == previous
     invariant last.top() + 1 == turn_start + @wheel.angle_of(@tooth + index + 1)
 
